@@ -1,0 +1,23 @@
+// The smallest pieces of cellar work, and the reasons for which the cellar refuses one.
+import ./vessel { Liters, VesselId }
+import ./wine { Fate, Stage }
+
+// `stage` is the wine's stage once it has arrived.
+pub data Pour { from: VesselId, to: VesselId, liters: Liters, stage: Stage }
+
+pub type Act =
+  | pour(Pour)
+  | remove(from: VesselId, liters: Liters, fate: Fate)
+  | advance(vessel: VesselId)  // The wine goes on to its next stage where it is.
+  | wash(vessel: VesselId)
+
+pub type Refusal =
+  | unknown
+  | same_vessel
+  | too_little(VesselId)
+  | overfills(VesselId)
+  | unwashed(VesselId)
+  | occupied(VesselId)
+  | needs_no_wash(VesselId)
+  | wrong_stage
+  | not_permitted(VesselId)

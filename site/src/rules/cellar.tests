@@ -1,0 +1,50 @@
+// Vessel 0 has 90 L of one wine and vessel 1 has 40 L of another. Vessels 2 and 3 are clean.
+fn two_wines() -> Cellar {
+  var cellar = Cellar()
+  for capacity in [100, 60, 80, 10] { cellar.add_vessel("{capacity}", :qvevri, capacity) }
+  cellar.harvest(cellar.add_wine("Kisi", :amber), 0, 90)
+  cellar.harvest(cellar.add_wine("Saperavi", :purple), 1, 40)
+  cellar
+}
+
+fn pouring(from: VesselId, to: VesselId, liters: Liters, stage: Stage = :fermenting) -> Act {
+  :pour(Pour { from, to, liters, stage })
+}
+
+test "a wine's liters are followed from the harvest to the bottles" {
+  cellar = two_wines().after([
+    pouring(0, 2, 80, stage: :settling), :remove(0, 7, :sediment), :remove(0, 3, :loss),
+    :advance(2), :remove(2, 30, :bottles),
+  ])
+  expect cellar.wines[0].account == Account { harvested: 90, bottled: 30, sediment: 7, lost: 3 }
+  expect cellar.vessels[2].lot() == Lot { wine: 0, stage: :aging, liters: 50 }
+}
+
+test "a vessel takes wine up to its brim, and gives only what it has" {
+  expect two_wines().after([pouring(0, 2, 80)]).vessels[2].room() == 0
+  expect two_wines().after([pouring(0, 2, 80), pouring(0, 2, 1)]) fails :overfills(2)
+  expect two_wines().after([pouring(1, 2, 41)]) fails :too_little(1)
+  expect two_wines().after([pouring(1, 1, 1)]) fails :same_vessel
+  expect two_wines().after([pouring(1, 4, 1)]) fails :unknown
+}
+
+test "an emptied vessel has to be washed, even for the same wine" {
+  emptied = two_wines().after([pouring(1, 2, 40)])
+  expect emptied.after([pouring(2, 1, 40)]) fails :unwashed(1)
+  expect emptied.after([:wash(1), pouring(2, 1, 40)]).vessels[1].liters() == 40
+  expect emptied.after([:wash(2)]) fails :needs_no_wash(2)
+}
+
+test "wine takes its stages in order" {
+  expect two_wines().after([pouring(0, 2, 80, stage: :aging)]) fails :wrong_stage
+  expect two_wines().after([:advance(0), pouring(0, 2, 80)]) fails :wrong_stage
+  expect two_wines().after([:advance(0), :remove(0, 5, :bottles)]) fails :wrong_stage
+  expect two_wines().after([:advance(0), :advance(0), :advance(0)]) fails :wrong_stage
+  expect two_wines().after([pouring(0, 2, 5), pouring(0, 2, 5, stage: :settling)]) fails :occupied(
+    2
+  )
+}
+
+test "different wines are kept apart" {
+  expect two_wines().after([pouring(0, 1, 5)]) fails :not_permitted(1)
+}
