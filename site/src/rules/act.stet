@@ -21,3 +21,5 @@ pub type Refusal =
   | needs_no_wash(VesselId)
   | wrong_stage
   | not_permitted(VesselId)
+  | same_wine
+  | blend_exists

@@ -2,7 +2,7 @@
 // for work done by hand and for every planned sequence alike.
 import ./act { Act, Pour, Refusal }
 import ./vessel { FillLevel, Kind, Liters, Lot, Vessel, VesselId }
-import ./wine { Account, Color, Fate, Stage, Wine, WineId }
+import ./wine { Account, Color, Fate, Recipe, Stage, Wine, WineId }
 
 pub type Cellar {
   pub readonly vessels: List<Vessel>,
@@ -39,6 +39,55 @@ pub fn Cellar.add_wine(edit self, name: Str, color: Color) -> WineId {
   @wines.size - 1
 }
 
+// Names a blend of two wines, and permits it.
+pub fn Cellar.add_blend(edit self, name: Str, color: Color, first: WineId, second: WineId) {
+  if first >= @wines.size or second >= @wines.size { fail Refusal.unknown }
+  if first == second { fail Refusal.same_wine }
+  for id in 0..@wines.size {
+    if @is_part_of(first, id) and @is_part_of(second, id) { fail Refusal.blend_exists }
+  }
+
+  @wines.push(Wine { name, color, recipe: Recipe { first, second, is_permitted: true } })
+}
+
+// Withdrawing a permission stops any more blending, and leaves alone what's been blended.
+pub fn Cellar.set_permitted(edit self, blend: WineId, is_permitted: Bool) {
+  recipe = @wines.get(blend)?.recipe else fail Refusal.unknown
+  @wines[blend].recipe = Recipe { ..recipe, is_permitted }
+}
+
+// The wine that two make together, or none if they mustn't meet.
+pub fn Cellar.mix(self, a: WineId, b: WineId) -> WineId? {
+  claim (result is not none) == (a == b or permits(@wines, a, b))
+
+  if a == b { return a }
+  for id in 0..@wines.size {
+    if @is_permitted(id) and @is_part_of(a, id) and @is_part_of(b, id) { return id }
+  }
+
+  none
+}
+
+pub fn Cellar.is_permitted(self, blend: WineId) -> Bool {
+  @wines[blend].recipe is some(recipe) and recipe.is_permitted
+}
+
+// A blend counts as a part of itself, so that either of its wines can top it up.
+pub fn Cellar.is_part_of(self, wine: WineId, blend: WineId) -> Bool {
+  if wine == blend { return true }
+  @wines[blend].recipe is some(recipe) and (wine == recipe.first or wine == recipe.second)
+}
+
+// One permitted recipe has to cover both wines, so two permissions never add up to a third.
+spec fn permits(wines: [Wine], a: Int, b: Int) -> Bool {
+  any blend in 0..wines.size {
+    wines[blend].recipe is some(recipe)
+      and recipe.is_permitted
+      and (a == recipe.first or a == recipe.second or a == blend)
+      and (b == recipe.first or b == recipe.second or b == blend)
+  }
+}
+
 // Puts newly pressed wine in a clean vessel. This is the only way that liters enter the cellar.
 pub fn Cellar.harvest(edit self, wine: WineId, to: VesselId, liters: Liters) {
   claim if succeeds { (old @vessels)[to].contents == :clean } else { identical(self, old self) }
@@ -63,6 +112,23 @@ pub fn Cellar.apply(edit self, act: Act) {
   claim every id, was in old @vessels {
     if was.liters() > 0 and @vessels[id].liters() == 0 { @vessels[id].contents == :unwashed }
   }
+
+  // Different wines meet only as a blend that the family permits.
+  claim if succeeds and act is :pour(pour) {
+    if (old @vessels)[pour.from].contents is :holds(a)
+        and (old @vessels)[pour.to].contents is :holds(b) {
+      a.wine == b.wine or permits(old @wines, a.wine, b.wine)
+    }
+  }
+
+  // Whatever the act, a vessel's wine never turns into anything but a permitted blend of it.
+  claim every id, was in old @vessels {
+    if was.contents is :holds(before) and @vessels[id].contents is :holds(after) {
+      after.wine == before.wine or permits(old @wines, before.wine, after.wine)
+    }
+  }
+
+  claim every id, was in old @wines { @wines[id].recipe == was.recipe }
 
   // The rules can't be met by stretching a vessel, or by rewriting a harvest.
   claim every id, was in old @vessels { @vessels[id].capacity == was.capacity }
@@ -92,8 +158,7 @@ pub fn Cellar.wine_after_pouring(self, wine: WineId, stage: Stage, to: VesselId)
     :retired => fail Refusal.unknown
     :holds(lot) => {
       if lot.stage != stage { fail Refusal.occupied(to) }
-      if lot.wine != wine { fail Refusal.not_permitted(to) }
-      wine
+      @mix(wine, lot.wine) else fail Refusal.not_permitted(to)
     }
   }
 }
@@ -110,6 +175,17 @@ fn Cellar.pour(edit self, pour: Pour) {
   if not can_pour_as(source.stage, stage) { fail Refusal.wrong_stage }
   wine = @wine_after_pouring(source.wine, stage, to)
   if liters > @vessels[to].room() { fail Refusal.overfills(to) }
+
+  // If this makes a blend, the liters that are poured and those that they meet both join it.
+  if source.wine != wine {
+    @wines[source.wine].account.blended_out += liters
+    @wines[wine].account.blended_in += liters
+  }
+
+  if @vessels[to].contents is :holds(met) and met.wine != wine {
+    @wines[met.wine].account.blended_out += met.liters
+    @wines[wine].account.blended_in += met.liters
+  }
 
   @vessels[to].contents = :holds(Lot { wine, stage, liters: @vessels[to].liters() + liters })
   @vessels[from].contents = source.without(liters)

@@ -48,3 +48,32 @@ test "wine takes its stages in order" {
 test "different wines are kept apart" {
   expect two_wines().after([pouring(0, 1, 5)]) fails :not_permitted(1)
 }
+
+test "a permitted blend takes over the liters of both wines" {
+  var cellar = two_wines()
+  cellar.add_blend("Rosé", :rose, 1, 0)
+  cellar = cellar.after([pouring(0, 1, 5), pouring(0, 1, 2)])
+  expect cellar.vessels[1].lot() == Lot { wine: 2, stage: :fermenting, liters: 47 }
+  expect cellar.wines.map(wine => wine.account.blended_out) == [7, 40, 0]
+  expect cellar.wines[2].account == Account { blended_in: 47 }
+
+  cellar.set_permitted(2, false)
+  expect cellar.after([pouring(0, 1, 1)]) fails :not_permitted(1)
+}
+
+test "two permissions don't add up to a third" {
+  var cellar = two_wines()
+  mtsvane = cellar.add_wine("Mtsvane", :straw)
+  cellar.add_blend("Rosé", :rose, 0, 1)
+  cellar.add_blend("White", :gold, 0, mtsvane)
+  expect cellar.mix(1, 0) == 3 and cellar.mix(0, mtsvane) == 4
+  expect cellar.mix(1, mtsvane) is none and cellar.mix(3, mtsvane) is none
+  expect cellar.mix(3, 4) is none
+}
+
+test "a pair of wines has one blend at most" {
+  var cellar = two_wines()
+  cellar.add_blend("Rosé", :rose, 0, 1)
+  expect cellar.add_blend("Again", :rose, 1, 0) fails :blend_exists
+  expect cellar.add_blend("Alone", :rose, 1, 1) fails :same_wine
+}

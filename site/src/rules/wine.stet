@@ -31,9 +31,23 @@ pub table Color | label: Str | paint: Literal {
 // What became of liters that are no longer in any vessel.
 pub type Fate = sediment | loss | bottles
 
-pub data Account { harvested: Int = 0, bottled: Int = 0, sediment: Int = 0, lost: Int = 0 }
+// Liters that are blended leave their wine's account, and enter the blend's.
+pub data Account {
+  harvested: Int = 0,
+  blended_in: Int = 0,
+  blended_out: Int = 0,
+  bottled: Int = 0,
+  sediment: Int = 0,
+  lost: Int = 0,
+}
 
 // The liters that should still be in vessels.
-pub fn Account.remaining(self) -> Int { @harvested - @bottled - @sediment - @lost }
+pub fn Account.remaining(self) -> Int {
+  @harvested + @blended_in - @blended_out - @bottled - @sediment - @lost
+}
 
-pub data Wine { name: Text, color: Color, account: Account = Account {} }
+// The two wines that a blend is made of, and whether the family permits it at present.
+pub data Recipe { first: WineId, second: WineId, is_permitted: Bool }
+
+// A blend is a wine of its own, which has a recipe.
+pub data Wine { name: Text, color: Color, account: Account = Account {}, recipe: Recipe? = none }
