@@ -1,0 +1,82 @@
+// A sequence of transfers and washes that has been rehearsed on a copy of the cellar. The search
+// may propose anything, but the page shows only a Plan, and only `rehearse` can make one.
+import ./act { Act }
+import ./cellar { Cellar }
+import ./vessel { FillLevel }
+import ./wine { WineId }
+
+// Work that's done in one go: a wash, or the pours that make up one transfer.
+pub data Step { acts: List<Act> }
+
+pub type Flaw = leaves_wine_low | leaves_wine_settling | discards_wine
+
+// `states[i]` is the cellar before `steps[i]`, and the last state is the cellar at the end.
+pub type Plan { pub readonly steps: List<Step>, pub readonly states: List<Cellar> }
+  claim @states.size == @steps.size + 1
+  // The cellar accepts every act, so none overfills a vessel, uses an unwashed one or mixes wines
+  // without permission.
+  claim every i, step in @steps {
+    @states[i].after(step.acts) succeeds and @states[i + 1] == @states[i].after(step.acts)
+  }
+  // The family can stop after any step: a vessel that's low then is one that the step didn't
+  // change.
+  claim every i in 0..@steps.size { is_safe_stop(@states[i], @states[i + 1], @states[0].level) }
+  // At the end, all the aging wine is at the chosen level.
+  claim every vessel in @states[@steps.size].vessels { not vessel.is_low(@states[0].level) }
+  // It never makes wine fit by bottling it or writing it off as a loss.
+  claim every step in @steps {
+    every act in step.acts {
+      if act is :remove(_, _, fate) { fate == :sediment }
+    }
+  }
+
+spec fn is_safe_stop(before: Cellar, after: Cellar, level: FillLevel) -> Bool {
+  every id, vessel in after.vessels {
+    if vessel.is_low(level) { before.vessels.get(id) == vessel }
+  }
+}
+
+// Tries `steps`, which are meant to bring all that's settling of `wines` to aging.
+pub fn rehearse(start: Cellar, steps: [Step], wines: [WineId]) -> Plan {
+  claim if succeeds { result.steps == steps and result.states[0] == start }
+  claim if succeeds {
+    every vessel in result.states[steps.size].vessels {
+      if vessel.contents is :holds(lot) and wines.has(lot.wine) { lot.stage != :settling }
+    }
+  }
+
+  if steps.any(step => step.discards_wine()) { fail Flaw.discards_wine }
+
+  var states: List<Cellar> = [start]
+  for i, step in steps {
+    invariant states.size == i + 1 and states[0] == start
+    invariant every done in 0..i { is_safe_stop(states[done], states[done + 1], start.level) }
+
+    next = states[i].after(step.acts)
+    if lowers_a_vessel(states[i], next, start.level) { fail Flaw.leaves_wine_low }
+    states.push(next)
+  }
+
+  end = states[steps.size]
+  if end.vessels.any(vessel => vessel.is_low(start.level)) { fail Flaw.leaves_wine_low }
+  if is_any_settling(end, wines) { fail Flaw.leaves_wine_settling }
+  Plan { steps, states }
+}
+
+fn Step.discards_wine(self) -> Bool { @acts.any(act => act is :remove(_, _, :loss | :bottles)) }
+
+fn lowers_a_vessel(before: Cellar, after: Cellar, level: FillLevel) -> Bool {
+  claim result == not is_safe_stop(before, after, level)
+
+  for id, vessel in after.vessels {
+    if vessel.is_low(level) and before.vessels.get(id) != vessel { return true }
+  }
+
+  false
+}
+
+fn is_any_settling(cellar: Cellar, wines: [WineId]) -> Bool {
+  cellar.vessels.any(
+    vessel => vessel.contents is :holds(lot) and lot.stage == :settling and wines.has(lot.wine)
+  )
+}
