@@ -1,0 +1,145 @@
+// Works out single transfers. Racking, topping up and moving to a smaller qvevri are all the same
+// job here: pool some wine, and share it among a set of vessels that it fills properly.
+import ../rules/act { Act, Pour }
+import ../rules/cellar { Cellar }
+import ../rules/plan { Step }
+import ../rules/vessel { VesselId }
+import ../rules/wine { Stage }
+import ./fit { Fit, fits }
+
+// These weigh one sequence against another. Scrubbing a qvevri is more work than rinsing a jar.
+pub const pour_effort = 10
+const qvevri_wash_effort = 12
+const jar_wash_effort = 5
+
+// A vessel of settling wine that's to be emptied, and the liters of sediment expected in it.
+pub data Racking { vessel: VesselId, sediment: Int }
+
+// The wine in `racked` has to move. The wine in `held` is aging already, and may stay or move.
+pub data Pool { racked: List<Racking>, held: List<VesselId>, stage: Stage }
+
+pub data Transfer { washes: List<VesselId>, acts: List<Act>, effort: Int }
+
+pub fn Transfer.steps(self) -> List<Step> {
+  @washes.map(id => Step { acts: [:wash(id)] }) + [Step { acts: @acts }]
+}
+
+// Up to `limit` ways to share out the pool, each of which moves some wine.
+pub fn transfers(cellar: Cellar, pool: Pool, limit: Size) -> List<Transfer> {
+  var qvevri = List<Fit>(), jars = List<Fit>()
+  for id, vessel in cellar.vessels {
+    if not vessel.is_free() and not pool.held.has(id) { continue }
+    edit offers = if vessel.kind == :jar { jars } else { qvevri }
+    offers.push(offer(cellar, id, pool.stage))
+  }
+
+  var found = fits(pool.liters(cellar), qvevri, jars)
+  found.truncate(limit)
+  found.map(fit => transfer_into(cellar, pool, fit.vessels)).filter(it => not it.acts.is_empty())
+}
+
+fn Racking.clear_liters(self, cellar: Cellar) -> Int {
+  cellar.vessels[@vessel].liters() - @sediment
+}
+
+fn Pool.liters(self, cellar: Cellar) -> Int {
+  @racked.sum(racking => racking.clear_liters(cellar))
+    + @held.sum(id => cellar.vessels[id].liters())
+}
+
+// Only aging wine has a level to reach.
+fn least_in(cellar: Cellar, id: VesselId, stage: Stage) -> Int {
+  if stage == :aging { cellar.vessels[id].least(cellar.level) } else { 1 }
+}
+
+fn wash_effort(cellar: Cellar, id: VesselId) -> Int {
+  if cellar.vessels[id].kind == :jar { jar_wash_effort } else { qvevri_wash_effort }
+}
+
+fn offer(cellar: Cellar, id: VesselId, stage: Stage) -> Fit {
+  vessel = cellar.vessels[id]
+  effort = match vessel.contents {
+    :clean => pour_effort
+    :unwashed => pour_effort + wash_effort(cellar, id)
+    else => if vessel.is_low(cellar.level) { 0 } else { -pour_effort }
+  }
+
+  Fit { vessels: [id], least: least_in(cellar, id, stage), most: vessel.capacity, effort }
+}
+
+// Liters that a vessel is to hold, to give or to get.
+data Share { vessel: VesselId, liters: Int }
+
+fn transfer_into(cellar: Cellar, pool: Pool, chosen: [VesselId]) -> Transfer {
+  var giving = pool.racked.map(it => Share { vessel: it.vessel, liters: it.clear_liters(cellar) })
+  var getting = List<Share>()
+  for id in pool.held {
+    if not chosen.has(id) {
+      giving.push(Share { vessel: id, liters: cellar.vessels[id].liters() })
+    }
+  }
+
+  for share in final_shares(cellar, pool, chosen) {
+    gain = share.liters - cellar.vessels[share.vessel].liters()
+    if gain > 0 { getting.push(Share { ..share, liters: gain }) }
+    if gain < 0 { giving.push(Share { ..share, liters: -gain }) }
+  }
+
+  var acts = pours(giving, getting, pool.stage)
+  washes = chosen.filter(id => cellar.vessels[id].contents == :unwashed)
+  effort = acts.size * pour_effort + washes.sum(id => wash_effort(cellar, id))
+  for racking in pool.racked {
+    if racking.sediment > 0 {
+      acts.push(:remove(racking.vessel, racking.sediment, :sediment))
+    }
+  }
+
+  Transfer { washes, acts, effort }
+}
+
+// What each chosen vessel ends with. One that's full enough already is opened only if it must be.
+fn final_shares(cellar: Cellar, pool: Pool, chosen: [VesselId]) -> List<Share> {
+  var opened = List<Share>(), sealed = List<Share>()
+  for id in chosen {
+    (liters, least) = (cellar.vessels[id].liters(), least_in(cellar, id, pool.stage))
+    edit shares = if liters < least { opened } else { sealed }
+    shares.push(Share { vessel: id, liters: max(liters, least) })
+  }
+
+  // What's over goes to the opened vessels in proportion to their room, so that each has a margin.
+  var spare = pool.liters(cellar) - (opened + sealed).sum(share => share.liters)
+  var room_left = opened.sum(share => cellar.vessels[share.vessel].capacity - share.liters)
+  for edit share in opened {
+    if spare <= 0 or room_left == 0 { break }
+    room = cellar.vessels[share.vessel].capacity - share.liters
+    extra = min(room, spare * room / room_left)
+    share.liters += extra
+    spare -= extra
+    room_left -= room
+  }
+
+  // The sealed ones take anything that's still over, or give what's lacking.
+  for edit share in sealed {
+    least = least_in(cellar, share.vessel, pool.stage)
+    liters = (share.liters + spare).clamp(least, cellar.vessels[share.vessel].capacity)
+    spare -= liters - share.liters
+    share.liters = liters
+  }
+
+  opened + sealed
+}
+
+// Always pairs the largest amounts that are left, which keeps the pours few.
+fn pours(take giving: List<Share>, take getting: List<Share>, stage: Stage) -> List<Act> {
+  var acts = List<Act>()
+  while getting.any(share => share.liters > 0) {
+    giving.sort_by(share => -share.liters)
+    getting.sort_by(share => -share.liters)
+    liters = min(giving[0].liters, getting[0].liters)
+    acts.push(:pour(Pour { from: giving[0].vessel, to: getting[0].vessel, liters, stage }))
+    giving[0].liters -= liters
+    getting[0].liters -= liters
+  }
+
+  acts
+}
