@@ -27,6 +27,21 @@ pub type Cellar {
 
 pub fn Cellar.new() -> Cellar { Cellar { vessels: [], wines: [], level: 95 } }
 
+pub fn Cellar.vessels_where(self, is_wanted: fn(Vessel) -> Bool) -> List<VesselId> {
+  var found = List<VesselId>()
+  for id, vessel in @vessels {
+    if is_wanted(vessel) { found.push(id) }
+  }
+
+  found
+}
+
+pub fn Cellar.vessels_with(self, wines: [WineId], stage: Stage) -> List<VesselId> {
+  @vessels_where(it => it.contents is :holds(lot) and lot.stage == stage and wines.has(lot.wine))
+}
+
+pub fn Cellar.low_vessels(self) -> List<VesselId> { @vessels_where(it => it.is_low(@level)) }
+
 pub fn Cellar.set_level(edit self, level: FillLevel) { @level = level }
 
 pub fn Cellar.add_vessel(edit self, name: Str, kind: Kind, capacity: Liters) -> ignorable VesselId {

@@ -1,0 +1,99 @@
+// A sequence that's partly worked out, and the wine that it could move next.
+import ../rules/cellar { Cellar }
+import ../rules/plan { Step }
+import ../rules/vessel { Contents, VesselId }
+import ../rules/wine { WineId }
+import ./transfer { Pool, Racking, Transfer }
+
+// A detour is a transfer that only makes room for another.
+const max_detours = 2
+
+// Until the family says otherwise, a twentieth of a settling wine is taken to be sediment.
+pub fn usual_sediment(liters: Int) -> Int { liters / 20 }
+
+// The settling wines to bring to aging, and the sediment that the family expects in each vessel.
+pub data Goal { wines: List<WineId>, sediment: Map<VesselId, Int> = Map() }
+
+// `waiting` is the settling wine that has yet to reach aging.
+pub data Route {
+  cellar: Cellar,
+  waiting: List<Racking>,
+  steps: List<Step> = [],
+  effort: Int = 0,
+  detours: Int = 0,
+}
+
+pub fn Route.new(cellar: Cellar, goal: Goal) -> Route {
+  waiting = cellar.vessels_with(goal.wines, :settling).map(id => Racking {
+    vessel: id,
+    sediment: goal.sediment.get(id) else usual_sediment(cellar.vessels[id].liters()),
+  })
+
+  Route { cellar, waiting }
+}
+
+// The vessels that still need something done.
+pub fn Route.problems(self) -> List<VesselId> {
+  @waiting.map(racking => racking.vessel) + @cellar.low_vessels()
+}
+
+pub fn Route.rank(self) -> (Int, Int) { (@problems().size, @effort) }
+
+pub fn Route.contents(self) -> List<Contents> { @cellar.vessels.map(vessel => vessel.contents) }
+
+pub fn Route.problems_solved_by(self, pool: Pool) -> Int {
+  if pool.stage != :aging { return 0 }
+  pool.racked.size + pool.held.count(id => @cellar.vessels[id].is_low(@cellar.level))
+}
+
+pub fn Route.pools(self, may_blend: Bool) -> List<Pool> {
+  var pools = List<Pool>()
+  for id, wine in @cellar.wines {
+    pools.append(@pools_of([id]))
+    if may_blend and wine.recipe is some(recipe) and recipe.is_permitted {
+      pools.append(@pools_of([id, recipe.first, recipe.second]))
+    }
+  }
+
+  // Settling wine can also wait somewhere else, which frees its vessel.
+  for racking in @waiting {
+    pools.push(Pool { racked: [racking], held: [], stage: :settling })
+  }
+
+  pools.retain(pool => @detours < max_detours or @problems_solved_by(pool) > 0)
+  pools
+}
+
+fn Route.pools_of(self, wines: [WineId]) -> List<Pool> {
+  held = @cellar.vessels_with(wines, :aging)
+  settling = @cellar.vessels_with(wines, :settling)
+  var groups = groups_of(@waiting.filter(racking => settling.has(racking.vessel)))
+  if not held.is_empty() { groups.push([]) }
+  groups.map(racked => Pool { racked, held, stage: :aging })
+}
+
+// A wine's vessels are racked one at a time, or all together.
+fn groups_of(rackings: [Racking]) -> List<List<Racking>> {
+  var groups = List<List<Racking>>()
+  for racking in rackings { groups.push([racking]) }
+  if rackings.size > 1 { groups.push(rackings) }
+  groups
+}
+
+pub fn Route.then(self, pool: Pool, transfer: Transfer) -> Route {
+  steps = transfer.steps()
+  cellar = @cellar.after(steps.flat_map(step => step.acts)) catch _ {
+    panic("a transfer broke a rule")
+  }
+
+  // Wine that was only set aside is still waiting, though it has left its sediment behind.
+  var waiting = @waiting.filter(racking => not pool.racked.has(racking))
+  for id, vessel in cellar.vessels {
+    if vessel.is_at(:settling) and @cellar.vessels[id].is_free() {
+      waiting.push(Racking { vessel: id, sediment: 0 })
+    }
+  }
+
+  detours = if @problems_solved_by(pool) == 0 { @detours + 1 } else { @detours }
+  Route { cellar, waiting, steps: @steps + steps, effort: @effort + transfer.effort, detours }
+}

@@ -1,0 +1,136 @@
+import random
+import ../rules/helpers { aging, cellar_of, fermenting, settling, to_age }
+import ../rules/vessel { Liters }
+
+const all_wines = Goal { wines: [0, 1, 2] }
+
+fn plan_for(cellar: Cellar, goal: Goal = all_wines) -> Plan {
+  :found(plan) = search(cellar, goal) else panic("no sequence was found")
+  plan
+}
+
+fn final_liters(plan: Plan) -> List<Int> {
+  plan.states[plan.steps.size].vessels.map(it => it.liters())
+}
+
+test "a cellar that's in order needs no steps" {
+  expect plan_for(cellar_of([])).steps.is_empty()
+  expect plan_for(cellar_of([(100, aging(0, 95)), (96, :clean)])).steps.is_empty()
+}
+
+test "one wine moves out so that another can move in" {
+  plan = plan_for(cellar_of([(900, settling(2, 780)), (750, settling(1, 500)), (480, :unwashed)]))
+  expect plan.steps.map(step => step.acts) == [
+    [:wash(2)],
+    [to_age(1, 2, 475), :remove(1, 25, :sediment)],
+    [:wash(1)],
+    [to_age(0, 1, 741), :remove(0, 39, :sediment)],
+  ]
+}
+
+test "a wine that fits only its own qvevri waits elsewhere while that's washed" {
+  plan = plan_for(cellar_of([(300, settling(0, 300)), (900, :clean)]))
+  expect plan.steps.size == 3 and final_liters(plan) == [285, 0]
+}
+
+test "aging wine gives up its qvevri when another wine needs it" {
+  cellar = cellar_of([(400, settling(0, 315)), (300, aging(1, 286)), (290, :clean)])
+  expect final_liters(plan_for(cellar)) == [0, 300, 286]
+}
+
+test "two vessels of one wine fill a qvevri together" {
+  cellar = cellar_of([(400, settling(0, 300)), (350, settling(0, 300)), (600, :clean)])
+  expect final_liters(plan_for(cellar)) == [0, 0, 570]
+}
+
+test "a clean qvevri is chosen over one that needs a wash" {
+  cellar = cellar_of([(400, settling(0, 300)), (290, :unwashed), (295, :clean)])
+  expect final_liters(plan_for(cellar)) == [0, 0, 285]
+}
+
+test "the family's estimate of the sediment is used, and a wine that's left out stays put" {
+  cellar =
+    cellar_of([(400, settling(0, 300)), (290, :clean), (250, :clean), (350, settling(1, 300))])
+  goal = Goal { wines: [0], sediment: Map.of([0], id => (id, 55)) }
+  expect final_liters(plan_for(cellar, goal)) == [0, 0, 245, 300]
+}
+
+test "wines are blended only with permission, and only if they have to be" {
+  var cellar = cellar_of([(400, settling(0, 300)), (350, settling(1, 300)), (600, :clean)])
+  expect search(cellar, all_wines) == :stuck([0, 1])
+
+  cellar.add_blend("Both", :gold, 0, 1)
+  expect plan_for(cellar).states[1].vessels[2].contents == aging(3, 570)
+
+  for capacity in [290, 295] { cellar.add_vessel("New", :qvevri, capacity) }
+  expect final_liters(plan_for(cellar)) == [0, 0, 0, 285, 285]
+}
+
+test "a search that fails names the vessel that it couldn't put right" {
+  cellar = cellar_of([(400, settling(0, 300)), (290, :clean), (100, aging(1, 50))])
+  expect search(cellar, all_wines) == :stuck([2])
+}
+
+fn random_cellar(seed: u32, qvevri: Int, jars: Int) -> Cellar {
+  var rng = random.new(seed), vessels = List<(Liters, Contents)>()
+  for id in 0..qvevri + jars {
+    capacity = if id < qvevri { 100 + rng.below(150) } else { 5 + rng.below(30) }
+    liters = capacity - rng.below(capacity / 5)
+    contents: Contents = match rng.below(if id < qvevri { 9 } else { 5 }) {
+      0 | 1 => :clean
+      2 | 3 => :unwashed
+      4 => aging(rng.below(3), liters)
+      5 => fermenting(rng.below(3), liters)
+      else => settling(rng.below(3), liters)
+    }
+
+    vessels.push((capacity, contents))
+  }
+
+  var cellar = cellar_of(vessels)
+  cellar.set_level(88 + rng.below(13))
+  if rng.below(2) == 0 { cellar.add_blend("Both", :gold, 0, 1) }
+  cellar
+}
+
+// Tries every way to give the free vessels to the three wines, with no vessel used twice.
+fn has_direct_answer(cellar: Cellar) -> Bool {
+  free = cellar.vessels.filter(vessel => vessel.is_free())
+  for choice in 0..4.pow(free.size) {
+    fits = [0, 1, 2].all(wine => {
+      own = cellar.vessels.filter(vessel => vessel.liters_of(wine) > 0)
+      var homes = own.filter(vessel => vessel.is_at(:aging))
+      for i, vessel in free {
+        if choice / 4.pow(i) % 4 == wine { homes.push(vessel) }
+      }
+
+      racked = own.filter(it => it.is_at(:settling)).sum(it => it.liters() - it.liters() / 20)
+      liters = racked + homes.sum(it => it.liters())
+      homes.sum(it => it.least(cellar.level)) <= liters <= homes.sum(it => it.capacity)
+    })
+
+    if fits { return true }
+  }
+
+  false
+}
+
+test "the search solves whatever brute force does, and discards only the sediment" (seed: u32) {
+  set_time_limit(120s)
+  cellar = random_cellar(seed, 5, 2)
+  :found(plan) = search(cellar, all_wines) else {
+    expect not has_direct_answer(cellar)
+    return
+  }
+
+  sediment = cellar.vessels.filter(it => it.is_at(:settling)).sum(it => it.liters() / 20)
+  expect final_liters(plan).sum() == cellar.vessels.sum(it => it.liters()) - sediment
+  for id, vessel in cellar.vessels {
+    if vessel.is_at(:fermenting) { expect plan.states.all(state => state.vessels[id] == vessel) }
+  }
+}
+
+test "a cellar of 24 qvevri and 10 jars is solved" {
+  set_time_limit(120s)
+  expect search(random_cellar(1, 24, 10), all_wines) is :found(_)
+}
