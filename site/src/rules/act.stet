@@ -11,6 +11,14 @@ pub type Act =
   | advance(vessel: VesselId)  // The wine goes on to its next stage where it is.
   | wash(vessel: VesselId)
 
+// The vessel where the act begins.
+pub fn Act.vessel(self) -> VesselId {
+  match self {
+    :pour(pour) => pour.from
+    :remove(id, _, _) | :advance(id) | :wash(id) => id
+  }
+}
+
 pub type Refusal =
   | unknown
   | same_vessel

@@ -1,5 +1,6 @@
 // The cellar and its rules. No other file can change a Cellar, so whatever is claimed here holds
 // for work done by hand and for every planned sequence alike.
+import json { Json }
 import ./act { Act, Pour, Refusal }
 import ./vessel { FillLevel, Kind, Liters, Lot, Vessel, VesselId }
 import ./wine { Account, Color, Fate, Recipe, Stage, Wine, WineId }
@@ -15,8 +16,9 @@ pub type Cellar {
   claim every vessel in @vessels {
     if vessel.contents is :holds(lot) { lot.wine < @wines.size }
   }
+  // allow(slow-guard): A family has dozens of wines and vessels at most.
   claim every id in 0..@wines.size {
-    @wines[id].account.remaining() == @vessels.sum(vessel => vessel.liters_of(id))
+    remaining(@wines[id].account) == @vessels.sum(vessel => vessel.liters_of(id))
   }
   // Every harvested liter is wine, in a vessel or in bottles, or sediment, or a recorded loss.
   claim @wines.sum(wine => wine.account.harvested)
@@ -24,6 +26,23 @@ pub type Cellar {
       + @wines.sum(wine => wine.account.bottled)
       + @wines.sum(wine => wine.account.sediment)
       + @wines.sum(wine => wine.account.lost)
+  // A blend is made of wines that exist.
+  claim every wine in @wines {
+    if wine.recipe is some(recipe) { recipe.first < @wines.size and recipe.second < @wines.size }
+  }
+
+// The liters that an account says are still in vessels.
+spec fn remaining(account: Account) -> Int {
+  account.harvested
+    + account.blended_in
+    - account.blended_out
+    - account.bottled
+    - account.sediment
+    - account.lost
+}
+
+// A saved cellar that breaks one of those claims isn't loaded.
+pub Cellar is Json
 
 pub fn Cellar.new() -> Cellar { Cellar { vessels: [], wines: [], level: 95 } }
 
@@ -41,6 +60,10 @@ pub fn Cellar.vessels_with(self, wines: [WineId], stage: Stage) -> List<VesselId
 }
 
 pub fn Cellar.low_vessels(self) -> List<VesselId> { @vessels_where(it => it.is_low(@level)) }
+
+pub fn Cellar.wine_name_in(self, id: VesselId) -> Text {
+  if @vessels[id].contents is :holds(lot) { @wines[lot.wine].name } else { "" }
+}
 
 pub fn Cellar.set_level(edit self, level: FillLevel) { @level = level }
 

@@ -1,4 +1,5 @@
 // Short ways for tests to set up a cellar.
+import time { Date }
 import ./act { Act, Pour }
 import ./cellar { Cellar }
 import ./vessel { Contents, Liters, Lot, VesselId }
@@ -38,3 +39,5 @@ pub fn cellar_of(vessels: [(Liters, Contents)]) -> Cellar {
 
   cellar
 }
+
+pub fn day() -> Date { Date.parse("2026-11-20") else panic("that is a date") }

@@ -31,19 +31,16 @@ pub table Color | label: Str | paint: Literal {
 // What became of liters that are no longer in any vessel.
 pub type Fate = sediment | loss | bottles
 
+pub type Tally = Int where it >= 0
+
 // Liters that are blended leave their wine's account, and enter the blend's.
 pub data Account {
-  harvested: Int = 0,
-  blended_in: Int = 0,
-  blended_out: Int = 0,
-  bottled: Int = 0,
-  sediment: Int = 0,
-  lost: Int = 0,
-}
-
-// The liters that should still be in vessels.
-pub fn Account.remaining(self) -> Int {
-  @harvested + @blended_in - @blended_out - @bottled - @sediment - @lost
+  harvested: Tally = 0,
+  blended_in: Tally = 0,
+  blended_out: Tally = 0,
+  bottled: Tally = 0,
+  sediment: Tally = 0,
+  lost: Tally = 0,
 }
 
 // The two wines that a blend is made of, and whether the family permits it at present.

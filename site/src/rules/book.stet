@@ -1,0 +1,89 @@
+// The cellar book is all that the page saves: the cellar, and a journal of the work done in it.
+import json { Json }
+import time { Date }
+import ./act { Act }
+import ./cellar { Cellar }
+import ./vessel { Liters, VesselId }
+import ./wine { Color, Fate }
+
+pub table Work | label: Str {
+  harvest      | "Harvest"
+  transfer     | "Transfer"
+  stage        | "New stage"
+  sediment     | "Sediment"
+  loss         | "Loss"
+  bottling     | "Bottling"
+  wash         | "Wash"
+}
+
+// Like a line in ink, an entry keeps the names that things had on the day.
+pub data Entry { day: Date, work: Work, wine: Text, detail: Text, liters: Int? }
+
+pub data Portion { vessel: VesselId, liters: Liters }
+
+pub data Book { cellar: Cellar, journal: List<Entry> = [] }
+pub Book is Json { is_saved = true }
+
+pub fn Book.new() -> Book { Book { cellar: Cellar() } }
+
+// Starts a new wine fermenting.
+pub fn Book.harvest(edit self, name: Str, color: Color, portions: [Portion], day: Date) {
+  claim if fails { identical(self, old self) }
+
+  var cellar = @cellar
+  wine = cellar.add_wine(name, color)
+  for portion in portions { cellar.harvest(wine, portion.vessel, portion.liters) }
+
+  @cellar = cellar
+  for portion in portions {
+    detail = "Into {@cellar.vessels[portion.vessel].name}"
+    @journal.push(Entry { day, work: :harvest, wine: name, detail, liters: portion.liters })
+  }
+}
+
+// Does all the acts and writes each one down, or does none. `reason` explains any loss.
+pub fn Book.record(edit self, acts: [Act], day: Date, reason: Str = "") {
+  claim if fails {
+    identical(self, old self)
+  } else {
+    @journal.size == old @journal.size + acts.size
+  }
+
+  var cellar = @cellar, entries = List<Entry>()
+  for act in acts {
+    next = cellar.after([act])
+    entries.push(entry_for(act, cellar, next, day, reason))
+    cellar = next
+  }
+
+  @cellar = cellar
+  @journal.append(entries)
+}
+
+fn entry_for(act: Act, before: Cellar, after: Cellar, day: Date, reason: Str) -> Entry {
+  vessel = before.vessels[act.vessel()]
+  wine = before.wine_name_in(act.vessel())
+  match act {
+    :pour(pour) => {
+      var detail = "{vessel.name} → {before.vessels[pour.to].name}, {pour.stage.name}"
+      if after.wine_name_in(pour.to) != wine { detail += " as {after.wine_name_in(pour.to)}" }
+      Entry { day, work: :transfer, wine, detail, liters: pour.liters }
+    }
+    :remove(_, liters, fate) => {
+      why = if fate == :loss and not reason.is_empty() { ": {reason}" } else { "" }
+      Entry { day, work: work_for(fate), wine, detail: "From {vessel.name}{why}", liters }
+    }
+    :advance(id) => {
+      lot = after.vessels[id].lot() else panic("wine that stays in place is still there")
+      detail = "Stays in {vessel.name}, {lot.stage.name}"
+      Entry { day, work: :stage, wine, detail, liters: lot.liters }
+    }
+    :wash(_) => Entry { day, work: :wash, wine, detail: vessel.name, liters: none }
+  }
+}
+
+table work_for(fate: Fate) -> Work {
+  :sediment => :sediment
+  :loss     => :loss
+  :bottles  => :bottling
+}
