@@ -59,6 +59,10 @@ pub fn Cellar.vessels_with(self, wines: [WineId], stage: Stage) -> List<VesselId
   @vessels_where(it => it.contents is :holds(lot) and lot.stage == stage and wines.has(lot.wine))
 }
 
+pub fn Cellar.vessels_of(self, kind: Kind) -> List<VesselId> {
+  @vessels_where(it => it.kind == kind and it.contents != :retired)
+}
+
 pub fn Cellar.low_vessels(self) -> List<VesselId> { @vessels_where(it => it.is_low(@level)) }
 
 pub fn Cellar.wine_name_in(self, id: VesselId) -> Text {

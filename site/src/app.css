@@ -1,0 +1,6 @@
+.page { max-width: 96rem; margin-inline: auto; padding: 1rem clamp(0.75rem, 2vw, 1.75rem) 3rem }
+
+.masthead { display: flex; flex-wrap: wrap; align-items: center; gap: 0.5rem 2.5rem; margin-bottom: 1rem }
+.masthead h1 { font-size: 1.9rem; line-height: 1.1; color: var(--primary-text) }
+.masthead h1 span { font-size: 1.05rem; font-weight: 400; color: var(--muted-foreground) }
+.masthead p { margin: 0; font-size: 0.8rem }

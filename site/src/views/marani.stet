@@ -1,0 +1,59 @@
+// The cellar in cross-section: jars stand on the floor, and qvevri are buried beneath it.
+import ../rules/cellar { Cellar }
+import ../rules/vessel { Kind, Vessel, VesselId }
+import ../words { in_liters }
+import ./vessel_art { VesselArt }
+
+pub view Marani(cellar: Cellar) {
+  <section class="marani" aria-label="The cellar">
+    <div class="room">
+      <div class="caption"><h2>"The cellar today"</h2></div>
+      <div class="jars">
+        for id in cellar.vessels_of(:jar) { <VesselButton cellar={cellar} id={id}/> }
+      </div>
+    </div>
+    <div class="earth">
+      for id in cellar.vessels_of(:qvevri) { <VesselButton cellar={cellar} id={id}/> }
+      if cellar.vessels_of(:qvevri).is_empty() {
+        <p class="bare">"No qvevri are buried here yet. Add a vessel to begin."</p>
+      }
+    </div>
+  </section>
+}
+
+// In pixels. A drawing's area follows its capacity, but the smallest stay large enough to read.
+fn drawn_width(cellar: Cellar, vessel: Vessel) -> F64 {
+  largest = cellar.vessels_of(vessel.kind).map(id => cellar.vessels[id].capacity).max()
+  scale = (F64(vessel.capacity) / F64(largest else vessel.capacity)).sqrt()
+  max(scale, 0.35) * (if vessel.kind == :jar { 42.0 } else { 128.0 })
+}
+
+view VesselButton(cellar: Cellar, id: VesselId) {
+  vessel = cellar.vessels.get(id) else return
+
+  <button class="plain vessel" aria-label="Open {vessel.name}" aria-describedby="vessel-{id}">
+    <VesselArt cellar={cellar} vessel={vessel} width={drawn_width(cellar, vessel)}/>
+    <span class="label" id="vessel-{id}">
+      <strong>{vessel.name}</strong>
+      if vessel.lot() is some(lot) {
+        <span>{cellar.wines[lot.wine].name}</span>
+        <span class="amount">"{lot.liters.with_commas()} / {in_liters(vessel.capacity)}"</span>
+        if vessel.is_low(cellar.level) {
+          <span class="state low">"Low · {vessel.percent()}%"</span>
+        } else if lot.stage == :aging {
+          <span class="state full">"Aging · {vessel.percent()}%"</span>
+        } else {
+          <span class="state">{lot.stage.label}</span>
+        }
+      } else {
+        <span class="amount">"Empty"</span>
+        <span class="amount">{in_liters(vessel.capacity)}</span>
+        if vessel.contents == :unwashed {
+          <span class="state unwashed">"Unwashed"</span>
+        } else {
+          <span class="state">"Clean"</span>
+        }
+      }
+    </span>
+  </button>
+}
