@@ -21,3 +21,7 @@ h2 { font-size: 1.35rem }
   border-radius: 0.9rem;
   background: var(--card);
 }
+
+/* A row of fields, which wraps on a phone. */
+.fields { display: flex; flex-wrap: wrap; align-items: end; gap: 0.75rem }
+.fields > label { flex: 1 1 7rem; min-width: 0 }

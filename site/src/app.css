@@ -4,3 +4,4 @@
 .masthead h1 { font-size: 1.9rem; line-height: 1.1; color: var(--primary-text) }
 .masthead h1 span { font-size: 1.05rem; font-weight: 400; color: var(--muted-foreground) }
 .masthead p { margin: 0; font-size: 0.8rem }
+.tools { display: flex; margin-inline-start: auto }

@@ -1,5 +1,8 @@
+import icons { Icon }
+import ./dialogs
 import ./store
 import ./views/marani { Marani }
+import ./views/open_dialog { OpenDialog }
 import ./views/vessel_art { VesselShapes }
 
 view Page() {
@@ -9,10 +12,34 @@ view Page() {
         <h1>"Marani " <span lang="ka">"მარანი"</span></h1>
         <p>"The family’s qvevri cellar board"</p>
       </hgroup>
+      <div class="tools">
+        <button
+          class="ghost"
+          aria-label="Undo"
+          disabled={not store.can_undo}
+          on.click={store.undo_change()}
+        >
+          <Icon name={icons.undo_2}/><span class="wide-only">"Undo"</span>
+        </button>
+        <button
+          class="ghost"
+          aria-label="Redo"
+          disabled={not store.can_redo}
+          on.click={store.redo_change()}
+        >
+          <Icon name={icons.redo_2}/><span class="wide-only">"Redo"</span>
+        </button>
+      </div>
     </header>
     <main>
-      <Marani cellar={store.cellar}/>
+      <Marani cellar={store.cellar}>
+        <h2>"The cellar today"</h2>
+        <button class="small" on.click={dialogs.open(:new_vessel)}>
+          <Icon name={icons.plus}/>"Add a vessel"
+        </button>
+      </Marani>
     </main>
+    <OpenDialog/>
     <VesselShapes/>
   </div>
 }

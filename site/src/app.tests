@@ -1,5 +1,5 @@
 import test_tabs { css, open_tab }
-import ./helpers { vessel }
+import ./helpers { lose, vessel, wash }
 
 with test_tabs
 
@@ -21,4 +21,27 @@ test "wine is drawn at its height, and the dashed line at the fill level" {
     == true
   expect tab.attribute(css("[aria-label='Open Nino'] .wine"), "style")?.contains("(130") == true
   expect tab.attribute(css("[aria-label='Open Mzia'] .mark"), "y1") == "17.9"
+}
+
+test "work is saved, and can be undone and redone" {
+  tab = open_tab("/")
+  expect tab.is_disabled("Undo")
+  wash(tab, "Nino")
+  tab.click("Undo")
+  expect vessel(tab, "Nino") == "Empty, 480 L, Unwashed"
+  tab.click("Redo")
+  tab.reload()
+  expect vessel(tab, "Nino") == "Empty, 480 L, Clean"
+}
+
+test "another tab's work closes a form here, and can't be erased by Undo" {
+  here = open_tab("/")
+  there = open_tab("/")
+  wash(here, "Nino")
+  here.click("Open Mzia")
+  expect here.is_visible("Liters lost")
+  lose(there, "Mzia", 5)
+  expect not here.is_visible("Liters lost") and here.is_disabled("Undo")
+  expect vessel(here, "Mzia") == "Khikhvi, 250 / 260 L, Aging · 96%"
+  expect vessel(there, "Nino") == "Empty, 480 L, Clean"
 }

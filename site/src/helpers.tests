@@ -5,3 +5,18 @@ import test_tabs { BrowserTab, css }
 pub fn vessel(tab: BrowserTab, name: Str) -> Text {
   tab.texts(css("[aria-label='Open {name}'] .label span")).join(", ")
 }
+
+pub fn problems(tab: BrowserTab) -> List<Text> { tab.texts(css(".alert.danger")) }
+
+pub fn wash(tab: BrowserTab, name: Str) {
+  tab.click("Open {name}")
+  tab.click("Mark as washed")
+  tab.click("Close")
+}
+
+pub fn lose(tab: BrowserTab, name: Str, liters: Int) {
+  tab.click("Open {name}")
+  tab.type("Liters lost", "{liters}")
+  tab.type("Reason", "a supra")
+  tab.click("Record the loss")
+}

@@ -24,6 +24,7 @@ pub type Refusal =
   | same_vessel
   | too_little(VesselId)
   | overfills(VesselId)
+  | smaller_than_contents(VesselId)
   | unwashed(VesselId)
   | occupied(VesselId)
   | needs_no_wash(VesselId)

@@ -76,6 +76,18 @@ pub fn Cellar.add_vessel(edit self, name: Str, kind: Kind, capacity: Liters) -> 
   @vessels.size - 1
 }
 
+pub fn Cellar.correct_vessel(edit self, id: VesselId, name: Str, kind: Kind, capacity: Liters) {
+  if id >= @vessels.size { fail Refusal.unknown }
+  if capacity < @vessels[id].liters() { fail Refusal.smaller_than_contents(id) }
+  @vessels[id] = Vessel { name, kind, capacity, contents: @vessels[id].contents }
+}
+
+pub fn Cellar.retire(edit self, id: VesselId) {
+  if id >= @vessels.size { fail Refusal.unknown }
+  if not @vessels[id].is_free() { fail Refusal.occupied(id) }
+  @vessels[id].contents = :retired
+}
+
 pub fn Cellar.add_wine(edit self, name: Str, color: Color) -> WineId {
   @wines.push(Wine { name, color })
   @wines.size - 1

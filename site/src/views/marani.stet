@@ -1,13 +1,15 @@
 // The cellar in cross-section: jars stand on the floor, and qvevri are buried beneath it.
+import ../dialogs
 import ../rules/cellar { Cellar }
 import ../rules/vessel { Kind, Vessel, VesselId }
 import ../words { in_liters }
 import ./vessel_art { VesselArt }
 
-pub view Marani(cellar: Cellar) {
+// The children are its caption.
+pub view Marani(cellar: Cellar, children: view()) {
   <section class="marani" aria-label="The cellar">
     <div class="room">
-      <div class="caption"><h2>"The cellar today"</h2></div>
+      <div class="caption">children()</div>
       <div class="jars">
         for id in cellar.vessels_of(:jar) { <VesselButton cellar={cellar} id={id}/> }
       </div>
@@ -31,7 +33,12 @@ fn drawn_width(cellar: Cellar, vessel: Vessel) -> F64 {
 view VesselButton(cellar: Cellar, id: VesselId) {
   vessel = cellar.vessels.get(id) else return
 
-  <button class="plain vessel" aria-label="Open {vessel.name}" aria-describedby="vessel-{id}">
+  <button
+    class="plain vessel"
+    aria-label="Open {vessel.name}"
+    aria-describedby="vessel-{id}"
+    on.click={dialogs.open(:vessel(id))}
+  >
     <VesselArt cellar={cellar} vessel={vessel} width={drawn_width(cellar, vessel)}/>
     <span class="label" id="vessel-{id}">
       <strong>{vessel.name}</strong>

@@ -1,0 +1,116 @@
+// One vessel up close, with the jobs that involve no other: a wash, a loss, or a correction.
+import icons { Icon }
+import ../dialogs
+import ../rules/vessel { Kind, Liters, Vessel, VesselId }
+import ../store
+import ../words { explain, in_liters, is_same_name }
+import ./parts { Modal, Problem }
+import ./vessel_art { VesselArt }
+
+pub view VesselDialog(id: VesselId) {
+  vessel = store.cellar.vessels.get(id) else return
+
+  <Modal title={vessel.name}>
+    <div class="portrait">
+      <VesselArt cellar={store.cellar} vessel={vessel} width="84"/>
+      <div class="stack">
+        <p class="condition">{words.condition(store.cellar, id)}</p>
+        if vessel.contents == :unwashed {
+          <button class="primary" on.click={store.record([:wash(id)])}>
+            <Icon name={icons.droplets}/>"Mark as washed"
+          </button>
+        }
+      </div>
+    </div>
+    if vessel.liters() > 0 { <LossForm id={id}/> }
+    <details>
+      <summary>"Edit this vessel"</summary>
+      <VesselForm id={id} first={vessel}/>
+    </details>
+  </Modal>
+}
+
+pub view NewVesselDialog() {
+  <Modal title="Add a vessel"><VesselForm id={none} first={none}/></Modal>
+}
+
+view LossForm(id: VesselId) {
+  var liters: Liters? = none
+  var reason = ""
+  var problem = ""
+
+  fn save() {
+    lost = @liters else return
+    store.record([:remove(id, lost, :loss)], reason: @reason.trim()) catch refusal {
+      @problem = explain(refusal, store.cellar)
+      return
+    }
+
+    dialogs.close()
+  }
+
+  <form on.submit={save()} on.input={@problem = ""}>
+    <div class="fields">
+      <label>"Liters lost" <input inputmode="numeric" required value={edit @liters}/></label>
+      <label>
+        "Reason" <input maxlength="60" placeholder="Evaporated, tasted…" value={edit @reason}/>
+      </label>
+      <button>"Record the loss"</button>
+    </div>
+    <Problem text={@problem}/>
+  </form>
+}
+
+view VesselForm(id: VesselId?, first: Vessel?) {
+  var name: Text = first?.name else ""
+  var kind = first?.kind else Kind.qvevri
+  var capacity: Liters? = first?.capacity
+  var problem = ""
+
+  fn save() {
+    liters = @capacity else return
+    namesakes =
+      store.cellar.vessels_where(it => it.contents != :retired and is_same_name(it.name, @name))
+    if @name.is_blank() or namesakes.any(other => other != id) {
+      @problem = "Give the vessel a name of its own."
+      return
+    }
+
+    store.save_vessel(id, @name.trim(), @kind, liters) catch refusal {
+      @problem = explain(refusal, store.cellar)
+      return
+    }
+
+    dialogs.close()
+  }
+
+  fn retire(vessel: VesselId) {
+    store.change(book => book.cellar.retire(vessel))
+    dialogs.close()
+  }
+
+  <form on.submit={save()} on.input={@problem = ""}>
+    <div class="fields">
+      <label>
+        "Name" <input required maxlength="24" autofocus={id is none} value={edit @name}/>
+      </label>
+      <label>
+        "Kind"
+        <select value={edit @kind}>
+          <option value="qvevri">"Qvevri"</option>
+          <option value="jar">"Spare jar"</option>
+        </select>
+      </label>
+      <label>
+        "Capacity in liters" <input inputmode="numeric" required value={edit @capacity}/>
+      </label>
+    </div>
+    <Problem text={@problem}/>
+    <footer>
+      if id is some(vessel) and first is some(shown) and shown.is_free() {
+        <button type="button" class="ghost" on.click={retire(vessel)}>"Retire this vessel"</button>
+      }
+      <button class="primary">"Save the vessel"</button>
+    </footer>
+  </form>
+}
