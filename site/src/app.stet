@@ -1,6 +1,7 @@
 import icons { Icon }
 import ./dialogs
 import ./store
+import ./views/board { Board }
 import ./views/marani { Marani }
 import ./views/open_dialog { OpenDialog }
 import ./views/vessel_art { VesselShapes }
@@ -31,13 +32,14 @@ view Page() {
         </button>
       </div>
     </header>
-    <main>
+    <main class="stack">
       <Marani cellar={store.cellar}>
         <h2>"The cellar today"</h2>
         <button class="small" on.click={dialogs.open(:new_vessel)}>
           <Icon name={icons.plus}/>"Add a vessel"
         </button>
       </Marani>
+      <Board/>
     </main>
     <OpenDialog/>
     <VesselShapes/>

@@ -1,5 +1,6 @@
 // Ways for page tests to read the page back.
 import test_tabs { BrowserTab, css }
+import ./rules/wine { Stage }
 
 // What the drawing says beneath a vessel's name.
 pub fn vessel(tab: BrowserTab, name: Str) -> Text {
@@ -19,4 +20,9 @@ pub fn lose(tab: BrowserTab, name: Str, liters: Int) {
   tab.type("Liters lost", "{liters}")
   tab.type("Reason", "a supra")
   tab.click("Record the loss")
+}
+
+// The name and then the liters of each card in a column.
+pub fn cards(tab: BrowserTab, stage: Stage) -> List<Text> {
+  tab.texts(css(".stage-{stage.name} .wine-card header > *"))
 }

@@ -2,6 +2,7 @@
 import json { Json }
 import time { Date }
 import ./act { Act }
+import ./cards { CardId }
 import ./cellar { Cellar }
 import ./vessel { Liters, VesselId }
 import ./wine { Color, Fate }
@@ -21,7 +22,7 @@ pub data Entry { day: Date, work: Work, wine: Text, detail: Text, liters: Int? }
 
 pub data Portion { vessel: VesselId, liters: Liters }
 
-pub data Book { cellar: Cellar, journal: List<Entry> = [] }
+pub data Book { cellar: Cellar, journal: List<Entry> = [], card_order: List<CardId> = [] }
 pub Book is Json { is_saved = true }
 
 pub fn Book.new() -> Book { Book { cellar: Cellar() } }
