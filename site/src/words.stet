@@ -35,5 +35,5 @@ pub fn condition(cellar: Cellar, id: VesselId) -> Text {
   wine = "{in_liters(lot.liters)} of {cellar.wine_name_in(id)}"
   summary = "This {size} is {vessel.percent()}% full, with {wine} {lot.stage.name}."
   if not vessel.is_low(cellar.level) { return summary }
-  "{summary} It needs {in_liters(vessel.least(cellar.level) - lot.liters)} more to reach {cellar.level}%."
+  "{summary} It needs {in_liters(vessel.shortfall(cellar.level))} more to reach {cellar.level}%."
 }

@@ -1,8 +1,9 @@
 // Works out single transfers. Racking, topping up and moving to a smaller qvevri are all the same
 // job here: pool some wine, and share it among a set of vessels that it fills properly.
-import ../rules/act { Act, Pour }
+import ../rules/act { Act }
 import ../rules/cellar { Cellar }
 import ../rules/plan { Step }
+import ../rules/shares { Share, pours }
 import ../rules/vessel { VesselId }
 import ../rules/wine { Stage }
 import ./fit { Fit, fits }
@@ -67,9 +68,6 @@ fn offer(cellar: Cellar, id: VesselId, stage: Stage) -> Fit {
   Fit { vessels: [id], least: least_in(cellar, id, stage), most: vessel.capacity, effort }
 }
 
-// Liters that a vessel is to hold, to give or to get.
-data Share { vessel: VesselId, liters: Int }
-
 fn transfer_into(cellar: Cellar, pool: Pool, chosen: [VesselId]) -> Transfer {
   var giving = pool.racked.map(it => Share { vessel: it.vessel, liters: it.clear_liters(cellar) })
   var getting = List<Share>()
@@ -127,19 +125,4 @@ fn final_shares(cellar: Cellar, pool: Pool, chosen: [VesselId]) -> List<Share> {
   }
 
   opened + sealed
-}
-
-// Always pairs the largest amounts that are left, which keeps the pours few.
-fn pours(take giving: List<Share>, take getting: List<Share>, stage: Stage) -> List<Act> {
-  var acts = List<Act>()
-  while getting.any(share => share.liters > 0) {
-    giving.sort_by(share => -share.liters)
-    getting.sort_by(share => -share.liters)
-    liters = min(giving[0].liters, getting[0].liters)
-    acts.push(:pour(Pour { from: giving[0].vessel, to: getting[0].vessel, liters, stage }))
-    giving[0].liters -= liters
-    getting[0].liters -= liters
-  }
-
-  acts
 }

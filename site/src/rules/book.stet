@@ -4,7 +4,7 @@ import time { Date }
 import ./act { Act }
 import ./cards { CardId }
 import ./cellar { Cellar }
-import ./vessel { Liters, VesselId }
+import ./shares { Share }
 import ./wine { Color, Fate }
 
 pub table Work | label: Str {
@@ -20,25 +20,23 @@ pub table Work | label: Str {
 // Like a line in ink, an entry keeps the names that things had on the day.
 pub data Entry { day: Date, work: Work, wine: Text, detail: Text, liters: Int? }
 
-pub data Portion { vessel: VesselId, liters: Liters }
-
 pub data Book { cellar: Cellar, journal: List<Entry> = [], card_order: List<CardId> = [] }
 pub Book is Json { is_saved = true }
 
 pub fn Book.new() -> Book { Book { cellar: Cellar() } }
 
 // Starts a new wine fermenting.
-pub fn Book.harvest(edit self, name: Str, color: Color, portions: [Portion], day: Date) {
+pub fn Book.harvest(edit self, name: Str, color: Color, shares: [Share], day: Date) {
   claim if fails { identical(self, old self) }
 
   var cellar = @cellar
   wine = cellar.add_wine(name, color)
-  for portion in portions { cellar.harvest(wine, portion.vessel, portion.liters) }
+  for share in shares { cellar.harvest(wine, share.vessel, share.liters) }
 
   @cellar = cellar
-  for portion in portions {
-    detail = "Into {@cellar.vessels[portion.vessel].name}"
-    @journal.push(Entry { day, work: :harvest, wine: name, detail, liters: portion.liters })
+  for share in shares {
+    detail = "Into {@cellar.vessels[share.vessel].name}"
+    @journal.push(Entry { day, work: :harvest, wine: name, detail, liters: share.liters })
   }
 }
 

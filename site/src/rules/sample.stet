@@ -1,7 +1,8 @@
 // The cellar that a first visit shows. It's built by doing a season's work, so its books balance.
 import time { Date }
 import ./act { Act, Pour }
-import ./book { Book, Portion }
+import ./book { Book }
+import ./shares { Share }
 import ./vessel { Liters, VesselId }
 import ./wine { Stage }
 
@@ -52,7 +53,7 @@ fn work_a_season(edit book: Book, today: Date) {
   book.record([:remove(alazani, 22, :loss)], ago(today, 2), reason: "seeped into the clay")
 }
 
-fn into(vessel: VesselId, liters: Liters) -> List<Portion> { [Portion { vessel, liters }] }
+fn into(vessel: VesselId, liters: Liters) -> List<Share> { [Share { vessel, liters }] }
 
 fn pour(from: VesselId, to: VesselId, liters: Liters, stage: Stage) -> Act {
   :pour(Pour { from, to, liters, stage })

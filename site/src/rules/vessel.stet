@@ -54,6 +54,8 @@ pub fn Vessel.least(self, level: FillLevel) -> Int {
   (@capacity * level + 99) / 100
 }
 
+pub fn Vessel.shortfall(self, level: FillLevel) -> Int { max(@least(level) - @liters(), 0) }
+
 // Whether it has aging wine with too much air above it.
 pub fn Vessel.is_low(self, level: FillLevel) -> Bool {
   claim result

@@ -1,0 +1,59 @@
+// A card's move as someone describes it, and the acts that it comes to.
+import ./act { Act }
+import ./cellar { Cellar }
+import ./shares { Choice, Share, pours, share_out }
+import ./vessel { Liters, VesselId }
+import ./wine { Stage }
+
+pub type Amount = Int where 0 <= it <= 20_000, "Enter whole liters, from 0 to 20,000."
+
+// `liters` leave the vessel, and they include the sediment and the loss.
+pub data Draw { vessel: VesselId, liters: Liters, sediment: Amount = 0, loss: Amount = 0 }
+
+fn Draw.clear_liters(self) -> Int { @liters - @sediment - @loss }
+
+pub data Move { draws: List<Draw>, stage: Stage, choices: List<Choice> = [] }
+
+pub type Mistake =
+  | no_source
+  | too_much_waste(VesselId)
+  | unplaced(liters: Int)
+  | overplaced(liters: Int)
+
+pub fn Move.clear_liters(self) -> Int { @draws.sum(draw => draw.clear_liters()) }
+
+pub fn Move.shares(self, cellar: Cellar) -> List<Share> {
+  share_out(cellar, @clear_liters(), @choices, @stage)
+}
+
+pub fn Move.acts(self, cellar: Cellar) -> List<Act> {
+  if @draws.is_empty() { fail Mistake.no_source }
+  for draw in @draws {
+    if draw.clear_liters() < 0 { fail Mistake.too_much_waste(draw.vessel) }
+  }
+
+  var acts = List<Act>()
+  if @stage != :bottled {
+    check_placed(@clear_liters(), @shares(cellar))
+    giving = @draws.map(draw => Share { vessel: draw.vessel, liters: draw.clear_liters() })
+    acts = pours(giving, @shares(cellar), @stage)
+  }
+
+  for draw in @draws {
+    if @stage == :bottled and draw.clear_liters() > 0 {
+      acts.push(:remove(draw.vessel, draw.clear_liters(), :bottles))
+    }
+
+    if draw.sediment > 0 { acts.push(:remove(draw.vessel, draw.sediment, :sediment)) }
+    if draw.loss > 0 { acts.push(:remove(draw.vessel, draw.loss, :loss)) }
+  }
+
+  acts
+}
+
+// Fails unless the shares come to exactly `total`.
+pub fn check_placed(total: Int, shares: [Share]) {
+  placed = shares.sum(share => share.liters)
+  if placed < total { fail Mistake.unplaced(total - placed) }
+  if placed > total { fail Mistake.overplaced(placed - total) }
+}
