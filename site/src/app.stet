@@ -1,4 +1,5 @@
 import icons { Icon }
+import widgets/toasts
 import ./dialogs
 import ./store
 import ./views/board { Board }
@@ -42,6 +43,7 @@ view Page() {
       <Board/>
     </main>
     <OpenDialog/>
+    <toasts.ToastList/>
     <VesselShapes/>
   </div>
 }

@@ -1,7 +1,9 @@
 // Which dialog is open. There's never more than one.
+import ./rules/cards { Card }
 import ./rules/vessel { VesselId }
+import ./rules/wine { Stage }
 
-pub type Dialog = vessel(VesselId) | new_vessel
+pub type Dialog = vessel(VesselId) | new_vessel | move(card: Card, to: Stage)
 
 pub var current: Dialog? = none
 

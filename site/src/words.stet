@@ -2,6 +2,7 @@
 import unicode
 import ./rules/act { Refusal }
 import ./rules/cellar { Cellar }
+import ./rules/move { Mistake }
 import ./rules/vessel { VesselId }
 
 pub fn in_liters(liters: Int) -> Text { "{liters.with_commas()} L" }
@@ -24,6 +25,37 @@ pub fn explain(refusal: Refusal, cellar: Cellar) -> Text {
     :same_wine => "Choose two different wines."
     :blend_exists => "Those two wines already have a blend."
   }
+}
+
+pub fn explain_mistake(mistake: Mistake, cellar: Cellar) -> Text {
+  match mistake {
+    :no_source => "Tick a vessel to take the wine from."
+    :too_much_waste(id) =>
+      "The sediment and loss come to more than is taken out of {cellar.vessels[id].name}."
+    :unplaced(liters) =>
+      "{in_liters(liters)} has nowhere to go. Tick another vessel, or change the amounts."
+    :overplaced(liters) => "The vessels are given {in_liters(liters)} more than there is."
+  }
+}
+
+// What someone should know before they make a change that the rules allow.
+pub fn warnings(before: Cellar, after: Cellar) -> List<Text> {
+  var found = List<Text>()
+  for id in after.low_vessels() {
+    vessel = after.vessels[id]
+    if vessel == before.vessels[id] { continue }
+    found.push(
+      "{vessel.name} would be only {vessel.percent()}% full, and aging wine needs {after.level}%."
+    )
+  }
+
+  for id, wine in after.wines {
+    if wine.account.blended_in > before.wines[id].account.blended_in {
+      found.push("This blends different wines as {wine.name}.")
+    }
+  }
+
+  found
 }
 
 pub fn condition(cellar: Cellar, id: VesselId) -> Text {

@@ -203,8 +203,16 @@ pub fn Cellar.after(self, acts: [Act]) -> Cellar {
   cellar
 }
 
+// The vessels that could take some of this wine, perhaps after a wash.
+pub fn Cellar.homes_for(self, wine: WineId, stage: Stage) -> List<VesselId> {
+  @vessels_where(vessel => {
+    lot = vessel.lot() else return vessel.is_free()
+    vessel.room() > 0 and lot.stage == stage and @mix(wine, lot.wine) is not none
+  })
+}
+
 // The wine that a vessel would hold once `wine` was poured in, if it may be.
-pub fn Cellar.wine_after_pouring(self, wine: WineId, stage: Stage, to: VesselId) -> WineId {
+fn Cellar.wine_after_pouring(self, wine: WineId, stage: Stage, to: VesselId) -> WineId {
   target = @vessels.get(to) else fail Refusal.unknown
   match target.contents {
     :clean => wine

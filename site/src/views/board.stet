@@ -1,6 +1,9 @@
 // The four columns of wine cards.
+import icons { Icon }
 import extra/sortable
-import ../rules/cards { Card, CardId, bottles, cards_at }
+import widgets/toasts
+import ../dialogs
+import ../rules/cards { Card, CardId, bottles, card_for, cards_at }
 import ../rules/vessel { VesselId }
 import ../rules/wine { Stage }
 import ../store
@@ -13,12 +16,29 @@ table when_empty(stage: Stage) -> Str {
   :bottled    => "Nothing has been bottled yet."
 }
 
+table verb(stage: Stage) -> Str {
+  :fermenting => "Ferment"
+  :settling   => "Settle"
+  :aging      => "Age"
+  :bottled    => "Bottle"
+}
+
 pub view Board() {
   live columns = Stage.all.map(stage => cards_at(store.cellar, stage, store.book.card_order))
   live board = sortable.board(@columns, card => card.id, card => card.name, on.move: drop(value))
 
   fn drop(move: sortable.Move<CardId>) {
-    if move.to.list != move.from.list { return }
+    stage = Stage.all[move.to.list]
+    if stage == move.id.stage {
+      reorder(move)
+    } else if stage == move.id.stage.next() {
+      dialogs.open(:move(card_for(store.cellar, move.id), stage))
+    } else {
+      toasts.show(words.explain(:wrong_stage, store.cellar))
+    }
+  }
+
+  fn reorder(move: sortable.Move<CardId>) {
     var order = @columns.flat_map(column => column.map(card => card.id))
     move.apply(edit order, id => id)
     store.change(book => book.card_order = order)
@@ -51,6 +71,24 @@ view WineCard(card: Card) {
     for id in card.vessels { <VesselLine id={id}/> }
     if card.id.stage == :bottled {
       <p class="line">"{bottles(card.liters).with_noun("bottle", "bottles")} of 0.75 L"</p>
+    }
+    if card.id.stage.next() is some(next) {
+      <footer>
+        <button
+          class="small ghost"
+          aria-label="Transfer {card.name}, {card.id.stage.name}"
+          on.click={dialogs.open(:move(card, card.id.stage))}
+        >
+          "Transfer"
+        </button>
+        <button
+          class="small"
+          aria-label="{verb(next)} {card.name}"
+          on.click={dialogs.open(:move(card, next))}
+        >
+          {verb(next)}<Icon name={icons.arrow_right}/>
+        </button>
+      </footer>
     }
   </article>
 }

@@ -1,4 +1,5 @@
 import ../dialogs
+import ./move_dialog { MoveDialog }
 import ./vessel_dialog { NewVesselDialog, VesselDialog }
 
 pub view OpenDialog() {
@@ -7,5 +8,6 @@ pub view OpenDialog() {
   match current {
     :vessel(id) => <VesselDialog id={id}/>
     :new_vessel => <NewVesselDialog/>
+    :move(card, stage) => <MoveDialog card={card} stage={stage}/>
   }
 }

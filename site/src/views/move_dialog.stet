@@ -1,0 +1,157 @@
+// Moves a card's wine to its next stage, or between vessels within a stage.
+import ../dialogs
+import ../rules/act { Act }
+import ../rules/cards { Card }
+import ../rules/cellar { Cellar }
+import ../rules/move { Amount, Draw, Mistake, Move }
+import ../rules/shares { Choice }
+import ../rules/vessel { Liters, VesselId }
+import ../rules/wine { Stage }
+import ../store
+import ../words { explain, explain_mistake, in_liters }
+import ./parts { Modal, Problem }
+import ./vessel_picker { VesselPicker }
+
+// One of the card's vessels, as the form has it.
+data Source {
+  vessel: VesselId,
+  is_chosen: Bool,
+  liters: Liters?,
+  sediment: Amount? = none,
+  loss: Amount? = none,
+}
+
+fn Source.draw(self) -> Draw? {
+  if not @is_chosen { return none }
+  Draw { vessel: @vessel, liters: try @liters, sediment: @sediment else 0, loss: @loss else 0 }
+}
+
+// A move within a stage is usually a top-up, so it starts with just the smallest vessel ticked.
+fn sources_for(cellar: Cellar, card: Card, stage: Stage) -> List<Source> {
+  smallest = card.vessels.min_by(id => cellar.vessels[id].liters())
+  card.vessels.map(id => Source {
+    vessel: id,
+    is_chosen: stage != card.id.stage or smallest == id,
+    liters: Liters.of(cellar.vessels[id].liters()),
+  })
+}
+
+type Review = ready(acts: List<Act>, warnings: List<Text>) | blocked(problem: Text)
+
+fn review(cellar: Cellar, move: Move, stays: Bool) -> Review {
+  var acts = move.draws.map(draw => Act.advance(draw.vessel))
+  if acts.is_empty() or not stays {
+    acts = move.acts(cellar) catch mistake { return :blocked(explain_mistake(mistake, cellar)) }
+  }
+
+  after = cellar.after(acts) catch refusal { return :blocked(explain(refusal, cellar)) }
+  :ready(acts, words.warnings(cellar, after))
+}
+
+fn title(card: Card, stage: Stage) -> Text {
+  if stage == card.id.stage { return "Transfer {card.name}" }
+  if stage == :bottled { "Bottle {card.name}" } else { "Move {card.name} to {stage.name}" }
+}
+
+pub view MoveDialog(card: Card, stage: Stage) {
+  var sources = sources_for(store.cellar, card, stage)
+  var choices: List<Choice> = []
+  var stays = false
+  var was_sent = false
+
+  live draws = @sources.filter_map(source => source.draw())
+  live offered =
+    store.cellar.homes_for(card.id.wine, stage).filter(id => @draws.all(draw => draw.vessel != id))
+  live move = Move { draws: @draws, stage, choices: @choices.filter(it => @offered.has(it.vessel)) }
+  live verdict = review(store.cellar, @move, @stays)
+
+  fn save() {
+    @was_sent = true
+    :ready(acts, _) = copy @verdict else return
+    store.record(acts)
+    dialogs.close()
+  }
+
+  <Modal title={title(card, stage)}>
+    <form on.submit={save()}>
+      for i, source in @sources key source.vessel {
+        <SourceFields source={edit @sources[i]} stays={@stays}/>
+      }
+      if stage != card.id.stage and stage != :bottled {
+        <label>
+          <input type="checkbox" role="switch" checked={edit @stays}/>
+          "Leave it where it is, on its sediment"
+        </label>
+      }
+      if not @stays {
+        clear = in_liters(max(@move.clear_liters(), 0))
+        if stage == :bottled {
+          <h3>"{clear} goes into bottles"</h3>
+        } else {
+          <div>
+            <h3>"{clear} of wine goes into"</h3>
+            <VesselPicker
+              offered={@offered}
+              choices={edit @choices}
+              shares={@move.shares(store.cellar)}
+              stage={stage}
+            />
+          </div>
+        }
+      }
+      match @verdict {
+        :ready(_, warnings) => for warning in warnings {
+          <p class="alert warning" role="status">{warning}</p>
+        }
+        :blocked(problem) => if @was_sent { <Problem text={problem}/> }
+      }
+      <footer><button class="primary">"Record it"</button></footer>
+    </form>
+  </Modal>
+}
+
+view SourceFields(edit source: Source, stays: Bool) {
+  vessel = store.cellar.vessels[@source.vessel]
+
+  <div class="source">
+    <label>
+      <input type="checkbox" aria-label="From {vessel.name}" checked={edit @source.is_chosen}/>
+      <span>
+        <strong>{vessel.name}</strong> <span class="muted">
+          " has {in_liters(vessel.liters())}"
+        </span>
+      </span>
+    </label>
+    if @source.is_chosen and not stays {
+      <div class="fields">
+        <label>
+          "Liters taken out"
+          <input
+            inputmode="numeric"
+            required
+            aria-label="Liters taken out of {vessel.name}"
+            value={edit @source.liters}
+          />
+        </label>
+        <label>
+          "Of that, sediment"
+          <input
+            inputmode="numeric"
+            placeholder="0"
+            aria-label="Sediment in {vessel.name}"
+            value={edit @source.sediment}
+          />
+        </label>
+        <label>
+          "Of that, lost"
+          <input
+            inputmode="numeric"
+            placeholder="0"
+            aria-label="Lost from {vessel.name}"
+            value={edit @source.loss}
+          />
+        </label>
+      </div>
+    }
+  </div>
+}
