@@ -5,3 +5,10 @@
 .masthead h1 span { font-size: 1.05rem; font-weight: 400; color: var(--muted-foreground) }
 .masthead p { margin: 0; font-size: 0.8rem }
 .tools { display: flex; margin-inline-start: auto }
+
+.workspace { display: grid; grid-template-columns: minmax(0, 1fr); gap: 1rem; align-items: start }
+
+@media (width >= 72rem) {
+  .workspace { grid-template: auto 1fr / minmax(0, 1fr) 22rem }
+  .workspace > :global(aside) { grid-area: 1 / 2 / span 2 }
+}

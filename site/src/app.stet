@@ -5,6 +5,7 @@ import ./store
 import ./views/board { Board }
 import ./views/marani { Marani }
 import ./views/open_dialog { OpenDialog }
+import ./views/planner { Planner }
 import ./views/vessel_art { VesselShapes }
 
 view Page() {
@@ -33,13 +34,14 @@ view Page() {
         </button>
       </div>
     </header>
-    <main class="stack">
+    <main class="workspace">
       <Marani cellar={store.cellar}>
         <h2>"The cellar today"</h2>
         <button class="small" on.click={dialogs.open(:new_vessel)}>
           <Icon name={icons.plus}/>"Add a vessel"
         </button>
       </Marani>
+      <Planner/>
       <Board/>
     </main>
     <OpenDialog/>

@@ -1,5 +1,5 @@
 // Ways for page tests to read the page back.
-import test_tabs { BrowserTab, css }
+import test_tabs { BrowserTab, css, wait }
 import ./rules/wine { Stage }
 
 // What the drawing says beneath a vessel's name.
@@ -26,3 +26,11 @@ pub fn lose(tab: BrowserTab, name: Str, liters: Int) {
 pub fn cards(tab: BrowserTab, stage: Stage) -> List<Text> {
   tab.texts(css(".stage-{stage.name} .wine-card header > *"))
 }
+
+pub fn find_sequence(tab: BrowserTab) {
+  tab.click("Find a sequence")
+  wait(100ms)
+}
+
+// The titles of the steps that are still to do.
+pub fn steps(tab: BrowserTab) -> List<Text> { tab.texts(css(".steps h3")) }

@@ -7,6 +7,19 @@ import ./rules/vessel { VesselId }
 
 pub fn in_liters(liters: Int) -> Text { "{liters.with_commas()} L" }
 
+// Names each one once, as in "Kisi, Mtsvane and Saperavi".
+pub fn listed(names: [Text]) -> Text {
+  var distinct = List<Text>()
+  for name in names {
+    if not distinct.has(name) { distinct.push(name) }
+  }
+
+  last = distinct.pop() else return ""
+  if distinct.is_empty() { last } else { "{distinct.join(", ")} and {last}" }
+}
+
+expect listed(["a", "a"]) == "a" and listed(["a", "b", "a", "c"]) == "a, b and c"
+
 pub fn is_same_name(a: Str, b: Str) -> Bool { unicode.name_key(a) == unicode.name_key(b) }
 
 pub fn explain(refusal: Refusal, cellar: Cellar) -> Text {

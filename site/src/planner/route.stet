@@ -1,4 +1,6 @@
 // A sequence that's partly worked out, and the wine that it could move next.
+import ../rules/agenda { Request }
+import ../rules/cards { cards_at }
 import ../rules/cellar { Cellar }
 import ../rules/plan { Step }
 import ../rules/vessel { Contents, VesselId }
@@ -8,11 +10,22 @@ import ./transfer { Pool, Racking, Transfer }
 // A detour is a transfer that only makes room for another.
 const max_detours = 2
 
-// Until the family says otherwise, a twentieth of a settling wine is taken to be sediment.
-pub fn usual_sediment(liters: Int) -> Int { liters / 20 }
-
 // The settling wines to bring to aging, and the sediment that the family expects in each vessel.
 pub data Goal { wines: List<WineId>, sediment: Map<VesselId, Int> = Map() }
+
+pub fn goal_for(cellar: Cellar, request: Request) -> Goal {
+  settling = cards_at(cellar, :settling, []).map(card => card.id.wine)
+  current = request.estimates.filter(it => cellar.vessels.get(it.vessel)?.lot() == it.lot)
+  Goal {
+    wines: settling.filter(wine => not request.left_out.has(wine)),
+    sediment: Map.of(current, estimate => (estimate.vessel, estimate.liters)),
+  }
+}
+
+// Until the family says otherwise, a twentieth of a settling wine is taken to be sediment.
+pub fn Goal.sediment_in(self, cellar: Cellar, id: VesselId) -> Int {
+  @sediment.get(id) else (cellar.vessels[id].liters() / 20)
+}
 
 // `waiting` is the settling wine that has yet to reach aging.
 pub data Route {
@@ -24,10 +37,8 @@ pub data Route {
 }
 
 pub fn Route.new(cellar: Cellar, goal: Goal) -> Route {
-  waiting = cellar.vessels_with(goal.wines, :settling).map(id => Racking {
-    vessel: id,
-    sediment: goal.sediment.get(id) else usual_sediment(cellar.vessels[id].liters()),
-  })
+  waiting = cellar.vessels_with(goal.wines, :settling)
+    .map(id => Racking { vessel: id, sediment: goal.sediment_in(cellar, id) })
 
   Route { cellar, waiting }
 }

@@ -2,6 +2,7 @@
 import json { Json }
 import time { Date }
 import ./act { Act }
+import ./agenda { Agenda, Request }
 import ./cards { CardId }
 import ./cellar { Cellar }
 import ./shares { Share }
@@ -20,7 +21,14 @@ pub table Work | label: Str {
 // Like a line in ink, an entry keeps the names that things had on the day.
 pub data Entry { day: Date, work: Work, wine: Text, detail: Text, liters: Int? }
 
-pub data Book { cellar: Cellar, journal: List<Entry> = [], card_order: List<CardId> = [] }
+pub data Book {
+  cellar: Cellar,
+  journal: List<Entry> = [],
+  card_order: List<CardId> = [],
+  request: Request = Request {},
+  agenda: Agenda? = none,
+}
+
 pub Book is Json { is_saved = true }
 
 pub fn Book.new() -> Book { Book { cellar: Cellar() } }
@@ -57,6 +65,15 @@ pub fn Book.record(edit self, acts: [Act], day: Date, reason: Str = "") {
 
   @cellar = cellar
   @journal.append(entries)
+}
+
+// Records what was done for the agenda's next step, and crosses that off.
+pub fn Book.finish_step(edit self, acts: [Act], title: Str, day: Date) {
+  @record(acts, day, reason: "lost in a transfer")
+  agenda = @agenda.take() else return
+  if agenda.steps.size > 1 {
+    @agenda = Agenda { wines: agenda.wines, steps: agenda.steps[1..], done: agenda.done + [title] }
+  }
 }
 
 fn entry_for(act: Act, before: Cellar, after: Cellar, day: Date, reason: Str) -> Entry {

@@ -8,6 +8,8 @@ import ./wine { WineId }
 // Work that's done in one go: a wash, or the pours that make up one transfer.
 pub data Step { acts: List<Act> }
 
+pub fn Step.is_wash(self) -> Bool { @acts is [:wash(_)] }
+
 pub type Flaw = leaves_wine_low | leaves_wine_settling | discards_wine
 
 // `states[i]` is the cellar before `steps[i]`, and the last state is the cellar at the end.

@@ -1,0 +1,61 @@
+// The planner's state: what to aim for, the search, and the sequence that it found.
+import worker
+import widgets/toasts
+import ./planner/route { Goal, goal_for }
+import ./planner/search { search }
+import ./rules/act { Act }
+import ./rules/agenda { Agenda }
+import ./rules/cellar { Cellar }
+import ./rules/plan { Plan }
+import ./rules/vessel { VesselId }
+import ./step_words
+import ./store
+
+// A search that found nothing, and the question that it was asked.
+pub data DeadEnd { cellar: Cellar, goal: Goal, vessels: List<VesselId> }
+
+var last_dead_end: DeadEnd? = none
+
+pub live goal = goal_for(store.cellar, store.book.request)
+
+// The saved steps are rehearsed again after every change, so a stale sequence is never shown.
+pub live plan: Plan? = store.book.agenda?.plan(store.cellar)
+
+pub live dead_end: DeadEnd? = if @last_dead_end is some(last)
+    and is_current(last.cellar, last.goal) {
+  last
+} else {
+  none
+}
+
+fn is_current(cellar: Cellar, asked: Goal) -> Bool { cellar == store.cellar and asked == @goal }
+
+pub action find_sequence() {
+  restart if running
+
+  (cellar, asked) = (copy store.cellar, copy @goal)
+
+  // If the browser can't start a worker, the search runs here instead.
+  outcome = (await worker.run(() => search(cellar, asked))) else search(cellar, asked)
+  if not is_current(cellar, asked) { return }
+  match outcome {
+    :found(found) =>
+      store.change(book => book.agenda = Agenda { wines: asked.wines, steps: found.steps })
+    :stuck(vessels) => {
+      discard()
+      @last_dead_end = DeadEnd { cellar, goal: asked, vessels }
+    }
+  }
+}
+
+pub fn discard() { store.change(book => book.agenda = none) }
+
+// Records `acts` as what was done for the next step.
+pub fn finish_step(acts: [Act]) {
+  step = copy (@plan?.steps.first() else return)
+  (title, day) = (step_words.title(store.cellar, step), store.today())
+  store.change(book => book.finish_step(acts, title, day))
+  if store.book.agenda is none {
+    toasts.show("That was the last step. Gaumarjos!", kind: :success)
+  }
+}

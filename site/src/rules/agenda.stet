@@ -1,0 +1,28 @@
+// What the family has asked the planner for, and the sequence that they're working through.
+import ./cellar { Cellar }
+import ./plan { Plan, Step, rehearse }
+import ./vessel { Lot, VesselId }
+import ./wine { WineId }
+
+// The sediment expected under a lot. It lapses when the vessel's contents change.
+pub data Estimate { vessel: VesselId, lot: Lot, liters: Int } where 0 <= liters <= lot.liters
+
+pub data Request { left_out: List<WineId> = [], estimates: List<Estimate> = [] }
+
+pub fn Request.include(edit self, wine: WineId, is_included: Bool) {
+  @left_out.retain(other => other != wine)
+  if not is_included { @left_out.push(wine) }
+}
+
+pub fn Request.estimate(edit self, estimate: Estimate) {
+  @estimates.retain(other => other.vessel != estimate.vessel)
+  @estimates.push(estimate)
+}
+
+// `steps` are still to do, and `done` has the titles of those that came before.
+pub data Agenda { wines: List<WineId>, steps: List<Step>, done: List<Text> = [] }
+
+// This is none if the steps aren't sound for the cellar as it is now.
+pub fn Agenda.plan(self, cellar: Cellar) -> Plan? {
+  rehearse(cellar, @steps, @wines) catch _ { return none }
+}

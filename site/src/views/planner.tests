@@ -1,0 +1,77 @@
+import test_tabs { css, open_tab, wait }
+import ../helpers { cards, find_sequence, lose, steps, vessel, wash }
+
+with test_tabs
+
+test "the sample's sequence is found, and working through it fills every aging vessel" {
+  tab = open_tab("/")
+  expect tab.texts(css(".shortfall")) == ["Alazani is 18 L short of Kisi"]
+  find_sequence(tab)
+  expect tab.texts(css(".summary strong")) == ["3 transfers and 2 washes"]
+  expect tab.texts(css(".steps h3, .steps p")) == [
+    "Top up Kisi", "30 L from Jar 1 into Alazani",
+    "Wash Nino",
+    "Rack Mtsvane for aging", "474 L from Tamada into Nino", "20 L from Tamada into Jar 3",
+    "26 L of sediment out of Tamada",
+    "Wash Tamada",
+    "Rack Saperavi for aging", "745 L from Bebia into Tamada", "25 L from Bebia into Jar 2",
+    "40 L of sediment out of Bebia",
+  ]
+
+  for _ in 0..5 { tab.click("Mark as done") }
+  expect vessel(tab, "Alazani") == "Kisi, 582 / 600 L, Aging · 97%"
+  expect vessel(tab, "Nino") == "Mtsvane, 474 / 480 L, Aging · 98%"
+  expect vessel(tab, "Tamada") == "Saperavi, 745 / 750 L, Aging · 99%"
+  expect vessel(tab, "Bebia") == "Empty, 900 L, Unwashed"
+  expect cards(tab, :settling).is_empty() and tab.has_text(css(".planner"), "nothing to plan")
+}
+
+test "the level, the ticks and the sediment all go into the search" {
+  tab = open_tab("/")
+  tab.type("Keep aging vessels at least", "92% full")
+  expect vessel(tab, "Alazani") == "Kisi, 552 / 600 L, Aging · 92%"
+  tab.click("Bring Saperavi to aging")
+  tab.type("Sediment expected in Tamada", "521")
+  tab.press("enter")
+  expect tab.is_visible("Tamada has only 520 L.")
+    and tab.value("Sediment expected in Tamada") == "26"
+  tab.type("Sediment expected in Tamada", "70")
+  find_sequence(tab)
+  expect tab.texts(css(".steps p"))
+    == ["450 L from Tamada into Nino", "70 L of sediment out of Tamada"]
+}
+
+test "a sequence that's half done survives a reload, and Undo takes back a step" {
+  tab = open_tab("/")
+  find_sequence(tab)
+  tab.click("Mark as done")
+  tab.reload()
+  expect tab.texts(css(".steps .done")) == ["Top up Kisi"] and steps(tab).size == 4
+  tab.click("Mark as done")
+  tab.click("Undo")
+  expect steps(tab)[0] == "Wash Nino" and vessel(tab, "Nino") == "Empty, 480 L, Unwashed"
+}
+
+test "a sequence outlasts other work, until that makes it unsound" {
+  tab = open_tab("/")
+  find_sequence(tab)
+  lose(tab, "Mzia", 8)
+  expect steps(tab).size == 5
+  lose(tab, "Mzia", 1)
+  expect steps(tab).is_empty() and tab.has_text(css(".planner"), "no longer works")
+}
+
+test "a double click finishes just one step" {
+  tab = open_tab("/")
+  find_sequence(tab)
+  tab.double_click("Mark as done")
+  expect steps(tab).size == 4
+}
+
+test "an answer is dropped if the question changed during the search" {
+  tab = open_tab("/")
+  tab.click("Find a sequence")
+  tab.click("Bring Saperavi to aging")
+  wait(1s)
+  expect steps(tab).is_empty()
+}
