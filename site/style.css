@@ -8,6 +8,8 @@
   --paper: light-dark(#f8f2e8, #191413);
   --well: light-dark(#efe5d5, #241d1a);
   --edge: light-dark(#e0d2bc, #3a302b);
+  --ahead: light-dark(#dcebf2, #1e3039);
+  --secondary: light-dark(#f3eadb, #372e29);
 }
 
 html, body { background: var(--paper) }

@@ -1,6 +1,6 @@
 import icons { Icon }
 import widgets/toasts
-import ./dialogs
+import widgets/tooltips
 import ./store
 import ./views/board { Board }
 import ./views/marani { Marani }
@@ -35,17 +35,13 @@ view Page() {
       </div>
     </header>
     <main class="workspace">
-      <Marani cellar={store.cellar}>
-        <h2>"The cellar today"</h2>
-        <button class="small" on.click={dialogs.open(:new_vessel)}>
-          <Icon name={icons.plus}/>"Add a vessel"
-        </button>
-      </Marani>
+      <Marani/>
       <Planner/>
       <Board/>
     </main>
     <OpenDialog/>
     <toasts.ToastList/>
+    <tooltips.Tooltips/>
     <VesselShapes/>
   </div>
 }

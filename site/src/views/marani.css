@@ -57,3 +57,20 @@
 .state.full { background: #cfe6bd; color: #24451a }
 .state.low { background: #c62f2a; color: #fff }
 .state.unwashed { background: #f3cf73; color: #4d3500 }
+
+/* A preview has a cold light, so that nobody takes it for the real cellar. */
+.ahead .room { background: var(--ahead) }
+.ahead .vessel:not(.changed) > :global(*) { opacity: 0.55 }
+
+.change {
+  position: absolute;
+  top: 2.4rem;
+  padding: 0.1rem 0.5rem;
+  border-radius: 1rem;
+  background: #fff;
+  box-shadow: 0 2px 6px #0006;
+  color: #17435a;
+  font-size: 0.82rem;
+  font-weight: 700;
+}
+.jars .change { top: auto; bottom: 0.5rem; left: 62%; padding-inline: 0.3rem; font-size: 0.72rem; white-space: nowrap }

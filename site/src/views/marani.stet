@@ -1,15 +1,24 @@
 // The cellar in cross-section: jars stand on the floor, and qvevri are buried beneath it.
 import ../dialogs
+import ../preview
 import ../rules/cellar { Cellar }
 import ../rules/vessel { Kind, Vessel, VesselId }
+import ../store
 import ../words { in_liters }
+import ./caption { Caption }
 import ./vessel_art { VesselArt }
 
-// The children are its caption.
-pub view Marani(cellar: Cellar, children: view()) {
-  <section class="marani" aria-label="The cellar">
+pub view Marani() {
+  cellar = preview.scene?.after else store.cellar
+
+  <section
+    class="marani"
+    id="marani"
+    class.ahead={preview.scene is not none}
+    aria-label="The cellar"
+  >
     <div class="room">
-      <div class="caption">children()</div>
+      <Caption/>
       <div class="jars">
         for id in cellar.vessels_of(:jar) { <VesselButton cellar={cellar} id={id}/> }
       </div>
@@ -30,6 +39,21 @@ fn drawn_width(cellar: Cellar, vessel: Vessel) -> F64 {
   max(scale, 0.35) * (if vessel.kind == :jar { 42.0 } else { 128.0 })
 }
 
+// What the step that's being previewed does to a vessel.
+fn change_to(id: VesselId) -> Text? {
+  scene = try preview.scene
+  (before, after) = (scene.before.vessels[id], scene.after.vessels[id])
+  gain = after.liters() - before.liters()
+  if gain > 0 { return "+{in_liters(gain)}" }
+  if gain < 0 { return "−{in_liters(-gain)}" }
+  if before == after { none } else { "Washed" }
+}
+
+fn open(id: VesselId) {
+  preview.leave()
+  dialogs.open(:vessel(id))
+}
+
 view VesselButton(cellar: Cellar, id: VesselId) {
   vessel = cellar.vessels.get(id) else return
 
@@ -37,9 +61,11 @@ view VesselButton(cellar: Cellar, id: VesselId) {
     class="plain vessel"
     aria-label="Open {vessel.name}"
     aria-describedby="vessel-{id}"
-    on.click={dialogs.open(:vessel(id))}
+    class.changed={change_to(id) is not none}
+    on.click={open(id)}
   >
     <VesselArt cellar={cellar} vessel={vessel} width={drawn_width(cellar, vessel)}/>
+    if change_to(id) is some(change) { <span class="change">{change}</span> }
     <span class="label" id="vessel-{id}">
       <strong>{vessel.name}</strong>
       if vessel.lot() is some(lot) {

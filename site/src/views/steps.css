@@ -14,3 +14,4 @@
 .body h3 { font-size: 1.08rem; line-height: 1.6rem }
 .body p { margin: 0.1rem 0 0; font-size: 0.84rem }
 .body .row { margin-top: 0.5rem }
+.previewed { background: var(--ahead) }

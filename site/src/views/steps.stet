@@ -1,13 +1,13 @@
 // A sequence as a list to work through.
 import icons { Icon }
 import ../planning
+import ../preview
 import ../rules/plan { Plan }
 import ../step_words
 import ../store
 import ../words
 
 pub view Steps(plan: Plan) {
-  live done: List<Text> = store.book.agenda?.done else []
   live washes = plan.steps.count(step => step.is_wash())
 
   <p class="summary">
@@ -17,14 +17,15 @@ pub view Steps(plan: Plan) {
     " to go. Then every aging vessel will be at least {store.cellar.level}% full."
   </p>
   <ol class="steps">
-    for i, title in @done key i {
+    for i, title in planning.done key i {
       <li class="done"><span class="marker"><Icon name={icons.check}/></span><s>{title}</s></li>
     }
-    for at in 0..plan.steps.size key @done.size + at {
-      <StepItem plan={plan} at={at} number={@done.size + at + 1}/>
+    for at in 0..plan.steps.size key planning.done.size + at {
+      <StepItem plan={plan} at={at} number={planning.done.size + at + 1}/>
     }
   </ol>
   <div class="row">
+    <button on.click={preview.play()}><Icon name={icons.play}/>"Play it through"</button>
     <button class="ghost" on.click={planning.discard()}>"Discard this plan"</button>
   </div>
 }
@@ -33,7 +34,7 @@ view StepItem(plan: Plan, at: Size, number: Int) {
   step = plan.steps.get(at) else return
   (before, after) = (plan.states[at], plan.states[at + 1])
 
-  <li class.next={at == 0} class.wash={step.is_wash()}>
+  <li class.next={at == 0} class.wash={step.is_wash()} class.previewed={preview.scene?.at == at}>
     <span class="marker">"{number}"</span>
     <div class="body">
       <h3>{step_words.title(before, step)}</h3>
@@ -51,5 +52,13 @@ view StepItem(plan: Plan, at: Size, number: Int) {
         </div>
       }
     </div>
+    <button
+      class="ghost icon small"
+      aria-label="Preview step {number}"
+      data-tip="Show the cellar after this step"
+      on.click={preview.show(at)}
+    >
+      <Icon name={icons.eye}/>
+    </button>
   </li>
 }

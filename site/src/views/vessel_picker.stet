@@ -58,6 +58,9 @@ pub view VesselPicker(
 
 fn describe(id: VesselId) -> Text {
   vessel = store.cellar.vessels[id]
-  if vessel.is_free() { return "holds {in_liters(vessel.capacity)}" }
+  if vessel.is_free() {
+    return "is empty, with room for {in_liters(vessel.capacity)}"
+  }
+
   "has {store.cellar.wine_name_in(id)}, with room for {in_liters(vessel.room())}"
 }
