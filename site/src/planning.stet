@@ -1,18 +1,20 @@
 // The planner's state: what to aim for, the search, and the sequence that it found.
 import worker
 import widgets/toasts
+import ./planner/remedy { Remedy, remedies }
 import ./planner/route { Goal, goal_for }
 import ./planner/search { search }
 import ./rules/act { Act }
 import ./rules/agenda { Agenda }
 import ./rules/cellar { Cellar }
 import ./rules/plan { Plan }
-import ./rules/vessel { VesselId }
+import ./rules/vessel { FillLevel, VesselId }
+import ./rules/wine { WineId }
 import ./step_words
 import ./store
 
-// A search that found nothing, and the question that it was asked.
-pub data DeadEnd { cellar: Cellar, goal: Goal, vessels: List<VesselId> }
+// A search that found nothing, and the question that it was asked. The remedies come later.
+pub data DeadEnd { cellar: Cellar, goal: Goal, vessels: List<VesselId>, remedies: List<Remedy>? }
 
 var last_dead_end: DeadEnd? = none
 
@@ -40,13 +42,28 @@ pub action find_sequence() {
   outcome = (await worker.run(() => search(cellar, asked))) else search(cellar, asked)
   if not is_current(cellar, asked) { return }
   match outcome {
-    :found(found) =>
-      store.change(book => book.agenda = Agenda { wines: asked.wines, steps: found.steps })
+    :found(found) => follow(Agenda { wines: asked.wines, steps: found.steps })
     :stuck(vessels) => {
       discard()
-      @last_dead_end = DeadEnd { cellar, goal: asked, vessels }
+      @last_dead_end = DeadEnd { cellar, goal: asked, vessels, remedies: none }
+      advice = (await worker.run(() => remedies(cellar, asked))) else remedies(cellar, asked)
+      @last_dead_end = DeadEnd { cellar, goal: asked, vessels, remedies: advice }
     }
   }
+}
+
+fn follow(agenda: Agenda) {
+  store.change(book => book.agenda = if agenda.steps.is_empty() { none } else { agenda })
+}
+
+pub fn retry_at(level: FillLevel) {
+  store.change(book => book.cellar.set_level(level))
+  find_sequence()
+}
+
+pub fn retry_without(wine: WineId) {
+  store.change(book => book.request.include(wine, false))
+  find_sequence()
 }
 
 pub fn discard() { store.change(book => book.agenda = none) }

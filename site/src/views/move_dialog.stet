@@ -14,7 +14,7 @@ import ./vessel_picker { VesselPicker }
 
 // One of the card's vessels, as the form has it.
 data Source {
-  vessel: VesselId,
+  key vessel: VesselId,
   is_chosen: Bool,
   liters: Liters?,
   sediment: Amount? = none,

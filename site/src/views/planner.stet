@@ -7,7 +7,8 @@ import ../rules/cards { Card, cards_at }
 import ../rules/move { Amount }
 import ../rules/vessel { FillLevel, VesselId }
 import ../store
-import ../words { in_liters, listed }
+import ../words { in_liters }
+import ./dead_end { DeadEndNotice }
 import ./steps { Steps }
 
 pub view Planner() {
@@ -64,10 +65,7 @@ view RequestForm() {
       "There’s nothing to plan. No aging wine is low, and no settling wine is ticked."
     </p>
   } else if planning.dead_end is some(dead_end) {
-    names = listed(dead_end.vessels.map(id => dead_end.cellar.vessels[id].name))
-    <p class="alert warning" role="status">
-      "No sequence was found. The closest one had no answer for the wine in {names}."
-    </p>
+    <DeadEndNotice dead_end={dead_end}/>
   } else {
     <button
       class="primary"

@@ -75,3 +75,20 @@ test "an answer is dropped if the question changed during the search" {
   wait(1s)
   expect steps(tab).is_empty()
 }
+
+test "a dead end offers remedies, and each one leads to a sequence" {
+  remedy = each("Settle for 93% full", "Leave Saperavi settling")
+  tab = open_tab("/")
+
+  // That leaves 700 L, which fills Tamada to 93%.
+  tab.type("Sediment expected in Bebia", "110")
+  for name in ["Patara", "Jar 4", "Jar 5"] {
+    for button in ["Open {name}", "Edit this vessel", "Retire this vessel"] { tab.click(button) }
+  }
+
+  find_sequence(tab)
+  expect tab.has_text(css(".planner .alert"), "no answer for the wine in Bebia.")
+  tab.click(remedy)
+  wait(100ms)
+  expect steps(tab).has("Rack Mtsvane for aging")
+}
