@@ -7,7 +7,9 @@ import ./dialogs
 import ./rules/act { Act }
 import ./rules/book { Book }
 import ./rules/sample { sample_book }
+import ./rules/shares { Share }
 import ./rules/vessel { Kind, Liters, VesselId }
+import ./rules/wine { Color }
 
 var sample = sample_book(today())
 var history = undo.History<Book>.new(max_steps: 100)
@@ -51,6 +53,11 @@ pub fn redo_change() {
 pub fn record(acts: [Act], reason: Str = "") {
   day = today()
   change(it => it.record(acts, day, reason: reason))
+}
+
+pub fn harvest(name: Str, color: Color, shares: [Share]) {
+  day = today()
+  change(it => it.harvest(name, color, shares, day))
 }
 
 // Corrects a vessel, or adds one if there's no id.

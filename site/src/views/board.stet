@@ -55,6 +55,11 @@ pub view Board() {
         <sortable.Column class="cards" board={@board} index={at} label={stage.label}>
           view row(card) { <WineCard card={card}/> }
         </sortable.Column>
+        if stage == :fermenting {
+          <button class="ghost small" on.click={dialogs.open(:harvest)}>
+            <Icon name={icons.plus}/>"Add a wine"
+          </button>
+        }
       </section>
     }
   </div>

@@ -1,4 +1,5 @@
 import ../dialogs
+import ./harvest_dialog { HarvestDialog }
 import ./move_dialog { MoveDialog }
 import ./vessel_dialog { NewVesselDialog, VesselDialog }
 
@@ -8,6 +9,7 @@ pub view OpenDialog() {
   match current {
     :vessel(id) => <VesselDialog id={id}/>
     :new_vessel => <NewVesselDialog/>
+    :harvest => <HarvestDialog/>
     :move(card, stage) => <MoveDialog card={card} stage={stage}/>
   }
 }

@@ -1,0 +1,52 @@
+// Starts a new wine fermenting.
+import ../dialogs
+import ../rules/move { check_placed }
+import ../rules/shares { Choice, share_out }
+import ../rules/vessel { Liters }
+import ../rules/wine { Color }
+import ../store
+import ../words { explain, explain_mistake }
+import ./parts { Modal, Problem }
+import ./vessel_picker { VesselPicker }
+import ./wine_fields { WineFields, name_problem }
+
+pub view HarvestDialog() {
+  var name = ""
+  var color = Color.amber
+  var liters: Liters? = none
+  var choices: List<Choice> = []
+  var problem = ""
+
+  live free = store.cellar.vessels_where(vessel => vessel.is_free())
+  live shares = share_out(store.cellar, Int(@liters else 0), @choices, :fermenting)
+
+  // Returns what's wrong, if anything is.
+  fn save() -> Text? {
+    if name_problem(@name) is some(text) { return text }
+    check_placed(try @liters, @shares) catch mistake {
+      return explain_mistake(mistake, store.cellar)
+    }
+
+    store.harvest(@name.trim(), @color, copy @shares) catch refusal {
+      return explain(refusal, store.cellar)
+    }
+
+    dialogs.close()
+    none
+  }
+
+  <Modal title="Add a wine">
+    <form on.submit={@problem = save() else ""} on.input={@problem = ""}>
+      <div class="fields">
+        <WineFields name={edit @name} color={edit @color}/>
+        <label>"Liters pressed" <input inputmode="numeric" required value={edit @liters}/></label>
+      </div>
+      <div>
+        <h3>"It ferments in"</h3>
+        <VesselPicker offered={@free} choices={edit @choices} shares={@shares} stage={:fermenting}/>
+      </div>
+      <Problem text={@problem}/>
+      <footer><button class="primary">"Start fermenting"</button></footer>
+    </form>
+  </Modal>
+}
