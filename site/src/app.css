@@ -4,6 +4,8 @@
 .masthead h1 { font-size: 1.9rem; line-height: 1.1; color: var(--primary-text) }
 .masthead h1 span { font-size: 1.05rem; font-weight: 400; color: var(--muted-foreground) }
 .masthead p { margin: 0; font-size: 0.8rem }
+@media (width < 44rem) { .screens { order: 1; width: 100% } }
+main > :global([role="tabpanel"]) { margin: 0; padding: 0 }
 .tools { display: flex; margin-inline-start: auto }
 
 .workspace { display: grid; grid-template-columns: minmax(0, 1fr); gap: 1rem; align-items: start }

@@ -1,12 +1,21 @@
 import icons { Icon }
+import widgets/tabs
 import widgets/toasts
 import widgets/tooltips
 import ./store
 import ./views/board { Board }
+import ./views/ledger { Ledger }
 import ./views/marani { Marani }
 import ./views/open_dialog { OpenDialog }
 import ./views/planner { Planner }
 import ./views/vessel_art { VesselShapes }
+
+table Screen | label: Str {
+  cellar     | "Cellar"
+  ledger     | "Ledger"
+}
+
+var screen = Screen.cellar
 
 view Page() {
   <div class="page">
@@ -15,6 +24,16 @@ view Page() {
         <h1>"Marani " <span lang="ka">"მარანი"</span></h1>
         <p>"The family’s qvevri cellar board"</p>
       </hgroup>
+      <tabs.Tabs
+        id="screens"
+        class="screens"
+        aria-label="Screens"
+        items={Screen.all}
+        selected={@screen}
+        on.select={@screen = value}
+      >
+        view label(item) { {item.label} }
+      </tabs.Tabs>
       <div class="tools">
         <button
           class="ghost"
@@ -34,10 +53,13 @@ view Page() {
         </button>
       </div>
     </header>
-    <main class="workspace">
-      <Marani/>
-      <Planner/>
-      <Board/>
+    <main>
+      <tabs.Panel id="screens">
+        match @screen {
+          :cellar => <div class="workspace"><Marani/><Planner/><Board/></div>
+          :ledger => <Ledger/>
+        }
+      </tabs.Panel>
     </main>
     <OpenDialog/>
     <toasts.ToastList/>
