@@ -3,6 +3,7 @@ import widgets/tabs
 import widgets/toasts
 import widgets/tooltips
 import ./store
+import ./views/blends { Blends }
 import ./views/board { Board }
 import ./views/ledger { Ledger }
 import ./views/marani { Marani }
@@ -12,6 +13,7 @@ import ./views/vessel_art { VesselShapes }
 
 table Screen | label: Str {
   cellar     | "Cellar"
+  blends     | "Blends"
   ledger     | "Ledger"
 }
 
@@ -57,6 +59,7 @@ view Page() {
       <tabs.Panel id="screens">
         match @screen {
           :cellar => <div class="workspace"><Marani/><Planner/><Board/></div>
+          :blends => <Blends/>
           :ledger => <Ledger/>
         }
       </tabs.Panel>
