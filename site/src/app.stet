@@ -5,6 +5,7 @@ import widgets/tooltips
 import ./store
 import ./views/blends { Blends }
 import ./views/board { Board }
+import ./views/book_menu { BookMenu }
 import ./views/ledger { Ledger }
 import ./views/marani { Marani }
 import ./views/open_dialog { OpenDialog }
@@ -53,8 +54,14 @@ view Page() {
         >
           <Icon name={icons.redo_2}/><span class="wide-only">"Redo"</span>
         </button>
+        <BookMenu/>
       </div>
     </header>
+    if store.is_unreadable {
+      <p class="alert danger" role="alert">
+        "The saved cellar couldn’t be read, so this is the sample. You can restore a backup from the menu."
+      </p>
+    }
     <main>
       <tabs.Panel id="screens">
         match @screen {

@@ -3,7 +3,7 @@ import ./rules/cards { Card }
 import ./rules/vessel { VesselId }
 import ./rules/wine { Stage }
 
-pub type Dialog = vessel(VesselId) | new_vessel | harvest | move(card: Card, to: Stage)
+pub type Dialog = vessel(VesselId) | new_vessel | harvest | restore | move(card: Card, to: Stage)
 
 pub var current: Dialog? = none
 

@@ -2,6 +2,7 @@
 import icons { Icon }
 import ../dialogs
 import ../preview
+import ../store
 
 pub view Caption() {
   <div class="caption">
@@ -29,7 +30,10 @@ pub view Caption() {
       </div>
     } else {
       <h2>"The cellar today"</h2>
-      <p>"Open a vessel to wash it, or to record a loss."</p>
+      <p>
+        "Open a vessel to wash it, or to record a loss."
+        if store.is_first_visit { " This cellar is a sample, and the ⋯ menu starts your own." }
+      </p>
       <div class="row">
         <button class="small" on.click={dialogs.open(:new_vessel)}>
           <Icon name={icons.plus}/>"Add a vessel"

@@ -1,4 +1,5 @@
 import ../dialogs
+import ./book_menu { RestoreDialog }
 import ./harvest_dialog { HarvestDialog }
 import ./move_dialog { MoveDialog }
 import ./vessel_dialog { NewVesselDialog, VesselDialog }
@@ -10,6 +11,7 @@ pub view OpenDialog() {
     :vessel(id) => <VesselDialog id={id}/>
     :new_vessel => <NewVesselDialog/>
     :harvest => <HarvestDialog/>
+    :restore => <RestoreDialog/>
     :move(card, stage) => <MoveDialog card={card} stage={stage}/>
   }
 }
