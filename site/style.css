@@ -18,6 +18,7 @@ h1, h2, h3 { font-family: var(--font-heading) }
 h2 { font-size: 1.35rem }
 
 .panel {
+  --background: var(--card);
   padding: 1.1rem;
   border: 1px solid var(--edge);
   border-radius: 0.9rem;

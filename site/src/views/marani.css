@@ -35,6 +35,7 @@
   outline-offset: -3px;
 }
 .jars .vessel { flex-direction: column-reverse; width: 5.4rem; padding-top: 0.3rem }
+@media (width < 32rem) { .jars .vessel { width: auto; min-width: 3.5rem } }
 
 /* Each qvevri brings its own stretch of brick floor, so that every row has one when they wrap. */
 .earth .vessel {

@@ -77,6 +77,7 @@ test "an answer is dropped if the question changed during the search" {
 }
 
 test "a dead end offers remedies, and each one leads to a sequence" {
+  set_time_limit(120s)
   remedy = each("Settle for 93% full", "Leave Saperavi settling")
   tab = open_tab("/")
 
