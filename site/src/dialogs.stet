@@ -1,9 +1,16 @@
 // Which dialog is open. There's never more than one.
 import ./rules/cards { Card }
+import ./rules/plan { Step }
 import ./rules/vessel { VesselId }
 import ./rules/wine { Stage }
 
-pub type Dialog = vessel(VesselId) | new_vessel | harvest | restore | move(card: Card, to: Stage)
+pub type Dialog =
+  | vessel(VesselId)
+  | new_vessel
+  | harvest
+  | restore
+  | amend(Step)
+  | move(card: Card, to: Stage)
 
 pub var current: Dialog? = none
 

@@ -40,6 +40,13 @@ pub fn explain(refusal: Refusal, cellar: Cellar) -> Text {
   }
 }
 
+// For a form in which several amounts come out of one vessel.
+pub fn explain_excess(refusal: Refusal, cellar: Cellar) -> Text {
+  :too_little(id) = refusal else return explain(refusal, cellar)
+  vessel = cellar.vessels[id]
+  "That comes to more than the {in_liters(vessel.liters())} in {vessel.name}."
+}
+
 pub fn explain_mistake(mistake: Mistake, cellar: Cellar) -> Text {
   match mistake {
     :no_source => "Tick a vessel to take the wine from."

@@ -19,6 +19,14 @@ pub fn Act.vessel(self) -> VesselId {
   }
 }
 
+pub fn Act.liters(self) -> Int {
+  match self {
+    :pour(pour) => pour.liters
+    :remove(_, liters, _) => liters
+    :advance(_) | :wash(_) => 0
+  }
+}
+
 pub type Refusal =
   | unknown
   | same_vessel

@@ -9,7 +9,7 @@ import ../rules/vessel { Liters, VesselId }
 import ../rules/wine { Stage }
 import ../store
 import ../words { explain, explain_mistake, in_liters }
-import ./parts { Modal, Problem }
+import ./parts { Modal, Problem, Review }
 import ./vessel_picker { VesselPicker }
 
 // One of the card's vessels, as the form has it.
@@ -35,8 +35,6 @@ fn sources_for(cellar: Cellar, card: Card, stage: Stage) -> List<Source> {
     liters: Liters.of(cellar.vessels[id].liters()),
   })
 }
-
-type Review = ready(acts: List<Act>, warnings: List<Text>) | blocked(problem: Text)
 
 fn review(cellar: Cellar, move: Move, stays: Bool) -> Review {
   var acts = move.draws.map(draw => Act.advance(draw.vessel))

@@ -1,4 +1,5 @@
 import ../dialogs
+import ./amend_dialog { AmendDialog }
 import ./book_menu { RestoreDialog }
 import ./harvest_dialog { HarvestDialog }
 import ./move_dialog { MoveDialog }
@@ -12,6 +13,7 @@ pub view OpenDialog() {
     :new_vessel => <NewVesselDialog/>
     :harvest => <HarvestDialog/>
     :restore => <RestoreDialog/>
+    :amend(step) => <AmendDialog step={step}/>
     :move(card, stage) => <MoveDialog card={card} stage={stage}/>
   }
 }

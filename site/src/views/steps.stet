@@ -1,5 +1,6 @@
 // A sequence as a list to work through.
 import icons { Icon }
+import ../dialogs
 import ../planning
 import ../preview
 import ../rules/plan { Plan }
@@ -49,6 +50,11 @@ view StepItem(plan: Plan, at: Size, number: Int) {
           >
             <Icon name={icons.check}/>"Mark as done"
           </button>
+          if not step.is_wash() {
+            <button class="ghost small" on.click={dialogs.open(:amend(step))}>
+              "Other amounts"
+            </button>
+          }
         </div>
       }
     </div>

@@ -1,0 +1,59 @@
+// Records a planned transfer with the amounts that were really measured.
+import ../dialogs
+import ../planning
+import ../rules/amend { amended }
+import ../rules/cellar { Cellar }
+import ../rules/move { Amount }
+import ../rules/plan { Step }
+import ../step_words
+import ../store
+import ../words { explain, in_liters }
+import ./parts { Modal, Problem, Review }
+
+fn review(cellar: Cellar, step: Step, amounts: [Amount]) -> Review {
+  acts = amended(cellar, step, amounts) catch refusal {
+    return :blocked(words.explain_excess(refusal, cellar))
+  }
+
+  after = cellar.after(acts) catch refusal { return :blocked(explain(refusal, cellar)) }
+
+  var warnings = words.warnings(cellar, after)
+  for act in acts {
+    if act is :remove(id, liters, :loss) {
+      warnings.push(
+        "The other {in_liters(liters)} from {cellar.vessels[id].name} will be recorded as lost."
+      )
+    }
+  }
+
+  :ready(acts, warnings)
+}
+
+pub view AmendDialog(step: Step) {
+  var amounts: List<Amount?> = step.acts.map(act => Amount.of(act.liters()))
+
+  live verdict = review(store.cellar, step, @amounts.map(amount => amount else 0))
+
+  fn save() {
+    :ready(acts, _) = copy @verdict else return
+    dialogs.close()
+    planning.finish_step(acts)
+  }
+
+  <Modal title="What did you measure?">
+    <form on.submit={save()}>
+      for i, line in step_words.lines(store.cellar, step) key i {
+        <label>
+          "In place of {line}" <input inputmode="numeric" required value={edit @amounts[i]}/>
+        </label>
+      }
+      match @verdict {
+        :ready(_, warnings) => for warning in warnings {
+          <p class="alert warning" role="status">{warning}</p>
+        }
+        :blocked(problem) => <Problem text={problem}/>
+      }
+      <footer><button class="primary">"Record it"</button></footer>
+    </form>
+  </Modal>
+}
