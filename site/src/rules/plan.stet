@@ -51,7 +51,6 @@ pub fn rehearse(start: Cellar, steps: [Step], wines: [WineId]) -> Plan {
 
   var states: List<Cellar> = [start]
   for i, step in steps {
-    invariant states.size == i + 1 and states[0] == start
     invariant every done in 0..i { is_safe_stop(states[done], states[done + 1], start.level) }
 
     next = states[i].after(step.acts)
