@@ -1,8 +1,11 @@
 import random
-import ../rules/helpers { aging, cellar_of, fermenting, settling, to_age }
+import ../rules/helpers {
+  aging, cellar_of, crowded_cellar, fermenting, settling, to_age, two_pairs,
+}
 import ../rules/vessel { Liters }
 
 const all_wines = Goal { wines: [0, 1, 2] }
+const both_pairs = Goal { wines: [0, 1, 2, 3] }
 
 fn plan_for(cellar: Cellar, goal: Goal = all_wines) -> Plan {
   :found(plan) = search(cellar, goal) else panic("no sequence was found")
@@ -64,6 +67,42 @@ test "wines are blended only with permission, and only if they have to be" {
 
   for capacity in [290, 295] { cellar.add_vessel("New", :qvevri, capacity) }
   expect final_liters(plan_for(cellar)) == [0, 0, 0, 285, 285]
+}
+
+// What each vessel that has wine ends with, in the vessels' order.
+fn final_lots(plan: Plan) -> List<Text> {
+  end = plan.states[plan.steps.size]
+  end
+    .vessels_where(it => it.liters() > 0)
+    .map(id => "{end.vessels[id].liters()} {end.wine_name_in(id)}")
+}
+
+test "one pair having to be blended is no reason to blend another" {
+  plan = plan_for(crowded_cellar([195, 198]), both_pairs)
+  expect final_lots(plan).sorted() == ["1140 White", "190 Saperavi", "190 Tavkveri"]
+  expect final_liters(plan) == [0, 0, 1140, 0, 0, 0, 190, 190]
+  expect plan.states[plan.steps.size].wines.sum(wine => wine.account.sediment) == 80
+}
+
+test "two blends are made if both are needed" {
+  plan = plan_for(crowded_cellar([]), both_pairs)
+  expect final_lots(plan) == ["1140 White", "380 Red"]
+  expect final_liters(plan) == [0, 0, 1140, 0, 0, 380]
+}
+
+test "nothing is blended if more washes keep every wine apart" {
+  expect final_lots(plan_for(crowded_cellar([195, 198, 580, 590]), both_pairs)).sorted()
+    == ["190 Saperavi", "190 Tavkveri", "570 Mtsvane", "570 Rkatsiteli"]
+}
+
+test "where either of two blends would do, just one is made" {
+  cellar = two_pairs([
+    (300, settling(0, 200)), (310, settling(1, 200)), (320, settling(2, 200)),
+    (330, settling(3, 200)), (385, :clean), (390, :clean), (195, :unwashed), (198, :unwashed),
+  ])
+  lots = final_lots(plan_for(cellar, both_pairs)).sorted()
+  expect lots == ["190 Saperavi", "190 Tavkveri", "380 White"]
+    or lots == ["190 Mtsvane", "190 Rkatsiteli", "380 Red"]
 }
 
 test "a search that fails names the vessel that it couldn't put right" {

@@ -21,11 +21,12 @@ pub fn to_age(from: VesselId, to: VesselId, liters: Liters) -> Act {
   :pour(Pour { from, to, liters, stage: :aging })
 }
 
-// The wines are Kisi, Mtsvane and Saperavi. The vessels are V0, V1 and so on, and those of up to
-// 50 L are jars.
-pub fn cellar_of(vessels: [(Liters, Contents)]) -> Cellar {
+const three_wines: List<Text> = ["Kisi", "Mtsvane", "Saperavi"]
+
+// The vessels are V0, V1 and so on, and those of up to 50 L are jars.
+pub fn cellar_of(vessels: [(Liters, Contents)], wines: [Text] = three_wines) -> Cellar {
   var cellar = Cellar()
-  for name in ["Kisi", "Mtsvane", "Saperavi"] { _ = cellar.add_wine(name, :amber) }
+  for name in wines { _ = cellar.add_wine(name, :amber) }
   for id, (capacity, contents) in vessels {
     cellar.add_vessel("V{id}", if capacity <= 50 { :jar } else { :qvevri }, capacity)
     if contents is :holds(lot) {
@@ -38,6 +39,23 @@ pub fn cellar_of(vessels: [(Liters, Contents)]) -> Cellar {
   }
 
   cellar
+}
+
+// Wines 0 and 1 may be blended as White, which is wine 4, and wines 2 and 3 as Red, which is 5.
+pub fn two_pairs(vessels: [(Liters, Contents)]) -> Cellar {
+  var cellar = cellar_of(vessels, wines: ["Rkatsiteli", "Mtsvane", "Saperavi", "Tavkveri"])
+  cellar.add_blend("White", :gold, 0, 1)
+  cellar.add_blend("Red", :ruby, 2, 3)
+  cellar
+}
+
+// Each pair fits a clean qvevri as a blend, and only the `unwashed` ones could keep it apart.
+pub fn crowded_cellar(unwashed: [Liters]) -> Cellar {
+  vessels: List<(Liters, Contents)> = [
+    (1000, settling(0, 600)), (900, settling(1, 600)), (1150, :clean),
+    (300, settling(2, 200)), (250, settling(3, 200)), (390, :clean),
+  ]
+  two_pairs(vessels + unwashed.map(capacity => (capacity, Contents.unwashed)))
 }
 
 pub fn day() -> Date { Date.parse("2026-11-20") else panic("that is a date") }
