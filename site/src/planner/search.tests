@@ -173,3 +173,63 @@ test "a cellar of 24 qvevri and 10 jars is solved" {
   set_time_limit(120s)
   expect search(random_cellar(1, 24, 10), all_wines) is :found(_)
 }
+
+// Five wines that are settling or low, with three blends that share them and one blend of a blend.
+// The free qvevri are sized for one wine or for two, so that there's often a choice.
+fn random_blending_cellar(seed: u32) -> Cellar {
+  var rng = random.new(seed), vessels = List<(Liters, Contents)>()
+  for wine in 0..5 {
+    contents = if rng.below(5) == 0 { aging(wine, 190) } else { settling(wine, 200) }
+    vessels.push((300 + rng.below(40), contents))
+  }
+
+  for _ in 0..3 + rng.below(3) {
+    capacity = 190 * (1 + rng.below(2)) + rng.below(12)
+    vessels.push((capacity, if rng.below(2) == 0 { :clean } else { :unwashed }))
+  }
+
+  if rng.below(4) == 0 { vessels.push((580, :clean)) }
+
+  var cellar = cellar_of(vessels, wines: ["A", "B", "C", "D", "E"])
+  for (first, second) in [(0, 1), (2, 3), (1, 2), (5, 4)] {
+    cellar.add_blend("Blend", :gold, first, second)
+  }
+
+  cellar.set_permitted(5 + rng.below(4), rng.below(2) == 0)
+  cellar
+}
+
+// Each wine comes to 190 L, and only blends 5 and 6 can both be made of whole wines.
+fn has_room_singly_or_in_pairs(cellar: Cellar) -> Bool {
+  sizes = cellar.vessels.filter(it => it.is_free()).map(it => it.capacity)
+  pairs = if cellar.is_permitted(5) and cellar.is_permitted(6) { 2 } else { 1 }
+  sizes.count(size => size <= 200) + 2 * min(pairs, sizes.count(size => 380 <= size <= 400)) >= 5
+}
+
+// The blends that are ever in a vessel. These cellars begin with none.
+fn blends_poured(plan: Plan) -> List<Int> {
+  [5, 6, 7, 8].filter(blend => {
+    plan.states.any(state => state.vessels.any(vessel => vessel.liters_of(blend) > 0))
+  })
+}
+
+fn permitting(take cellar: Cellar, blends: [Int]) -> Cellar {
+  for blend in 5..=8 { cellar.set_permitted(blend, blends.has(blend)) }
+  cellar
+}
+
+test "with any one of a sequence's blends withdrawn, the rest lead to no sequence" (seed: u32) {
+  set_time_limit(120s)
+  cellar = random_blending_cellar(seed)
+  goal = Goal { wines: [0, 1, 2, 3, 4] }
+  :found(plan) = search(cellar, goal) else {
+    expect not has_room_singly_or_in_pairs(cellar)
+    return
+  }
+
+  made = blends_poured(plan)
+  for blend in made {
+    is_needed = search(permitting(cellar, made.filter(it => it != blend)), goal) is :stuck(_)
+    expect is_needed
+  }
+}
