@@ -69,10 +69,8 @@ pub fn warnings(before: Cellar, after: Cellar) -> List<Text> {
     )
   }
 
-  for id, wine in after.wines {
-    if wine.account.blended_in > before.wines[id].account.blended_in {
-      found.push("This blends different wines as {wine.name}.")
-    }
+  for id in after.blends_made_since(before) {
+    found.push("This blends different wines as {after.wines[id].name}.")
   }
 
   found

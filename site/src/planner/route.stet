@@ -48,6 +48,8 @@ pub fn Route.problems(self) -> List<VesselId> {
   @waiting.map(racking => racking.vessel) + @cellar.low_vessels()
 }
 
+pub fn Route.is_finished(self) -> Bool { @problems().is_empty() }
+
 pub fn Route.rank(self) -> (Int, Int) { (@problems().size, @effort) }
 
 pub fn Route.contents(self) -> List<Contents> { @cellar.vessels.map(vessel => vessel.contents) }
@@ -57,11 +59,12 @@ pub fn Route.problems_solved_by(self, pool: Pool) -> Int {
   pool.racked.size + pool.held.count(id => @cellar.vessels[id].is_low(@cellar.level))
 }
 
-pub fn Route.pools(self, may_blend: Bool) -> List<Pool> {
+// `blends` are the permitted blends that the search may make.
+pub fn Route.pools(self, blends: [WineId]) -> List<Pool> {
   var pools = List<Pool>()
   for id, wine in @cellar.wines {
     pools.append(@pools_of([id]))
-    if may_blend and wine.recipe is some(recipe) and recipe.is_permitted {
+    if blends.has(id) and wine.recipe is some(recipe) {
       pools.append(@pools_of([id, recipe.first, recipe.second]))
     }
   }

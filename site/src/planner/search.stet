@@ -3,6 +3,7 @@
 import ../rules/cellar { Cellar }
 import ../rules/plan { Plan, rehearse }
 import ../rules/vessel { Contents, VesselId }
+import ../rules/wine { WineId }
 import ./route { Goal, Route }
 import ./transfer { Pool, Transfer, pour_effort, transfers }
 
@@ -15,47 +16,64 @@ const wide = Beam { width: 40, ways: 16 }
 // `stuck` has the vessels that were still settling or low when the search came closest.
 pub type Outcome = found(Plan) | stuck(List<VesselId>)
 
-pub fn search(cellar: Cellar, goal: Goal) -> Outcome { search_with(cellar, goal, [narrow, wide]) }
+pub fn search(cellar: Cellar, goal: Goal) -> Outcome {
+  start = Route(cellar, goal)
+  closest = closest_route(start, [narrow, wide])
+  if not closest.is_finished() { return :stuck(closest.problems()) }
+
+  steps = without_needless_blends(start, closest).steps
+  :found(rehearse(cellar, steps, goal.wines) catch _ { panic("the search broke a rule") })
+}
 
 // Whenever this is true, `search` finds a sequence too.
 pub fn is_easily_solved(cellar: Cellar, goal: Goal) -> Bool {
-  search_with(cellar, goal, [narrow]) is :found(_)
+  closest_route(Route(cellar, goal), [narrow]).is_finished()
 }
 
 // Blending can't be undone, so even a permitted blend is tried only when nothing else has worked.
-fn search_with(cellar: Cellar, goal: Goal, beams: [Beam]) -> Outcome {
-  start = Route(cellar, goal)
-  has_blends = cellar.wines.any(wine => wine.recipe?.is_permitted else false)
-  var closest = start.problems()
+fn closest_route(start: Route, beams: [Beam]) -> Route {
+  permitted = start.cellar.permitted_blends()
+  var closest = start
   for may_blend in [false, true] {
-    if may_blend and not has_blends { break }
+    if may_blend and permitted.is_empty() { break }
     for beam in beams {
-      best = explore(start, beam, may_blend)
-      if best.problems().is_empty() {
-        return :found(rehearse(cellar, best.steps, goal.wines) catch _ {
-          panic("the search broke a rule")
-        })
-      }
-
-      if best.problems().size < closest.size { closest = best.problems() }
+      best = explore(start, beam, if may_blend { permitted } else { [] })
+      if best.is_finished() { return best }
+      if best.problems().size < closest.problems().size { closest = best }
     }
   }
 
-  :stuck(closest)
+  closest
+}
+
+// Gives up one blend at a time, whatever that adds to the work, until all that are left are needed.
+fn without_needless_blends(start: Route, finished: Route) -> Route {
+  made = finished.cellar.blends_made_since(start.cellar)
+
+  // `closest_route` has already tried to do without any.
+  if made.size <= 1 { return finished }
+  for beam in [narrow, wide] {
+    for blend in made {
+      other = explore(start, beam, made.filter(it => it != blend))
+      if other.is_finished() { return without_needless_blends(start, other) }
+    }
+  }
+
+  finished
 }
 
 // A route with one more transfer, which is ranked before any cellar is copied for it.
 data Branch { parent: Size, pool: Pool, transfer: Transfer, problems: Int, effort: Int }
 
 // The route that leaves the fewest problems, and of those the one that's least work.
-fn explore(start: Route, beam: Beam, may_blend: Bool) -> Route {
+fn explore(start: Route, beam: Beam, blends: [WineId]) -> Route {
   var best = start, routes: List<Route> = [start]
   var seen = Set.of([start.contents()])
   while not routes.is_empty() {
-    var branches = branches_of(routes, beam, may_blend)
+    var branches = branches_of(routes, beam, blends)
 
     // It takes at least a pour to settle two problems, which rules out routes that can't win.
-    if best.problems().is_empty() {
+    if best.is_finished() {
       branches.retain(it => it.effort + it.problems * pour_effort / 2 < best.effort)
     }
 
@@ -66,10 +84,10 @@ fn explore(start: Route, beam: Beam, may_blend: Bool) -> Route {
   best
 }
 
-fn branches_of(routes: [Route], beam: Beam, may_blend: Bool) -> List<Branch> {
+fn branches_of(routes: [Route], beam: Beam, blends: [WineId]) -> List<Branch> {
   var branches = List<Branch>()
   for parent, route in routes {
-    for pool in route.pools(may_blend) {
+    for pool in route.pools(blends) {
       problems = route.problems().size - route.problems_solved_by(pool)
       for transfer in transfers(route.cellar, pool, beam.ways) {
         effort = route.effort + transfer.effort

@@ -126,6 +126,15 @@ pub fn Cellar.is_permitted(self, blend: WineId) -> Bool {
   @wines[blend].recipe is some(recipe) and recipe.is_permitted
 }
 
+pub fn Cellar.permitted_blends(self) -> List<WineId> { @wine_ids().filter(id => @is_permitted(id)) }
+
+// The blends that other wine has been poured into since `before`, which includes topping one up.
+pub fn Cellar.blends_made_since(self, before: Cellar) -> List<WineId> {
+  @wine_ids().filter(id => @wines[id].account.blended_in > before.wines[id].account.blended_in)
+}
+
+fn Cellar.wine_ids(self) -> List<WineId> { List.filled_by(@wines.size, id => id) }
+
 // A blend counts as a part of itself, so that either of its wines can top it up.
 pub fn Cellar.is_part_of(self, wine: WineId, blend: WineId) -> Bool {
   if wine == blend { return true }
