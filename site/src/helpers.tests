@@ -34,3 +34,11 @@ pub fn find_sequence(tab: BrowserTab) {
 
 // The titles of the steps that are still to do.
 pub fn steps(tab: BrowserTab) -> List<Text> { tab.texts(css(".steps h3")) }
+
+// The work and the details of each line in the journal, newest first. This opens the ledger.
+pub fn journal(tab: BrowserTab) -> List<Text> {
+  tab.click("Ledger")
+  works = tab.texts(css(".journal tbody tr > :nth-child(1)"))
+  details = tab.texts(css(".journal tbody tr > :nth-child(4)"))
+  List.filled_by(works.size, i => "{works[i]}: {details[i]}")
+}

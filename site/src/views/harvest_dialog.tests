@@ -1,5 +1,5 @@
-import test_tabs { open_tab }
-import ../helpers { cards, problems, vessel }
+import test_tabs { BrowserTab, open_tab }
+import ../helpers { cards, journal, problems, vessel }
 
 with test_tabs
 
@@ -18,4 +18,57 @@ test "a new wine needs its own name, and room for every liter" {
   tab.click("Start fermenting")
   expect cards(tab, :fermenting)[4..] == ["Chinuri", "154 L"]
   expect vessel(tab, "Patara") == "Chinuri, 132 / 150 L, Fermenting"
+}
+
+// The sample's latest line in the journal.
+const seepage = "Loss: From Alazani: seeped into the clay"
+
+fn begin_chinuri(liters: Str, ticked: [Str]) -> BrowserTab {
+  tab = open_tab("/")
+  tab.click("Add a wine")
+  tab.type("Name", "Chinuri")
+  tab.type("Liters pressed", liters)
+  for name in ticked { tab.click("Into {name}") }
+  tab
+}
+
+test "a ticked vessel stays clean if the amounts typed give it nothing" {
+  for_jar = each("", "0")
+  tab = begin_chinuri("120", ["Patara", "Jar 2"])
+  tab.type("Liters into Patara", "120")
+  tab.type("Liters into Jar 2", for_jar)
+  tab.click("Start fermenting")
+  expect vessel(tab, "Patara") == "Chinuri, 120 / 150 L, Fermenting"
+  expect vessel(tab, "Jar 2") == "Empty, 25 L, Clean"
+  expect journal(tab)[..2] == ["Harvest: Into Patara", seepage]
+  expect tab.is_visible("3,840 L harvested, and where it is now")
+}
+
+test "a ticked vessel stays clean if its share rounds down to nothing" {
+  tab = begin_chinuri("20", ["Jar 5", "Patara"])
+  expect tab.attribute("Liters into Jar 5", "placeholder") == "0 L"
+  expect tab.attribute("Liters into Patara", "placeholder") == "20 L"
+  tab.click("Start fermenting")
+  expect vessel(tab, "Patara") == "Chinuri, 20 / 150 L, Fermenting"
+  expect vessel(tab, "Jar 5") == "Empty, 5 L, Clean"
+  expect journal(tab)[..2] == ["Harvest: Into Patara", seepage]
+  expect tab.is_visible("3,740 L harvested, and where it is now")
+}
+
+test "liters pressed that aren't an amount are refused with the reason" {
+  tab = begin_chinuri(each(" ", "0", "12.5"), ["Patara"])
+  tab.click("Start fermenting")
+  expect problems(tab) == ["Enter the whole liters pressed, from 1 to 20,000."]
+  expect tab.is_disabled("Undo")
+}
+
+test "a vessel's liters that aren't an amount are refused with the reason, until they're mended" {
+  tab = begin_chinuri("120", ["Patara", "Jar 2"])
+  tab.type("Liters into Jar 2", each("-1", "some", "20001"))
+  tab.click("Start fermenting")
+  expect problems(tab) == ["Enter whole liters for Jar 2, from 0 to 20,000."]
+  tab.type("Liters into Jar 2", "20")
+  expect problems(tab).is_empty()
+  tab.click("Start fermenting")
+  expect vessel(tab, "Patara") == "Chinuri, 100 / 150 L, Fermenting"
 }
