@@ -37,6 +37,18 @@ pub fn Book.new() -> Book { Book { cellar: Cellar() } }
 pub fn Book.harvest(edit self, name: Str, color: Color, shares: [Share], day: Date) {
   claim if fails { identical(self, old self) }
 
+  // The wine is recorded in full, with a line in the journal for each vessel that gets some.
+  claim if succeeds {
+    @cellar.wines.size == old @cellar.wines.size + 1
+      and @cellar.wines[old @cellar.wines.size].account.harvested == shares.sum(it => it.liters)
+      and @journal.size == old @journal.size + shares.count(it => it.liters > 0)
+  }
+
+  // A vessel that gets none is left as it was.
+  claim every id, was in old @cellar.vessels {
+    @cellar.vessels[id] == was or (any share in shares { share.vessel == id and share.liters > 0 })
+  }
+
   var cellar = @cellar
   wine = cellar.add_wine(name, color)
   for share in shares { cellar.harvest(wine, share.vessel, share.liters) }

@@ -1,4 +1,5 @@
-import test_tabs { BrowserTab, open_tab }
+import random
+import test_tabs { BrowserTab, css, open_tab }
 import ../helpers { cards, journal, problems, vessel }
 
 with test_tabs
@@ -71,4 +72,28 @@ test "a vessel's liters that aren't an amount are refused with the reason, until
   expect problems(tab).is_empty()
   tab.click("Start fermenting")
   expect vessel(tab, "Patara") == "Chinuri, 100 / 150 L, Fermenting"
+}
+
+test "whatever is ticked and typed, a wine is recorded in full or refused with a reason" (
+  seed: u32,
+) {
+  set_time_limit(120s)
+  var rng = random.new(seed), names = ["Patara", "Jar 2", "Jar 5"]
+  entries = ["3", "20", "20", "120", "0", " ", "1.5", "20001"]
+  rng.shuffle(edit names)
+  ticked = names[..1 + rng.below(3)]
+  pressed = entries[rng.below(entries.size)]
+  tab = begin_chinuri(pressed, ticked)
+  for name in ticked {
+    if rng.below(3) == 0 {
+      tab.type("Liters into {name}", entries[rng.below(entries.size)])
+    }
+  }
+
+  tab.click("Start fermenting")
+  if tab.count(css("dialog")) == 0 {
+    expect cards(tab, :fermenting)[4..] == ["Chinuri", "{pressed} L"]
+  } else {
+    expect problems(tab).size == 1 and tab.is_disabled("Undo")
+  }
 }
