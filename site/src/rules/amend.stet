@@ -1,9 +1,8 @@
 // A planned transfer as it really went, since nobody knows the sediment until the wine is off it.
 import ./act { Act, Pour }
 import ./cellar { Cellar }
-import ./move { Amount }
 import ./plan { Step }
-import ./vessel { Liters }
+import ./vessel { Amount, Liters }
 
 // The step's acts with these amounts in place of their own. A vessel that the step was to empty is
 // still emptied, and whatever is missing from it is recorded as a loss.

@@ -49,15 +49,17 @@ pub fn Book.harvest(edit self, name: Str, color: Color, shares: [Share], day: Da
     @cellar.vessels[id] == was or (any share in shares { share.vessel == id and share.liters > 0 })
   }
 
-  var cellar = @cellar
+  var cellar = @cellar, entries = List<Entry>()
   wine = cellar.add_wine(name, color)
-  for share in shares { cellar.harvest(wine, share.vessel, share.liters) }
+  for share in shares {
+    if share.liters == 0 { continue }
+    cellar.harvest(wine, share.vessel, share.liters)
+    detail = "Into {cellar.vessels[share.vessel].name}"
+    entries.push(Entry { day, work: :harvest, wine: name, detail, liters: share.liters })
+  }
 
   @cellar = cellar
-  for share in shares {
-    detail = "Into {@cellar.vessels[share.vessel].name}"
-    @journal.push(Entry { day, work: :harvest, wine: name, detail, liters: share.liters })
-  }
+  @journal.append(entries)
 }
 
 // Does all the acts and writes each one down, or does none. `reason` explains any loss.

@@ -41,7 +41,7 @@ test "a harvest is recorded in full if its amounts can be met, and else is refus
   for vessel in ids[..rng.below(5)] {
     choices.push(match rng.below(6) {
       0 => Choice { vessel, liters: total }
-      1 => Choice { vessel, liters: 1 + rng.below(total) }
+      1 => Choice { vessel, liters: rng.below(total + 1) }
       else => Choice { vessel }
     })
   }

@@ -2,10 +2,8 @@
 import ./act { Act }
 import ./cellar { Cellar }
 import ./shares { Choice, Share, pours, share_out }
-import ./vessel { Liters, VesselId }
+import ./vessel { Amount, Liters, VesselId }
 import ./wine { Stage }
-
-pub type Amount = Int where 0 <= it <= 20_000, "Enter whole liters, from 0 to 20,000."
 
 // `liters` leave the vessel, and they include the sediment and the loss.
 pub data Draw { vessel: VesselId, liters: Liters, sediment: Amount = 0, loss: Amount = 0 }

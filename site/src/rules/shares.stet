@@ -1,14 +1,14 @@
 // Divides an amount of wine among vessels.
 import ./act { Act, Pour }
 import ./cellar { Cellar }
-import ./vessel { Liters, VesselId }
+import ./vessel { Amount, VesselId }
 import ./wine { Stage }
 
 // Liters that a vessel is to hold, to give or to get.
 pub data Share { vessel: VesselId, liters: Int }
 
 // A vessel that someone has picked, and the liters for it if they've said how many.
-pub data Choice { vessel: VesselId, liters: Liters? = none }
+pub data Choice { vessel: VesselId, liters: Amount? = none }
 
 // Gives each choice the liters that were typed for it, and divides the rest of `total` among the
 // others. Whatever doesn't fit is left out.

@@ -3,8 +3,8 @@ import ../dialogs
 import ../planning
 import ../rules/amend { amended }
 import ../rules/cellar { Cellar }
-import ../rules/move { Amount }
 import ../rules/plan { Step }
+import ../rules/vessel { Amount }
 import ../step_words
 import ../store
 import ../words { explain, in_liters }

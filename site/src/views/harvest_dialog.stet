@@ -10,6 +10,8 @@ import ./parts { Modal, Problem }
 import ./vessel_picker { VesselPicker }
 import ./wine_fields { WineFields, name_problem }
 
+const liters_problem = "Enter the whole liters pressed, from 1 to 20,000."
+
 pub view HarvestDialog() {
   var name = ""
   var color = Color.amber
@@ -23,9 +25,8 @@ pub view HarvestDialog() {
   // Returns what's wrong, if anything is.
   fn save() -> Text? {
     if name_problem(@name) is some(text) { return text }
-    check_placed(try @liters, @shares) catch mistake {
-      return explain_mistake(mistake, store.cellar)
-    }
+    pressed = @liters else return liters_problem
+    check_placed(pressed, @shares) catch mistake { return explain_mistake(mistake, store.cellar) }
 
     store.harvest(@name.trim(), @color, copy @shares) catch refusal {
       return explain(refusal, store.cellar)
@@ -39,11 +40,25 @@ pub view HarvestDialog() {
     <form on.submit={@problem = save() else ""} on.input={@problem = ""}>
       <div class="fields">
         <WineFields name={edit @name} color={edit @color}/>
-        <label>"Liters pressed" <input inputmode="numeric" required value={edit @liters}/></label>
+        <label>
+          "Liters pressed"
+          <input
+            inputmode="numeric"
+            required
+            value={edit @liters}
+            on.invalid={@problem = liters_problem}
+          />
+        </label>
       </div>
       <div>
         <h3>"It ferments in"</h3>
-        <VesselPicker offered={@free} choices={edit @choices} shares={@shares} stage={:fermenting}/>
+        <VesselPicker
+          offered={@free}
+          choices={edit @choices}
+          shares={@shares}
+          stage={:fermenting}
+          on.problem={@problem = value}
+        />
       </div>
       <Problem text={@problem}/>
       <footer><button class="primary">"Start fermenting"</button></footer>

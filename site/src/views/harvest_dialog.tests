@@ -74,10 +74,9 @@ test "a vessel's liters that aren't an amount are refused with the reason, until
   expect vessel(tab, "Patara") == "Chinuri, 100 / 150 L, Fermenting"
 }
 
-test "whatever is ticked and typed, a wine is recorded in full or refused with a reason" (
-  seed: u32,
-) {
+test "whatever is ticked and typed, a wine is recorded in full or refused with a reason" {
   set_time_limit(120s)
+  seed = u32(each(0..24))
   var rng = random.new(seed), names = ["Patara", "Jar 2", "Jar 5"]
   entries = ["3", "20", "20", "120", "0", " ", "1.5", "20001"]
   rng.shuffle(edit names)

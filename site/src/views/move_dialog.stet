@@ -3,9 +3,9 @@ import ../dialogs
 import ../rules/act { Act }
 import ../rules/cards { Card }
 import ../rules/cellar { Cellar }
-import ../rules/move { Amount, Draw, Mistake, Move }
+import ../rules/move { Draw, Mistake, Move }
 import ../rules/shares { Choice }
-import ../rules/vessel { Liters, VesselId }
+import ../rules/vessel { Amount, Liters, VesselId }
 import ../rules/wine { Stage }
 import ../store
 import ../words { explain, explain_mistake, in_liters }

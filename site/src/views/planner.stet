@@ -4,8 +4,7 @@ import widgets/toasts
 import ../planning
 import ../rules/agenda { Estimate }
 import ../rules/cards { Card, cards_at }
-import ../rules/move { Amount }
-import ../rules/vessel { FillLevel, VesselId }
+import ../rules/vessel { Amount, FillLevel, VesselId }
 import ../store
 import ../words { in_liters }
 import ./dead_end { DeadEndNotice }

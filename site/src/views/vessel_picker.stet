@@ -5,11 +5,13 @@ import ../rules/wine { Stage }
 import ../store
 import ../words { in_liters }
 
+// `on.problem` says why a typed amount stopped the form, which the browser's own message doesn't.
 pub view VesselPicker(
   offered: List<VesselId>,
   edit choices: List<Choice>,
   shares: List<Share>,
   stage: Stage,
+  on.problem: Text,
 ) {
   fn toggle(id: VesselId, is_chosen: Bool) {
     @choices.retain(choice => choice.vessel != id)
@@ -46,6 +48,7 @@ pub view VesselPicker(
             aria-label="Liters into {vessel.name}"
             placeholder={in_liters(share.liters)}
             value={edit @choices[at].liters}
+            on.invalid={on.problem("Enter whole liters for {vessel.name}, from 0 to 20,000.")}
           />
           <span class="badge" class.warning={is_low} class.danger={filled > vessel.capacity}>
             "{filled * 100 / vessel.capacity}% full"
