@@ -1,5 +1,5 @@
-import test_tabs { css, open_tab, wait }
-import ../helpers { cards, find_sequence, lose, steps, vessel, wash }
+import test_tabs { BrowserTab, css, open_tab, wait }
+import ../helpers { cards, find_sequence, journal, lose, steps, vessel, wash }
 
 with test_tabs
 
@@ -59,6 +59,67 @@ test "a sequence outlasts other work, until that makes it unsound" {
   expect steps(tab).size == 5
   lose(tab, "Mzia", 1)
   expect steps(tab).is_empty() and tab.has_text(css(".planner"), "no longer works")
+}
+
+fn to_go(tab: BrowserTab) -> Text { tab.texts(css(".summary strong")).join(", ") }
+
+test "a wash that's done ahead of its turn is crossed off, in one change that's saved" {
+  set_time_limit(120s)
+  tab = open_tab("/")
+  find_sequence(tab)
+  wash(tab, "Nino")
+  rest: List<Text> = [
+    "Top up Kisi",
+    "Rack Mtsvane for aging",
+    "Wash Tamada",
+    "Rack Saperavi for aging",
+  ]
+  expect to_go(tab) == "3 transfers and 1 wash" and steps(tab) == rest
+  expect tab.texts(css(".steps .done")) == ["Wash Nino"]
+
+  tab.click("Undo")
+  expect vessel(tab, "Nino") == "Empty, 480 L, Unwashed"
+  expect to_go(tab) == "3 transfers and 2 washes" and steps(tab)[1] == "Wash Nino"
+  tab.click("Redo")
+  tab.reload()
+  expect steps(tab) == rest
+
+  for _ in rest { tab.click("Mark as done") }
+  expect vessel(tab, "Alazani") == "Kisi, 582 / 600 L, Aging · 97%"
+  expect vessel(tab, "Nino") == "Mtsvane, 474 / 480 L, Aging · 98%"
+  expect vessel(tab, "Tamada") == "Saperavi, 745 / 750 L, Aging · 99%"
+  expect journal(tab).count(line => line == "Wash: Nino") == 1
+}
+
+test "a jar that the sequence has emptied can be washed long before its turn" {
+  set_time_limit(120s)
+  tab = open_tab("/")
+  tab.click("Bottle Khikhvi")
+  tab.type("Liters taken out of Mzia", "60")
+  tab.click("Record it")
+  find_sequence(tab)
+  expect to_go(tab) == "4 transfers and 3 washes" and steps(tab)[5] == "Wash Jar 1"
+
+  tab.click("Mark as done")
+  wash(tab, "Jar 1")
+  expect to_go(tab) == "3 transfers and 2 washes"
+  expect steps(tab) == [
+    "Wash Nino",
+    "Rack Mtsvane for aging",
+    "Wash Tamada",
+    "Rack Saperavi for aging",
+    "Move Khikhvi",
+  ]
+  expect tab.texts(css(".steps li:last-child p")).has("30 L from Mzia into Jar 1")
+}
+
+test "a wash in a form's list of vessels counts too" {
+  opener = each("Add a wine", "Age Mtsvane")
+  tab = open_tab("/")
+  find_sequence(tab)
+  tab.click("Mark as done")
+  for button in [opener, "Mark Nino as washed", "Close"] { tab.click(button) }
+  expect steps(tab) == ["Rack Mtsvane for aging", "Wash Tamada", "Rack Saperavi for aging"]
 }
 
 test "a double click finishes just one step" {
