@@ -5,6 +5,7 @@ import ./act { Act }
 import ./agenda { Agenda, Request }
 import ./cards { CardId }
 import ./cellar { Cellar }
+import ./plan { Step }
 import ./shares { Share }
 import ./wine { Color, Fate }
 
@@ -70,6 +71,18 @@ pub fn Book.record(edit self, acts: [Act], day: Date, reason: Str = "") {
     @journal.size == old @journal.size + acts.size
   }
 
+  // A wash that the sequence is waiting for leaves it, and all its other steps stay as they were.
+  spec steps = steps_to_do(old @agenda)
+  claim if succeeds and acts is [:wash(id)] {
+    every at, step in steps {
+      if step.acts == acts and (every earlier in 0..at { not steps[earlier].uses(id) }) {
+        steps_to_do(@agenda) == steps[..at] + steps[at + 1..]
+      }
+    }
+  }
+
+  claim if (every act in acts { act is not :wash(_) }) { @agenda == old @agenda }
+
   var cellar = @cellar, entries = List<Entry>()
   for act in acts {
     next = cellar.after([act])
@@ -88,6 +101,10 @@ pub fn Book.finish_step(edit self, acts: [Act], title: Str, day: Date) {
   if agenda.steps.size > 1 {
     @agenda = Agenda { wines: agenda.wines, steps: agenda.steps[1..], done: agenda.done + [title] }
   }
+}
+
+spec fn steps_to_do(agenda: Agenda?) -> [Step] {
+  if agenda is some(current) { current.steps } else { [] }
 }
 
 fn entry_for(act: Act, before: Cellar, after: Cellar, day: Date, reason: Str) -> Entry {

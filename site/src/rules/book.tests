@@ -1,4 +1,5 @@
 import random
+import ./act { Pour }
 import ./helpers { cellar_of, day, fermenting, settling, to_age }
 import ./move { check_placed }
 import ./sample { sample_book }
@@ -69,4 +70,56 @@ test "a harvest is recorded in full if its amounts can be met, and else is refus
   filled = book.cellar.vessels.filter(it => it.contents != :clean)
   expect filled.all(it => it.contents == fermenting(3, it.liters()))
   expect lines(book).sorted() == filled.map(it => "Harvest|Chinuri|Into {it.name}|{it.liters()}")
+}
+
+fn set_aside(from: Size, to: Size) -> Act { :pour(Pour { from, to, liters: 50, stage: :settling }) }
+
+// Two wines wander among five vessels, so that most of those are washed more than once.
+fn wandering_book(edit rng: random.Rng) -> Book {
+  start = cellar_of([
+    (60, settling(0, 50)), (60, settling(1, 50)), (60, :unwashed), (60, :unwashed), (60, :clean),
+  ])
+  var cellar = copy start, steps = List<Step>()
+  while steps.size < 14 {
+    from = rng.below(5)
+    act = if rng.below(3) == 0 { Act.wash(from) } else { set_aside(from, rng.below(5)) }
+    cellar.apply(act) catch _ { continue }
+    steps.push(Step { acts: [act] })
+  }
+
+  Book { cellar: start, agenda: Agenda { wines: [], steps } }
+}
+
+test "a sequence stays sound to its end, however its washes are done" (seed: u32) {
+  var rng = random.new(seed)
+  var book = wandering_book(edit rng)
+  var left = copy (book.agenda?.steps else panic("the book has a sequence"))
+  while not left.is_empty() {
+    expect book.agenda?.plan(book.cellar)?.steps == left
+    expect book.agenda?.done.size == 14 - left.size
+
+    lines_before = book.journal.size
+    id = rng.below(5)
+    if book.cellar.vessels[id].contents == :unwashed {
+      book.record([:wash(id)], day())
+      if left.find(Step { acts: [:wash(id)] }) is some(at) { left.remove(at) }
+    } else {
+      book.finish_step(left.remove(0).acts, "Done", day())
+    }
+
+    expect book.journal.size == lines_before + 1
+  }
+
+  expect book.agenda is none
+}
+
+test "a wash that only puts a vessel back as the sequence had it crosses nothing off" {
+  acts = [set_aside(0, 1), set_aside(1, 2), :wash(1), set_aside(2, 1)]
+  agenda = Agenda { wines: [], steps: acts.map(act => Step { acts: [act] }) }
+  var book = Book { cellar: cellar_of([(60, settling(0, 50)), (60, :clean), (60, :clean)]), agenda }
+  book.harvest("Chinuri", :straw, [Share { vessel: 1, liters: 5 }], day())
+  book.record([:remove(1, 5, :loss)], day())
+  expect agenda.plan(book.cellar) is none
+  book.record([:wash(1)], day())
+  expect book.agenda?.plan(book.cellar)?.steps == agenda.steps
 }

@@ -2,13 +2,17 @@
 // may propose anything, but the page shows only a Plan, and only `rehearse` can make one.
 import ./act { Act }
 import ./cellar { Cellar }
-import ./vessel { FillLevel }
+import ./vessel { FillLevel, VesselId }
 import ./wine { WineId }
 
 // Work that's done in one go: a wash, or the pours that make up one transfer.
 pub data Step { acts: List<Act> }
 
 pub fn Step.is_wash(self) -> Bool { @acts is [:wash(_)] }
+
+pub fn Step.uses(self, id: VesselId) -> Bool {
+  @acts.any(act => act.vessel() == id or (act is :pour(pour) and pour.to == id))
+}
 
 pub type Flaw = leaves_wine_low | leaves_wine_settling | discards_wine
 
@@ -19,6 +23,10 @@ pub type Plan { pub readonly steps: List<Step>, pub readonly states: List<Cellar
   // without permission.
   claim every i, step in @steps {
     @states[i].after(step.acts) succeeds and @states[i + 1] == @states[i].after(step.acts)
+  }
+  // It asks for a wash only when the vessel needs one.
+  claim every i, step in @steps {
+    if step.acts is [:wash(id)] { @states[i].vessels[id].contents == :unwashed }
   }
   // The family can stop after any step: a vessel that's low then is one that the step didn't
   // change.
