@@ -1,10 +1,11 @@
 // Puts a planned step into words. `cellar` is always the cellar just before the step.
+import ./rules/agenda { wash_title }
 import ./rules/cellar { Cellar }
 import ./rules/plan { Step }
 import ./words { in_liters, listed }
 
 pub fn title(cellar: Cellar, step: Step) -> Text {
-  if step.acts is [:wash(id)] { return "Wash {cellar.vessels[id].name}" }
+  if step.acts is [:wash(id)] { return wash_title(cellar, id) }
 
   sources = step.acts.map(act => act.vessel())
   wines = listed(sources.map(id => cellar.wine_name_in(id)))

@@ -26,3 +26,12 @@ pub data Agenda { wines: List<WineId>, steps: List<Step>, done: List<Text> = [] 
 pub fn Agenda.plan(self, cellar: Cellar) -> Plan? {
   rehearse(cellar, @steps, @wines) catch _ { return none }
 }
+
+// The step that washes this vessel, provided that no step uses the vessel before then. A wash that
+// follows a use will still be needed, whatever is done today.
+pub fn Agenda.awaited_wash(self, id: VesselId) -> Size? {
+  at = try @steps.find_where(step => step.uses(id))
+  if @steps[at].is_wash() { at } else { none }
+}
+
+pub fn wash_title(cellar: Cellar, id: VesselId) -> Text { "Wash {cellar.vessels[id].name}" }

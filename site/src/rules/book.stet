@@ -2,7 +2,7 @@
 import json { Json }
 import time { Date }
 import ./act { Act }
-import ./agenda { Agenda, Request }
+import ./agenda { Agenda, Request, wash_title }
 import ./cards { CardId }
 import ./cellar { Cellar }
 import ./plan { Step }
@@ -83,6 +83,25 @@ pub fn Book.record(edit self, acts: [Act], day: Date, reason: Str = "") {
 
   claim if (every act in acts { act is not :wash(_) }) { @agenda == old @agenda }
 
+  @carry_out(acts, day, reason)
+  for act in acts {
+    if act is :wash(id) and @agenda?.awaited_wash(id) is some(at) {
+      @cross_off(at, wash_title(@cellar, id))
+    }
+  }
+}
+
+spec fn steps_to_do(agenda: Agenda?) -> [Step] {
+  if agenda is some(current) { current.steps } else { [] }
+}
+
+// Records what was done for the agenda's next step, and crosses that off.
+pub fn Book.finish_step(edit self, acts: [Act], title: Str, day: Date) {
+  @carry_out(acts, day, "lost in a transfer")
+  @cross_off(0, title)
+}
+
+fn Book.carry_out(edit self, acts: [Act], day: Date, reason: Str) {
   var cellar = @cellar, entries = List<Entry>()
   for act in acts {
     next = cellar.after([act])
@@ -94,17 +113,12 @@ pub fn Book.record(edit self, acts: [Act], day: Date, reason: Str = "") {
   @journal.append(entries)
 }
 
-// Records what was done for the agenda's next step, and crosses that off.
-pub fn Book.finish_step(edit self, acts: [Act], title: Str, day: Date) {
-  @record(acts, day, reason: "lost in a transfer")
+fn Book.cross_off(edit self, at: Size, title: Str) {
   agenda = @agenda.take() else return
   if agenda.steps.size > 1 {
-    @agenda = Agenda { wines: agenda.wines, steps: agenda.steps[1..], done: agenda.done + [title] }
+    steps = agenda.steps[..at] + agenda.steps[at + 1..]
+    @agenda = Agenda { wines: agenda.wines, steps, done: agenda.done + [title] }
   }
-}
-
-spec fn steps_to_do(agenda: Agenda?) -> [Step] {
-  if agenda is some(current) { current.steps } else { [] }
 }
 
 fn entry_for(act: Act, before: Cellar, after: Cellar, day: Date, reason: Str) -> Entry {
