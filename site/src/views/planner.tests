@@ -1,5 +1,8 @@
+import json
 import test_tabs { BrowserTab, css, open_tab, wait }
 import ../helpers { cards, find_sequence, journal, lose, steps, vessel, wash }
+import ../rules/book { Book }
+import ../rules/helpers as setup
 
 with test_tabs
 
@@ -120,6 +123,18 @@ test "a wash in a form's list of vessels counts too" {
   tab.click("Mark as done")
   for button in [opener, "Mark Nino as washed", "Close"] { tab.click(button) }
   expect steps(tab) == ["Rack Mtsvane for aging", "Wash Tamada", "Rack Saperavi for aging"]
+}
+
+test "a plan with no washes doesn't count them" {
+  tab = open_tab("/")
+  tab.store(:unsent, "cellar-book", json.encode(Book { cellar: setup.crowded_cellar([]) }))
+  find_sequence(tab)
+  expect tab.texts(css(".summary"))
+    == ["2 transfers to go. Then every aging vessel will be at least 95% full."]
+  expect tab.texts(css(".steps .warning")).sorted()
+    == ["This blends different wines as Red.", "This blends different wines as White."]
+  tab.click("Mark as done")
+  expect to_go(tab) == "1 transfer"
 }
 
 test "a double click finishes just one step" {
