@@ -13,7 +13,8 @@ pub view Steps(plan: Plan) {
 
   <p class="summary">
     <strong>
-      "{(plan.steps.size - @washes).with_noun("transfer", "transfers")} and {@washes.with_noun("wash", "washes")}"
+      {(plan.steps.size - @washes).with_noun("transfer", "transfers")}
+      if @washes > 0 { " and {@washes.with_noun("wash", "washes")}" }
     </strong>
     " to go. Then every aging vessel will be at least {store.cellar.level}% full."
   </p>
