@@ -1,4 +1,4 @@
-import test_tabs { css, open_tab }
+import test_tabs { css, open_tab, wait }
 import ../helpers { cards, problems, vessel }
 
 with test_tabs
@@ -89,4 +89,18 @@ test "a card can be dragged to the next column, and no further" {
   expect tab.texts(css("dialog h2")) == ["Move Tavkveri to settling"]
   tab.click("Close")
   expect cards(tab, :fermenting) == ["Rkatsiteli", "920 L", "Tavkveri", "270 L"]
+}
+
+test "on a phone, the words in a vessel's row keep clear of its dividing lines" {
+  tab = open_tab("/")
+  tab.resize(each(320, 390), 800)
+  for button in ["Age Mtsvane", "Into Patara"] { tab.click(button) }
+  wait(1s)
+  rows = tab.bounding_boxes(css(".picker li"))
+  words = tab.bounding_boxes(css(".picker label > span"))
+  expect words.size == 6 and words[1].height > 30.0
+  for i, row in rows {
+    expect words[i].y - row.y >= 6.0
+    expect (row.y + row.height) - (words[i].y + words[i].height) >= 6.0
+  }
 }
