@@ -104,3 +104,15 @@ test "on a phone, the words in a vessel's row keep clear of its dividing lines" 
     expect (row.y + row.height) - (words[i].y + words[i].height) >= 6.0
   }
 }
+
+test "a vessel that's given 0 L in a move stays clean" {
+  tab = open_tab("/")
+  tab.click("Settle Tavkveri")
+  tab.type("Liters taken out of Giorgi", "140")
+  for name in ["Jar 3", "Jar 2", "Patara"] { tab.click("Into {name}") }
+  tab.type("Liters into Jar 2", "0")
+  tab.click("Into Jar 3")
+  tab.click("Record it")
+  expect vessel(tab, "Patara") == "Tavkveri, 140 / 150 L, Settling"
+  expect vessel(tab, "Jar 2") == "Empty, 25 L, Clean"
+}
