@@ -30,6 +30,43 @@ pub type Cellar {
   claim every wine in @wines {
     if wine.recipe is some(recipe) { recipe.first < @wines.size and recipe.second < @wines.size }
   }
+  // The rest are about changes, and bind any method that's added later too.
+  claim every method {
+    if fails { identical(self, old self) }
+  }
+  claim every method {
+    @vessels.size >= old @vessels.size and @wines.size >= old @wines.size
+  }
+  // An emptied vessel is unwashed, and only a wash makes it fit for wine again.
+  claim every method {
+    every id, was in old @vessels {
+      if was.contents is :holds(_) { @vessels[id].contents is :holds(_) | :unwashed }
+    }
+  }
+  claim every pub method except [apply] {
+    every id, was in old @vessels {
+      if was.contents == :unwashed { @vessels[id].contents is :unwashed | :retired }
+    }
+  }
+  // A retired vessel is never used again.
+  claim every method {
+    every id, was in old @vessels {
+      if was.contents == :retired { @vessels[id].contents == :retired }
+    }
+  }
+  // Only an act moves or changes wine that's in a vessel, and only a harvest brings more.
+  claim every pub method except [apply, harvest] {
+    (every id, was in old @vessels { @vessels[id].lot() == was.lot() })
+      and (every id, was in old @wines { @wines[id].account == was.account })
+  }
+  // No other work grants or withdraws a permission, or moves the fill level.
+  claim every method except [set_permitted] {
+    every id, was in old @wines { @wines[id].recipe == was.recipe }
+  }
+  claim every method except [add_blend] {
+    every id in old @wines.size..@wines.size { @wines[id].recipe is none }
+  }
+  claim every method except [set_level] { @level == old @level }
 
 // The liters that an account says are still in vessels.
 spec fn remaining(account: Account) -> Int {
@@ -39,6 +76,10 @@ spec fn remaining(account: Account) -> Int {
     - account.bottled
     - account.sediment
     - account.lost
+}
+
+spec fn differ_only_at<T: Equal>(at: Int, before: [T], after: [T]) -> Bool {
+  after.size == before.size and (every i, was in before { i == at or after[i] == was })
 }
 
 // A saved cellar that breaks one of those claims isn't loaded.
@@ -69,32 +110,69 @@ pub fn Cellar.wine_name_in(self, id: VesselId) -> Text {
   if @vessels[id].contents is :holds(lot) { @wines[lot.wine].name } else { "" }
 }
 
-pub fn Cellar.set_level(edit self, level: FillLevel) { @level = level }
+pub fn Cellar.set_level(edit self, level: FillLevel) {
+  claim @level == level and @vessels == old @vessels and @wines == old @wines
+
+  @level = level
+}
 
 pub fn Cellar.add_vessel(edit self, name: Str, kind: Kind, capacity: Liters) -> ignorable VesselId {
+  claim @vessels == old @vessels + [Vessel { name, kind, capacity, contents: :clean }]
+  claim result == old @vessels.size and @wines == old @wines
+
   @vessels.push(Vessel { name, kind, capacity })
   @vessels.size - 1
 }
 
 pub fn Cellar.correct_vessel(edit self, id: VesselId, name: Str, kind: Kind, capacity: Liters) {
+  claim succeeds == (id < old @vessels.size and capacity >= (old @vessels)[id].liters())
+  claim if succeeds {
+    @vessels[id] == Vessel { name, kind, capacity, contents: (old @vessels)[id].contents }
+  }
+
+  claim differ_only_at(id, old @vessels, @vessels) and @wines == old @wines
+
   if id >= @vessels.size { fail Refusal.unknown }
   if capacity < @vessels[id].liters() { fail Refusal.smaller_than_contents(id) }
   @vessels[id] = Vessel { name, kind, capacity, contents: @vessels[id].contents }
 }
 
 pub fn Cellar.retire(edit self, id: VesselId) {
+  claim succeeds == (id < old @vessels.size and (old @vessels)[id].contents is :clean | :unwashed)
+  claim if succeeds {
+    @vessels[id] == Vessel { ..(old @vessels)[id], contents: :retired }
+  }
+
+  claim differ_only_at(id, old @vessels, @vessels) and @wines == old @wines
+
   if id >= @vessels.size { fail Refusal.unknown }
   if not @vessels[id].is_free() { fail Refusal.occupied(id) }
   @vessels[id].contents = :retired
 }
 
 pub fn Cellar.add_wine(edit self, name: Str, color: Color) -> WineId {
+  claim @wines == old @wines + [Wine { name, color, account: Account {}, recipe: none }]
+  claim result == old @wines.size and @vessels == old @vessels
+
   @wines.push(Wine { name, color })
   @wines.size - 1
 }
 
 // Names a blend of two wines, and permits it.
 pub fn Cellar.add_blend(edit self, name: Str, color: Color, first: WineId, second: WineId) {
+  // A pair has one blend at most, so withdrawing that one keeps the two apart.
+  spec is_new_pair = every blend in 0..old @wines.size {
+    not covers(old @wines, blend, first, second)
+  }
+
+  claim succeeds == (max(first, second) < old @wines.size and first != second and is_new_pair)
+  claim if succeeds {
+    @wines
+      == old @wines + [Wine { name, color, recipe: Recipe { first, second, is_permitted: true } }]
+  }
+
+  claim @vessels == old @vessels
+
   if first >= @wines.size or second >= @wines.size { fail Refusal.unknown }
   if first == second { fail Refusal.same_wine }
   for id in 0..@wines.size {
@@ -106,6 +184,13 @@ pub fn Cellar.add_blend(edit self, name: Str, color: Color, first: WineId, secon
 
 // Withdrawing a permission stops any more blending, and leaves alone what's been blended.
 pub fn Cellar.set_permitted(edit self, blend: WineId, is_permitted: Bool) {
+  claim succeeds == (blend < old @wines.size and (old @wines)[blend].recipe is not none)
+  claim if succeeds and (old @wines)[blend].recipe is some(was) {
+    @wines[blend] == Wine { ..(old @wines)[blend], recipe: Recipe { ..was, is_permitted } }
+  }
+
+  claim differ_only_at(blend, old @wines, @wines) and @vessels == old @vessels
+
   recipe = @wines.get(blend)?.recipe else fail Refusal.unknown
   @wines[blend].recipe = Recipe { ..recipe, is_permitted }
 }
@@ -113,6 +198,9 @@ pub fn Cellar.set_permitted(edit self, blend: WineId, is_permitted: Bool) {
 // The wine that two make together, or none if they mustn't meet.
 pub fn Cellar.mix(self, a: WineId, b: WineId) -> WineId? {
   claim (result is not none) == (a == b or permits(@wines, a, b))
+  claim if result is some(wine) {
+    if a == b { wine == a } else { permits_as(@wines, wine, a, b) }
+  }
 
   if a == b { return a }
   for id in 0..@wines.size {
@@ -143,17 +231,36 @@ pub fn Cellar.is_part_of(self, wine: WineId, blend: WineId) -> Bool {
 
 // One permitted recipe has to cover both wines, so two permissions never add up to a third.
 spec fn permits(wines: [Wine], a: Int, b: Int) -> Bool {
-  any blend in 0..wines.size {
-    wines[blend].recipe is some(recipe)
-      and recipe.is_permitted
-      and (a == recipe.first or a == recipe.second or a == blend)
-      and (b == recipe.first or b == recipe.second or b == blend)
-  }
+  any blend in 0..wines.size { permits_as(wines, blend, a, b) }
+}
+
+spec fn permits_as(wines: [Wine], blend: Int, a: Int, b: Int) -> Bool {
+  covers(wines, blend, a, b) and wines[blend].recipe is some(recipe) and recipe.is_permitted
+}
+
+// Whether each of the two wines is this blend, or one of the two that it's made of.
+spec fn covers(wines: [Wine], blend: Int, a: Int, b: Int) -> Bool {
+  wines.get(blend)?.recipe is some(recipe)
+    and (a == recipe.first or a == recipe.second or a == blend)
+    and (b == recipe.first or b == recipe.second or b == blend)
 }
 
 // Puts newly pressed wine in a clean vessel. This is the only way that liters enter the cellar.
 pub fn Cellar.harvest(edit self, wine: WineId, to: VesselId, liters: Liters) {
-  claim if succeeds { (old @vessels)[to].contents == :clean } else { identical(self, old self) }
+  spec fits =
+    (old @vessels).get(to) is some(was) and was.contents == :clean and liters <= was.capacity
+  claim succeeds == (wine < old @wines.size and fits)
+  claim if succeeds {
+    was = (old @wines)[wine].account
+    @vessels[to] == Vessel {
+      ..(old @vessels)[to],
+      contents: :holds(Lot { wine, stage: :fermenting, liters }),
+    }
+      and @wines[wine].account == Account { ..was, harvested: @wines[wine].account.harvested }
+      and @wines[wine].account.harvested == was.harvested + liters
+  }
+
+  claim differ_only_at(to, old @vessels, @vessels) and differ_only_at(wine, old @wines, @wines)
 
   if wine >= @wines.size or to >= @vessels.size { fail Refusal.unknown }
   if @vessels[to].contents == :unwashed { fail Refusal.unwashed(to) }

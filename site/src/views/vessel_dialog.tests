@@ -52,3 +52,12 @@ test "a vessel with wine in it can't be retired, or made too small for it" {
   tab.click("Save the vessel")
   expect vessel(tab, "Alazani") == "Kisi, 552 / 552 L, Aging · 100%"
 }
+
+test "correcting an unwashed vessel doesn't wash it" {
+  tab = open_tab("/")
+  tab.click("Open Nino")
+  tab.click("Edit this vessel")
+  tab.type("Capacity in liters", "490")
+  tab.click("Save the vessel")
+  expect vessel(tab, "Nino") == "Empty, 490 L, Unwashed"
+}
