@@ -2,6 +2,7 @@
 // for work done by hand and for every planned sequence alike.
 import json { Json }
 import ./act { Act, Pour, Refusal }
+import ./laws { booked, covers, follows, gain, is_sound, permits, permits_as, removed, touches }
 import ./vessel { FillLevel, Kind, Liters, Lot, Vessel, VesselId }
 import ./wine { Account, Color, Fate, Recipe, Stage, Wine, WineId }
 
@@ -229,22 +230,6 @@ pub fn Cellar.is_part_of(self, wine: WineId, blend: WineId) -> Bool {
   @wines[blend].recipe is some(recipe) and (wine == recipe.first or wine == recipe.second)
 }
 
-// One permitted recipe has to cover both wines, so two permissions never add up to a third.
-spec fn permits(wines: [Wine], a: Int, b: Int) -> Bool {
-  any blend in 0..wines.size { permits_as(wines, blend, a, b) }
-}
-
-spec fn permits_as(wines: [Wine], blend: Int, a: Int, b: Int) -> Bool {
-  covers(wines, blend, a, b) and wines[blend].recipe is some(recipe) and recipe.is_permitted
-}
-
-// Whether each of the two wines is this blend, or one of the two that it's made of.
-spec fn covers(wines: [Wine], blend: Int, a: Int, b: Int) -> Bool {
-  wines.get(blend)?.recipe is some(recipe)
-    and (a == recipe.first or a == recipe.second or a == blend)
-    and (b == recipe.first or b == recipe.second or b == blend)
-}
-
 // Puts newly pressed wine in a clean vessel. This is the only way that liters enter the cellar.
 pub fn Cellar.harvest(edit self, wine: WineId, to: VesselId, liters: Liters) {
   spec fits =
@@ -271,8 +256,56 @@ pub fn Cellar.harvest(edit self, wine: WineId, to: VesselId, liters: Liters) {
 }
 
 pub fn Cellar.apply(edit self, act: Act) {
+  claim succeeds == is_sound(act, old @vessels, old @wines)
   claim if fails { identical(self, old self) }
-  claim @level == old @level and @vessels.size == old @vessels.size
+  claim @level == old @level
+    and @vessels.size == old @vessels.size
+    and @wines.size == old @wines.size
+
+  // Just the act's liters move, and no other vessel is touched.
+  claim every id, was in old @vessels {
+    if succeeds { @vessels[id].liters() == was.liters() + gain(act, id) }
+  }
+
+  claim every id, was in old @vessels { touches(act, id) or @vessels[id] == was }
+
+  // A removal lands under its own fate, in the account of the wine that the vessel held.
+  claim if succeeds {
+    every id, was in old @wines {
+      is_source = (old @vessels)[act.vessel()].contents is :holds(lot) and lot.wine == id
+      every fate: Fate {
+        booked(@wines[id].account, fate)
+          == booked(was.account, fate) + if is_source { removed(act, fate) } else { 0 }
+      }
+    }
+  }
+
+  // Wine goes on by one stage where it's told to, and otherwise keeps the stage that it had.
+  claim every id, was in old @vessels {
+    if succeeds and was.contents is :holds(before) and @vessels[id].contents is :holds(after) {
+      if act == :advance(id) {
+        follows(after.stage, before.stage)
+      } else {
+        after.stage == before.stage
+      }
+    }
+  }
+
+  // Poured wine arrives as itself, or as the permitted blend of it and the wine that it meets.
+  claim if succeeds
+      and act is :pour(pour)
+      and (old @vessels)[pour.from].contents is :holds(poured) {
+    met = (old @vessels)[pour.to].lot()?.wine else poured.wine
+    @vessels[pour.to].contents is :holds(lot)
+      and lot.stage == pour.stage
+      and if met == poured.wine {
+        lot.wine == met
+      } else {
+        permits_as(old @wines, lot.wine, poured.wine, met)
+      }
+  }
+
+  claim if succeeds and act is :wash(id) { @vessels[id].contents == :clean }
 
   // An unwashed vessel stays empty until it's washed, and an emptied one always needs a wash.
   claim every id, was in old @vessels {
@@ -294,15 +327,36 @@ pub fn Cellar.apply(edit self, act: Act) {
   // Whatever the act, a vessel's wine never turns into anything but a permitted blend of it.
   claim every id, was in old @vessels {
     if was.contents is :holds(before) and @vessels[id].contents is :holds(after) {
-      after.wine == before.wine or permits(old @wines, before.wine, after.wine)
+      after.wine == before.wine
+        or (act is :pour(pour)
+          and pour.to == id
+          and permits_as(old @wines, after.wine, before.wine, before.wine))
     }
   }
 
-  claim every id, was in old @wines { @wines[id].recipe == was.recipe }
+  claim every id, was in old @wines { @wines[id] == Wine { ..was, account: @wines[id].account } }
 
   // The rules can't be met by stretching a vessel, or by rewriting a harvest.
-  claim every id, was in old @vessels { @vessels[id].capacity == was.capacity }
+  claim every id, was in old @vessels {
+    @vessels[id] == Vessel { ..was, contents: @vessels[id].contents }
+  }
+
   claim every id, was in old @wines { @wines[id].account.harvested == was.account.harvested }
+
+  // A wine's account shows an inflow just when different wines meet and become it.
+  claim every id, was in old @wines {
+    is_made = succeeds
+      and act is :pour(pour)
+      and (old @vessels)[pour.from].contents is :holds(a)
+      and (old @vessels)[pour.to].contents is :holds(b)
+      and a.wine != b.wine
+      and @vessels[pour.to].liters_of(id) > 0
+    if is_made {
+      @wines[id].account.blended_in > was.account.blended_in
+    } else {
+      @wines[id].account.blended_in == was.account.blended_in
+    }
+  }
 
   match act {
     :pour(pour) => @pour(pour)

@@ -2,6 +2,7 @@
 // may propose anything, but the page shows only a Plan, and only `rehearse` can make one.
 import ./act { Act }
 import ./cellar { Cellar }
+import ./laws { touches }
 import ./vessel { FillLevel, VesselId }
 import ./wine { WineId }
 
@@ -11,6 +12,8 @@ pub data Step { acts: List<Act> }
 pub fn Step.is_wash(self) -> Bool { @acts is [:wash(_)] }
 
 pub fn Step.uses(self, id: VesselId) -> Bool {
+  claim result == any act in @acts { touches(act, id) }
+
   @acts.any(act => act.vessel() == id or (act is :pour(pour) and pour.to == id))
 }
 
