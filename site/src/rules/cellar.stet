@@ -2,7 +2,9 @@
 // for work done by hand and for every planned sequence alike.
 import json { Json }
 import ./act { Act, Pour, Refusal }
-import ./laws { booked, covers, follows, gain, is_sound, permits, permits_as, removed, touches }
+import ./laws {
+  booked, covers, follows, gain, is_sound, permits, permits_as, removed, total, touches,
+}
 import ./vessel { FillLevel, Kind, Liters, Lot, Vessel, VesselId }
 import ./wine { Account, Color, Fate, Recipe, Stage, Wine, WineId }
 
@@ -280,6 +282,12 @@ pub fn Cellar.apply(edit self, act: Act) {
     }
   }
 
+  claim if succeeds {
+    every fate: Fate {
+      total(@wines, fate) == total(old @wines, fate) + removed(act, fate)
+    }
+  }
+
   // Wine goes on by one stage where it's told to, and otherwise keeps the stage that it had.
   claim every id, was in old @vessels {
     if succeeds and was.contents is :holds(before) and @vessels[id].contents is :holds(after) {
@@ -368,8 +376,57 @@ pub fn Cellar.apply(edit self, act: Act) {
 
 // The cellar as it would be after all these acts. It fails if any of them is refused.
 pub fn Cellar.after(self, acts: [Act]) -> Cellar {
+  claim succeeds == (replayed(self, acts) succeeds)
+  claim if succeeds { result == replayed(self, acts) }
+  claim if acts is [act] { succeeds == is_sound(act, @vessels, @wines) }
+  claim if succeeds {
+    result.vessels.size == @vessels.size and result.level == @level
+  }
+
+  // Each vessel gains and loses just what the acts say, and one that they don't touch is unchanged.
+  claim if succeeds {
+    every id, was in @vessels {
+      result.vessels[id].liters() == was.liters() + acts.sum(act => gain(act, id))
+        and (result.vessels[id] == was or (any act in acts { touches(act, id) }))
+    }
+  }
+
+  // An unwashed vessel takes no wine unless one of the acts washes it.
+  claim if succeeds {
+    every id, was in @vessels {
+      if was.contents == :unwashed and not acts.has(:wash(id)) { result.vessels[id] == was }
+    }
+  }
+
+  claim if succeeds {
+    every fate: Fate {
+      total(result.wines, fate) == total(@wines, fate) + acts.sum(act => removed(act, fate))
+    }
+  }
+
   var cellar = self
-  for act in acts { cellar.apply(act) }
+  for at, act in acts {
+    invariant replayed(self, acts[..at]) returns done and identical(cellar, done)
+    invariant every fate: Fate {
+      total(cellar.wines, fate) == total(@wines, fate) + acts[..at].sum(it => removed(it, fate))
+    }
+
+    cellar.apply(act)
+  }
+
+  cellar
+}
+
+// Each act is applied once, in order, and nothing else is done.
+spec fn replayed(start: Cellar, acts: [Act]) -> Cellar fails Refusal {
+  last = acts.last() else return start
+  applied(replayed(start, acts[..acts.size - 1]), last)
+}
+
+// A claim can't call `apply` itself, since that edits the cellar.
+fn applied(start: Cellar, act: Act) -> Cellar {
+  var cellar = start
+  cellar.apply(act)
   cellar
 }
 

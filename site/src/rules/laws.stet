@@ -81,3 +81,8 @@ pub spec fn booked(account: Account, fate: Fate) -> Int {
     :bottles => account.bottled
   }
 }
+
+// The liters that the whole cellar has booked under this fate.
+pub spec fn total(wines: [Wine], fate: Fate) -> Int {
+  wines.sum(wine => booked(wine.account, fate))
+}

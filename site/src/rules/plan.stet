@@ -29,7 +29,7 @@ pub type Plan { pub readonly steps: List<Step>, pub readonly states: List<Cellar
   }
   // It asks for a wash only when the vessel needs one.
   claim every i, step in @steps {
-    if step.acts is [:wash(id)] { @states[i].vessels[id].contents == :unwashed }
+    if step.acts is [:wash(id)] { @states[i].vessels.get(id)?.contents == :unwashed }
   }
   // The family can stop after any step: a vessel that's low then is one that the step didn't
   // change.
