@@ -4,7 +4,7 @@ import time { Date }
 import ./act { Act }
 import ./agenda { Agenda, Request, wash_title }
 import ./cards { CardId }
-import ./cellar { Cellar }
+import ./cellar { Cellar, replayed }
 import ./plan { Step }
 import ./shares { Share }
 import ./wine { Color, Fate }
@@ -65,11 +65,8 @@ pub fn Book.harvest(edit self, name: Str, color: Color, shares: [Share], day: Da
 
 // Does all the acts and writes each one down, or does none. `reason` explains any loss.
 pub fn Book.record(edit self, acts: [Act], day: Date, reason: Str = "") {
-  claim if fails {
-    identical(self, old self)
-  } else {
-    @journal.size == old @journal.size + acts.size
-  }
+  claim succeeds == (replayed(old @cellar, acts) succeeds)
+  claim if fails { identical(self, old self) } else { records(old self, self, acts, day) }
 
   // A wash that the sequence is waiting for leaves it, and all its other steps stay as they were.
   spec steps = steps_to_do(old @agenda)
@@ -78,6 +75,13 @@ pub fn Book.record(edit self, acts: [Act], day: Date, reason: Str = "") {
       if step.acts == acts and (every earlier in 0..at { not steps[earlier].uses(id) }) {
         steps_to_do(@agenda) == steps[..at] + steps[at + 1..]
       }
+    }
+  }
+
+  // Any other wash crosses nothing off, and nor does other work.
+  claim if acts is [:wash(id)] and @agenda != old @agenda {
+    any at, step in steps {
+      step.acts == acts and (every earlier in 0..at { not steps[earlier].uses(id) })
     }
   }
 
@@ -91,19 +95,64 @@ pub fn Book.record(edit self, acts: [Act], day: Date, reason: Str = "") {
   }
 }
 
+// The cellar is the old one after the acts, and the journal is the old one with a line for each.
+spec fn records(before: Book, after: Book, acts: [Act], day: Date) -> Bool {
+  written = before.journal.size
+  replayed(before.cellar, acts) returns cellar
+    and after.cellar == cellar
+    and after.journal.size == written + acts.size
+    and after.journal[..written] == before.journal
+    and (every i, act in acts { tells_of(after.journal[written + i], act, day) })
+    and after.card_order == before.card_order
+    and after.request == before.request
+}
+
+spec fn tells_of(entry: Entry, act: Act, day: Date) -> Bool {
+  entry.day == day and match act {
+    :pour(pour) => entry.work == :transfer and entry.liters == pour.liters
+    :remove(_, liters, :sediment) => entry.work == :sediment and entry.liters == liters
+    :remove(_, liters, :loss) => entry.work == :loss and entry.liters == liters
+    :remove(_, liters, :bottles) => entry.work == :bottling and entry.liters == liters
+    :advance(_) => entry.work == :stage
+    :wash(_) => entry.work == :wash and entry.liters is none
+  }
+}
+
 spec fn steps_to_do(agenda: Agenda?) -> [Step] {
   if agenda is some(current) { current.steps } else { [] }
 }
 
 // Records what was done for the agenda's next step, and crosses that off.
 pub fn Book.finish_step(edit self, acts: [Act], title: Str, day: Date) {
+  claim succeeds == (replayed(old @cellar, acts) succeeds)
+  claim if fails { identical(self, old self) } else { records(old self, self, acts, day) }
+
+  // Just that step goes, even if it's a wash, and the sequence ends with its last one.
+  claim if succeeds {
+    if old @agenda is some(was) and was.steps.size > 1 {
+      @agenda is some(now)
+        and now.wines == was.wines
+        and now.steps == was.steps[1..]
+        and now.done == was.done + [title]
+    } else {
+      @agenda is none
+    }
+  }
+
   @carry_out(acts, day, "lost in a transfer")
   @cross_off(0, title)
 }
 
 fn Book.carry_out(edit self, acts: [Act], day: Date, reason: Str) {
+  claim succeeds == (replayed(old @cellar, acts) succeeds)
+  claim if fails { identical(self, old self) } else { records(old self, self, acts, day) }
+  claim @agenda == old @agenda
+
   var cellar = @cellar, entries = List<Entry>()
-  for act in acts {
+  for at, act in acts {
+    invariant replayed(@cellar, acts[..at]) returns done and cellar == done
+    invariant entries.size == at and (every i in 0..at { tells_of(entries[i], acts[i], day) })
+
     next = cellar.after([act])
     entries.push(entry_for(act, cellar, next, day, reason))
     cellar = next

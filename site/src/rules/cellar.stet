@@ -418,7 +418,7 @@ pub fn Cellar.after(self, acts: [Act]) -> Cellar {
 }
 
 // Each act is applied once, in order, and nothing else is done.
-spec fn replayed(start: Cellar, acts: [Act]) -> Cellar fails Refusal {
+pub spec fn replayed(start: Cellar, acts: [Act]) -> Cellar fails Refusal {
   last = acts.last() else return start
   applied(replayed(start, acts[..acts.size - 1]), last)
 }
