@@ -45,6 +45,15 @@ pub fn Book.harvest(edit self, name: Str, color: Color, shares: [Share], day: Da
       and @journal.size == old @journal.size + shares.count(it => it.liters > 0)
   }
 
+  // Each vessel that gets some was clean, and has just its share of the new wine.
+  claim if succeeds {
+    every share in shares {
+      is_harvested(share, old @cellar.wines.size, old @cellar, @cellar)
+    }
+  }
+
+  claim @journal[..old @journal.size] == old @journal and @agenda == old @agenda
+
   // A vessel that gets none is left as it was.
   claim every id, was in old @cellar.vessels {
     @cellar.vessels[id] == was or (any share in shares { share.vessel == id and share.liters > 0 })
@@ -52,7 +61,12 @@ pub fn Book.harvest(edit self, name: Str, color: Color, shares: [Share], day: Da
 
   var cellar = @cellar, entries = List<Entry>()
   wine = cellar.add_wine(name, color)
-  for share in shares {
+  for at, share in shares {
+    invariant every done in 0..at { is_harvested(shares[done], wine, @cellar, cellar) }
+    invariant every id, was in @cellar.vessels {
+      cellar.vessels[id] == was or cellar.vessels[id].contents is :holds(_)
+    }
+
     if share.liters == 0 { continue }
     cellar.harvest(wine, share.vessel, share.liters)
     detail = "Into {cellar.vessels[share.vessel].name}"
@@ -61,6 +75,15 @@ pub fn Book.harvest(edit self, name: Str, color: Color, shares: [Share], day: Da
 
   @cellar = cellar
   @journal.append(entries)
+}
+
+spec fn is_harvested(share: Share, wine: Int, before: Cellar, after: Cellar) -> Bool {
+  if share.liters == 0 { return true }
+  before.vessels.get(share.vessel)?.contents == :clean
+    and after.vessels.get(share.vessel)?.contents is some(:holds(lot))
+    and lot.wine == wine
+    and lot.stage == :fermenting
+    and lot.liters == share.liters
 }
 
 // Does all the acts and writes each one down, or does none. `reason` explains any loss.
