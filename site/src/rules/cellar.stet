@@ -3,7 +3,8 @@
 import json { Json }
 import ./act { Act, Pour, Refusal }
 import ./laws {
-  booked, covers, follows, gain, is_sound, permits, permits_as, removed, total, touches,
+  all_removed, booked, covers, follows, gain, is_sound, permits, permits_as, removed, total,
+  touches,
 }
 import ./vessel { FillLevel, Kind, Liters, Lot, Vessel, VesselId }
 import ./wine { Account, Color, Fate, Recipe, Stage, Wine, WineId }
@@ -400,7 +401,7 @@ pub fn Cellar.after(self, acts: [Act]) -> Cellar {
 
   claim if succeeds {
     every fate: Fate {
-      total(result.wines, fate) == total(@wines, fate) + acts.sum(act => removed(act, fate))
+      total(result.wines, fate) == total(@wines, fate) + all_removed(acts, fate)
     }
   }
 
@@ -408,7 +409,7 @@ pub fn Cellar.after(self, acts: [Act]) -> Cellar {
   for at, act in acts {
     invariant replayed(self, acts[..at]) returns done and identical(cellar, done)
     invariant every fate: Fate {
-      total(cellar.wines, fate) == total(@wines, fate) + acts[..at].sum(it => removed(it, fate))
+      total(cellar.wines, fate) == total(@wines, fate) + all_removed(acts[..at], fate)
     }
 
     cellar.apply(act)

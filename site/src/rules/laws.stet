@@ -73,6 +73,8 @@ pub spec fn removed(act: Act, fate: Fate) -> Int {
   if act is :remove(_, liters, its_fate) and its_fate == fate { liters } else { 0 }
 }
 
+pub spec fn all_removed(acts: [Act], fate: Fate) -> Int { acts.sum(act => removed(act, fate)) }
+
 // The liters that an account has under this fate.
 pub spec fn booked(account: Account, fate: Fate) -> Int {
   match fate {

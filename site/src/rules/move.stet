@@ -1,6 +1,7 @@
 // A card's move as someone describes it, and the acts that it comes to.
 import ./act { Act }
 import ./cellar { Cellar }
+import ./laws { all_removed }
 import ./shares { Choice, Share, pours, share_out }
 import ./vessel { Amount, Liters, VesselId }
 import ./wine { Stage }
@@ -25,6 +26,20 @@ pub fn Move.shares(self, cellar: Cellar) -> List<Share> {
 }
 
 pub fn Move.acts(self, cellar: Cellar) -> List<Act> {
+  // What was entered as sediment, as lost and as clear wine leaves the vessels as just that.
+  claim if succeeds {
+    result.sum(act => act.liters()) == @draws.sum(draw => draw.liters)
+  }
+
+  claim if succeeds {
+    all_removed(result, :sediment) == @draws.sum(draw => draw.sediment)
+  }
+
+  claim if succeeds { all_removed(result, :loss) == @draws.sum(draw => draw.loss) }
+  claim if succeeds {
+    all_removed(result, :bottles) == if @stage == :bottled { clear(@draws) } else { 0 }
+  }
+
   if @draws.is_empty() { fail Mistake.no_source }
   for draw in @draws {
     if draw.clear_liters() < 0 { fail Mistake.too_much_waste(draw.vessel) }
@@ -37,7 +52,13 @@ pub fn Move.acts(self, cellar: Cellar) -> List<Act> {
     acts = pours(giving, @shares(cellar), @stage)
   }
 
-  for draw in @draws {
+  for at, draw in @draws {
+    invariant all_removed(acts, :bottles)
+      == if @stage == :bottled { clear(@draws[..at]) } else { 0 }
+    invariant acts.sum(act => act.liters())
+      == @draws[..at].sum(it => it.liters)
+        + if @stage == :bottled { 0 } else { clear(@draws[at..]) }
+
     if @stage == :bottled and draw.clear_liters() > 0 {
       acts.push(:remove(draw.vessel, draw.clear_liters(), :bottles))
     }
@@ -49,8 +70,12 @@ pub fn Move.acts(self, cellar: Cellar) -> List<Act> {
   acts
 }
 
+spec fn clear(draws: [Draw]) -> Int { draws.sum(draw => draw.liters - draw.sediment - draw.loss) }
+
 // Fails unless the shares come to exactly `total`.
 pub fn check_placed(total: Int, shares: [Share]) {
+  claim succeeds == (shares.sum(share => share.liters) == total)
+
   placed = shares.sum(share => share.liters)
   if placed < total { fail Mistake.unplaced(total - placed) }
   if placed > total { fail Mistake.overplaced(placed - total) }

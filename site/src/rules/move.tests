@@ -1,3 +1,4 @@
+import random
 import ./helpers { aging, cellar_of, settling, to_age }
 
 fn cellar() -> Cellar {
@@ -30,4 +31,32 @@ test "every liter that's drawn has to go somewhere" {
 test "bottling needs no vessel" {
   move = Move { draws: [Draw { vessel: 3, liters: 30, sediment: 3 }], stage: :bottled }
   expect move.acts(cellar()) == [:remove(3, 27, :bottles), :remove(3, 3, :sediment)]
+}
+
+test "a move takes just what was entered out of each vessel, and gives each its share" (seed: u32) {
+  var rng = random.new(seed)
+  before = cellar_of([
+    (90, settling(0, 80)), (60, settling(0, 45)), (40, settling(0, 7)),
+    (100, :clean), (40, :clean), (5, :clean), (70, aging(0, 60)),
+  ])
+  draws = [0, 1, 2].map(vessel => {
+    liters = 1 + rng.below(before.vessels[vessel].liters())
+    sediment = rng.below(liters + 1)
+    Draw { vessel, liters, sediment, loss: rng.below((liters - sediment) / 3 + 1) }
+  })
+
+  move = Move { draws, stage: :aging, choices: [3, 4, 5, 6].map(vessel => Choice { vessel }) }
+  acts = move.acts(before)
+  after = before.after(acts)
+  for draw in draws {
+    id = draw.vessel
+    expect after.vessels[id].liters() == before.vessels[id].liters() - draw.liters
+    expect draw.sediment == 0 or acts.has(:remove(id, draw.sediment, :sediment))
+    expect draw.loss == 0 or acts.has(:remove(id, draw.loss, :loss))
+  }
+
+  for share in move.shares(before) {
+    id = share.vessel
+    expect after.vessels[id].liters() == before.vessels[id].liters() + share.liters
+  }
 }
