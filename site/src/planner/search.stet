@@ -32,6 +32,10 @@ pub fn is_easily_solved(cellar: Cellar, goal: Goal) -> Bool {
 
 // Blending can't be undone, so even a permitted blend is tried only when nothing else has worked.
 fn closest_route(start: Route, beams: [Beam]) -> Route {
+  claim if (any beam in beams { explore(start, beam, []).is_finished() }) {
+    result.is_finished() and (any beam in beams { result == explore(start, beam, []) })
+  }
+
   permitted = start.cellar.permitted_blends()
   var closest = start
   for may_blend in [false, true] {
@@ -48,18 +52,40 @@ fn closest_route(start: Route, beams: [Beam]) -> Route {
 
 // Gives up one blend at a time, whatever that adds to the work, until all that are left are needed.
 fn without_needless_blends(start: Route, finished: Route) -> Route {
+  claim if finished.is_finished() { result.is_finished() }
+
+  // However many it has given up, neither beam can do without one more of those that are left.
+  spec kept = result.cellar.blends_made_since(start.cellar)
+  claim kept.size <= 1 or every blend in kept {
+    is_needed(blend, kept, start, narrow) and is_needed(blend, kept, start, wide)
+  }
+
   made = finished.cellar.blends_made_since(start.cellar)
 
   // `closest_route` has already tried to do without any.
   if made.size <= 1 { return finished }
-  for beam in [narrow, wide] {
-    for blend in made {
+  for tried, beam in [narrow, wide] {
+    invariant if tried > 0 {
+      every blend in made { is_needed(blend, made, start, narrow) }
+    }
+
+    invariant if tried > 1 {
+      every blend in made { is_needed(blend, made, start, wide) }
+    }
+
+    for at, blend in made {
+      invariant every done in 0..at { is_needed(made[done], made, start, beam) }
+
       other = explore(start, beam, made.filter(it => it != blend))
       if other.is_finished() { return without_needless_blends(start, other) }
     }
   }
 
   finished
+}
+
+spec fn is_needed(blend: WineId, blends: [WineId], start: Route, beam: Beam) -> Bool {
+  not explore(start, beam, blends.filter(it => it != blend)).is_finished()
 }
 
 // A route with one more transfer, which is ranked before any cellar is copied for it.

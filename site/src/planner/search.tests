@@ -105,6 +105,37 @@ test "where either of two blends would do, just one is made" {
     or lots == ["190 Mtsvane", "190 Rkatsiteli", "380 Red"]
 }
 
+// Each wine comes to 190 L, and each pair could fill a clean qvevri as a blend. To stay apart, a
+// pair needs two of the `small` unwashed ones.
+fn paired_cellar(pairs: Int, small: Int) -> Cellar {
+  var vessels = List<(Liters, Contents)>()
+  for wine in 0..2 * pairs { vessels.push((300, settling(wine, 200))) }
+  for _ in 0..pairs { vessels.push((390, :clean)) }
+  for _ in 0..small { vessels.push((195, :unwashed)) }
+
+  var cellar = cellar_of(vessels, wines: List.filled_by(2 * pairs, wine => "Wine {wine}"))
+  for pair in 0..pairs { cellar.add_blend("Blend", :gold, 2 * pair, 2 * pair + 1) }
+  cellar
+}
+
+test "blends are given up for as long as there's room to keep another pair apart" {
+  set_time_limit(120s)
+  (pairs, small, blends) = each((3, 1, 3), (3, 2, 2), (3, 3, 2), (3, 4, 1), (3, 6, 0), (4, 6, 1))
+  goal = Goal { wines: List.filled_by(2 * pairs, wine => wine) }
+  lots = final_lots(plan_for(paired_cellar(pairs, small), goal))
+  expect lots.count(lot => lot == "380 Blend") == blends
+  expect lots.count(lot => lot.starts_with("190 Wine")) == 2 * (pairs - blends)
+}
+
+test "topping up a blend with one of its wines is given up too, if it can be" {
+  var cellar = two_pairs([
+    (100, aging(0, 40)), (100, aging(1, 50)), (10, aging(0, 10)), (92, :unwashed),
+    (300, settling(2, 200)), (250, settling(3, 200)), (390, :clean),
+  ])
+  cellar.apply(to_age(0, 1, 40))
+  expect final_lots(plan_for(cellar, both_pairs)) == ["10 Rkatsiteli", "90 White", "380 Red"]
+}
+
 test "a search that fails names the vessel that it couldn't put right" {
   cellar = cellar_of([(400, settling(0, 300)), (290, :clean), (100, aging(1, 50))])
   expect search(cellar, all_wines) == :stuck([2])

@@ -222,6 +222,11 @@ pub fn Cellar.permitted_blends(self) -> List<WineId> { @wine_ids().filter(id => 
 
 // The blends that other wine has been poured into since `before`, which includes topping one up.
 pub fn Cellar.blends_made_since(self, before: Cellar) -> List<WineId> {
+  claim every id in result { id < @wines.size }
+  claim every id, wine in @wines {
+    result.has(id) == (wine.account.blended_in > before.wines[id].account.blended_in)
+  }
+
   @wine_ids().filter(id => @wines[id].account.blended_in > before.wines[id].account.blended_in)
 }
 
