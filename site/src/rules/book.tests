@@ -74,11 +74,13 @@ test "a harvest is recorded in full if its amounts can be met, and else is refus
 
 fn set_aside(from: Size, to: Size) -> Act { :pour(Pour { from, to, liters: 50, stage: :settling }) }
 
-// Two wines wander among five vessels, so that most of those are washed more than once.
+// Two wines wander among five vessels, so that most of those are washed more than once. The last
+// two steps age them where they are.
 fn wandering_book(edit rng: random.Rng) -> Book {
-  start = cellar_of([
+  var start = cellar_of([
     (60, settling(0, 50)), (60, settling(1, 50)), (60, :unwashed), (60, :unwashed), (60, :clean),
   ])
+  start.set_level(80)
   var cellar = copy start, steps = List<Step>()
   while steps.size < 14 {
     from = rng.below(5)
@@ -87,7 +89,8 @@ fn wandering_book(edit rng: random.Rng) -> Book {
     steps.push(Step { acts: [act] })
   }
 
-  Book { cellar: start, agenda: Agenda { wines: [], steps } }
+  for id in cellar.vessels_with([0, 1], :settling) { steps.push(Step { acts: [:advance(id)] }) }
+  Book { cellar: start, agenda: Agenda { wines: [0, 1], steps } }
 }
 
 test "a sequence stays sound to its end, however its washes are done" (seed: u32) {
@@ -96,7 +99,7 @@ test "a sequence stays sound to its end, however its washes are done" (seed: u32
   var left = copy (book.agenda?.steps else panic("the book has a sequence"))
   while not left.is_empty() {
     expect book.agenda?.plan(book.cellar)?.steps == left
-    expect book.agenda?.done.size == 14 - left.size
+    expect book.agenda?.done.size == 16 - left.size
 
     lines_before = book.journal.size
     id = rng.below(5)
@@ -114,9 +117,10 @@ test "a sequence stays sound to its end, however its washes are done" (seed: u32
 }
 
 test "a wash that only puts a vessel back as the sequence had it crosses nothing off" {
-  acts = [set_aside(0, 1), set_aside(1, 2), :wash(1), set_aside(2, 1)]
-  agenda = Agenda { wines: [], steps: acts.map(act => Step { acts: [act] }) }
+  acts = [set_aside(0, 1), set_aside(1, 2), :wash(1), set_aside(2, 1), :advance(1)]
+  agenda = Agenda { wines: [0], steps: acts.map(act => Step { acts: [act] }) }
   var book = Book { cellar: cellar_of([(60, settling(0, 50)), (60, :clean), (60, :clean)]), agenda }
+  book.cellar.set_level(80)
   book.harvest("Chinuri", :straw, [Share { vessel: 1, liters: 5 }], day())
   book.record([:remove(1, 5, :loss)], day())
   expect agenda.plan(book.cellar) is none

@@ -3,7 +3,7 @@
 import ./act { Act }
 import ./cellar { Cellar }
 import ./laws { touches }
-import ./vessel { FillLevel, VesselId }
+import ./vessel { FillLevel, Vessel, VesselId }
 import ./wine { WineId }
 
 // Work that's done in one go: a wash, or the pours that make up one transfer.
@@ -17,7 +17,7 @@ pub fn Step.uses(self, id: VesselId) -> Bool {
   @acts.any(act => act.vessel() == id or (act is :pour(pour) and pour.to == id))
 }
 
-pub type Flaw = leaves_wine_low | leaves_wine_settling | discards_wine
+pub type Flaw = leaves_wine_low | leaves_wine_settling | discards_wine | disturbs_other_wine
 
 // `states[i]` is the cellar before `steps[i]`, and the last state is the cellar at the end.
 pub type Plan { pub readonly steps: List<Step>, pub readonly states: List<Cellar> }
@@ -49,6 +49,16 @@ spec fn is_safe_stop(before: Cellar, after: Cellar, level: FillLevel) -> Bool {
   }
 }
 
+// Fermenting wine, and settling wine that wasn't chosen, are just as they were.
+spec fn leaves_others_alone(start: Cellar, now: Cellar, wines: [WineId]) -> Bool {
+  every id, was in start.vessels {
+    if was.contents is :holds(lot)
+        and (lot.stage == :fermenting or (lot.stage == :settling and not wines.has(lot.wine))) {
+      now.vessels.get(id) == was
+    }
+  }
+}
+
 // Tries `steps`, which are meant to bring all that's settling of `wines` to aging.
 pub fn rehearse(start: Cellar, steps: [Step], wines: [WineId]) -> Plan {
   claim if succeeds { result.steps == steps and result.states[0] == start }
@@ -58,14 +68,32 @@ pub fn rehearse(start: Cellar, steps: [Step], wines: [WineId]) -> Plan {
     }
   }
 
+  claim if succeeds {
+    every state in result.states { leaves_others_alone(start, state, wines) }
+  }
+
+  // Sediment is taken only from under a chosen wine.
+  claim if succeeds {
+    every i, step in steps {
+      every act in step.acts {
+        if act is :remove(from, _, _) {
+          result.states[i].vessels.get(from)?.contents is some(:holds(lot)) and wines.has(lot.wine)
+        }
+      }
+    }
+  }
+
   if steps.any(step => step.discards_wine()) { fail Flaw.discards_wine }
 
   var states: List<Cellar> = [start]
   for i, step in steps {
     invariant every done in 0..i { is_safe_stop(states[done], states[done + 1], start.level) }
+    invariant every state in states { leaves_others_alone(start, state, wines) }
 
     next = states[i].after(step.acts)
     if lowers_a_vessel(states[i], next, start.level) { fail Flaw.leaves_wine_low }
+    if step.takes_from_others(states[i], wines) { fail Flaw.discards_wine }
+    if disturbs_others(start, next, wines) { fail Flaw.disturbs_other_wine }
     states.push(next)
   }
 
@@ -76,6 +104,26 @@ pub fn rehearse(start: Cellar, steps: [Step], wines: [WineId]) -> Plan {
 }
 
 fn Step.discards_wine(self) -> Bool { @acts.any(act => act is :remove(_, _, :loss | :bottles)) }
+
+// A saved sequence names vessels, and other wine may have come into one since it was found.
+fn Step.takes_from_others(self, cellar: Cellar, wines: [WineId]) -> Bool {
+  @acts.any(act => act is :remove(from, _, _) and not holds_one_of(cellar.vessels[from], wines))
+}
+
+fn disturbs_others(start: Cellar, now: Cellar, wines: [WineId]) -> Bool {
+  claim result == not leaves_others_alone(start, now, wines)
+
+  for id, was in start.vessels {
+    stays = was.is_at(:fermenting) or (was.is_at(:settling) and not holds_one_of(was, wines))
+    if stays and now.vessels.get(id) != was { return true }
+  }
+
+  false
+}
+
+fn holds_one_of(vessel: Vessel, wines: [WineId]) -> Bool {
+  vessel.contents is :holds(lot) and wines.has(lot.wine)
+}
 
 fn lowers_a_vessel(before: Cellar, after: Cellar, level: FillLevel) -> Bool {
   claim result == not is_safe_stop(before, after, level)

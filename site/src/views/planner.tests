@@ -64,6 +64,25 @@ test "a sequence outlasts other work, until that makes it unsound" {
   expect steps(tab).is_empty() and tab.has_text(css(".planner"), "no longer works")
 }
 
+test "a sequence that was overtaken doesn't come back to rack another wine" {
+  set_time_limit(120s)
+  cellar = setup.cellar_of([
+    (400, setup.settling(0, 300)), (290, :clean), (300, :unwashed), (500, setup.fermenting(1, 350)),
+  ])
+  tab = open_tab("/")
+  tab.store(:unsent, "cellar-book", json.encode(Book { cellar }))
+  find_sequence(tab)
+  expect tab.texts(css(".steps p")) == ["285 L from V0 into V1", "15 L of sediment out of V0"]
+
+  for button in ["Age Kisi", "Mark V2 as washed", "Into V2", "Record it"] { tab.click(button) }
+  for button in ["Settle Mtsvane", "Mark V0 as washed", "Into V0", "Record it"] {
+    tab.click(button)
+  }
+
+  expect vessel(tab, "V0") == "Mtsvane, 350 / 400 L, Settling"
+  expect steps(tab) == [] and tab.has_text(css(".planner"), "no longer works")
+}
+
 fn to_go(tab: BrowserTab) -> Text { tab.texts(css(".summary strong")).join(", ") }
 
 test "a wash that's done ahead of its turn is crossed off, in one change that's saved" {
