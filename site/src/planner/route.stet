@@ -24,6 +24,12 @@ pub fn goal_for(cellar: Cellar, request: Request) -> Goal {
 
 // Until the family says otherwise, a twentieth of a settling wine is taken to be sediment.
 pub fn Goal.sediment_in(self, cellar: Cellar, id: VesselId) -> Int {
+  claim if @sediment.get(id) is some(estimate) {
+    result == estimate
+  } else {
+    result * 100 <= cellar.vessels[id].liters() * 5 < (result + 1) * 100
+  }
+
   @sediment.get(id) else (cellar.vessels[id].liters() / 20)
 }
 

@@ -17,12 +17,35 @@ const wide = Beam { width: 40, ways: 16 }
 pub type Outcome = found(Plan) | stuck(List<VesselId>)
 
 pub fn search(cellar: Cellar, goal: Goal) -> Outcome {
+  claim if result is :found(plan) { plan.states[0] == cellar }
+
+  // A sequence discards just the expected sediment, and only from the vessels that it's to rack.
+  claim if result is :found(plan) {
+    every id, vessel in cellar.vessels {
+      is_racked =
+        vessel.contents is :holds(lot) and lot.stage == :settling and goal.wines.has(lot.wine)
+      plan.discarded_from(id) == if is_racked { goal.sediment_in(cellar, id) } else { 0 }
+    }
+  }
+
   start = Route(cellar, goal)
   closest = closest_route(start, [narrow, wide])
   if not closest.is_finished() { return :stuck(closest.problems()) }
 
   steps = without_needless_blends(start, closest).steps
-  :found(rehearse(cellar, steps, goal.wines) catch _ { panic("the search broke a rule") })
+  plan = rehearse(cellar, steps, goal.wines) catch _ { panic("the search broke a rule") }
+  if not discards_as_expected(plan, cellar, goal) { panic("the search lost count of the sediment") }
+  :found(plan)
+}
+
+fn discards_as_expected(plan: Plan, cellar: Cellar, goal: Goal) -> Bool {
+  racked = cellar.vessels_with(goal.wines, :settling)
+  for id in 0..cellar.vessels.size {
+    expected = if racked.has(id) { goal.sediment_in(cellar, id) } else { 0 }
+    if plan.discarded_from(id) != expected { return false }
+  }
+
+  true
 }
 
 // Whenever this is true, `search` finds a sequence too.

@@ -101,6 +101,11 @@ pub fn Cellar.vessels_where(self, is_wanted: fn(Vessel) -> Bool) -> List<VesselI
 }
 
 pub fn Cellar.vessels_with(self, wines: [WineId], stage: Stage) -> List<VesselId> {
+  claim every id, vessel in @vessels {
+    result.has(id)
+      == (vessel.contents is :holds(lot) and lot.stage == stage and wines.has(lot.wine))
+  }
+
   @vessels_where(it => it.contents is :holds(lot) and lot.stage == stage and wines.has(lot.wine))
 }
 

@@ -2,7 +2,7 @@
 // may propose anything, but the page shows only a Plan, and only `rehearse` can make one.
 import ./act { Act }
 import ./cellar { Cellar }
-import ./laws { touches }
+import ./laws { removed_from, touches }
 import ./vessel { FillLevel, Vessel, VesselId }
 import ./wine { WineId }
 
@@ -42,6 +42,17 @@ pub type Plan { pub readonly steps: List<Step>, pub readonly states: List<Cellar
       if act is :remove(_, _, fate) { fate == :sediment }
     }
   }
+
+// The liters that the sequence takes out of the cellar from this vessel, all of them as sediment.
+pub fn Plan.discarded_from(self, id: VesselId) -> Int {
+  claim result == @steps.sum(step => step.acts.sum(act => removed_from(act, id)))
+
+  @steps.sum(step => step.acts.sum(act => discarded_by(act, id)))
+}
+
+fn discarded_by(act: Act, id: VesselId) -> Int {
+  if act is :remove(from, liters, _) and from == id { liters } else { 0 }
+}
 
 spec fn is_safe_stop(before: Cellar, after: Cellar, level: FillLevel) -> Bool {
   every id, vessel in after.vessels {
