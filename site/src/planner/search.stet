@@ -17,7 +17,7 @@ const wide = Beam { width: 40, ways: 16 }
 pub type Outcome = found(Plan) | stuck(List<VesselId>)
 
 pub fn search(cellar: Cellar, goal: Goal) -> Outcome {
-  claim if result is :found(plan) { plan.states[0] == cellar }
+  claim if result is :found(plan) { plan.serves(cellar, goal.wines) }
 
   // A sequence discards just the expected sediment, and only from the vessels that it's to rack.
   claim if result is :found(plan) {

@@ -24,6 +24,8 @@ pub data Agenda { wines: List<WineId>, steps: List<Step>, done: List<Text> = [] 
 
 // This is none if the steps aren't sound for the cellar as it is now.
 pub fn Agenda.plan(self, cellar: Cellar) -> Plan? {
+  claim if result is some(plan) { plan.steps == @steps and plan.serves(cellar, @wines) }
+
   rehearse(cellar, @steps, @wines) catch _ { return none }
 }
 

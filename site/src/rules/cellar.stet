@@ -113,7 +113,11 @@ pub fn Cellar.vessels_of(self, kind: Kind) -> List<VesselId> {
   @vessels_where(it => it.kind == kind and it.contents != :retired)
 }
 
-pub fn Cellar.low_vessels(self) -> List<VesselId> { @vessels_where(it => it.is_low(@level)) }
+pub fn Cellar.low_vessels(self) -> List<VesselId> {
+  claim every id, vessel in @vessels { result.has(id) == vessel.is_low(@level) }
+
+  @vessels_where(it => it.is_low(@level))
+}
 
 pub fn Cellar.wine_name_in(self, id: VesselId) -> Text {
   if @vessels[id].contents is :holds(lot) { @wines[lot.wine].name } else { "" }

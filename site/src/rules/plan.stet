@@ -60,6 +60,20 @@ spec fn is_safe_stop(before: Cellar, after: Cellar, level: FillLevel) -> Bool {
   }
 }
 
+// Whether the plan is one for this very cellar and these chosen wines.
+pub spec fn Plan.serves(self, start: Cellar, wines: [WineId]) -> Bool {
+  @states[0] == start
+    and has_none_settling(@states[@steps.size], wines)
+    and (every state in @states { leaves_others_alone(start, state, wines) })
+    and (every i, step in @steps { takes_only_from(wines, step, @states[i]) })
+}
+
+spec fn has_none_settling(cellar: Cellar, wines: [WineId]) -> Bool {
+  every vessel in cellar.vessels {
+    if vessel.contents is :holds(lot) and wines.has(lot.wine) { lot.stage != :settling }
+  }
+}
+
 // Fermenting wine, and settling wine that wasn't chosen, are just as they were.
 spec fn leaves_others_alone(start: Cellar, now: Cellar, wines: [WineId]) -> Bool {
   every id, was in start.vessels {
@@ -70,29 +84,18 @@ spec fn leaves_others_alone(start: Cellar, now: Cellar, wines: [WineId]) -> Bool
   }
 }
 
+// Sediment is taken only from under a chosen wine.
+spec fn takes_only_from(wines: [WineId], step: Step, cellar: Cellar) -> Bool {
+  every act in step.acts {
+    if act is :remove(from, _, _) {
+      cellar.vessels.get(from)?.contents is some(:holds(lot)) and wines.has(lot.wine)
+    }
+  }
+}
+
 // Tries `steps`, which are meant to bring all that's settling of `wines` to aging.
 pub fn rehearse(start: Cellar, steps: [Step], wines: [WineId]) -> Plan {
-  claim if succeeds { result.steps == steps and result.states[0] == start }
-  claim if succeeds {
-    every vessel in result.states[steps.size].vessels {
-      if vessel.contents is :holds(lot) and wines.has(lot.wine) { lot.stage != :settling }
-    }
-  }
-
-  claim if succeeds {
-    every state in result.states { leaves_others_alone(start, state, wines) }
-  }
-
-  // Sediment is taken only from under a chosen wine.
-  claim if succeeds {
-    every i, step in steps {
-      every act in step.acts {
-        if act is :remove(from, _, _) {
-          result.states[i].vessels.get(from)?.contents is some(:holds(lot)) and wines.has(lot.wine)
-        }
-      }
-    }
-  }
+  claim if succeeds { result.steps == steps and result.serves(start, wines) }
 
   if steps.any(step => step.discards_wine()) { fail Flaw.discards_wine }
 
@@ -100,6 +103,7 @@ pub fn rehearse(start: Cellar, steps: [Step], wines: [WineId]) -> Plan {
   for i, step in steps {
     invariant every done in 0..i { is_safe_stop(states[done], states[done + 1], start.level) }
     invariant every state in states { leaves_others_alone(start, state, wines) }
+    invariant every done in 0..i { takes_only_from(wines, steps[done], states[done]) }
 
     next = states[i].after(step.acts)
     if lowers_a_vessel(states[i], next, start.level) { fail Flaw.leaves_wine_low }
