@@ -1,5 +1,8 @@
+import json
 import test_tabs { css, open_tab }
-import ./helpers { lose, vessel, wash }
+import ./helpers { lose, problems, vessel, wash }
+import ./rules/book { Book }
+import ./rules/helpers as setup
 
 with test_tabs
 
@@ -44,4 +47,15 @@ test "another tab's work closes a form here, and can't be erased by Undo" {
   expect not here.is_visible("Liters lost") and here.is_disabled("Undo")
   expect vessel(here, "Mzia") == "Khikhvi, 250 / 260 L, Aging · 96%"
   expect vessel(there, "Nino") == "Empty, 480 L, Clean"
+}
+
+test "a saved cellar whose liters don't add up isn't loaded, and the page says so" {
+  saved = json.encode(Book { cellar: setup.cellar_of([(100, setup.aging(0, 97))]) })
+  tab = open_tab("/")
+  tab.store(:unsent, "cellar-book", saved.replace(`"liters":97`, `"liters":98`))
+  tab.reload()
+  expect problems(tab) == [
+    "The saved cellar couldn’t be read, so this is the sample. You can restore a backup from the menu.",
+  ]
+  expect tab.is_visible("Open Babua") and not tab.is_visible("Open V0")
 }

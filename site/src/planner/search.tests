@@ -5,6 +5,7 @@ import ../rules/helpers {
   aging, cellar_of, crowded_cellar, day, fermenting, settling, to_age, two_pairs,
 }
 import ../rules/vessel { Liters }
+import ./helpers as drawn
 
 const all_wines = Goal { wines: [0, 1, 2] }
 const both_pairs = Goal { wines: [0, 1, 2, 3] }
@@ -267,55 +268,11 @@ test "with any one of a sequence's blends withdrawn, the rest lead to no sequenc
   }
 }
 
-// Anything may be anywhere: low vessels, settling wine in jars, vessels of a liter, retired ones.
-fn untidy_cellar(edit rng: random.Rng) -> Cellar {
-  var vessels = List<(Liters, Contents)>()
-  for _ in 0..3 + rng.below(6) {
-    capacity = 1 + rng.below(if rng.below(3) == 0 { 6 } else { 60 })
-    (wine, liters) = (rng.below(3), capacity - rng.below(capacity) / (1 + rng.below(4)))
-    vessels.push(
-      (
-        capacity,
-        match rng.below(10) {
-          0..=2 => :clean
-          3 | 4 => :unwashed
-          5 | 6 => aging(wine, liters)
-          7 => fermenting(wine, liters)
-          else => settling(wine, liters)
-        },
-      )
-    )
-  }
-
-  var cellar = cellar_of(vessels)
-  cellar.set_level(80 + rng.below(21))
-  if cellar.vessels[0].is_free() and rng.below(3) == 0 { cellar.retire(0) }
-  for (first, second) in [(0, 1), (3, 2), (1, 2)] {
-    cellar.add_blend("Blend", :gold, first, second)
-    cellar.set_permitted(cellar.wines.size - 1, rng.below(2) == 0)
-  }
-
-  cellar
-}
-
-// An estimate may be anything from none of a vessel's wine to all of it.
-fn untidy_goal(cellar: Cellar, edit rng: random.Rng) -> Goal {
-  var goal = Goal { wines: all_wines.wines.filter(_ => rng.below(4) > 0) }
-  for id, vessel in cellar.vessels {
-    liters = vessel.liters()
-    if rng.below(2) == 0 {
-      goal.sediment[id] = [0, liters, rng.below(liters + 1)][rng.below(3)]
-    }
-  }
-
-  goal
-}
-
 test "in an untidy cellar, a sequence can be worked to its end and books its sediment" (seed: u32) {
   set_time_limit(120s)
   var rng = random.new(seed)
-  cellar = untidy_cellar(edit rng)
-  goal = untidy_goal(cellar, edit rng)
+  cellar = drawn.untidy_cellar(edit rng)
+  goal = drawn.untidy_goal(cellar, edit rng)
   :found(plan) = search(cellar, goal) else return
 
   var book = Book { cellar, agenda: Agenda { wines: goal.wines, steps: plan.steps } }

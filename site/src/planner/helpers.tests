@@ -1,0 +1,52 @@
+// Drawn questions for the planner's tests.
+import random
+import ../rules/cellar { Cellar }
+import ../rules/helpers { aging, cellar_of, fermenting, settling }
+import ../rules/vessel { Contents, Liters }
+import ../rules/wine { WineId }
+import ./route { Goal }
+
+// Anything may be anywhere: low vessels, settling wine in jars, vessels of a liter, retired ones.
+pub fn untidy_cellar(edit rng: random.Rng) -> Cellar {
+  var vessels = List<(Liters, Contents)>()
+  for _ in 0..3 + rng.below(6) {
+    capacity = 1 + rng.below(if rng.below(3) == 0 { 6 } else { 60 })
+    (wine, liters) = (rng.below(3), capacity - rng.below(capacity) / (1 + rng.below(4)))
+    vessels.push(
+      (
+        capacity,
+        match rng.below(10) {
+          0..=2 => :clean
+          3 | 4 => :unwashed
+          5 | 6 => aging(wine, liters)
+          7 => fermenting(wine, liters)
+          else => settling(wine, liters)
+        },
+      )
+    )
+  }
+
+  var cellar = cellar_of(vessels)
+  cellar.set_level(80 + rng.below(21))
+  if cellar.vessels[0].is_free() and rng.below(3) == 0 { cellar.retire(0) }
+  for (first, second) in [(0, 1), (3, 2), (1, 2)] {
+    cellar.add_blend("Blend", :gold, first, second)
+    cellar.set_permitted(cellar.wines.size - 1, rng.below(2) == 0)
+  }
+
+  cellar
+}
+
+// An estimate may be anything from none of a vessel's wine to all of it.
+pub fn untidy_goal(cellar: Cellar, edit rng: random.Rng) -> Goal {
+  wines: List<WineId> = [0, 1, 2]
+  var goal = Goal { wines: wines.filter(_ => rng.below(4) > 0) }
+  for id, vessel in cellar.vessels {
+    liters = vessel.liters()
+    if rng.below(2) == 0 {
+      goal.sediment[id] = [0, liters, rng.below(liters + 1)][rng.below(3)]
+    }
+  }
+
+  goal
+}
