@@ -37,6 +37,18 @@ test "work is saved, and can be undone and redone" {
   expect vessel(tab, "Nino") == "Empty, 480 L, Clean"
 }
 
+test "Undo takes back the last 100 changes" {
+  set_time_limit(5m)
+  tab = open_tab("/")
+  tab.store(:unsent, "cellar-book", json.encode(Book()))
+  for change in 0..=100 {
+    tab.type("Keep aging vessels at least", "{80 + change % 7}% full")
+  }
+
+  for _ in 0..100 { tab.click("Undo") }
+  expect tab.value("Keep aging vessels at least") == "80" and tab.is_disabled("Undo")
+}
+
 test "another tab's work closes a form here, and can't be erased by Undo" {
   here = open_tab("/")
   there = open_tab("/")

@@ -1,3 +1,5 @@
+import ./helpers { aging, cellar_of, settling }
+
 // Vessel 0 has 90 L of one wine and vessel 1 has 40 L of another. Vessels 2 and 3 are clean.
 fn two_wines() -> Cellar {
   var cellar = Cellar()
@@ -86,4 +88,14 @@ test "a retired vessel takes no wine, even after a correction or a wash" {
   expect cellar.after([:wash(1)]) fails :needs_no_wash(1)
   expect cellar.after([pouring(2, 1, 5)]) fails :unknown
   expect cellar.harvest(0, 1, 5) fails :occupied(1)
+}
+
+test "a vessel is offered for a wine just if a liter could be poured in, after any wash" {
+  var cellar = cellar_of([
+    (90, aging(0, 50)), (90, :clean), (90, :unwashed), (90, :clean), (90, aging(0, 90)),
+    (90, settling(0, 50)), (90, aging(1, 50)), (90, aging(2, 50)),
+  ])
+  cellar.retire(3)
+  cellar.add_blend("Both", :gold, 0, 1)
+  expect cellar.homes_for(0, :aging) == [0, 1, 2, 6]
 }
