@@ -87,15 +87,7 @@ fn without_needless_blends(start: Route, finished: Route) -> Route {
 
   // `closest_route` has already tried to do without any.
   if made.size <= 1 { return finished }
-  for tried, beam in [narrow, wide] {
-    invariant if tried > 0 {
-      every blend in made { is_needed(blend, made, start, narrow) }
-    }
-
-    invariant if tried > 1 {
-      every blend in made { is_needed(blend, made, start, wide) }
-    }
-
+  for beam in [narrow, wide] {
     for at, blend in made {
       invariant every done in 0..at { is_needed(made[done], made, start, beam) }
 

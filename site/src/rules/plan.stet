@@ -101,6 +101,7 @@ pub fn rehearse(start: Cellar, steps: [Step], wines: [WineId]) -> Plan {
 
   var states: List<Cellar> = [start]
   for i, step in steps {
+    // Each state so far has passed the three checks below.
     invariant every done in 0..i { is_safe_stop(states[done], states[done + 1], start.level) }
     invariant every state in states { leaves_others_alone(start, state, wines) }
     invariant every done in 0..i { takes_only_from(wines, steps[done], states[done]) }
