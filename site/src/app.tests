@@ -62,7 +62,7 @@ test "another tab's work closes a form here, and can't be erased by Undo" {
 }
 
 test "a saved cellar whose liters don't add up isn't loaded, and the page says so" {
-  saved = json.encode(Book { cellar: setup.cellar_of([(100, setup.aging(0, 97))]) })
+  saved = json.encode(Book.of(setup.cellar_of([(100, setup.aging(0, 97))])))
   tab = open_tab("/")
   tab.store(:unsent, "cellar-book", saved.replace(`"liters":97`, `"liters":98`))
   tab.reload()

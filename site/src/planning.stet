@@ -52,21 +52,19 @@ pub action find_sequence() {
   }
 }
 
-fn follow(agenda: Agenda) {
-  store.change(book => book.agenda = if agenda.steps.is_empty() { none } else { agenda })
-}
+fn follow(agenda: Agenda) { store.change(book => book.follow(agenda)) }
 
 pub fn retry_at(level: FillLevel) {
-  store.change(book => book.cellar.set_level(level))
+  store.change(book => book.set_level(level))
   find_sequence()
 }
 
 pub fn retry_without(wine: WineId) {
-  store.change(book => book.request.include(wine, false))
+  store.change(book => book.include(wine, false))
   find_sequence()
 }
 
-pub fn discard() { store.change(book => book.agenda = none) }
+pub fn discard() { store.change(book => book.discard_agenda()) }
 
 // Records `acts` as what was done for the next step.
 pub fn finish_step(acts: [Act]) {

@@ -66,9 +66,9 @@ pub fn harvest(name: Str, color: Color, shares: [Share]) {
 pub fn save_vessel(id: VesselId?, name: Str, kind: Kind, capacity: Liters) {
   change(it => {
     if id is some(known) {
-      it.cellar.correct_vessel(known, name, kind, capacity)
+      it.correct_vessel(known, name, kind, capacity)
     } else {
-      it.cellar.add_vessel(name, kind, capacity)
+      it.add_vessel(name, kind, capacity)
     }
   })
 }

@@ -275,7 +275,8 @@ test "in an untidy cellar, a sequence can be worked to its end and books its sed
   goal = drawn.untidy_goal(cellar, edit rng)
   :found(plan) = search(cellar, goal) else return
 
-  var book = Book { cellar, agenda: Agenda { wines: goal.wines, steps: plan.steps } }
+  var book = Book.of(cellar)
+  book.follow(Agenda { wines: goal.wines, steps: plan.steps })
   for at, step in plan.steps {
     expect book.agenda?.plan(book.cellar)?.steps == plan.steps[at..]
     book.finish_step(step.acts, "Done", day())

@@ -2,12 +2,13 @@
 import json { Json }
 import time { Date }
 import ./act { Act }
-import ./agenda { Agenda, Request, wash_title }
+import ./agenda { Agenda, Estimate, Request, wash_title }
 import ./cards { CardId }
 import ./cellar { Cellar, replayed }
 import ./plan { Step }
 import ./shares { Share }
-import ./wine { Color, Fate }
+import ./vessel { FillLevel, Kind, Liters, VesselId }
+import ./wine { Account, Color, Fate, WineId }
 
 pub table Work | label: Str {
   harvest      | "Harvest"
@@ -22,17 +23,73 @@ pub table Work | label: Str {
 // Like a line in ink, an entry keeps the names that things had on the day.
 pub data Entry { day: Date, work: Work, wine: Text, detail: Text, liters: Int? }
 
-pub data Book {
-  cellar: Cellar,
-  journal: List<Entry> = [],
-  card_order: List<CardId> = [],
-  request: Request = Request {},
-  agenda: Agenda? = none,
+pub type Book {
+  pub readonly cellar: Cellar,
+  pub readonly journal: List<Entry> = [],
+  pub readonly card_order: List<CardId> = [],
+  pub readonly request: Request = Request {},
+  pub readonly agenda: Agenda? = none,
+}
+  // No line of the journal is ever changed or removed.
+  claim every method {
+    @journal.size >= old @journal.size and @journal[..old @journal.size] == old @journal
+  }
+  // No wine comes, moves or goes, and no vessel is washed, unless the journal gets a line.
+  claim every method {
+    @journal.size > old @journal.size or shows_no_work(old @cellar, @cellar)
+  }
+
+spec fn shows_no_work(before: Cellar, after: Cellar) -> Bool {
+  (every id, now in after.vessels {
+    was = before.vessels.get(id)?.contents else :clean
+    now.contents == was or (now.contents == :retired and was is :clean | :unwashed)
+  })
+    and (every id, now in after.wines {
+      now.account == (before.wines.get(id)?.account else Account {})
+    })
 }
 
 pub Book is Json { is_saved = true }
 
-pub fn Book.new() -> Book { Book { cellar: Cellar() } }
+pub fn Book.new() -> Book { Book.of(Cellar()) }
+
+// A book whose journal begins with the cellar as it stands.
+pub fn Book.of(take cellar: Cellar) -> Book { Book { cellar } }
+
+pub fn Book.set_level(edit self, level: FillLevel) { @cellar.set_level(level) }
+
+pub fn Book.add_vessel(edit self, name: Str, kind: Kind, capacity: Liters) {
+  @cellar.add_vessel(name, kind, capacity)
+}
+
+pub fn Book.correct_vessel(edit self, id: VesselId, name: Str, kind: Kind, capacity: Liters) {
+  @cellar.correct_vessel(id, name, kind, capacity)
+}
+
+pub fn Book.retire(edit self, id: VesselId) { @cellar.retire(id) }
+
+pub fn Book.add_blend(edit self, name: Str, color: Color, first: WineId, second: WineId) {
+  @cellar.add_blend(name, color, first, second)
+}
+
+pub fn Book.set_permitted(edit self, blend: WineId, is_permitted: Bool) {
+  @cellar.set_permitted(blend, is_permitted)
+}
+
+pub fn Book.order_cards(edit self, order: [CardId]) { @card_order = order }
+
+pub fn Book.include(edit self, wine: WineId, is_included: Bool) {
+  @request.include(wine, is_included)
+}
+
+pub fn Book.estimate(edit self, estimate: Estimate) { @request.estimate(estimate) }
+
+// Takes up a sequence that has just been found.
+pub fn Book.follow(edit self, agenda: Agenda) {
+  @agenda = if agenda.steps.is_empty() { none } else { agenda }
+}
+
+pub fn Book.discard_agenda(edit self) { @agenda = none }
 
 // Starts a new wine fermenting.
 pub fn Book.harvest(edit self, name: Str, color: Color, shares: [Share], day: Date) {

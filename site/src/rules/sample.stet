@@ -28,8 +28,8 @@ fn add_vessels(edit book: Book) {
     ("Babua", 1200), ("Bebia", 900), ("Tamada", 750), ("Alazani", 600),
     ("Nino", 480), ("Giorgi", 350), ("Mzia", 260), ("Patara", 150),
   ]
-  for (name, capacity) in qvevri { book.cellar.add_vessel(name, :qvevri, capacity) }
-  for i, capacity in [30, 25, 20, 10, 5] { book.cellar.add_vessel("Jar {i + 1}", :jar, capacity) }
+  for (name, capacity) in qvevri { book.add_vessel(name, :qvevri, capacity) }
+  for i, capacity in [30, 25, 20, 10, 5] { book.add_vessel("Jar {i + 1}", :jar, capacity) }
 }
 
 fn work_a_season(edit book: Book, today: Date) {

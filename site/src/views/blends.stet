@@ -27,9 +27,7 @@ pub view Blends() {
 }
 
 view BlendRow(id: WineId, wine: Wine, recipe: Recipe) {
-  fn permit(is_permitted: Bool) {
-    store.change(book => book.cellar.set_permitted(id, is_permitted))
-  }
+  fn permit(is_permitted: Bool) { store.change(book => book.set_permitted(id, is_permitted)) }
 
   <div class="blend">
     <p class="recipe">
@@ -65,7 +63,7 @@ view BlendForm() {
   fn save() -> Text? {
     (some(a), some(b)) = (@first, @second) else return "Choose two different wines."
     if name_problem(@name) is some(text) { return text }
-    store.change(book => book.cellar.add_blend(@name.trim(), @color, a, b)) catch refusal {
+    store.change(book => book.add_blend(@name.trim(), @color, a, b)) catch refusal {
       return explain(refusal, store.cellar)
     }
 

@@ -41,7 +41,7 @@ pub view Board() {
   fn reorder(move: sortable.Move<CardId>) {
     var order = @columns.flat_map(column => column.map(card => card.id))
     move.apply(edit order, id => id)
-    store.change(book => book.card_order = order)
+    store.change(book => book.order_cards(order))
   }
 
   <div class="board">

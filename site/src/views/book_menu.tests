@@ -30,7 +30,7 @@ test "an empty cellar says what to do, and Undo brings the old one back" {
 }
 
 test "a backup is restored only if its liters add up" {
-  backup = json.encode(Book { cellar: setup.cellar_of([(100, setup.aging(0, 97))]) })
+  backup = json.encode(Book.of(setup.cellar_of([(100, setup.aging(0, 97))])))
   tab = open_tab("/")
   restore(tab, backup.replace(`"liters":97`, `"liters":98`))
   expect problems(tab).size == 1

@@ -21,7 +21,7 @@ view RequestForm() {
   live settling = cards_at(store.cellar, :settling, store.book.card_order)
   live low = store.cellar.low_vessels()
 
-  fn set_level(level: FillLevel) { store.change(book => book.cellar.set_level(level)) }
+  fn set_level(level: FillLevel) { store.change(book => book.set_level(level)) }
 
   if store.book.agenda is none {
     <p class="muted">
@@ -79,9 +79,7 @@ view RequestForm() {
 view SettlingWine(card: Card) {
   live is_included = planning.goal.wines.has(card.id.wine)
 
-  fn include(is_checked: Bool) {
-    store.change(book => book.request.include(card.id.wine, is_checked))
-  }
+  fn include(is_checked: Bool) { store.change(book => book.include(card.id.wine, is_checked)) }
 
   <div class="wine">
     <label>
@@ -111,7 +109,7 @@ view SedimentField(id: VesselId) {
       return toasts.show(words.explain(:too_little(id), store.cellar))
     }
 
-    store.change(book => book.request.estimate(Estimate { vessel: id, lot, liters }))
+    store.change(book => book.estimate(Estimate { vessel: id, lot, liters }))
   }
 
   <label class="sediment">

@@ -70,7 +70,7 @@ test "a sequence that was overtaken doesn't come back to rack another wine" {
     (400, setup.settling(0, 300)), (290, :clean), (300, :unwashed), (500, setup.fermenting(1, 350)),
   ])
   tab = open_tab("/")
-  tab.store(:unsent, "cellar-book", json.encode(Book { cellar }))
+  tab.store(:unsent, "cellar-book", json.encode(Book.of(cellar)))
   find_sequence(tab)
   expect tab.texts(css(".steps p")) == ["285 L from V0 into V1", "15 L of sediment out of V0"]
 
@@ -146,7 +146,7 @@ test "a wash in a form's list of vessels counts too" {
 
 test "a plan with no washes doesn't count them" {
   tab = open_tab("/")
-  tab.store(:unsent, "cellar-book", json.encode(Book { cellar: setup.crowded_cellar([]) }))
+  tab.store(:unsent, "cellar-book", json.encode(Book.of(setup.crowded_cellar([]))))
   find_sequence(tab)
   expect tab.texts(css(".summary"))
     == ["2 transfers to go. Then every aging vessel will be at least 95% full."]

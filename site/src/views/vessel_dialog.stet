@@ -85,7 +85,7 @@ view VesselForm(id: VesselId?, first: Vessel?) {
   }
 
   fn retire(vessel: VesselId) {
-    store.change(book => book.cellar.retire(vessel))
+    store.change(book => book.retire(vessel))
     dialogs.close()
   }
 
