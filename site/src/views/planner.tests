@@ -83,6 +83,25 @@ test "a sequence that was overtaken doesn't come back to rack another wine" {
   expect steps(tab) == [] and tab.has_text(css(".planner"), "no longer works")
 }
 
+test "a sequence that had stopped working doesn't come back against a later tick or estimate" {
+  set_time_limit(120s)
+  tab = open_tab("/")
+  find_sequence(tab)
+  lose(tab, "Mzia", 9)
+  if each(true, false) {
+    tab.click("Bring Saperavi to aging")
+  } else {
+    tab.type("Sediment expected in Tamada", "70")
+    tab.press("enter")
+  }
+
+  // Mzia is full enough at this level, so the old steps would be sound again.
+  tab.type("Keep aging vessels at least", "94% full")
+  expect steps(tab) == [] and tab.has_text(css(".planner"), "no longer works")
+  find_sequence(tab)
+  expect steps(tab).has("Rack Mtsvane for aging")
+}
+
 fn to_go(tab: BrowserTab) -> Text { tab.texts(css(".summary strong")).join(", ") }
 
 test "a wash that's done ahead of its turn is crossed off, in one change that's saved" {
