@@ -19,12 +19,17 @@ pub fn Request.estimate(edit self, estimate: Estimate) {
   @estimates.push(estimate)
 }
 
-// `steps` are still to do, and `done` has the titles of those that came before.
-pub data Agenda { wines: List<WineId>, steps: List<Step>, done: List<Text> = [] }
+pub data Agenda {
+  wines: List<WineId>,
+  steps: List<Step>,          // These are still to do.
+  done: List<Text> = [],      // These are the titles of the steps that came before.
+  is_outdated: Bool = false,  // The family has changed its request since this was found.
+}
 
-// This is none if the steps aren't sound for the cellar as it is now.
+// This is none if the steps aren't sound for the cellar as it is now, or are no longer wanted.
 pub fn Agenda.plan(self, cellar: Cellar) -> Plan? {
   claim if result is some(plan) { plan.steps == @steps and plan.serves(cellar, @wines) }
+  claim if @is_outdated { result is none }
 
   rehearse(cellar, @steps, @wines) catch _ { return none }
 }

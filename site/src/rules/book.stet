@@ -38,6 +38,13 @@ pub type Book {
   claim every method {
     @journal.size > old @journal.size or shows_no_work(old @cellar, @cellar)
   }
+  // A sequence answers the request that it was found for, and a change to that outdates it for
+  // good.
+  claim every method except [follow] {
+    if @agenda is some(now) {
+      old @agenda is some(was) and now.is_outdated == (was.is_outdated or @request != old @request)
+    }
+  }
 
 spec fn shows_no_work(before: Cellar, after: Cellar) -> Bool {
   (every id, now in after.vessels {
