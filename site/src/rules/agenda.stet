@@ -31,6 +31,7 @@ pub fn Agenda.plan(self, cellar: Cellar) -> Plan? {
   claim if result is some(plan) { plan.steps == @steps and plan.serves(cellar, @wines) }
   claim if @is_outdated { result is none }
 
+  if @is_outdated { return none }
   rehearse(cellar, @steps, @wines) catch _ { return none }
 }
 

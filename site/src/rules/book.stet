@@ -86,10 +86,21 @@ pub fn Book.set_permitted(edit self, blend: WineId, is_permitted: Bool) {
 pub fn Book.order_cards(edit self, order: [CardId]) { @card_order = order }
 
 pub fn Book.include(edit self, wine: WineId, is_included: Bool) {
-  @request.include(wine, is_included)
+  var request = @request
+  request.include(wine, is_included)
+  @ask(request)
 }
 
-pub fn Book.estimate(edit self, estimate: Estimate) { @request.estimate(estimate) }
+pub fn Book.estimate(edit self, estimate: Estimate) {
+  var request = @request
+  request.estimate(estimate)
+  @ask(request)
+}
+
+fn Book.ask(edit self, take request: Request) {
+  if request != @request and edit @agenda is some(agenda) { agenda.is_outdated = true }
+  @request = request
+}
 
 // Takes up a sequence that has just been found.
 pub fn Book.follow(edit self, agenda: Agenda) {
@@ -253,7 +264,7 @@ fn Book.cross_off(edit self, at: Size, title: Str) {
   agenda = @agenda.take() else return
   if agenda.steps.size > 1 {
     steps = agenda.steps[..at] + agenda.steps[at + 1..]
-    @agenda = Agenda { wines: agenda.wines, steps, done: agenda.done + [title] }
+    @agenda = Agenda { ..agenda, steps, done: agenda.done + [title] }
   }
 }
 

@@ -91,7 +91,7 @@ test "a sequence that had stopped working doesn't come back against a later tick
   if each(true, false) {
     tab.click("Bring Saperavi to aging")
   } else {
-    tab.type("Sediment expected in Tamada", "70")
+    tab.type("Sediment expected in Tamada", "60")
     tab.press("enter")
   }
 
