@@ -102,6 +102,21 @@ test "a sequence that had stopped working doesn't come back against a later tick
   expect steps(tab).has("Rack Mtsvane for aging")
 }
 
+test "a sequence that kept two wines apart doesn't turn into one that blends them" {
+  var cellar =
+    setup.cellar_of([(400, setup.settling(0, 300)), (300, :clean), (10, setup.aging(1, 10))])
+  cellar.add_blend("Both", :gold, 0, 1)
+  tab = open_tab("/")
+  tab.store(:unsent, "cellar-book", json.encode(Book.of(cellar)))
+  find_sequence(tab)
+  expect tab.texts(css(".steps p")) == ["285 L from V0 into V1", "15 L of sediment out of V0"]
+
+  for button in ["Transfer Mtsvane, aging", "Into V1", "Record it"] { tab.click(button) }
+  expect steps(tab) == []
+  find_sequence(tab)
+  expect steps(tab) == ["Wash V2", "Move Mtsvane", "Wash V1", "Rack Kisi for aging"]
+}
+
 fn to_go(tab: BrowserTab) -> Text { tab.texts(css(".summary strong")).join(", ") }
 
 test "a wash that's done ahead of its turn is crossed off, in one change that's saved" {
