@@ -42,7 +42,7 @@ pub action find_sequence() {
   outcome = (await worker.run(() => search(cellar, asked))) else search(cellar, asked)
   if not is_current(cellar, asked) { return }
   match outcome {
-    :found(found) => follow(Agenda { wines: asked.wines, steps: found.steps })
+    :found(found) => follow(Agenda.of(found, asked.wines))
     :stuck(vessels) => {
       discard()
       @last_dead_end = DeadEnd { cellar, goal: asked, vessels, remedies: none }

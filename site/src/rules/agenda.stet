@@ -21,15 +21,31 @@ pub fn Request.estimate(edit self, estimate: Estimate) {
 
 pub data Agenda {
   wines: List<WineId>,
+  blends: List<WineId> = [],  // The search found these to be needed.
   steps: List<Step>,          // These are still to do.
   done: List<Text> = [],      // These are the titles of the steps that came before.
   is_outdated: Bool = false,  // The family has changed its request since this was found.
+}
+
+// `wines` are the ones that the plan was found for.
+pub fn Agenda.of(plan: Plan, wines: [WineId]) -> Agenda {
+  claim result.wines == wines and result.steps == plan.steps
+  claim every id in 0..plan.end().wines.size { result.blends.has(id) == plan.makes(id) }
+
+  Agenda { wines, blends: plan.blends(), steps: plan.steps }
 }
 
 // This is none if the steps aren't sound for the cellar as it is now, or are no longer wanted.
 pub fn Agenda.plan(self, cellar: Cellar) -> Plan? {
   claim if result is some(plan) { plan.steps == @steps and plan.serves(cellar, @wines) }
   claim if @is_outdated { result is none }
+
+  // Whatever has been put in its vessels since, it makes no blend that it wasn't found to need.
+  claim if result is some(plan) {
+    every id in 0..plan.end().wines.size {
+      if plan.makes(id) { @blends.has(id) }
+    }
+  }
 
   if @is_outdated { return none }
   rehearse(cellar, @steps, @wines) catch _ { return none }

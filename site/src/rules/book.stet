@@ -38,11 +38,14 @@ pub type Book {
   claim every method {
     @journal.size > old @journal.size or shows_no_work(old @cellar, @cellar)
   }
-  // A sequence answers the request that it was found for, and a change to that outdates it for
-  // good.
+  // A sequence keeps the wines and the blends that it was found for, and a change to the request
+  // outdates it for good.
   claim every method except [follow] {
     if @agenda is some(now) {
-      old @agenda is some(was) and now.is_outdated == (was.is_outdated or @request != old @request)
+      old @agenda is some(was)
+        and now.wines == was.wines
+        and now.blends == was.blends
+        and now.is_outdated == (was.is_outdated or @request != old @request)
     }
   }
 

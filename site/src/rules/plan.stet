@@ -43,6 +43,19 @@ pub type Plan { pub readonly steps: List<Step>, pub readonly states: List<Cellar
     }
   }
 
+pub fn Plan.end(self) -> read Cellar { @states[@steps.size] }
+
+pub fn Plan.blends(self) -> List<WineId> { @end().blends_made_since(@states[0]) }
+
+// Whether different wines are poured together as this blend at any point in the sequence.
+pub spec fn Plan.makes(self, blend: Int) -> Bool {
+  blended_in(@end(), blend) > blended_in(@states[0], blend)
+}
+
+spec fn blended_in(cellar: Cellar, blend: Int) -> Int {
+  cellar.wines.get(blend)?.account.blended_in else 0
+}
+
 // The liters that the sequence takes out of the cellar from this vessel, all of them as sediment.
 pub fn Plan.discarded_from(self, id: VesselId) -> Int {
   claim result == @steps.sum(step => step.acts.sum(act => removed_from(act, id)))
