@@ -48,7 +48,8 @@ pub fn Agenda.plan(self, cellar: Cellar) -> Plan? {
   }
 
   if @is_outdated { return none }
-  rehearse(cellar, @steps, @wines) catch _ { return none }
+  plan = rehearse(cellar, @steps, @wines) catch _ { return none }
+  if plan.blends().all(blend => @blends.has(blend)) { plan } else { none }
 }
 
 // The step that washes this vessel, provided that no step uses the vessel before then. A wash that
