@@ -37,6 +37,21 @@ pub fn untidy_cellar(edit rng: random.Rng) -> Cellar {
   cellar
 }
 
+// Settling wine nearly fills its qvevri and few others are free, so it often has to be set aside.
+pub fn cramped_cellar(edit rng: random.Rng) -> Cellar {
+  var vessels = List<(Liters, Contents)>()
+  for _ in 0..2 + rng.below(2) {
+    capacity = 60 + rng.below(100)
+    vessels.push((capacity, settling(rng.below(3), capacity - rng.below(capacity / 4))))
+  }
+
+  for _ in 0..1 + rng.below(2) { vessels.push((30 + rng.below(300), :clean)) }
+
+  var cellar = cellar_of(vessels)
+  cellar.set_level(80 + rng.below(10))
+  cellar
+}
+
 // An estimate may be anything from none of a vessel's wine to all of it.
 pub fn untidy_goal(cellar: Cellar, edit rng: random.Rng) -> Goal {
   wines: List<WineId> = [0, 1, 2]

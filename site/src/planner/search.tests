@@ -1,11 +1,12 @@
 import random
-import ../rules/agenda { Agenda }
+import ../rules/agenda { Agenda, Estimate }
 import ../rules/book { Book }
 import ../rules/helpers {
   aging, cellar_of, crowded_cellar, day, fermenting, settling, to_age, two_pairs,
 }
 import ../rules/vessel { Liters }
 import ./helpers as drawn
+import ./route { goal_for }
 
 const all_wines = Goal { wines: [0, 1, 2] }
 const both_pairs = Goal { wines: [0, 1, 2, 3] }
@@ -292,4 +293,31 @@ test "in an untidy cellar, a sequence can be worked to its end and books its sed
   expect book.cellar.wines.sum(wine => wine.account.sediment) == sediment
   expect book.cellar.vessels.sum(it => it.liters())
     == cellar.vessels.sum(it => it.liters()) - sediment
+}
+
+fn book_asking_for(goal: Goal, cellar: Cellar) -> Book {
+  var book = Book.of(cellar)
+  for wine in 0..cellar.wines.size { book.include(wine, goal.wines.has(wine)) }
+  for vessel, liters in goal.sediment {
+    if cellar.vessels[vessel].lot() is some(lot) { book.estimate(Estimate { vessel, lot, liters }) }
+  }
+
+  book
+}
+
+test "after any step, a new search expects just the sediment that's still to come" (seed: u32) {
+  set_time_limit(120s)
+  var rng = random.new(seed)
+  cellar = drawn.cramped_cellar(edit rng)
+  goal = drawn.untidy_goal(cellar, edit rng)
+  :found(plan) = search(cellar, goal) else return
+
+  var book = book_asking_for(goal, cellar)
+  book.follow(Agenda.of(plan, goal.wines))
+  for at, step in plan.steps {
+    book.finish_step(step.acts, "Done", day())
+    to_come = plan.steps[at + 1..].flat_map(it => it.acts).filter(act => act is :remove(_, _, _))
+    afresh = Route(book.cellar, goal_for(book.cellar, book.request))
+    expect afresh.waiting.sum(it => it.sediment) == to_come.sum(act => act.liters())
+  }
 }
