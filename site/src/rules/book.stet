@@ -1,7 +1,7 @@
 // The cellar book is all that the page saves: the cellar, and a journal of the work done in it.
 import json { Json }
 import time { Date }
-import ./act { Act }
+import ./act { Act, Pour }
 import ./agenda { Agenda, Estimate, Request, wash_title }
 import ./cards { CardId }
 import ./cellar { Cellar, replayed }
@@ -39,8 +39,8 @@ pub type Book {
     @journal.size > old @journal.size or shows_no_work(old @cellar, @cellar)
   }
   // A sequence keeps the wines and the blends that it was found for, and a change to the request
-  // outdates it for good.
-  claim every method except [follow] {
+  // outdates it for good. Its own steps don't, and `finish_step` claims as much.
+  claim every method except [follow, finish_step] {
     if @agenda is some(now) {
       old @agenda is some(was)
         and now.wines == was.wines
@@ -168,6 +168,7 @@ spec fn is_harvested(share: Share, wine: Int, before: Cellar, after: Cellar) -> 
 pub fn Book.record(edit self, acts: [Act], day: Date, reason: Str = "") {
   claim succeeds == (replayed(old @cellar, acts) succeeds)
   claim if fails { identical(self, old self) } else { records(old self, self, acts, day) }
+  claim @request == old @request
 
   // A wash that the sequence is waiting for leaves it, and all its other steps stay as they were.
   spec steps = steps_to_do(old @agenda)
@@ -205,7 +206,6 @@ spec fn records(before: Book, after: Book, acts: [Act], day: Date) -> Bool {
     and after.journal[..written] == before.journal
     and (every i, act in acts { tells_of(after.journal[written + i], act, day) })
     and after.card_order == before.card_order
-    and after.request == before.request
 }
 
 spec fn tells_of(entry: Entry, act: Act, day: Date) -> Bool {
@@ -233,6 +233,8 @@ pub fn Book.finish_step(edit self, acts: [Act], title: Str, day: Date) {
     if old @agenda is some(was) and was.steps.size > 1 {
       @agenda is some(now)
         and now.wines == was.wines
+        and now.blends == was.blends
+        and now.is_outdated == was.is_outdated
         and now.steps == was.steps[1..]
         and now.done == was.done + [title]
     } else {
@@ -240,14 +242,31 @@ pub fn Book.finish_step(edit self, acts: [Act], title: Str, day: Date) {
     }
   }
 
+  // The ticks stay, and so does each estimate but those for a vessel that wine is set aside in.
+  claim @request.left_out == old @request.left_out
+  claim every estimate in old @request.estimates {
+    @request.estimates.has(estimate) or (any act in acts { sets_aside_in(act, estimate.vessel) })
+  }
+
   @carry_out(acts, day, "lost in a transfer")
   @cross_off(0, title)
+
+  // Wine that's set aside has left its sediment behind, which a later search has to know.
+  for act in acts {
+    if act is :pour(Pour { to, stage: :settling, .. }) and @cellar.vessels[to].lot() is some(lot) {
+      @request.estimate(Estimate { vessel: to, lot, liters: 0 })
+    }
+  }
+}
+
+spec fn sets_aside_in(act: Act, id: Int) -> Bool {
+  act is :pour(pour) and pour.to == id and pour.stage == :settling
 }
 
 fn Book.carry_out(edit self, acts: [Act], day: Date, reason: Str) {
   claim succeeds == (replayed(old @cellar, acts) succeeds)
   claim if fails { identical(self, old self) } else { records(old self, self, acts, day) }
-  claim @agenda == old @agenda
+  claim @agenda == old @agenda and @request == old @request
 
   var cellar = @cellar, entries = List<Entry>()
   for at, act in acts {
