@@ -145,6 +145,11 @@ test "a search that fails names the vessel that it couldn't put right" {
   expect search(cellar, all_wines) == :stuck([2])
 }
 
+test "a search that fails names the vessel that the wine is in today, not one that it tried" {
+  cellar = cellar_of([(300, settling(0, 100)), (400, settling(1, 305)), (200, :clean)])
+  expect search(cellar, all_wines) == :stuck([0])
+}
+
 fn random_cellar(seed: u32, qvevri: Int, jars: Int) -> Cellar {
   var rng = random.new(seed), vessels = List<(Liters, Contents)>()
   for id in 0..qvevri + jars {
