@@ -326,3 +326,27 @@ test "after any step, a new search expects just the sediment that's still to com
     expect afresh.waiting.sum(it => it.sediment) == to_come.sum(act => act.liters())
   }
 }
+
+fn wines_in(cellar: Cellar, vessels: [VesselId]) -> List<Text> {
+  vessels.map(id => cellar.wine_name_in(id)).sorted()
+}
+
+test "a dead end names vessels that need work today, and hold the wines left over" (seed: u32) {
+  set_time_limit(120s)
+  var rng = random.new(seed)
+  cellar = if seed % 4 == 0 {
+    drawn.untidy_cellar(edit rng)
+  } else {
+    drawn.cramped_cellar(edit rng)
+  }
+
+  goal = drawn.untidy_goal(cellar, edit rng)
+  :stuck(named) = search(cellar, goal) else return
+
+  start = Route(cellar, goal)
+  closest = closest_route(start, [narrow, wide])
+  expect named.all(id => start.problems().has(id) and named.count(other => other == id) == 1)
+
+  (today, left_over) = (wines_in(cellar, named), wines_in(closest.cellar, closest.problems()))
+  expect today.all(wine => left_over.has(wine)) and left_over.all(wine => today.has(wine))
+}
