@@ -54,6 +54,16 @@ pub fn Route.problems(self) -> List<VesselId> {
   @waiting.map(racking => racking.vessel) + @cellar.low_vessels()
 }
 
+// Where that same wine was before the route began, which is where the family sees it.
+pub fn Route.origins_of_problems(self) -> List<VesselId> {
+  var origins = @cellar.low_vessels()
+  for racking in @waiting {
+    if not origins.has(racking.origin()) { origins.push(racking.origin()) }
+  }
+
+  origins.sorted()
+}
+
 pub fn Route.is_finished(self) -> Bool { @problems().is_empty() }
 
 pub fn Route.rank(self) -> (Int, Int) { (@problems().size, @effort) }
@@ -110,7 +120,7 @@ pub fn Route.then(self, pool: Pool, transfer: Transfer) -> Route {
   var waiting = @waiting.filter(racking => not pool.racked.has(racking))
   for id, vessel in cellar.vessels {
     if vessel.is_at(:settling) and @cellar.vessels[id].is_free() {
-      waiting.push(Racking { vessel: id, sediment: 0 })
+      waiting.push(Racking { vessel: id, sediment: 0, came_from: pool.racked[0].origin() })
     }
   }
 

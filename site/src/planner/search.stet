@@ -13,7 +13,7 @@ data Beam { width: Size, ways: Size }
 const narrow = Beam { width: 6, ways: 6 }
 const wide = Beam { width: 40, ways: 16 }
 
-// `stuck` has the vessels that were still settling or low when the search came closest.
+// `stuck` has the vessels whose wine was still settling or low when the search came closest.
 pub type Outcome = found(Plan) | stuck(List<VesselId>)
 
 pub fn search(cellar: Cellar, goal: Goal) -> Outcome {
@@ -30,7 +30,7 @@ pub fn search(cellar: Cellar, goal: Goal) -> Outcome {
 
   start = Route(cellar, goal)
   closest = closest_route(start, [narrow, wide])
-  if not closest.is_finished() { return :stuck(closest.problems()) }
+  if not closest.is_finished() { return :stuck(closest.origins_of_problems()) }
 
   steps = without_needless_blends(start, closest).steps
   plan = rehearse(cellar, steps, goal.wines) catch _ { panic("the search broke a rule") }

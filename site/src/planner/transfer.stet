@@ -14,7 +14,10 @@ const qvevri_wash_effort = 12
 const jar_wash_effort = 5
 
 // A vessel of settling wine that's to be emptied, and the liters of sediment expected in it.
-pub data Racking { vessel: VesselId, sediment: Int }
+// If the wine was set aside there, `came_from` is where it was before the sequence began.
+pub data Racking { vessel: VesselId, sediment: Int, came_from: VesselId? = none }
+
+pub fn Racking.origin(self) -> VesselId { @came_from else @vessel }
 
 // The wine in `racked` has to move. The wine in `held` is aging already, and may stay or move.
 pub data Pool { racked: List<Racking>, held: List<VesselId>, stage: Stage }
