@@ -222,3 +222,24 @@ test "a dead end offers remedies, and each one leads to a sequence" {
   wait(100ms)
   expect steps(tab).has("Rack Mtsvane for aging")
 }
+
+// At 95% this is a dead end, and at 93% it has a sequence.
+fn just_short() -> BrowserTab {
+  cellar = setup.cellar_of([(400, setup.settling(0, 300)), (305, :clean)])
+  tab = open_tab("/")
+  tab.store(:unsent, "cellar-book", json.encode(Book.of(cellar)))
+  tab
+}
+
+test "a dead end whose remedies were cut short by another search doesn't block the planner" {
+  tab = just_short()
+  tab.click("Find a sequence")
+  wait(10ms)
+  expect tab.is_visible("Looking for what would help…")
+  tab.type("Keep aging vessels at least", "93% full")
+  find_sequence(tab)
+  for _ in 0..2 { tab.click("Undo") }
+  expect not tab.is_visible("Looking for what would help…")
+  find_sequence(tab)
+  expect tab.is_visible("Settle for 93% full")
+}
