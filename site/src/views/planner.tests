@@ -243,3 +243,19 @@ test "a dead end whose remedies were cut short by another search doesn't block t
   find_sequence(tab)
   expect tab.is_visible("Settle for 93% full")
 }
+
+test "however two searches overlap, every question ends with an answer or a way to ask it" {
+  set_time_limit(120s)
+  (first_wait, second_wait) = (each(0ms, 10ms, 50ms), each(0ms, 50ms))
+  tab = just_short()
+  tab.click("Find a sequence")
+  wait(first_wait)
+  tab.type("Keep aging vessels at least", each("93% full", "96% full"))
+  tab.click("Find a sequence")
+  wait(second_wait)
+  while not tab.is_disabled("Undo") {
+    tab.click("Undo")
+    wait(100ms)
+    expect tab.is_visible("Find a sequence") or tab.is_visible("Settle for 93% full")
+  }
+}
