@@ -36,6 +36,8 @@ fn is_current(cellar: Cellar, asked: Goal) -> Bool { cellar == store.cellar and 
 pub action find_sequence() {
   restart if running
 
+  // The search that this one has stopped may never have found its remedies.
+  @last_dead_end = none
   (cellar, asked) = (copy store.cellar, copy @goal)
 
   // If the browser can't start a worker, the search runs here instead.
