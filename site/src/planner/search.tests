@@ -50,6 +50,13 @@ test "two vessels of one wine fill a qvevri together" {
   expect final_liters(plan_for(cellar)) == [0, 0, 570]
 }
 
+test "a remainder goes into as many jars as it takes" {
+  jars: List<Liters> = [3, 3, 5, 15, 20, 20, 30, 40, 40, 50, 50, 50]
+  qvevri: List<(Liters, Contents)> = [(2000, settling(0, 1350)), (980, :clean)]
+  plan = plan_for(cellar_of(qvevri + jars.map(capacity => (capacity, Contents.clean))))
+  expect plan.steps.size == 1 and final_liters(plan).sum() == 1283
+}
+
 test "a clean qvevri is chosen over one that needs a wash" {
   cellar = cellar_of([(400, settling(0, 300)), (290, :unwashed), (295, :clean)])
   expect final_liters(plan_for(cellar)) == [0, 0, 285]
