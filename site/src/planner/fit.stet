@@ -1,7 +1,8 @@
 // Finds sets of vessels that an amount of wine would fill properly.
 import ../rules/vessel { VesselId }
 
-// A large cellar has too many sets to try, so only this many of the cheapest are followed up.
+// A large cellar has too many sets to try, so this many of the cheapest are followed up, with just
+// enough of the others that no amount loses its fit.
 const max_sets = 200
 
 // Other wines may need the same jars, so the search is offered a few ways to hold a remainder.
@@ -21,7 +22,7 @@ fn Fit.plus(self, other: Fit) -> Fit {
 }
 
 // Ways to hold exactly `liters` in some of the qvevri, with jars for the remainder. The cheapest
-// comes first.
+// comes first, and there's always one if any set of these vessels would do.
 pub fn fits(liters: Int, qvevri: [Fit], jars: [Fit]) -> List<Fit> {
   jar_sets = sets_within(jars, 0, liters)
   var found = List<Fit>()
@@ -62,5 +63,24 @@ fn keep_cheapest(edit sets: List<Fit>) {
   var seen = Set<(Int, Int, Int)>()
   sets.sort_by(set => set.effort)
   sets.retain(set => seen.add((set.least, set.most, set.vessels.size)))
+  if sets.size <= max_sets { return }
+  others = fewest_covering(sets[max_sets..])
   sets.truncate(max_sets)
+  sets.append(others.sorted_by(set => set.effort))
+}
+
+// As few of the sets as can hold every amount that any of them can.
+fn fewest_covering(sets: [Fit]) -> List<Fit> {
+  var kept = List<Fit>()
+
+  // The last that's kept is the one that holds most, of the sets that reach down to `needed`.
+  var needed = -1
+  for set in sets.sorted_by(set => set.least) {
+    reach = kept.last()?.most else -1
+    if set.most <= reach { continue }
+    if set.least <= needed { _ = kept.pop() } else { needed = max(reach + 1, set.least) }
+    kept.push(set)
+  }
+
+  kept
 }
