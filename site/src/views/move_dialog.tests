@@ -1,5 +1,8 @@
-import test_tabs { css, open_tab, wait }
+import json
+import test_tabs { BrowserTab, css, open_tab, wait }
 import ../helpers { cards, problems, vessel }
+import ../rules/book { Book }
+import ../rules/helpers as setup
 
 with test_tabs
 
@@ -60,6 +63,21 @@ test "wine can age where it is, with a warning if that leaves it low" {
     == ["Bebia would be only 90% full, and aging wine needs 95%."]
   tab.click("Record it")
   expect vessel(tab, "Bebia") == "Saperavi, 810 / 900 L, Low · 90%"
+}
+
+fn begin_settling_two() -> BrowserTab {
+  cellar = setup.cellar_of([(100, setup.fermenting(0, 80)), (100, setup.fermenting(0, 70))])
+  tab = open_tab("/")
+  tab.store(:unsent, "cellar-book", json.encode(Book.of(cellar)))
+  tab.click("Settle Kisi")
+  tab
+}
+
+test "wine that stays where it is moves on even if its liters had been cleared" {
+  tab = begin_settling_two()
+  tab.type("Liters taken out of V0", "")
+  for button in ["Leave it where it is, on its sediment", "Record it"] { tab.click(button) }
+  expect cards(tab, :settling) == ["Kisi", "150 L"]
 }
 
 test "a qvevri is topped up from its jar" {
