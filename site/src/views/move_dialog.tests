@@ -80,6 +80,22 @@ test "wine that stays where it is moves on even if its liters had been cleared" 
   expect cards(tab, :settling) == ["Kisi", "150 L"]
 }
 
+test "whatever was typed before, just the ticked vessels move on where they are, and whole" {
+  set_time_limit(120s)
+  tab = begin_settling_two()
+  entry = each("", "0", "5", "999", "x")
+  for field in ["Liters taken out of V0", "Sediment in V0", "Lost from V0"] {
+    tab.type(field, entry)
+  }
+
+  tab.click("Leave it where it is, on its sediment")
+  is_both = each(true, false)
+  if not is_both { tab.click("From V1") }
+  tab.click("Record it")
+  expect vessel(tab, "V0") == "Kisi, 80 / 100 L, Settling"
+  expect vessel(tab, "V1") == "Kisi, 70 / 100 L, {if is_both { "Settling" } else { "Fermenting" }}"
+}
+
 test "a qvevri is topped up from its jar" {
   tab = open_tab("/")
   tab.click("Transfer Kisi, aging")
