@@ -36,10 +36,16 @@ fn sources_for(cellar: Cellar, card: Card, stage: Stage) -> List<Source> {
   })
 }
 
-fn review(cellar: Cellar, move: Move, stays: Bool) -> Review {
-  var acts = move.draws.map(draw => Act.advance(draw.vessel))
-  if acts.is_empty() or not stays {
-    acts = move.acts(cellar) catch mistake { return :blocked(explain_mistake(mistake, cellar)) }
+// Wine that stays where it is goes on whole, so only the ticks count.
+fn acts_in_place(sources: [Source]) -> List<Act> {
+  ticked = sources.filter(source => source.is_chosen)
+  if ticked.is_empty() { fail Mistake.no_source }
+  ticked.map(source => Act.advance(source.vessel))
+}
+
+fn review(cellar: Cellar, sources: [Source], move: Move, stays: Bool) -> Review {
+  acts = (if stays { acts_in_place(sources) } else { move.acts(cellar) }) catch mistake {
+    return :blocked(explain_mistake(mistake, cellar))
   }
 
   after = cellar.after(acts) catch refusal { return :blocked(explain(refusal, cellar)) }
@@ -61,7 +67,7 @@ pub view MoveDialog(card: Card, stage: Stage) {
   live offered =
     store.cellar.homes_for(card.id.wine, stage).filter(id => @draws.all(draw => draw.vessel != id))
   live move = Move { draws: @draws, stage, choices: @choices.filter(it => @offered.has(it.vessel)) }
-  live verdict = review(store.cellar, @move, @stays)
+  live verdict = review(store.cellar, @sources, @move, @stays)
 
   fn save() {
     @was_sent = true
