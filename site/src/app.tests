@@ -71,3 +71,12 @@ test "a saved cellar whose liters don't add up isn't loaded, and the page says s
   ]
   expect tab.is_visible("Open Babua") and not tab.is_visible("Open V0")
 }
+
+test "on a first visit, a click straight after typing an estimate isn't lost" {
+  tab = open_tab("/")
+  tab.resize(1280, 800)
+  _ = tab.bounding_box("Add a vessel")  // This takes the test to a browser that has a layout.
+  tab.type("Sediment expected in Bebia", "41")
+  tab.click("Add a vessel")
+  expect tab.is_visible("Save the vessel")
+}
