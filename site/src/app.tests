@@ -1,6 +1,6 @@
 import json
-import test_tabs { css, open_tab }
-import ./helpers { lose, problems, vessel, wash }
+import test_tabs { css, open_tab, wait }
+import ./helpers { find_sequence, lose, problems, vessel, wash }
 import ./rules/book { Book }
 import ./rules/helpers as setup
 
@@ -79,4 +79,22 @@ test "on a first visit, a click straight after typing an estimate isn't lost" {
   tab.type("Sediment expected in Bebia", "41")
   tab.click("Add a vessel")
   expect tab.is_visible("Save the vessel")
+}
+
+// The field saves as it loses the focus, which is between a click's press and its release.
+test "saving an estimate moves no button" {
+  set_time_limit(120s)
+  tab = open_tab("/")
+  tab.resize(each(390, 1280), 800)
+  if each(false, true) {
+    find_sequence(tab)
+    lose(tab, "Mzia", 9)
+  }
+
+  tab.type("Sediment expected in Bebia", "41")
+  wait(1s)
+  before = tab.bounding_boxes(css("button"))
+  tab.press("enter")
+  wait(1s)
+  expect tab.bounding_boxes(css("button")) == before
 }
