@@ -16,6 +16,15 @@ test "the first visit shows the sample cellar, with each vessel's state" {
   expect vessel(tab, "Jar 5") == "Empty, 5 L, Clean"
 }
 
+test "the sample is called a sample until its cellar is changed" {
+  tab = open_tab("/")
+  find_sequence(tab)
+  tab.reload()
+  expect tab.has_text(css(".caption"), "This cellar is a sample")
+  wash(tab, "Nino")
+  expect not tab.has_text(css(".caption"), "This cellar is a sample")
+}
+
 test "wine is drawn at its height, and the dashed line at the fill level" {
   tab = open_tab("/")
 

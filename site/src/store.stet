@@ -19,7 +19,7 @@ live slot =
 
 pub live book = @slot.value
 pub live cellar = @book.cellar
-pub live is_first_visit = @slot.found is none
+pub live is_sample = @cellar == @sample.cellar
 pub live is_unreadable = @slot.is_unreadable
 pub live can_undo = @history.can_undo()
 pub live can_redo = @history.can_redo()

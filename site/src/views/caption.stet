@@ -32,7 +32,7 @@ pub view Caption() {
       <h2>"The cellar today"</h2>
       <p>
         "Open a vessel to wash it, or to record a loss."
-        if store.is_first_visit { " This cellar is a sample, and the ⋯ menu starts your own." }
+        if store.is_sample { " This cellar is a sample, and the ⋯ menu starts your own." }
       </p>
       <div class="row">
         <button class="small" on.click={dialogs.open(:new_vessel)}>
