@@ -1,6 +1,6 @@
 import random
 import ./act { Pour }
-import ./helpers { cellar_of, day, fermenting, settling, to_age }
+import ./helpers { cellar_of, day, fermenting, settling, to_age, two_pairs }
 import ./move { check_placed }
 import ./sample { sample_book }
 import ./shares { Choice, share_out }
@@ -31,6 +31,26 @@ test "a book reads back as it was saved, unless its liters have been tampered wi
   expect json.try_decode<Book>(saved) == book
   expect json.try_decode<Book>(saved.replace(`"liters":552`, `"liters":553`)) is none
   expect json.try_decode<Book>(saved.replace(`"capacity":600`, `"capacity":500`)) is none
+}
+
+test "a backup isn't read if a vessel holds bottled wine" {
+  saved = json.encode(Book.of(cellar_of([(100, settling(0, 50))])))
+  expect json.try_decode<Book>(saved.replace(`"settling"`, `"aging"`)) is not none
+  expect json.try_decode<Book>(saved.replace(`"settling"`, `"bottled"`)) is none
+}
+
+fn reads_with_last_recipe(first: Int, second: Int) -> Bool {
+  saved = json.encode(Book.of(two_pairs([])))
+  edited = saved.replace(`"first":2,"second":3`, "\"first\":{first},\"second\":{second}")
+  json.try_decode<Book>(edited) is not none
+}
+
+test "a backup is read only if the page would have accepted its blend" {
+  (first, second) = (each(0..=6), each(0..=6))
+  var cellar = cellar_of([], wines: ["Rkatsiteli", "Mtsvane", "Saperavi", "Tavkveri"])
+  cellar.add_blend("White", :gold, 0, 1)
+  _ = cellar.add_blend("Red", :ruby, first, second) catch _ {}
+  expect reads_with_last_recipe(first, second) == (cellar.wines.size == 6)
 }
 
 test "a harvest is recorded in full if its amounts can be met, and else is refused" (seed: u32) {
