@@ -30,9 +30,17 @@ pub type Cellar {
       + @wines.sum(wine => wine.account.bottled)
       + @wines.sum(wine => wine.account.sediment)
       + @wines.sum(wine => wine.account.lost)
-  // A blend is made of wines that exist.
-  claim every wine in @wines {
-    if wine.recipe is some(recipe) { recipe.first < @wines.size and recipe.second < @wines.size }
+  // Wine in a vessel is never called bottled, which would take it off the board.
+  claim every vessel in @vessels { not vessel.is_at(:bottled) }
+  // A blend is made of two earlier wines that had none, so withdrawing it keeps them apart.
+  // allow(slow-guard): A family has dozens of wines at most.
+  claim every id, wine in @wines {
+    if wine.recipe is some(Recipe { first, second, .. }) {
+      first < id
+        and second < id
+        and first != second
+        and (every earlier in 0..id { not covers(@wines, earlier, first, second) })
+    }
   }
   // The rest are about changes, and bind any method that's added later too.
   claim every method {
