@@ -1,0 +1,107 @@
+// What work done by hand does to the sequence that's on show.
+import json
+import test_tabs { BrowserTab, css, open_tab }
+import ../helpers { find_sequence, steps, vessel, wash }
+import ../rules/book { Book }
+import ../rules/helpers as setup
+
+with test_tabs
+
+const racking: List<Text> = ["285 L from Babua into Nino", "15 L of sediment out of Babua"]
+
+fn amounts(tab: BrowserTab) -> List<Text> { tab.texts(css(".steps p")) }
+
+fn has_stopped(tab: BrowserTab) -> Bool {
+  steps(tab).is_empty() and tab.has_text(css(".planner"), "no longer works")
+}
+
+// This opens the ledger.
+fn sediment_in_ledger(tab: BrowserTab) -> Text {
+  tab.click("Ledger")
+  tab.texts(css(".parts dd"))[2]
+}
+
+fn about_to_rack_kisi() -> BrowserTab {
+  var cellar = setup.cellar_of([
+    (300, setup.settling(0, 300)), (290, :clean), (300, :clean), (15, setup.aging(0, 15)),
+  ])
+  for id, name in ["Babua", "Nino", "Giorgi", "Jar 1"] {
+    was = copy cellar.vessels[id]
+    cellar.correct_vessel(id, name, was.kind, was.capacity)
+  }
+
+  tab = open_tab("/")
+  tab.store(:unsent, "cellar-book", json.encode(Book.of(cellar)))
+  find_sequence(tab)
+  expect amounts(tab) == racking
+  tab
+}
+
+fn rack_by_hand_and_refill(tab: BrowserTab) {
+  tab.click("Age Kisi")
+  tab.type("Sediment in Babua", "15")
+  for button in ["Into Giorgi", "Record it"] { tab.click(button) }
+  wash(tab, "Babua")
+  for button in ["Transfer Kisi, aging", "From Giorgi", "Into Babua", "Record it"] {
+    tab.click(button)
+  }
+
+  expect vessel(tab, "Babua") == "Kisi, 300 / 300 L, Aging · 100%"
+}
+
+test "a sequence doesn't come back to take sediment from clear wine" {
+  set_time_limit(120s)
+  tab = about_to_rack_kisi()
+  rack_by_hand_and_refill(tab)
+  expect has_stopped(tab)
+  tab.reload()
+  expect has_stopped(tab) and sediment_in_ledger(tab) == "15 L"
+}
+
+test "undoing the work that stopped a sequence brings it back" {
+  set_time_limit(120s)
+  tab = about_to_rack_kisi()
+  rack_by_hand_and_refill(tab)
+  for _ in 0..3 { tab.click("Undo") }
+  expect amounts(tab) == racking
+}
+
+test "wine that's left on its sediment can still be racked, until that's taken out by hand" {
+  set_time_limit(120s)
+  tab = about_to_rack_kisi()
+  for button in ["Age Kisi", "Leave it where it is, on its sediment", "Record it"] {
+    tab.click(button)
+  }
+
+  expect amounts(tab) == racking
+
+  for button in ["Transfer Kisi, aging", "From Jar 1", "From Babua"] { tab.click(button) }
+  tab.type("Liters taken out of Babua", "15")
+  tab.type("Sediment in Babua", "15")
+  tab.click("Record it")
+  for button in ["Transfer Kisi, aging", "Into Babua", "Record it"] { tab.click(button) }
+  expect vessel(tab, "Babua") == "Kisi, 300 / 300 L, Aging · 100%"
+  expect has_stopped(tab)
+}
+
+test "a sequence outlasts work on vessels that it takes no sediment from" {
+  set_time_limit(120s)
+  tab = open_tab("/")
+  find_sequence(tab)
+  tab.click("Bottle Khikhvi")
+  tab.type("Liters taken out of Mzia", "5")
+  tab.click("Record it")
+  wash(tab, "Nino")
+  expect tab.texts(css(".summary strong")) == ["3 transfers and 1 wash"]
+}
+
+test "a tab that missed another's work can't finish a step which that work has stopped" {
+  set_time_limit(120s)
+  here = about_to_rack_kisi()
+  there = open_tab("/", browser: "other")
+  there.store(:unsent, "cellar-book", here.stored(:unsent, "cellar-book"))
+  rack_by_hand_and_refill(there)
+  here.store(:unsent, "cellar-book", there.stored(:unsent, "cellar-book"), is_heard: false)
+  here.click("Mark as done")
+  expect has_stopped(here) and sediment_in_ledger(here) == "15 L"
+}
