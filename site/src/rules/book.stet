@@ -5,6 +5,7 @@ import ./act { Act, Pour }
 import ./agenda { Agenda, Estimate, Request, wash_title }
 import ./cards { CardId }
 import ./cellar { Cellar, replayed }
+import ./laws { gain, removed_from }
 import ./plan { Step }
 import ./shares { Share }
 import ./vessel { FillLevel, Kind, Liters, VesselId }
@@ -45,9 +46,30 @@ pub type Book {
       old @agenda is some(was)
         and now.wines == was.wines
         and now.blends == was.blends
-        and now.is_outdated == (was.is_outdated or @request != old @request)
+        and (now.is_outdated or (not was.is_outdated and @request == old @request))
     }
   }
+  // Nothing else outdates it but work done by hand, and `record` claims just which.
+  claim every pub method except [follow, record] {
+    if @agenda is some(now) and old @agenda is some(was) and @request == old @request {
+      now.is_outdated == was.is_outdated
+    }
+  }
+  // A sequence that's still good takes no sediment from a vessel whose liters other work has
+  // changed. A harvest only fills clean vessels, with a wine that no sequence was found for.
+  claim every pub method except [follow, finish_step, harvest] {
+    every id, was in old @cellar.vessels {
+      if @agenda is some(now) and not now.is_outdated and has_sediment_to_take(now.steps, id) {
+        @cellar.vessels[id].liters() == was.liters()
+      }
+    }
+  }
+
+spec fn has_sediment_to_take(steps: [Step], id: Int) -> Bool {
+  any step in steps {
+    any act in step.acts { removed_from(act, id) > 0 }
+  }
+}
 
 spec fn shows_no_work(before: Cellar, after: Cellar) -> Bool {
   (every id, now in after.vessels {
@@ -187,7 +209,21 @@ pub fn Book.record(edit self, acts: [Act], day: Date, reason: Str = "") {
     }
   }
 
-  claim if (every act in acts { act is not :wash(_) }) { @agenda == old @agenda }
+  claim if (every act in acts { act is not :wash(_) }) {
+    if old @agenda is some(was) {
+      @agenda is some(now) and now == Agenda { ..was, is_outdated: now.is_outdated }
+    }
+  }
+
+  // The sequence is outdated just when liters go into or out of a vessel that it has still to take
+  // sediment from, even if as many come back.
+  claim if succeeds and old @agenda is some(was) and @agenda is some(now) {
+    is_disturbed = any act in acts {
+      any id in 0..@cellar.vessels.size { gain(act, id) != 0 and has_sediment_to_take(steps, id) }
+    }
+
+    now.is_outdated == (was.is_outdated or is_disturbed)
+  }
 
   @carry_out(acts, day, reason)
   for act in acts {
