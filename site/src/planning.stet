@@ -71,6 +71,11 @@ pub fn discard() { store.change(book => book.discard_agenda()) }
 // Records `acts` as what was done for the next step.
 pub fn finish_step(acts: [Act]) {
   step = copy (@plan?.steps.first() else return)
+
+  // Work in another tab may have stopped the sequence, without this one having heard yet.
+  store.catch_up()
+  if @plan?.steps.first() != step { return }
+
   (title, day) = (step_words.title(store.cellar, step), store.today())
   store.change(book => book.finish_step(acts, title, day))
   if store.book.agenda is none {

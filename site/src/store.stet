@@ -32,22 +32,25 @@ fn drop_stale_work() {
   dialogs.close()
 }
 
+// Takes in whatever another tab has saved.
+pub fn catch_up() { @slot.read_again() }
+
 // Makes a change that Undo takes back as one step. If it fails, nothing is saved.
 pub fn change<E>(make_change: fn(edit Book) fails E) fails E {
-  @slot.read_again()
+  catch_up()
   var changed = copy @book
   @history.change(edit changed, make_change)
   @slot.set(changed)
 }
 
 pub fn undo_change() {
-  @slot.read_again()
+  catch_up()
   var changed = copy @book
   if @history.undo(edit changed) { @slot.set(changed) }
 }
 
 pub fn redo_change() {
-  @slot.read_again()
+  catch_up()
   var changed = copy @book
   if @history.redo(edit changed) { @slot.set(changed) }
 }

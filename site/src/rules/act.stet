@@ -27,6 +27,14 @@ pub fn Act.liters(self) -> Int {
   }
 }
 
+pub fn Act.moves_liters_of(self, id: VesselId) -> Bool {
+  match self {
+    :pour(pour) => id == pour.from or id == pour.to
+    :remove(from, _, _) => id == from
+    :advance(_) | :wash(_) => false
+  }
+}
+
 pub type Refusal =
   | unknown
   | same_vessel

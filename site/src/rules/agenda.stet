@@ -1,5 +1,7 @@
 // What the family has asked the planner for, and the sequence that they're working through.
+import ./act { Act }
 import ./cellar { Cellar }
+import ./laws { gain, removed_from }
 import ./plan { Plan, Step, rehearse }
 import ./vessel { Lot, VesselId }
 import ./wine { WineId }
@@ -24,7 +26,7 @@ pub data Agenda {
   blends: List<WineId> = [],  // The search found these to be needed.
   steps: List<Step>,          // These are still to do.
   done: List<Text> = [],      // These are the titles of the steps that came before.
-  is_outdated: Bool = false,  // The family has changed its request since this was found.
+  is_outdated: Bool = false,  // Since it was found, the request has changed or its sediment has.
 }
 
 // `wines` are the ones that the plan was found for.
@@ -50,6 +52,41 @@ pub fn Agenda.plan(self, cellar: Cellar) -> Plan? {
   if @is_outdated { return none }
   plan = rehearse(cellar, @steps, @wines) catch _ { return none }
   if plan.blends().all(blend => @blends.has(blend)) { plan } else { none }
+}
+
+// Once liters have gone into or out of a vessel, the same amount of the same wine there may well
+// be clear. So a sequence that has still to take that vessel's sediment stops working for good.
+pub fn Agenda.note_work_by_hand(edit self, acts: [Act]) {
+  claim self == Agenda { ..old self, is_outdated: @is_outdated }
+  claim @is_outdated == (old @is_outdated or disturbs_sediment(acts, @steps))
+
+  if @vessels_to_rack().any(id => acts.any(act => act.moves_liters_of(id))) { @is_outdated = true }
+}
+
+// The vessels that it has still to take sediment from.
+fn Agenda.vessels_to_rack(self) -> List<VesselId> {
+  claim every id: VesselId { result.has(id) == takes_sediment_from(@steps, id) }
+
+  var found = List<VesselId>()
+  for step in @steps {
+    for act in step.acts {
+      if act is :remove(from, _, _) { found.push(from) }
+    }
+  }
+
+  found
+}
+
+pub spec fn disturbs_sediment(acts: [Act], steps: [Step]) -> Bool {
+  any id: VesselId {
+    takes_sediment_from(steps, id) and (any act in acts { gain(act, id) != 0 })
+  }
+}
+
+pub spec fn takes_sediment_from(steps: [Step], id: Int) -> Bool {
+  any step in steps {
+    any act in step.acts { removed_from(act, id) > 0 }
+  }
 }
 
 // The step that washes this vessel, provided that no step uses the vessel before then. A wash that

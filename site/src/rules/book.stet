@@ -2,10 +2,10 @@
 import json { Json }
 import time { Date }
 import ./act { Act, Pour }
-import ./agenda { Agenda, Estimate, Request, wash_title }
+import ./agenda { Agenda, Estimate, Request, disturbs_sediment, takes_sediment_from, wash_title }
 import ./cards { CardId }
 import ./cellar { Cellar, replayed }
-import ./laws { gain, removed_from }
+import ./laws { gain }
 import ./plan { Step }
 import ./shares { Share }
 import ./vessel { FillLevel, Kind, Liters, VesselId }
@@ -59,17 +59,11 @@ pub type Book {
   // changed. A harvest only fills clean vessels, with a wine that no sequence was found for.
   claim every pub method except [follow, finish_step, harvest] {
     every id, was in old @cellar.vessels {
-      if @agenda is some(now) and not now.is_outdated and has_sediment_to_take(now.steps, id) {
+      if @agenda is some(now) and not now.is_outdated and takes_sediment_from(now.steps, id) {
         @cellar.vessels[id].liters() == was.liters()
       }
     }
   }
-
-spec fn has_sediment_to_take(steps: [Step], id: Int) -> Bool {
-  any step in steps {
-    any act in step.acts { removed_from(act, id) > 0 }
-  }
-}
 
 spec fn shows_no_work(before: Cellar, after: Cellar) -> Bool {
   (every id, now in after.vessels {
@@ -218,15 +212,21 @@ pub fn Book.record(edit self, acts: [Act], day: Date, reason: Str = "") {
   // The sequence is outdated just when liters go into or out of a vessel that it has still to take
   // sediment from, even if as many come back.
   claim if succeeds and old @agenda is some(was) and @agenda is some(now) {
-    is_disturbed = any act in acts {
-      any id in 0..@cellar.vessels.size { gain(act, id) != 0 and has_sediment_to_take(steps, id) }
-    }
-
-    now.is_outdated == (was.is_outdated or is_disturbed)
+    now.is_outdated == (was.is_outdated or disturbs_sediment(acts, was.steps))
   }
 
   @carry_out(acts, day, reason)
-  for act in acts {
+  if edit @agenda is some(agenda) { agenda.note_work_by_hand(acts) }
+
+  spec noted = @agenda
+  for done, act in acts {
+    invariant if (every earlier in 0..done { acts[earlier] is not :wash(_) }) { @agenda == noted }
+    invariant if @agenda is some(now) {
+      noted is some(was)
+        and now.is_outdated == was.is_outdated
+        and (every step in now.steps { was.steps.has(step) })
+    }
+
     if act is :wash(id) and @agenda?.awaited_wash(id) is some(at) {
       @cross_off(at, wash_title(@cellar, id))
     }
@@ -303,11 +303,13 @@ fn Book.carry_out(edit self, acts: [Act], day: Date, reason: Str) {
   claim succeeds == (replayed(old @cellar, acts) succeeds)
   claim if fails { identical(self, old self) } else { records(old self, self, acts, day) }
   claim @agenda == old @agenda and @request == old @request
+  claim moves_only(acts, old @cellar, @cellar)
 
   var cellar = @cellar, entries = List<Entry>()
   for at, act in acts {
     invariant replayed(@cellar, acts[..at]) returns done and cellar == done
     invariant entries.size == at and (every i in 0..at { tells_of(entries[i], acts[i], day) })
+    invariant moves_only(acts, @cellar, cellar)
 
     next = cellar.after([act])
     entries.push(entry_for(act, cellar, next, day, reason))
@@ -316,6 +318,14 @@ fn Book.carry_out(edit self, acts: [Act], day: Date, reason: Str) {
 
   @cellar = cellar
   @journal.append(entries)
+}
+
+// No vessel's liters change unless one of the acts changes them.
+spec fn moves_only(acts: [Act], before: Cellar, after: Cellar) -> Bool {
+  after.vessels.size == before.vessels.size
+    and (every id, was in before.vessels {
+      after.vessels[id].liters() == was.liters() or (any act in acts { gain(act, id) != 0 })
+    })
 }
 
 fn Book.cross_off(edit self, at: Size, title: Str) {
