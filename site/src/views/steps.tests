@@ -4,6 +4,7 @@ import test_tabs { BrowserTab, css, open_tab }
 import ../helpers { find_sequence, steps, vessel, wash }
 import ../rules/book { Book }
 import ../rules/helpers as setup
+import ../rules/vessel as vessels { Contents }
 
 with test_tabs
 
@@ -104,4 +105,30 @@ test "a tab that missed another's work can't finish a step which that work has s
   here.store(:unsent, "cellar-book", there.stored(:unsent, "cellar-book"), is_heard: false)
   here.click("Mark as done")
   expect has_stopped(here) and sediment_in_ledger(here) == "15 L"
+}
+
+// The page once saved no more of a sequence than this, whatever had been done by hand since.
+const earlier_agenda = `{"wines":[0],"blends":[],"done":[],"is_outdated":false,"steps":[{"acts":[`
+  + `{"pour":{"from":0,"to":1,"liters":285,"stage":"aging"}},{"remove":[0,15,"sediment"]}]}]}`
+
+fn with_earlier_sequence(contents: Contents) -> BrowserTab {
+  saved = json.encode(Book.of(setup.cellar_of([(300, contents), (290, :clean)])))
+  tab = open_tab("/")
+  tab.store(:unsent, "cellar-book", saved[..saved.size - 1] + `,"agenda":` + earlier_agenda + "}")
+  expect tab.is_visible("Open V0")
+  tab
+}
+
+test "a sequence that an earlier version saved takes no sediment from wine that may be clear" {
+  expect has_stopped(with_earlier_sequence(setup.aging(0, 300)))
+}
+
+test "a sequence that an earlier version saved goes on if its wine is still settling" {
+  tab = with_earlier_sequence(setup.settling(0, 300))
+  for button in ["Age Kisi", "Leave it where it is, on its sediment", "Record it"] {
+    tab.click(button)
+  }
+
+  tab.reload()
+  expect amounts(tab) == ["285 L from V0 into V1", "15 L of sediment out of V0"]
 }
