@@ -24,9 +24,10 @@ pub fn Request.estimate(edit self, estimate: Estimate) {
 pub data Agenda {
   wines: List<WineId>,
   blends: List<WineId> = [],  // The search found these to be needed.
-  steps: List<Step>,          // These are still to do.
-  done: List<Text> = [],      // These are the titles of the steps that came before.
-  is_outdated: Bool = false,  // Since it was found, the request has changed or its sediment has.
+  steps: List<Step>,  // These are still to do.
+  done: List<Text> = [],  // These are the titles of the steps that came before.
+  is_outdated: Bool = false,  // The request has changed since, or work has disturbed its sediment.
+  aged_in_place: List<VesselId> = [],  // Their wine has since been left to age on its sediment.
 }
 
 // `wines` are the ones that the plan was found for.
@@ -46,6 +47,13 @@ pub fn Agenda.plan(self, cellar: Cellar) -> Plan? {
   claim if result is some(plan) {
     every id in 0..plan.end().wines.size {
       if plan.makes(id) { @blends.has(id) }
+    }
+  }
+
+  // It takes sediment from under aging wine only if it has seen that wine left there.
+  claim every id, vessel in cellar.vessels {
+    if result is not none and vessel.is_at(:aging) and takes_sediment_from(@steps, id) {
+      @aged_in_place.has(id)
     }
   }
 
