@@ -58,6 +58,11 @@ pub fn Agenda.plan(self, cellar: Cellar) -> Plan? {
   }
 
   if @is_outdated { return none }
+
+  // The first versions of the page didn't note work done by hand, so such wine may be clear.
+  unseen = @vessels_to_rack().filter(id => not @aged_in_place.has(id))
+  if unseen.any(id => cellar.vessels.get(id)?.is_at(:aging) == true) { return none }
+
   plan = rehearse(cellar, @steps, @wines) catch _ { return none }
   if plan.blends().all(blend => @blends.has(blend)) { plan } else { none }
 }
@@ -65,10 +70,15 @@ pub fn Agenda.plan(self, cellar: Cellar) -> Plan? {
 // Once liters have gone into or out of a vessel, the same amount of the same wine there may well
 // be clear. So a sequence that has still to take that vessel's sediment stops working for good.
 pub fn Agenda.note_work_by_hand(edit self, acts: [Act]) {
-  claim self == Agenda { ..old self, is_outdated: @is_outdated }
+  claim self == Agenda { ..old self, is_outdated: @is_outdated, aged_in_place: @aged_in_place }
   claim @is_outdated == (old @is_outdated or disturbs_sediment(acts, @steps))
+  claim every id: VesselId {
+    is_left_there = takes_sediment_from(@steps, id) and acts.has(:advance(id))
+    @aged_in_place.has(id) == (old @aged_in_place.has(id) or is_left_there)
+  }
 
   if @vessels_to_rack().any(id => acts.any(act => act.moves_liters_of(id))) { @is_outdated = true }
+  @aged_in_place.append(@vessels_to_rack().filter(id => acts.has(:advance(id))))
 }
 
 // The vessels that it has still to take sediment from.

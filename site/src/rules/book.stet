@@ -205,7 +205,8 @@ pub fn Book.record(edit self, acts: [Act], day: Date, reason: Str = "") {
 
   claim if (every act in acts { act is not :wash(_) }) {
     if old @agenda is some(was) {
-      @agenda is some(now) and now == Agenda { ..was, is_outdated: now.is_outdated }
+      @agenda is some(now)
+        and now == Agenda { ..was, is_outdated: now.is_outdated, aged_in_place: now.aged_in_place }
     }
   }
 
