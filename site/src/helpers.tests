@@ -42,3 +42,16 @@ pub fn journal(tab: BrowserTab) -> List<Text> {
   details = tab.texts(css(".journal tbody tr > :nth-child(4)"))
   List.filled_by(works.size, i => "{works[i]}: {details[i]}")
 }
+
+// Picks an item of the ⋯ menu.
+pub fn choose(tab: BrowserTab, item: Str) {
+  tab.click("Backups and starting over")
+  tab.click(item)
+}
+
+pub fn restore(tab: BrowserTab, text: Str) {
+  choose(tab, "Restore a backup")
+  tab.add_file("backup.json", "application/json", text.bytes)
+  tab.type("Choose a backup file", "backup.json")
+  wait(1s)
+}

@@ -1,21 +1,9 @@
 import json
-import test_tabs { BrowserTab, css, open_tab, wait }
-import ../helpers { problems, vessel }
+import test_tabs { css, open_tab }
+import ../helpers { choose, problems, restore, vessel }
 import ../rules/helpers as setup
 
 with test_tabs
-
-fn choose(tab: BrowserTab, item: Str) {
-  tab.click("Backups and starting over")
-  tab.click(item)
-}
-
-fn restore(tab: BrowserTab, text: Str) {
-  choose(tab, "Restore a backup")
-  tab.add_file("backup.json", "application/json", text.bytes)
-  tab.type("Choose a backup file", "backup.json")
-  wait(1s)
-}
 
 test "an empty cellar says what to do, and Undo brings the old one back" {
   tab = open_tab("/")

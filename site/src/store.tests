@@ -1,0 +1,81 @@
+// What becomes of a saved cellar that can't be read.
+import json
+import test_tabs { BrowserTab, css, open_tab, wait }
+import ./helpers { choose, find_sequence, problems, restore, vessel, wash }
+import ./rules/helpers as setup
+
+with test_tabs
+
+const damaged = `{"cellar": ქვევრი`
+
+fn open_with(saved: Str) -> BrowserTab {
+  tab = open_tab("/")
+  tab.store(:unsent, "cellar-book", saved, is_heard: false)
+  tab.reload()
+  tab
+}
+
+// A button for the text at this place in the notice's list.
+fn button(at: Int, label: Str) -> Text {
+  css(".unreadable li:nth-child({at + 1}) button", text: label)
+}
+
+// Downloads each text that the notice offers.
+fn offered(tab: BrowserTab) -> List<Text> {
+  earlier = tab.downloads().size
+  for at in 0..tab.count(css(".unreadable li")) {
+    tab.click(button(at, "Download the unreadable cellar"))
+  }
+
+  tab.downloads()[earlier..].map(file => file.text())
+}
+
+fn forget(tab: BrowserTab, at: Int, answer: Str = "Forget it for good") {
+  tab.click(button(at, "Forget it"))
+  tab.click(answer)
+}
+
+fn calls_it_the_sample(tab: BrowserTab) -> Bool { tab.has_text(css(".unreadable"), "sample") }
+
+fn start_empty(tab: BrowserTab) {
+  choose(tab, "Start an empty cellar")
+  tab.click("Replace it")
+}
+
+test "the notice of an unreadable cellar outlasts a change, starting over and a reload" {
+  set_time_limit(120s)
+  tab = open_with(damaged)
+  find_sequence(tab)
+  expect problems(tab).size == 1
+  expect offered(tab) == [damaged] and calls_it_the_sample(tab)
+
+  start_empty(tab)
+  tab.reload()
+  for screen in ["Cellar", "Blends", "Ledger"] {
+    tab.click(screen)
+    expect offered(tab) == [damaged] and not calls_it_the_sample(tab)
+  }
+}
+
+test "each unreadable cellar is offered until it's forgotten, which asks first" {
+  set_time_limit(120s)
+  tab = open_with(damaged)
+  expect offered(tab) == [damaged]
+  start_empty(tab)
+  tab.store(:unsent, "cellar-book", "second", is_heard: false)
+  tab.reload()
+  tab.click("Add a vessel")
+  tab.type("Name", "Doki")
+  tab.type("Capacity in liters", "15")
+  tab.click("Save the vessel")
+  expect offered(tab) == [damaged, "second"]
+
+  forget(tab, 0, answer: "Cancel")
+  expect offered(tab) == [damaged, "second"]
+  forget(tab, 0)
+  expect offered(tab) == ["second"]
+  forget(tab, 0)
+  expect problems(tab).is_empty() and tab.is_enabled("Undo")
+  tab.reload()
+  expect problems(tab).is_empty() and vessel(tab, "Doki") == "Empty, 15 L, Clean"
+}
