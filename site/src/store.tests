@@ -1,5 +1,6 @@
 // What becomes of a saved cellar that can't be read.
 import json
+import random
 import test_tabs { BrowserTab, css, open_tab, wait }
 import ./helpers { choose, find_sequence, problems, restore, vessel, wash }
 import ./rules/helpers as setup
@@ -78,4 +79,44 @@ test "each unreadable cellar is offered until it's forgotten, which asks first" 
   expect problems(tab).is_empty() and tab.is_enabled("Undo")
   tab.reload()
   expect problems(tab).is_empty() and vessel(tab, "Doki") == "Empty, 15 L, Clean"
+}
+
+// Some differ only in ways that a careless copy would lose.
+const bad_texts: List<Text> = [damaged, "second", " second\r\n", "\u{feff}second", "", "\{}"]
+
+test "whatever is done in two tabs, both offer just the texts that weren't forgotten" {
+  set_time_limit(120s)
+  var rng = random.new(u32(each(0..10))), kept = List<Text>()
+  backup = json.encode(Book.of(setup.cellar_of([(100, setup.aging(0, 97))])))
+  tabs = [open_tab("/"), open_tab("/")]
+  tabs[0].store(:unsent, "cellar-book", backup)
+  for _ in 0..10 {
+    tab = tabs[rng.below(2)]
+    match rng.below(9) {
+      0..=2 => {
+        text = bad_texts[rng.below(bad_texts.size)]
+        tab.store(:unsent, "cellar-book", text)
+        if not kept.has(text) { kept.push(text) }
+      }
+      3 => tab.type("Keep aging vessels at least", "{80 + rng.below(10)}% full")
+      4 => restore(tab, backup)
+      5 => if tab.is_enabled("Undo") { tab.click("Undo") } else { start_empty(tab) }
+      6 => tab.reload()
+      else => if not kept.is_empty() {
+        (at, shown) = (rng.below(kept.size), tab.texts(css("main")))
+        text = copy offered(tab)[at]
+        forget(tab, at)
+        kept.retain(other => other != text)
+        expect tab.texts(css("main")) == shown
+      }
+    }
+
+    for open in tabs {
+      expect offered(open).sorted() == kept.sorted()
+      expect problems(open).size == min(kept.size, 1)
+      if not kept.is_empty() {
+        expect calls_it_the_sample(open) == open.is_visible("Open Babua")
+      }
+    }
+  }
 }
