@@ -1,8 +1,10 @@
 import icons { Icon }
+import widgets/dialog
 import widgets/tabs
 import widgets/toasts
 import widgets/tooltips
 import ./store
+import ./unreadable
 import ./views/blends { Blends }
 import ./views/board { Board }
 import ./views/book_menu { BookMenu }
@@ -10,7 +12,13 @@ import ./views/ledger { Ledger }
 import ./views/marani { Marani }
 import ./views/open_dialog { OpenDialog }
 import ./views/planner { Planner }
+import ./views/unreadable_notice { UnreadableNotice }
 import ./views/vessel_art { VesselShapes }
+
+// An unreadable cellar is erased only after a yes, and no other code of ours writes around the
+// slot.
+claim before unreadable.erase(_) { dialog.confirm returned true }
+claim never uses Storage.set except [unreadable.erase, unreadable.put_aside, store.save]
 
 table Screen | label: Str {
   cellar     | "Cellar"
@@ -57,11 +65,7 @@ view Page() {
         <BookMenu/>
       </div>
     </header>
-    if store.is_unreadable {
-      <p class="alert danger" role="alert">
-        "The saved cellar couldn’t be read, so this is the sample. You can restore a backup from the menu."
-      </p>
-    }
+    <UnreadableNotice/>
     <main>
       <tabs.Panel id="screens">
         match @screen {

@@ -75,8 +75,8 @@ test "a saved cellar whose liters don't add up isn't loaded, and the page says s
   tab = open_tab("/")
   tab.store(:unsent, "cellar-book", saved.replace(`"liters":97`, `"liters":98`))
   tab.reload()
-  expect problems(tab) == [
-    "The saved cellar couldn’t be read, so this is the sample. You can restore a backup from the menu.",
+  expect tab.texts(css(".unreadable p")) == [
+    "1 saved cellar couldn’t be read. The cellar on show is the sample. You can restore a backup from the menu.",
   ]
   expect tab.is_visible("Open Babua") and not tab.is_visible("Open V0")
 }

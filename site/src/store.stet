@@ -10,17 +10,23 @@ import ./rules/sample { sample_book }
 import ./rules/shares { Share }
 import ./rules/vessel { Kind, Liters, VesselId }
 import ./rules/wine { Color }
+import ./unreadable
+
+pub const book_key = "cellar-book"
 
 var sample = sample_book(today())
 var history = undo.History<Book>.new(max_steps: 100)
 
-live slot =
-  storage.slot("cellar-book", @sample, area: :unsent, on.outside_change: drop_stale_work())
+pub var unreadable_texts: List<Text> = []
+
+live slot = storage.slot(book_key, @sample, area: :unsent, on.outside_change: drop_stale_work())
+live other_tabs = storage.watch(book_key, on.outside_change: catch_up())
+
+task catch_up_at_start { catch_up() }
 
 pub live book = @slot.value
 pub live cellar = @book.cellar
 pub live is_sample = @cellar == @sample.cellar
-pub live is_unreadable = @slot.is_unreadable
 pub live can_undo = @history.can_undo()
 pub live can_redo = @history.can_redo()
 
@@ -32,27 +38,50 @@ fn drop_stale_work() {
   dialogs.close()
 }
 
-// Takes in whatever another tab has saved.
-pub fn catch_up() { @slot.read_again() }
+// Takes in whatever is saved. A text that can't be read is put aside at once, before anything can
+// replace it. If there's no room for that, the slot won't replace it either.
+pub fn catch_up() {
+  @slot.read_again()
+  var texts = unreadable.copies()
+  if @slot.is_unreadable and Storage.get(:unsent, book_key) is some(text) and not texts.has(text) {
+    unreadable.put_aside(text)
+    texts.push(text)
+  }
+
+  @unreadable_texts = texts
+}
+
+// If the text was saved over the cellar on show, the slot goes back to the sample when it's erased.
+// So that cellar is saved again, and keeps its Undo.
+pub fn forget_unreadable(text: Str) {
+  catch_up()
+  (shown, steps) = (copy @book, copy @history)
+  unreadable.erase(text)
+  catch_up()
+  if @book != shown { save(shown) }
+  @history = steps
+}
+
+fn save(changed: Book) { @slot.set(changed) }
 
 // Makes a change that Undo takes back as one step. If it fails, nothing is saved.
 pub fn change<E>(make_change: fn(edit Book) fails E) fails E {
   catch_up()
   var changed = copy @book
   @history.change(edit changed, make_change)
-  @slot.set(changed)
+  save(changed)
 }
 
 pub fn undo_change() {
   catch_up()
   var changed = copy @book
-  if @history.undo(edit changed) { @slot.set(changed) }
+  if @history.undo(edit changed) { save(changed) }
 }
 
 pub fn redo_change() {
   catch_up()
   var changed = copy @book
-  if @history.redo(edit changed) { @slot.set(changed) }
+  if @history.redo(edit changed) { save(changed) }
 }
 
 pub fn record(acts: [Act], reason: Str = "") {

@@ -120,3 +120,60 @@ test "whatever is done in two tabs, both offer just the texts that weren't forgo
     }
   }
 }
+
+test "texts that an earlier version put aside are offered, and a repeated one goes as one" {
+  set_time_limit(120s)
+  tab = open_tab("/")
+  for (suffix, text) in [("", "a"), (".10", "c"), (".2", "b"), (".3", "a")] {
+    tab.store(:unsent, "cellar-book.unread{suffix}", text, is_heard: false)
+  }
+
+  tab.reload()
+  expect offered(tab) == ["a", "b", "c"]
+  forget(tab, 0)
+  tab.reload()
+  expect offered(tab) == ["b", "c"]
+}
+
+test "a text that's forgotten before any change stays forgotten" {
+  tab = open_with(damaged)
+  forget(tab, 0)
+  if each(true, false) { wash(tab, "Nino") }
+  tab.reload()
+  wait(5s)
+  expect problems(tab).is_empty() and tab.is_visible("Open Babua")
+}
+
+test "a text that this tab never heard of is offered once a change replaces it" {
+  tab = open_tab("/")
+  tab.store(:unsent, "cellar-book", damaged, is_heard: false)
+  wash(tab, "Nino")
+  expect offered(tab) == [damaged]
+}
+
+test "with no room for a copy, the text is still offered, and forgetting it keeps the cellar" {
+  set_time_limit(120s)
+  tab = open_tab("/")
+  tab.store(:unsent, "cellar-book", damaged, is_heard: false)
+  tab.set_storage_full(true)
+  tab.reload()
+  wash(tab, "Nino")
+  expect offered(tab) == [damaged] and not calls_it_the_sample(tab)
+  expect tab.stored(:unsent, "cellar-book") == damaged
+  forget(tab, 0)
+  expect offered(tab).is_empty() and vessel(tab, "Nino") == "Empty, 480 L, Clean"
+}
+
+test "forgetting a text that came while a cellar was on show keeps that cellar, and its Undo" {
+  set_time_limit(120s)
+  tab = open_tab("/")
+  wash(tab, "Nino")
+  tab.store(:unsent, "cellar-book", damaged)
+  expect vessel(tab, "Nino") == "Empty, 480 L, Clean" and tab.is_enabled("Undo")
+  expect offered(tab) == [damaged] and not calls_it_the_sample(tab)
+  forget(tab, 0)
+  expect problems(tab).is_empty() and vessel(tab, "Nino") == "Empty, 480 L, Clean"
+  expect tab.is_enabled("Undo")
+  tab.reload()
+  expect problems(tab).is_empty() and vessel(tab, "Nino") == "Empty, 480 L, Clean"
+}
