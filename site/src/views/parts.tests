@@ -50,3 +50,88 @@ test "a word is refused as a vessel's capacity" {
   tab.click("Save the vessel")
   expect problems(tab) == ["Enter the whole liters that it holds, from 1 to 20,000."]
 }
+
+// The clicks that open a form, what's typed to make it ready to send, and its fields for liters,
+// each with the least that it takes and whether it may be left blank.
+data Form { clicks: List<Text>, typed: List<(Text, Text)> = [], fields: List<(Text, Int, Bool)> }
+
+const forms: List<Form> = [
+  Form {
+    clicks: ["Open Mzia", "Edit this vessel"],
+    typed: [("Liters lost", "1"), ("Capacity in liters", "261")],
+    fields: [("Liters lost", 1, false), ("Capacity in liters", 1, false)],
+  },
+  Form {
+    clicks: ["Add a wine", "Into Patara"],
+    typed: [("Name", "Chinuri"), ("Liters pressed", "100")],
+    fields: [("Liters pressed", 1, false), ("Liters into Patara", 0, true)],
+  },
+  Form {
+    clicks: ["Transfer Kisi, aging", "From Alazani", "Into Patara"],
+    typed: [("Liters taken out of Alazani", "100")],
+    fields: [
+      ("Liters taken out of Alazani", 1, false),
+      ("Sediment in Alazani", 0, true),
+      ("Lost from Alazani", 0, true),
+      ("Liters taken out of Jar 1", 1, false),
+      ("Sediment in Jar 1", 0, true),
+      ("Lost from Jar 1", 0, true),
+      ("Liters into Patara", 0, true),
+    ],
+  },
+  Form {
+    clicks: ["Find a sequence", "Other amounts"],
+    fields: [("In place of 30 L from Jar 1 into Alazani", 0, false)],
+  },
+]
+
+fn ready_to_send(form: Form) -> BrowserTab {
+  tab = open_tab("/")
+  for label in form.clicks {
+    if label == "Find a sequence" { find_sequence(tab) } else { tab.click(label) }
+  }
+
+  for (label, text) in form.typed { tab.type(label, text) }
+  tab
+}
+
+fn saved(tab: BrowserTab) -> Text? { tab.stored(:unsent, "cellar-book") }
+
+test "every field for liters in a form refuses all but whole liters, and gives its range" {
+  set_time_limit(120s)
+  form = forms[each(0..forms.size)]
+  (label, least, may_be_blank) = form.fields[each(0..form.fields.size)]
+  tab = ready_to_send(form)
+  expect tab.count(css("dialog [inputmode='numeric']")) == form.fields.size
+
+  (before, good) = (saved(tab), tab.value(label))
+  var entries: List<Text> = ["1.5", "some", "{least - 1}", "20001"]
+  if not may_be_blank { entries.extend(["", "  "]) }
+  for entry in entries {
+    tab.type(label, entry)
+    tab.press("enter")
+    expect problems(tab).size == 1
+    problem = problems(tab)[0]
+    expect problem.contains("whole liters") and problem.ends_with(", from {least} to 20,000.")
+    expect saved(tab) == before and tab.value(label) == entry
+  }
+
+  tab.type(label, if may_be_blank { "  " } else { good })
+  expect problems(tab).is_empty()
+  tab.press("enter")
+  expect saved(tab) != before
+}
+
+test "an estimate takes only whole liters, and one that's left blank stays as it was" {
+  set_time_limit(120s)
+  entry = each("some", "-1", "20001", "", "  ")
+  tab = open_tab("/")
+  expect tab.count(css("[inputmode='numeric']")) == 2
+  tab.type("Sediment expected in Bebia", "41")
+  tab.press("enter")
+  tab.type("Sediment expected in Bebia", entry)
+  find_sequence(tab)
+  expect tab.screen().contains("whole liters of sediment expected in Bebia, from 0 to 20,000.")
+    == not entry.is_blank()
+  expect tab.is_visible("41 L of sediment out of Bebia")
+}
