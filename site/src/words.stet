@@ -7,6 +7,11 @@ import ./rules/vessel { VesselId }
 
 pub fn in_liters(liters: Int) -> Text { "{liters.with_commas()} L" }
 
+// What a field for Liters, or for an Amount, says when it can't take what was typed. A field
+// prevents the browser's own message, which is only "This isn't valid."
+pub fn ask_for_liters(which: Str) -> Text { "Enter the whole liters {which}, from 1 to 20,000." }
+pub fn ask_for_amount(which: Str) -> Text { "Enter the whole liters {which}, from 0 to 20,000." }
+
 // Names each one once, as in "Kisi, Mtsvane and Saperavi".
 pub fn listed(names: [Text]) -> Text {
   var distinct = List<Text>()

@@ -7,7 +7,7 @@ import ../rules/plan { Step }
 import ../rules/vessel { Amount }
 import ../step_words
 import ../store
-import ../words { explain, in_liters }
+import ../words { ask_for_amount, explain, in_liters }
 import ./parts { Modal, Problem, Review }
 
 fn review(cellar: Cellar, step: Step, amounts: [Amount]) -> Review {
@@ -31,27 +31,39 @@ fn review(cellar: Cellar, step: Step, amounts: [Amount]) -> Review {
 
 pub view AmendDialog(step: Step) {
   var amounts: List<Amount?> = step.acts.map(act => Amount.of(act.liters()))
+  var problem = ""
 
+  live lines = step_words.lines(store.cellar, step)
   live verdict = review(store.cellar, step, @amounts.map(amount => amount else 0))
 
+  fn refuse(at: Size) { @problem = ask_for_amount("in place of {@lines[at]}") }
+
   fn save() {
+    if @amounts.find_where(amount => amount is none) is some(at) { return refuse(at) }
     :ready(acts, _) = copy @verdict else return
     dialogs.close()
     planning.finish_step(acts)
   }
 
   <Modal title="What did you measure?">
-    <form on.submit={save()}>
-      for i, line in step_words.lines(store.cellar, step) key i {
+    <form on.submit={save()} on.input={@problem = ""}>
+      for i, line in @lines key i {
         <label>
-          "In place of {line}" <input inputmode="numeric" required value={edit @amounts[i]}/>
+          "In place of {line}"
+          <input
+            inputmode="numeric"
+            required
+            value={edit @amounts[i]}
+            on.invalid.prevent={refuse(i)}
+          />
         </label>
       }
       match @verdict {
+        _ if not @problem.is_empty() => <Problem text={@problem}/>
         :ready(_, warnings) => for warning in warnings {
           <p class="alert warning" role="status">{warning}</p>
         }
-        :blocked(problem) => <Problem text={problem}/>
+        :blocked(reason) => <Problem text={reason}/>
       }
       <footer><button class="primary">"Record it"</button></footer>
     </form>

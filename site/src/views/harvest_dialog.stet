@@ -5,12 +5,12 @@ import ../rules/shares { Choice, share_out }
 import ../rules/vessel { Liters }
 import ../rules/wine { Color }
 import ../store
-import ../words { explain, explain_mistake }
+import ../words { ask_for_liters, explain, explain_mistake }
 import ./parts { Modal, Problem }
 import ./vessel_picker { VesselPicker }
 import ./wine_fields { WineFields, name_problem }
 
-const liters_problem = "Enter the whole liters pressed, from 1 to 20,000."
+const liters_problem = ask_for_liters("pressed")
 
 pub view HarvestDialog() {
   var name = ""
@@ -46,7 +46,7 @@ pub view HarvestDialog() {
             inputmode="numeric"
             required
             value={edit @liters}
-            on.invalid={@problem = liters_problem}
+            on.invalid.prevent={@problem = liters_problem}
           />
         </label>
       </div>

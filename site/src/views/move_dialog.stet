@@ -5,10 +5,10 @@ import ../rules/cards { Card }
 import ../rules/cellar { Cellar }
 import ../rules/move { Draw, Mistake, Move }
 import ../rules/shares { Choice }
-import ../rules/vessel { Amount, Liters, VesselId }
+import ../rules/vessel { Amount, Liters, Vessel, VesselId }
 import ../rules/wine { Stage }
 import ../store
-import ../words { explain, explain_mistake, in_liters }
+import ../words { ask_for_amount, ask_for_liters, explain, explain_mistake, in_liters }
 import ./parts { Modal, Problem, Review }
 import ./vessel_picker { VesselPicker }
 
@@ -43,7 +43,13 @@ fn acts_in_place(sources: [Source]) -> List<Act> {
   ticked.map(source => Act.advance(source.vessel))
 }
 
+fn ask_for_draw(vessel: Vessel) -> Text { ask_for_liters("taken out of {vessel.name}") }
+
 fn review(cellar: Cellar, sources: [Source], move: Move, stays: Bool) -> Review {
+  if not stays and sources.first_where(it => it.is_chosen and it.liters is none) is some(blank) {
+    return :blocked(ask_for_draw(cellar.vessels[blank.vessel]))
+  }
+
   acts = (if stays { acts_in_place(sources) } else { move.acts(cellar) }) catch mistake {
     return :blocked(explain_mistake(mistake, cellar))
   }
@@ -62,6 +68,7 @@ pub view MoveDialog(card: Card, stage: Stage) {
   var choices: List<Choice> = []
   var stays = false
   var was_sent = false
+  var field_problem = ""
 
   live draws = @sources.filter_map(source => source.draw())
   live offered =
@@ -71,15 +78,16 @@ pub view MoveDialog(card: Card, stage: Stage) {
 
   fn save() {
     @was_sent = true
+    @field_problem = ""
     :ready(acts, _) = copy @verdict else return
     store.record(acts)
     dialogs.close()
   }
 
   <Modal title={title(card, stage)}>
-    <form on.submit={save()}>
+    <form on.submit={save()} on.input={@field_problem = ""}>
       for i, source in @sources key source.vessel {
-        <SourceFields source={edit @sources[i]} stays={@stays}/>
+        <SourceFields source={edit @sources[i]} stays={@stays} on.problem={@field_problem = value}/>
       }
       if stage != card.id.stage and stage != :bottled {
         <label>
@@ -99,11 +107,13 @@ pub view MoveDialog(card: Card, stage: Stage) {
               choices={edit @choices}
               shares={@move.shares(store.cellar)}
               stage={stage}
+              on.problem={@field_problem = value}
             />
           </div>
         }
       }
       match @verdict {
+        _ if not @field_problem.is_empty() => <Problem text={@field_problem}/>
         :ready(_, warnings) => for warning in warnings {
           <p class="alert warning" role="status">{warning}</p>
         }
@@ -114,7 +124,7 @@ pub view MoveDialog(card: Card, stage: Stage) {
   </Modal>
 }
 
-view SourceFields(edit source: Source, stays: Bool) {
+view SourceFields(edit source: Source, stays: Bool, on.problem: Text) {
   vessel = store.cellar.vessels[@source.vessel]
 
   <div class="source">
@@ -135,6 +145,7 @@ view SourceFields(edit source: Source, stays: Bool) {
             required
             aria-label="Liters taken out of {vessel.name}"
             value={edit @source.liters}
+            on.invalid.prevent={on.problem(ask_for_draw(vessel))}
           />
         </label>
         <label>
@@ -144,6 +155,7 @@ view SourceFields(edit source: Source, stays: Bool) {
             placeholder="0"
             aria-label="Sediment in {vessel.name}"
             value={edit @source.sediment}
+            on.invalid.prevent={on.problem(ask_for_amount("of sediment in {vessel.name}"))}
           />
         </label>
         <label>
@@ -153,6 +165,7 @@ view SourceFields(edit source: Source, stays: Bool) {
             placeholder="0"
             aria-label="Lost from {vessel.name}"
             value={edit @source.loss}
+            on.invalid.prevent={on.problem(ask_for_amount("lost from {vessel.name}"))}
           />
         </label>
       </div>

@@ -17,7 +17,8 @@ test "an estimate that isn't whole liters is refused, with the range" {
   tab = open_tab("/")
   tab.type("Sediment expected in Tamada", "60.5")
   tab.press(each("enter", "tab"))
-  expect tab.is_visible("Enter the whole liters of sediment expected in Tamada, from 0 to 20,000.")
+  reason = "Enter the whole liters of sediment expected in Tamada, from 0 to 20,000."
+  expect tab.screen().lines().count(line => line.contains(reason)) == 1
   expect not tab.screen().contains("valid")
   expect tab.value("Sediment expected in Tamada") == "26" and tab.is_disabled("Undo")
 }
@@ -134,4 +135,16 @@ test "an estimate takes only whole liters, and one that's left blank stays as it
   expect tab.screen().contains("whole liters of sediment expected in Bebia, from 0 to 20,000.")
     == not entry.is_blank()
   expect tab.is_visible("41 L of sediment out of Bebia")
+}
+
+test "after a refusal, an estimate's field shows what's saved, and follows Undo" {
+  tab = open_tab("/")
+  for entry in ["41", "4.1", "4.1", " "] {
+    tab.type("Sediment expected in Bebia", entry)
+    tab.press("tab")
+    expect tab.value("Sediment expected in Bebia") == "41"
+  }
+
+  tab.click("Undo")
+  expect tab.value("Sediment expected in Bebia") == "40" and tab.is_disabled("Undo")
 }

@@ -6,7 +6,7 @@ import ../rules/agenda { Estimate }
 import ../rules/cards { Card, cards_at }
 import ../rules/vessel { Amount, FillLevel, VesselId }
 import ../store
-import ../words { in_liters }
+import ../words { ask_for_amount, in_liters }
 import ./dead_end { DeadEndNotice }
 import ./steps { Steps }
 
@@ -101,7 +101,7 @@ view SettlingWine(card: Card) {
 
 view SedimentField(id: VesselId) {
   live vessel = store.cellar.vessels[id]
-  live expected: Amount = planning.goal.sediment_in(store.cellar, id)
+  live expected: Amount? = planning.goal.sediment_in(store.cellar, id)
 
   fn estimate(liters: Amount) {
     lot = @vessel.lot() else return
@@ -112,11 +112,21 @@ view SedimentField(id: VesselId) {
     store.change(book => book.estimate(Estimate { vessel: id, lot, liters }))
   }
 
-  <label class="sediment">
-    "Sediment expected in {@vessel.name}"
-    <span class="input">
-      <input inputmode="numeric" value={@expected} on.change={estimate(value)}/>
-      <span aria-hidden="true">"L"</span>
-    </span>
-  </label>
+  fn refuse() { toasts.show(ask_for_amount("of sediment expected in {@vessel.name}")) }
+
+  // Only a form tells the page of an entry that isn't an amount, so each change sends one.
+  <form on.change={form.submit()} on.submit={}>
+    <label class="sediment">
+      "Sediment expected in {@vessel.name}"
+      <span class="input">
+        <input
+          inputmode="numeric"
+          value={@expected}
+          on.change={if value is some(liters) { estimate(liters) }}
+          on.invalid.prevent={refuse(); form.reset()}
+        />
+        <span aria-hidden="true">"L"</span>
+      </span>
+    </label>
+  </form>
 }

@@ -3,9 +3,12 @@ import icons { Icon }
 import ../dialogs
 import ../rules/vessel { Kind, Liters, Vessel, VesselId }
 import ../store
-import ../words { explain, in_liters, is_same_name }
+import ../words { ask_for_liters, explain, in_liters, is_same_name }
 import ./parts { Modal, Problem }
 import ./vessel_art { VesselArt }
+
+const loss_problem = ask_for_liters("lost")
+const capacity_problem = ask_for_liters("that it holds")
 
 pub view VesselDialog(id: VesselId) {
   vessel = store.cellar.vessels.get(id) else return
@@ -40,7 +43,11 @@ view LossForm(id: VesselId) {
   var problem = ""
 
   fn save() {
-    lost = @liters else return
+    lost = @liters else {
+      @problem = loss_problem
+      return
+    }
+
     store.record([:remove(id, lost, :loss)], reason: @reason.trim()) catch refusal {
       @problem = explain(refusal, store.cellar)
       return
@@ -51,7 +58,15 @@ view LossForm(id: VesselId) {
 
   <form on.submit={save()} on.input={@problem = ""}>
     <div class="fields">
-      <label>"Liters lost" <input inputmode="numeric" required value={edit @liters}/></label>
+      <label>
+        "Liters lost"
+        <input
+          inputmode="numeric"
+          required
+          value={edit @liters}
+          on.invalid.prevent={@problem = loss_problem}
+        />
+      </label>
       <label>
         "Reason" <input maxlength="60" placeholder="Evaporated, tasted…" value={edit @reason}/>
       </label>
@@ -68,7 +83,11 @@ view VesselForm(id: VesselId?, first: Vessel?) {
   var problem = ""
 
   fn save() {
-    liters = @capacity else return
+    liters = @capacity else {
+      @problem = capacity_problem
+      return
+    }
+
     namesakes =
       store.cellar.vessels_where(it => it.contents != :retired and is_same_name(it.name, @name))
     if @name.is_blank() or namesakes.any(other => other != id) {
@@ -102,7 +121,13 @@ view VesselForm(id: VesselId?, first: Vessel?) {
         </select>
       </label>
       <label>
-        "Capacity in liters" <input inputmode="numeric" required value={edit @capacity}/>
+        "Capacity in liters"
+        <input
+          inputmode="numeric"
+          required
+          value={edit @capacity}
+          on.invalid.prevent={@problem = capacity_problem}
+        />
       </label>
     </div>
     <Problem text={@problem}/>
