@@ -112,7 +112,9 @@ view SedimentField(id: VesselId) {
     store.change(book => book.estimate(Estimate { vessel: id, lot, liters }))
   }
 
-  fn refuse() { toasts.show(ask_for_amount("of sediment expected in {@vessel.name}")) }
+  fn refuse() {
+    toasts.show(ask_for_amount("of sediment expected in {@vessel.name}"))
+  }
 
   // Only a form tells the page of an entry that isn't an amount, so each change sends one.
   <form on.change={form.submit()} on.submit={}>
@@ -123,7 +125,10 @@ view SedimentField(id: VesselId) {
           inputmode="numeric"
           value={@expected}
           on.change={if value is some(liters) { estimate(liters) }}
-          on.invalid.prevent={refuse(); form.reset()}
+          on.invalid.prevent={
+            refuse()
+            form.reset()
+          }
         />
         <span aria-hidden="true">"L"</span>
       </span>
