@@ -117,6 +117,7 @@ view SedimentField(id: VesselId) {
   }
 
   // Only a form tells the page of an entry that isn't an amount, so each change sends one.
+  // allow(form-timing): The form has just this field, whose own handler saves it.
   <form on.change={form.submit()} on.submit={}>
     <label class="sediment">
       "Sediment expected in {@vessel.name}"

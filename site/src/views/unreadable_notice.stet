@@ -5,6 +5,7 @@ import ../store
 
 pub view UnreadableNotice() {
   texts = store.unreadable_texts
+
   if texts.is_empty() { return }
 
   <section class="alert danger unreadable" aria-label="Unreadable cellars">

@@ -48,7 +48,9 @@ pub view VesselPicker(
             aria-label="Liters into {vessel.name}"
             placeholder={in_liters(share.liters)}
             value={edit @choices[at].liters}
-            on.invalid.prevent={on.problem("Enter whole liters for {vessel.name}, from 0 to 20,000.")}
+            on.invalid.prevent={on.problem(
+              "Enter whole liters for {vessel.name}, from 0 to 20,000."
+            )}
           />
           <span class="badge" class.warning={is_low} class.danger={filled > vessel.capacity}>
             "{filled * 100 / vessel.capacity}% full"
