@@ -16,9 +16,34 @@ pub fn Request.include(edit self, wine: WineId, is_included: Bool) {
   if not is_included { @left_out.push(wine) }
 }
 
+pub spec fn Request.estimates_for(self, id: VesselId) -> [Estimate] {
+  @estimates.filter(estimate => estimate.vessel == id)
+}
+
 pub fn Request.estimate(edit self, estimate: Estimate) {
+  claim every id: VesselId {
+    @estimates_for(id)
+      == if id == estimate.vessel { [estimate] } else { (old self).estimates_for(id) }
+  }
+
+  prove every id: VesselId { drops_just(@estimates, estimate.vessel, id) } by {
+    dropping(@estimates, estimate.vessel, id)
+  }
+
   @estimates.retain(other => other.vessel != estimate.vessel)
   @estimates.push(estimate)
+}
+
+spec fn drops_just(estimates: [Estimate], dropped: VesselId, id: VesselId) -> Bool {
+  estimates.filter(it => it.vessel != dropped).filter(it => it.vessel == id)
+    == if id == dropped { [] } else { estimates.filter(it => it.vessel == id) }
+}
+
+// Dropping one vessel's estimates leaves any other's as they were.
+proof fn dropping(estimates: [Estimate], dropped: VesselId, id: VesselId) {
+  claim drops_just(estimates, dropped, id)
+
+  if estimates.size > 0 { dropping(estimates[..estimates.size - 1], dropped, id) }
 }
 
 pub data Agenda {

@@ -272,6 +272,7 @@ pub fn Book.finish_step(edit self, acts: [Act], title: Str, day: Date) {
         and now.wines == was.wines
         and now.blends == was.blends
         and now.is_outdated == was.is_outdated
+        and now.aged_in_place == was.aged_in_place
         and now.steps == was.steps[1..]
         and now.done == was.done + [title]
     } else {
@@ -279,19 +280,31 @@ pub fn Book.finish_step(edit self, acts: [Act], title: Str, day: Date) {
     }
   }
 
-  // The ticks stay, and so does each estimate but those for a vessel that wine is set aside in.
+  // The ticks stay. A vessel that wine was set aside in gets an estimate of 0 L for what it holds,
+  // and no other estimate is added, changed or dropped.
   claim @request.left_out == old @request.left_out
-  claim every estimate in old @request.estimates {
-    @request.estimates.has(estimate) or (any act in acts { sets_aside_in(act, estimate.vessel) })
-  }
+  claim if succeeds { has_cleared(acts, @cellar, old @request, @request) }
 
   @carry_out(acts, day, "lost in a transfer")
   @cross_off(0, title)
 
   // Wine that's set aside has left its sediment behind, which a later search has to know.
-  for act in acts {
+  for at, act in acts {
+    invariant has_cleared(acts[..at], @cellar, old @request, @request)
+
     if act is :pour(Pour { to, stage: :settling, .. }) and @cellar.vessels[to].lot() is some(lot) {
       @request.estimate(Estimate { vessel: to, lot, liters: 0 })
+    }
+  }
+}
+
+spec fn has_cleared(acts: [Act], cellar: Cellar, before: Request, after: Request) -> Bool {
+  every id: VesselId {
+    is_set_aside = any act in acts { sets_aside_in(act, id) }
+    if is_set_aside and cellar.vessels.get(id)?.lot() is some(lot) {
+      after.estimates_for(id) == [Estimate { vessel: id, lot, liters: 0 }]
+    } else {
+      after.estimates_for(id) == before.estimates_for(id)
     }
   }
 }
