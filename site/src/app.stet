@@ -15,8 +15,7 @@ import ./views/planner { Planner }
 import ./views/unreadable_notice { UnreadableNotice }
 import ./views/vessel_art { VesselShapes }
 
-// An unreadable cellar is erased only after a yes, and no other code of ours writes around the
-// slot.
+// An unreadable cellar is erased only after a yes, and nothing else writes past the book's slot.
 claim before unreadable.erase(_) { dialog.confirm returned true }
 claim never uses Storage.set except [unreadable.erase, unreadable.put_aside, store.save]
 

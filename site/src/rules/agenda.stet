@@ -84,7 +84,7 @@ pub fn Agenda.plan(self, cellar: Cellar) -> Plan? {
 
   if @is_outdated { return none }
 
-  // The first versions of the page didn't note work done by hand, so such wine may be clear.
+  // Earlier versions of the page didn't note work done by hand, so such wine may be clear.
   unseen = @vessels_to_rack().filter(id => not @aged_in_place.has(id))
   if unseen.any(id => cellar.vessels.get(id)?.is_at(:aging) == true) { return none }
 

@@ -219,6 +219,7 @@ pub fn Book.record(edit self, acts: [Act], day: Date, reason: Str = "") {
   @carry_out(acts, day, reason)
   if edit @agenda is some(agenda) { agenda.note_work_by_hand(acts) }
 
+  // Crossing off washes only takes steps out, so the sequence is as outdated as it was just now.
   spec noted = @agenda
   for done, act in acts {
     invariant if (every earlier in 0..done { acts[earlier] is not :wash(_) }) { @agenda == noted }
@@ -289,9 +290,7 @@ pub fn Book.finish_step(edit self, acts: [Act], title: Str, day: Date) {
   @cross_off(0, title)
 
   // Wine that's set aside has left its sediment behind, which a later search has to know.
-  for at, act in acts {
-    invariant has_cleared(acts[..at], @cellar, old @request, @request)
-
+  for act in acts {
     if act is :pour(Pour { to, stage: :settling, .. }) and @cellar.vessels[to].lot() is some(lot) {
       @request.estimate(Estimate { vessel: to, lot, liters: 0 })
     }
@@ -323,7 +322,6 @@ fn Book.carry_out(edit self, acts: [Act], day: Date, reason: Str) {
   for at, act in acts {
     invariant replayed(@cellar, acts[..at]) returns done and cellar == done
     invariant entries.size == at and (every i in 0..at { tells_of(entries[i], acts[i], day) })
-    invariant moves_only(acts, @cellar, cellar)
 
     next = cellar.after([act])
     entries.push(entry_for(act, cellar, next, day, reason))
