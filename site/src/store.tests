@@ -177,3 +177,17 @@ test "forgetting a text that came while a cellar was on show keeps that cellar, 
   tab.reload()
   expect problems(tab).is_empty() and vessel(tab, "Nino") == "Empty, 480 L, Clean"
 }
+
+test "forgetting a text that fills the storage saves the changes that had no room" {
+  set_time_limit(120s)
+  tab = open_tab("/")
+  _ = tab.bounding_box("Add a vessel")  // This takes the test to a browser that has a real limit.
+  large = damaged + "0123456789".repeat(440_000)
+  tab.store(:unsent, "cellar-book", large, is_heard: false)
+  tab.reload()
+  wash(tab, "Nino")
+  expect tab.stored_keys(:unsent) == ["cellar-book"] and offered(tab) == [large]
+  forget(tab, 0)
+  tab.reload()
+  expect problems(tab).is_empty() and vessel(tab, "Nino") == "Empty, 480 L, Clean"
+}
