@@ -52,13 +52,13 @@ pub fn catch_up() {
 }
 
 // If the text was saved over the cellar on show, the slot goes back to the sample when it's erased.
-// So that cellar is saved again, and keeps its Undo.
+// So that cellar is saved again, and keeps its Undo. It's also saved if it had no room before.
 pub fn forget_unreadable(text: Str) {
   catch_up()
   (shown, steps) = (copy @book, copy @history)
   unreadable.erase(text)
   catch_up()
-  if @book != shown { save(shown) }
+  if @book != shown or @slot.has_failed { save(shown) }
   @history = steps
 }
 
