@@ -65,3 +65,30 @@ pub fn untidy_goal(cellar: Cellar, edit rng: random.Rng) -> Goal {
 
   goal
 }
+
+// 12 qvevri, 8 jars and 6 wines, with up to three blends permitted.
+pub fn full_size_cellar(edit rng: random.Rng) -> Cellar {
+  var vessels = List<(Liters, Contents)>()
+  used = 6 + rng.below(5)
+  for id in 0..20 {
+    capacity = if id < 12 { 150 + 10 * rng.below(106) } else { 5 + rng.below(46) }
+    wine = if id < 6 { id } else { rng.below(6) }
+    contents: Contents = if id >= used {
+      if rng.below(3) == 0 { :unwashed } else { :clean }
+    } else if rng.below(5) == 0 {
+      aging(wine, capacity - rng.below(capacity / 8))
+    } else {
+      settling(wine, capacity - rng.below(capacity / 3))
+    }
+
+    vessels.push((capacity, contents))
+  }
+
+  var cellar = cellar_of(vessels, wines: ["A", "B", "C", "D", "E", "F"])
+  cellar.set_level([95, 95, 95, 98, 100][rng.below(5)])
+  for pair in 0..rng.below(4) {
+    cellar.add_blend("Blend {pair}", :gold, 2 * pair, 2 * pair + 1)
+  }
+
+  cellar
+}

@@ -357,3 +357,39 @@ test "a dead end names vessels that need work today, and hold the wines left ove
   (today, left_over) = (wines_in(cellar, named), wines_in(closest.cellar, closest.problems()))
   expect today.all(wine => left_over.has(wine)) and left_over.all(wine => today.has(wine))
 }
+
+// Every pour, removal and wash of a sequence, or the vessels of a dead end, as one number.
+fn fingerprint(outcome: Outcome) -> Int {
+  numbers: List<Int> = match outcome {
+    :found(plan) => plan.steps.flat_map(step => step.acts).flat_map(act => [
+      act.vessel(),
+      act.liters(),
+      if act is :pour(pour) { Int(pour.to) } else { 99 },
+    ])
+    :stuck(vessels) => vessels.map(id => Int(id))
+  }
+
+  var print = 0
+  for number in numbers { print = (print * 1009 + number + 1) % 1_000_003 }
+  print
+}
+
+fn fingerprint_of_seed(seed: u32) -> Int {
+  var rng = random.new(seed)
+  cellar = match seed % 4 {
+    _ if seed % 50 == 2 => drawn.full_size_cellar(edit rng)
+    0 => drawn.untidy_cellar(edit rng)
+    1 => drawn.cramped_cellar(edit rng)
+    2 => random_cellar(seed, 6, 3)
+    else => random_blending_cellar(seed)
+  }
+
+  fingerprint(search(cellar, Goal { wines: [0, 1, 2, 3, 4, 5] }))
+}
+
+// The sums were taken from the planner as it was before it could bottle anything.
+test "with nothing to be bottled, 200 drawn cellars get the answers that they always have" {
+  set_time_limit(120s)
+  (from, expected) = each((0, 8584048), (50, 10348693), (100, 10960044), (150, 10784758))
+  expect List.filled_by(50, i => fingerprint_of_seed(u32(from + i))).sum() == expected
+}
