@@ -8,42 +8,104 @@ const max_sets = 200
 // Other wines may need the same jars, so the search is offered a few ways to hold a remainder.
 const jar_choices = 3
 
-// Vessels that can hold from `least` to `most` liters together. `effort` ranks one set against
-// another, and is negative where using a vessel saves the work of emptying it.
-pub data Fit { vessels: List<VesselId> = [], least: Int = 0, most: Int = 0, effort: Int = 0 }
+// A vessel that can hold from `least` to `most` liters. `effort` ranks it against the others, and
+// is negative where using it saves the work of emptying it.
+pub data Offer { vessel: VesselId, least: Int, most: Int, effort: Int }
 
-fn Fit.plus(self, other: Fit) -> Fit {
-  Fit {
-    vessels: @vessels + other.vessels,
-    least: @least + other.least,
-    most: @most + other.most,
-    effort: @effort + other.effort,
+// A search makes millions of sets, so each shares its members with the set that it grew from.
+type Members = nobody | with_one(Frozen<Members>, VesselId)
+
+// A set of vessels, with the sums of their offers.
+type Group {
+  members: Frozen<Members>,
+  size: Int = 0,
+  least: Int = 0,
+  most: Int = 0,
+  effort: Int = 0,
+}
+
+fn Group.plus(self, offer: Offer) -> Group {
+  Group {
+    members: Frozen.of(Members.with_one(@members, offer.vessel)),
+    size: @size + 1,
+    least: @least + offer.least,
+    most: @most + offer.most,
+    effort: @effort + offer.effort,
   }
 }
 
-// Ways to hold exactly `liters` in some of the qvevri, with jars for the remainder. The cheapest
-// comes first, and there's always one if any set of these vessels would do.
-pub fn fits(liters: Int, qvevri: [Fit], jars: [Fit]) -> List<Fit> {
-  jar_sets = sets_within(jars, 0, liters)
+// Some qvevri, and jars for the remainder.
+pub type Fit {
+  qvevri: Frozen<Members>,
+  jars: Frozen<Members>,
+  pub readonly most: Int,
+  pub readonly effort: Int,
+}
+
+pub fn Fit.vessels(self) -> List<VesselId> {
+  var vessels = List<VesselId>()
+  add_members(@qvevri, edit vessels)
+  add_members(@jars, edit vessels)
+  vessels
+}
+
+fn add_members(members: Members, edit vessels: List<VesselId>) {
+  :with_one(earlier, vessel) = members else return
+  add_members(earlier, edit vessels)
+  vessels.push(vessel)
+}
+
+// Listing the sets of jars is most of a search's work, and the same jars come up again and again.
+pub type JarSets { known: Map<(List<Offer>, Int), List<Group>> = Map() }
+
+pub fn JarSets.new() -> JarSets { JarSets {} }
+
+// The sets of these jars that `liters` are enough for, cheapest first.
+fn JarSets.within(edit self, jars: [Offer], liters: Int) -> edit List<Group> {
+  key: (List<Offer>, Int) = (copy jars, min(liters, jars.sum(jar => jar.least)))
+  edit sets = @known.get_or_insert(key, [])
+  if sets.is_empty() { sets = sets_within(jars, 0, liters) }
+  sets
+}
+
+// Up to `limit` ways to hold exactly `liters` in some of the qvevri, with jars for the remainder.
+// The cheapest comes first, and there's always one if any set of these vessels would do.
+pub fn fits(
+  liters: Int,
+  qvevri: [Offer],
+  jars: [Offer],
+  limit: Size,
+  edit known: JarSets,
+) -> List<Fit> {
+  mains = sets_within(qvevri, liters - jars.sum(jar => jar.most), liters)
+  if mains.is_empty() { return [] }
+
+  jar_sets = known.within(jars, liters)
   var found = List<Fit>()
-  for main in sets_within(qvevri, liters - jars.sum(jar => jar.most), liters) {
+  for main in mains {
     var choices = 0
     for rest in jar_sets {
-      if main.least + rest.least <= liters <= main.most + rest.most {
-        found.push(main.plus(rest))
+      (effort, most) = (main.effort + rest.effort, main.most + rest.most)
+      if found.size == limit and effort > found[limit - 1].effort { break }
+      if main.least + rest.least <= liters <= most {
+        at = found.partition_point(it => (it.effort, it.most) <= (effort, most))
+        if at < limit {
+          found.insert(at, Fit { qvevri: main.members, jars: rest.members, most, effort })
+        }
+
+        found.truncate(limit)
         choices += 1
         if choices == jar_choices { break }
       }
     }
   }
 
-  found.sort_by(fit => (fit.effort, fit.most))
   found
 }
 
 // The sets that can hold some amount from `low` to `high`, cheapest first.
-fn sets_within(vessels: [Fit], low: Int, high: Int) -> List<Fit> {
-  var sets: List<Fit> = [Fit {}]
+fn sets_within(vessels: [Offer], low: Int, high: Int) -> List<Group> {
+  var sets: List<Group> = [Group { members: Frozen.of(Members.nobody) }]
   var room_to_come = vessels.sum(vessel => vessel.most)
   for vessel in vessels.sorted_by(vessel => -vessel.most) {
     room_to_come -= vessel.most
@@ -52,17 +114,21 @@ fn sets_within(vessels: [Fit], low: Int, high: Int) -> List<Fit> {
     }
 
     sets.retain(set => set.most + room_to_come >= low)
-    keep_cheapest(edit sets)
+    if sets.size > max_sets { keep_cheapest(edit sets) }
   }
 
+  keep_cheapest(edit sets)
   sets
 }
 
 // Sets that hold the same amounts in as many vessels are alike, so one of them will do.
-fn keep_cheapest(edit sets: List<Fit>) {
+fn keep_cheapest(edit sets: List<Group>) {
+  if sets.size <= 1 { return }
+
   var seen = Set<(Int, Int, Int)>()
+  seen.reserve(sets.size)
   sets.sort_by(set => set.effort)
-  sets.retain(set => seen.add((set.least, set.most, set.vessels.size)))
+  sets.retain(set => seen.add((set.least, set.most, set.size)))
   if sets.size <= max_sets { return }
   others = fewest_covering(sets[max_sets..])
   sets.truncate(max_sets)
@@ -70,8 +136,8 @@ fn keep_cheapest(edit sets: List<Fit>) {
 }
 
 // As few of the sets as can hold every amount that any of them can.
-fn fewest_covering(sets: [Fit]) -> List<Fit> {
-  var kept = List<Fit>()
+fn fewest_covering(sets: [Group]) -> List<Group> {
+  var kept = List<Group>()
 
   // The last that's kept is the one that holds most, of the sets that reach down to `needed`.
   var needed = -1

@@ -1,12 +1,13 @@
 import random
 
-fn one(vessel: VesselId, least: Int, most: Int, effort: Int = 1) -> Fit {
-  Fit { vessels: [vessel], least, most, effort }
+fn one(vessel: VesselId, least: Int, most: Int, effort: Int = 1) -> Offer {
+  Offer { vessel, least, most, effort }
 }
 
 fn vessels_for(liters: Int) -> List<List<VesselId>> {
   qvevri = [one(0, 475, 500, effort: 5), one(1, 285, 300), one(2, 190, 200)]
-  fits(liters, qvevri, [one(3, 19, 20)]).map(fit => fit.vessels)
+  var known = JarSets()
+  fits(liters, qvevri, [one(3, 19, 20)], 9, edit known).map(fit => fit.vessels())
 }
 
 expect vessels_for(480) == [[1, 2], [0]]
@@ -17,7 +18,7 @@ expect vessels_for(19) == [[3]]
 expect vessels_for(303).is_empty()
 
 // Works out every amount up to `liters` that some of the vessels could hold between them.
-fn can_hold(vessels: [Fit], liters: Int) -> Bool {
+fn can_hold(vessels: [Offer], liters: Int) -> Bool {
   var is_held = List.filled_by(liters + 1, amount => amount == 0)
   for vessel in vessels {
     for others in reverse 0..liters {
@@ -43,11 +44,12 @@ test "however many vessels there are, wine that some of them would hold is given
   })
 
   liters = rng.below(vessels.sum(it => it.most) + 2)
-  found = fits(liters, vessels[..qvevri], vessels[qvevri..])
+  var known = JarSets()
+  found = fits(liters, vessels[..qvevri], vessels[qvevri..], 1000, edit known)
   expect found.is_empty() == not can_hold(vessels, liters)
   for fit in found {
-    chosen = vessels.filter(it => fit.vessels.has(it.vessels[0]))
-    expect chosen.size == fit.vessels.size
+    chosen = vessels.filter(it => fit.vessels().has(it.vessel))
+    expect chosen.size == fit.vessels().size
     expect chosen.sum(it => it.least) <= liters <= chosen.sum(it => it.most)
   }
 }

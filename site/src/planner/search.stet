@@ -4,8 +4,9 @@ import ../rules/cellar { Cellar }
 import ../rules/plan { Plan, rehearse }
 import ../rules/vessel { Contents, VesselId }
 import ../rules/wine { WineId }
+import ./fit { Fit, JarSets }
 import ./route { Goal, Route }
-import ./transfer { Pool, Transfer, pour_effort, transfers }
+import ./transfer { Pool, Transfer, homes, pour_effort, transfer_into }
 
 // `width` routes are kept for each count of problems left, and `ways` transfers tried for a pool.
 data Beam { width: Size, ways: Size }
@@ -103,59 +104,91 @@ spec fn is_needed(blend: WineId, blends: [WineId], start: Route, beam: Beam) -> 
   not explore(start, beam, blends.filter(it => it != blend)).is_finished()
 }
 
-// A route with one more transfer, which is ranked before any cellar is copied for it.
-data Branch { parent: Size, pool: Pool, transfer: Transfer, problems: Int, effort: Int }
+// A route with one more transfer, which is ranked before any cellar is copied for it. Few are ever
+// followed, so until one's turn comes it has no `transfer`, and `effort` is the least it could be.
+data Branch {
+  number: Int,
+  parent: Size,
+  pool: Frozen<Pool>,
+  fit: Fit,
+  effort: Int,
+  transfer: Transfer? = none,
+}
+
+fn is_before(a: Branch, b: Branch) -> Bool { (a.effort, a.number) < (b.effort, b.number) }
 
 // The route that leaves the fewest problems, and of those the one that's least work.
 fn explore(start: Route, beam: Beam, blends: [WineId]) -> Route {
   var best = start, routes: List<Route> = [start]
-  var seen = Set.of([start.contents()])
+  var seen = Set.of([start.contents()]), known = JarSets()
   while not routes.is_empty() {
-    var branches = branches_of(routes, beam, blends)
+    var branches = branches_of(routes, beam, blends, edit known), followed = List<Route>()
 
-    // It takes at least a pour to settle two problems, which rules out routes that can't win.
-    if best.is_finished() {
-      branches.retain(it => it.effort + it.problems * pour_effort / 2 < best.effort)
+    // Routes compete only with those that are as far along, so one that's making room survives.
+    for problems in branches.keys().sorted() {
+      // It takes at least a pour to settle two problems, which rules out routes that can't win.
+      bar = if best.is_finished() {
+        best.effort - problems * pour_effort / 2
+      } else {
+        Int.max_value()
+      }
+
+      followed.append(follow_best(routes, edit branches[problems], beam, bar, edit seen))
     }
 
-    routes = follow_best(routes, branches, beam, edit seen)
+    routes = followed
     if routes.first() is some(leader) and leader.rank() < best.rank() { best = leader }
   }
 
   best
 }
 
-fn branches_of(routes: [Route], beam: Beam, blends: [WineId]) -> List<Branch> {
-  var branches = List<Branch>()
+// The branches, by the number of problems that they leave.
+fn branches_of(
+  routes: [Route],
+  beam: Beam,
+  blends: [WineId],
+  edit known: JarSets,
+) -> Map<Int, Heap<Branch>> {
+  var branches = Map<Int, Heap<Branch>>()
   for parent, route in routes {
-    for pool in route.pools(blends) {
-      problems = route.problems().size - route.problems_solved_by(pool)
-      for transfer in transfers(route.cellar, pool, beam.ways) {
-        effort = route.effort + transfer.effort
-        branches.push(Branch { parent, pool, transfer, problems, effort })
+    problems = route.problems().size
+    for each_pool in take route.pools(blends) {
+      pool = Frozen.of(each_pool)
+      edit rivals = branches.get_or_insert(problems - route.problems_solved_by(pool), Heap())
+      for fit in take homes(route.cellar, pool, beam.ways, edit known) {
+        effort = route.effort + fit.effort
+        rivals.push(Branch { number: rivals.size, parent, pool, fit, effort }, is_before)
       }
     }
   }
 
-  branches.sort_by(branch => (branch.problems, branch.effort))
   branches
 }
 
-// Routes compete only with those that are as far along, so that one that's making room survives.
+// The first of the branches that lead somewhere new, for less effort than `bar`.
 fn follow_best(
   routes: [Route],
-  branches: [Branch],
+  edit branches: Heap<Branch>,
   beam: Beam,
+  bar: Int,
   edit seen: Set<List<Contents>>,
 ) -> List<Route> {
-  var followed = List<Route>(), kept = Map<Int, Int>()
-  for branch in branches {
-    edit count = kept.get_or_insert(branch.problems, 0)
-    if count >= beam.width { continue }
-    route = routes[branch.parent].then(branch.pool, branch.transfer)
-    if seen.add(route.contents()) {
-      followed.push(route)
-      count += 1
+  var followed = List<Route>()
+  while followed.size < beam.width
+      and branches.pop(is_before) is some(branch)
+      and branch.effort < bar {
+    parent = routes[branch.parent]
+    if branch.transfer is some(transfer) {
+      route = parent.then(branch.pool, transfer)
+      if seen.add(route.contents()) { followed.push(route) }
+    } else {
+      transfer = transfer_into(parent.cellar, branch.pool, branch.fit.vessels())
+      if transfer.acts.is_empty() { continue }
+      branches.push(
+        Branch { ..branch, effort: parent.effort + transfer.effort, transfer },
+        is_before,
+      )
     }
   }
 

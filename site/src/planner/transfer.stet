@@ -6,7 +6,7 @@ import ../rules/plan { Step }
 import ../rules/shares { Share, pours }
 import ../rules/vessel { VesselId }
 import ../rules/wine { Stage }
-import ./fit { Fit, fits }
+import ./fit { Fit, JarSets, Offer, fits }
 
 // These weigh one sequence against another. Scrubbing a qvevri is more work than rinsing a jar.
 pub const pour_effort = 10
@@ -28,18 +28,16 @@ pub fn Transfer.steps(self) -> List<Step> {
   @washes.map(id => Step { acts: [:wash(id)] }) + [Step { acts: @acts }]
 }
 
-// Up to `limit` ways to share out the pool, each of which moves some wine.
-pub fn transfers(cellar: Cellar, pool: Pool, limit: Size) -> List<Transfer> {
-  var qvevri = List<Fit>(), jars = List<Fit>()
+// Up to `limit` sets of vessels that the pool could be shared among.
+pub fn homes(cellar: Cellar, pool: Pool, limit: Size, edit known: JarSets) -> List<Fit> {
+  var qvevri = List<Offer>(), jars = List<Offer>()
   for id, vessel in cellar.vessels {
     if not vessel.is_free() and not pool.held.has(id) { continue }
     edit offers = if vessel.kind == :jar { jars } else { qvevri }
     offers.push(offer(cellar, id, pool.stage))
   }
 
-  var found = fits(pool.liters(cellar), qvevri, jars)
-  found.truncate(limit)
-  found.map(fit => transfer_into(cellar, pool, fit.vessels)).filter(it => not it.acts.is_empty())
+  fits(pool.liters(cellar), qvevri, jars, limit, edit known)
 }
 
 fn Racking.clear_liters(self, cellar: Cellar) -> Int {
@@ -60,7 +58,7 @@ fn wash_effort(cellar: Cellar, id: VesselId) -> Int {
   if cellar.vessels[id].kind == :jar { jar_wash_effort } else { qvevri_wash_effort }
 }
 
-fn offer(cellar: Cellar, id: VesselId, stage: Stage) -> Fit {
+fn offer(cellar: Cellar, id: VesselId, stage: Stage) -> Offer {
   vessel = cellar.vessels[id]
   effort = match vessel.contents {
     :clean => pour_effort
@@ -68,10 +66,10 @@ fn offer(cellar: Cellar, id: VesselId, stage: Stage) -> Fit {
     else => if vessel.is_low(cellar.level) { 0 } else { -pour_effort }
   }
 
-  Fit { vessels: [id], least: least_in(cellar, id, stage), most: vessel.capacity, effort }
+  Offer { vessel: id, least: least_in(cellar, id, stage), most: vessel.capacity, effort }
 }
 
-fn transfer_into(cellar: Cellar, pool: Pool, chosen: [VesselId]) -> Transfer {
+pub fn transfer_into(cellar: Cellar, pool: Pool, chosen: [VesselId]) -> Transfer {
   var giving = pool.racked.map(it => Share { vessel: it.vessel, liters: it.clear_liters(cellar) })
   var getting = List<Share>()
   for id in pool.held {

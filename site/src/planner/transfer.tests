@@ -1,7 +1,9 @@
 import ../rules/helpers { aging, cellar_of, settling, to_age }
 
 fn cheapest(cellar: Cellar, racked: [Racking], held: [VesselId]) -> Transfer {
-  transfers(cellar, Pool { racked, held, stage: :aging }, 5)[0]
+  var known = JarSets()
+  pool = Pool { racked, held, stage: :aging }
+  transfer_into(cellar, pool, homes(cellar, pool, 5, edit known)[0].vessels())
 }
 
 test "wine is racked off its sediment, with a jar for the remainder" {
