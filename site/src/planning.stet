@@ -21,7 +21,7 @@ var last_dead_end: DeadEnd? = none
 pub live goal = goal_for(store.cellar, store.book.request)
 
 // The saved steps are rehearsed again after every change, so a stale sequence is never shown.
-pub live plan: Plan? = store.book.agenda?.plan(store.cellar)
+pub live plan: Plan? = store.book.plan()
 pub live done: List<Text> = store.book.agenda?.done else []
 
 pub live dead_end: DeadEnd? = if @last_dead_end is some(last)

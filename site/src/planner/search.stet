@@ -1,5 +1,6 @@
 // A beam search for a short sequence. Each round adds one transfer to the most promising routes so
 // far. It can miss a sequence, but it can't propose a bad one, since its answer is rehearsed.
+import ../rules/allowances { Allowances }
 import ../rules/cellar { Cellar }
 import ../rules/plan { Plan, rehearse }
 import ../rules/vessel { Contents, VesselId }
@@ -34,7 +35,7 @@ pub fn search(cellar: Cellar, goal: Goal) -> Outcome {
   if not closest.is_finished() { return :stuck(closest.origins_of_problems()) }
 
   steps = without_needless_blends(start, closest).steps
-  plan = rehearse(cellar, steps, goal.wines) catch _ { panic("the search broke a rule") }
+  plan = rehearse(cellar, steps, goal.wines, Allowances {}) catch _ { panic("the search broke a rule") }
   if not discards_as_expected(plan, cellar, goal) { panic("the search lost count of the sediment") }
   :found(plan)
 }

@@ -291,7 +291,7 @@ test "in an untidy cellar, a sequence can be worked to its end and books its sed
   var book = Book.of(cellar)
   book.follow(Agenda.of(plan, goal.wines))
   for at, step in plan.steps {
-    expect book.agenda?.plan(book.cellar)?.steps == plan.steps[at..]
+    expect book.plan()?.steps == plan.steps[at..]
     book.finish_step(step.acts, "Done", day())
   }
 

@@ -1,7 +1,8 @@
 // What the family has asked the planner for, and the sequence that they're working through.
 import ./act { Act }
+import ./allowances { Allowances, keeps_to }
 import ./cellar { Cellar }
-import ./laws { gain, removed_from }
+import ./laws { gain, sediment_from }
 import ./plan { Plan, Step, rehearse }
 import ./vessel { Lot, VesselId }
 import ./wine { WineId }
@@ -9,7 +10,11 @@ import ./wine { WineId }
 // The sediment expected under a lot. It lapses when the vessel's contents change.
 pub data Estimate { vessel: VesselId, lot: Lot, liters: Int } where 0 <= liters <= lot.liters
 
-pub data Request { left_out: List<WineId> = [], estimates: List<Estimate> = [] }
+pub data Request {
+  left_out: List<WineId> = [],
+  estimates: List<Estimate> = [],
+  allowances: Allowances = Allowances {},
+}
 
 pub fn Request.include(edit self, wine: WineId, is_included: Bool) {
   @left_out.retain(other => other != wine)
@@ -64,8 +69,9 @@ pub fn Agenda.of(plan: Plan, wines: [WineId]) -> Agenda {
 }
 
 // This is none if the steps aren't sound for the cellar as it is now, or are no longer wanted.
-pub fn Agenda.plan(self, cellar: Cellar) -> Plan? {
+pub fn Agenda.plan(self, cellar: Cellar, allowances: Allowances) -> Plan? {
   claim if result is some(plan) { plan.steps == @steps and plan.serves(cellar, @wines) }
+  claim if result is some(plan) { keeps_to(allowances, cellar, plan.end()) }
   claim if @is_outdated { result is none }
 
   // Whatever has been put in its vessels since, it makes no blend that it wasn't found to need.
@@ -88,7 +94,7 @@ pub fn Agenda.plan(self, cellar: Cellar) -> Plan? {
   unseen = @vessels_to_rack().filter(id => not @aged_in_place.has(id))
   if unseen.any(id => cellar.vessels.get(id)?.is_at(:aging) == true) { return none }
 
-  plan = rehearse(cellar, @steps, @wines) catch _ { return none }
+  plan = rehearse(cellar, @steps, @wines, allowances) catch _ { return none }
   if plan.blends().all(blend => @blends.has(blend)) { plan } else { none }
 }
 
@@ -113,7 +119,7 @@ fn Agenda.vessels_to_rack(self) -> List<VesselId> {
   var found = List<VesselId>()
   for step in @steps {
     for act in step.acts {
-      if act is :remove(from, _, _) { found.push(from) }
+      if act is :remove(from, _, :sediment) { found.push(from) }
     }
   }
 
@@ -128,7 +134,7 @@ pub spec fn disturbs_sediment(acts: [Act], steps: [Step]) -> Bool {
 
 pub spec fn takes_sediment_from(steps: [Step], id: Int) -> Bool {
   any step in steps {
-    any act in step.acts { removed_from(act, id) > 0 }
+    any act in step.acts { sediment_from(act, id) > 0 }
   }
 }
 

@@ -5,7 +5,8 @@ import ./vessel { Contents }
 // The sequence was found for wine 0, and is tried again with `contents` in the vessel that had it.
 fn is_shown(acts: [Act], contents: Contents) -> Bool {
   cellar = cellar_of([(1000, contents), (38, :clean)])
-  Agenda { wines: [0], steps: [Step { acts }], aged_in_place: [0] }.plan(cellar) is not none
+  Agenda { wines: [0], steps: [Step { acts }], aged_in_place: [0] }.plan(cellar, Allowances {})
+    is not none
 }
 
 test "a saved sequence doesn't work on other wine that has come into its vessel" {
@@ -24,7 +25,7 @@ test "wine that was aged by hand on its sediment can still be racked off it" {
   acts: List<Act> = [to_age(0, 1, 38), :remove(0, 2, :sediment)]
   var agenda = Agenda { wines: [0], steps: [Step { acts }] }
   cellar = cellar_of([(1000, aging(0, 40)), (38, :clean)])
-  expect agenda.plan(cellar) is none
+  expect agenda.plan(cellar, Allowances {}) is none
   agenda.note_work_by_hand([:advance(0)])
-  expect agenda.plan(cellar) is not none
+  expect agenda.plan(cellar, Allowances {}) is not none
 }

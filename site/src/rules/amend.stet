@@ -1,7 +1,7 @@
 // A planned transfer as it really went, since nobody knows the sediment until the wine is off it.
 import ./act { Act, Pour }
 import ./cellar { Cellar }
-import ./plan { Step }
+import ./plan { Step, after_step }
 import ./vessel { Amount, Liters }
 
 // The step's acts with these amounts in place of their own. A vessel that the step was to empty is
@@ -17,7 +17,7 @@ pub fn amended(cellar: Cellar, step: Step, amounts: [Amount]) -> List<Act> {
     })
   }
 
-  (planned, actual) = (cellar.after(step.acts), cellar.after(acts))
+  (planned, actual) = (after_step(cellar, step.acts), after_step(cellar, acts))
   for id, vessel in actual.vessels {
     if planned.vessels[id].is_free() and vessel.lot() is some(lot) {
       acts.push(:remove(id, lot.liters, :loss))

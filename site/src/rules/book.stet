@@ -3,12 +3,13 @@ import json { Json }
 import time { Date }
 import ./act { Act, Pour }
 import ./agenda { Agenda, Estimate, Request, disturbs_sediment, takes_sediment_from, wash_title }
+import ./allowances { has_spent, keeps_to }
 import ./cards { CardId }
 import ./cellar { Cellar, replayed }
 import ./laws { gain }
-import ./plan { Step }
+import ./plan { Plan, Step, in_stages }
 import ./shares { Share }
-import ./vessel { FillLevel, Kind, Liters, VesselId }
+import ./vessel { Amount, FillLevel, Kind, Liters, VesselId }
 import ./wine { Account, Color, Fate, WineId }
 
 pub table Work | label: Str {
@@ -64,6 +65,10 @@ pub type Book {
       }
     }
   }
+  // Only the family's own entry and a finished step change an allowance.
+  claim every pub method except [allow, finish_step] {
+    @request.allowances == old @request.allowances
+  }
 
 spec fn shows_no_work(before: Cellar, after: Cellar) -> Bool {
   (every id, now in after.vessels {
@@ -116,6 +121,18 @@ pub fn Book.estimate(edit self, estimate: Estimate) {
   @ask(request)
 }
 
+// Sets how much of a wine a sequence may bottle.
+pub fn Book.allow(edit self, wine: WineId, liters: Amount) {
+  claim every id: WineId {
+    @request.allowances.for_wine(id)
+      == if id == wine { liters } else { (old @request).allowances.for_wine(id) }
+  }
+
+  var request = @request
+  request.allowances.set(wine, liters)
+  @ask(request)
+}
+
 fn Book.ask(edit self, take request: Request) {
   if request != @request and edit @agenda is some(agenda) { agenda.is_outdated = true }
   @request = request
@@ -127,6 +144,16 @@ pub fn Book.follow(edit self, agenda: Agenda) {
 }
 
 pub fn Book.discard_agenda(edit self) { @agenda = none }
+
+// The rest of the sequence, if it still works.
+pub fn Book.plan(self) -> Plan? {
+  // Whatever has been done since it was found, it bottles no more than is left of an allowance.
+  claim if result is some(plan) {
+    plan.states[0] == @cellar and keeps_to(@request.allowances, @cellar, plan.end())
+  }
+
+  @agenda?.plan(@cellar, @request.allowances)
+}
 
 // Starts a new wine fermenting.
 pub fn Book.harvest(edit self, name: Str, color: Color, shares: [Share], day: Date) {
@@ -263,8 +290,9 @@ spec fn steps_to_do(agenda: Agenda?) -> [Step] {
 
 // Records what was done for the agenda's next step, and crosses that off.
 pub fn Book.finish_step(edit self, acts: [Act], title: Str, day: Date) {
-  claim succeeds == (replayed(old @cellar, acts) succeeds)
-  claim if fails { identical(self, old self) } else { records(old self, self, acts, day) }
+  spec work = in_stages(old @cellar, acts)
+  claim succeeds == (replayed(old @cellar, work) succeeds)
+  claim if fails { identical(self, old self) } else { records(old self, self, work, day) }
 
   // Just that step goes, even if it's a wash, and the sequence ends with its last one.
   claim if succeeds {
@@ -286,8 +314,15 @@ pub fn Book.finish_step(edit self, acts: [Act], title: Str, day: Date) {
   claim @request.left_out == old @request.left_out
   claim if succeeds { has_cleared(acts, @cellar, old @request, @request) }
 
-  @carry_out(acts, day, "lost in a transfer")
+  // What was really bottled comes off that wine's allowance, and off no other.
+  claim if succeeds {
+    has_spent(old @request.allowances, @request.allowances, old @cellar, @cellar)
+  }
+
+  before = copy @cellar
+  @carry_out(in_stages(before, acts), day, "lost in a transfer")
   @cross_off(0, title)
+  @request.allowances.spend(before, @cellar)
 
   // Wine that's set aside has left its sediment behind, which a later search has to know.
   for act in acts {

@@ -1,6 +1,6 @@
 import random
 import ./act { Pour }
-import ./helpers { cellar_of, day, fermenting, settling, to_age, two_pairs }
+import ./helpers { aging, allowing, cellar_of, day, fermenting, settling, to_age, two_pairs }
 import ./move { check_placed }
 import ./sample { sample_book }
 import ./shares { Choice, share_out }
@@ -118,7 +118,7 @@ test "a sequence stays sound to its end, however its washes are done" (seed: u32
   var book = wandering_book(edit rng)
   var left = copy (book.agenda?.steps else panic("the book has a sequence"))
   while not left.is_empty() {
-    expect book.agenda?.plan(book.cellar)?.steps == left
+    expect book.plan()?.steps == left
     expect book.agenda?.done.size == 16 - left.size
 
     lines_before = book.journal.size
@@ -143,7 +143,79 @@ test "a wash that only puts a vessel back as the sequence had it crosses nothing
   book.cellar.set_level(80)
   book.harvest("Chinuri", :straw, [Share { vessel: 1, liters: 5 }], day())
   book.record([:remove(1, 5, :loss)], day())
-  expect agenda.plan(book.cellar) is none
+  expect book.plan() is none
   book.record([:wash(1)], day())
-  expect book.agenda?.plan(book.cellar)?.steps == agenda.steps
+  expect book.plan()?.steps == agenda.steps
+}
+
+// The first step bottles 45 L of Kisi as it's racked, and the second 20 L of aging Mtsvane.
+fn about_to_bottle() -> Book {
+  var book = Book.of(cellar_of([
+    (600, settling(0, 500)), (430, :clean), (100, aging(1, 20)), (50, aging(0, 50)),
+  ]))
+  book.allow(0, 100)
+  book.allow(1, 20)
+  racking = Step { acts: [to_age(0, 1, 430), :remove(0, 45, :bottles), :remove(0, 25, :sediment)] }
+  book.follow(Agenda { wines: [0], steps: [racking, Step { acts: [:remove(2, 20, :bottles)] }] })
+  book
+}
+
+test "a step takes what it really bottled off that wine's allowance, and the sequence goes on" {
+  (bottled, left) = each((45, 55), (40, 60), (50, 50))
+  var book = about_to_bottle()
+  acts: List<Act> = [
+    to_age(0, 1, 430),
+    :remove(0, bottled, :bottles),
+    :remove(0, 70 - bottled, :sediment),
+  ]
+  book.finish_step(acts, "Done", day())
+  expect book.request.allowances == allowing([left, 20]) and book.plan()?.steps.size == 1
+  expect lines(book)[1..3]
+    == ["New stage|Kisi|Stays in V0, aging|70", "Bottling|Kisi|From V0|{bottled}"]
+}
+
+test "an allowance stops at 0 when a step bottles more" {
+  var book = about_to_bottle()
+  book.finish_step([:remove(0, 475, :bottles), :remove(0, 25, :sediment)], "Done", day())
+  expect book.request.allowances == allowing([0, 20])
+}
+
+test "bottling by hand changes no allowance, and settling wine still can't be bottled that way" {
+  var book = about_to_bottle()
+  expect book.record([:remove(0, 45, :bottles)], day()) fails :wrong_stage
+  book.record([:remove(3, 1, :bottles)], day())
+  expect book.request.allowances == allowing([100, 20]) and book.plan() is not none
+}
+
+test "changing an allowance ends the sequence, and entering the same one again doesn't" {
+  var book = about_to_bottle()
+  book.allow(0, 100)
+  book.allow(2, 0)
+  expect book.plan() is not none
+  book.allow(0, 101)
+  book.allow(0, 100)
+  expect book.plan() is none
+}
+
+test "wine that's left to age on its sediment can still be racked and bottled by its sequence" {
+  var book = about_to_bottle()
+  book.record([:advance(0)], day())
+  expect book.plan()?.end().wines[0].account.bottled == 45
+}
+
+test "work in a vessel that a sequence only bottles from stops it just while it doesn't work" {
+  var book = about_to_bottle()
+  book.add_vessel("Spare", :jar, 20)
+  book.record([to_age(2, 4, 20), :wash(2)], day())
+  expect book.plan() is none
+  book.record([to_age(4, 2, 20)], day())
+  expect book.plan() is not none
+}
+
+test "allowances are saved, and an older save has none" {
+  book = about_to_bottle()
+  expect json.try_decode<Book>(json.encode(book)) == book
+
+  older = `{"cellar":{"vessels":[],"wines":[],"level":95},"request":{"left_out":[],"estimates":[]}}`
+  expect json.try_decode<Book>(older) == Book()
 }

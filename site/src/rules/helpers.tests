@@ -1,8 +1,9 @@
 // Short ways for tests to set up a cellar.
 import time { Date }
 import ./act { Act, Pour }
+import ./allowances { Allowances }
 import ./cellar { Cellar }
-import ./vessel { Contents, Liters, Lot, VesselId }
+import ./vessel { Amount, Contents, Liters, Lot, VesselId }
 import ./wine { WineId }
 
 pub fn fermenting(wine: WineId, liters: Liters) -> Contents {
@@ -19,6 +20,13 @@ pub fn aging(wine: WineId, liters: Liters) -> Contents {
 
 pub fn to_age(from: VesselId, to: VesselId, liters: Liters) -> Act {
   :pour(Pour { from, to, liters, stage: :aging })
+}
+
+// The allowances of wines 0, 1 and so on.
+pub fn allowing(liters: [Amount]) -> Allowances {
+  var allowances = Allowances {}
+  for wine, amount in liters { allowances.set(wine, amount) }
+  allowances
 }
 
 const three_wines: List<Text> = ["Kisi", "Mtsvane", "Saperavi"]

@@ -73,8 +73,8 @@ pub spec fn removed(act: Act, fate: Fate) -> Int {
   if act is :remove(_, liters, its_fate) and its_fate == fate { liters } else { 0 }
 }
 
-pub spec fn removed_from(act: Act, id: Int) -> Int {
-  if act is :remove(_, _, _) { -gain(act, id) } else { 0 }
+pub spec fn sediment_from(act: Act, id: Int) -> Int {
+  if act is :remove(_, _, :sediment) { -gain(act, id) } else { 0 }
 }
 
 pub spec fn all_removed(acts: [Act], fate: Fate) -> Int { acts.sum(act => removed(act, fate)) }

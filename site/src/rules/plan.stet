@@ -1,8 +1,9 @@
 // A sequence of transfers and washes that has been rehearsed on a copy of the cellar. The search
 // may propose anything, but the page shows only a Plan, and only `rehearse` can make one.
 import ./act { Act }
+import ./allowances { Allowances, keeps_to }
 import ./cellar { Cellar }
-import ./laws { removed_from, touches }
+import ./laws { sediment_from, touches }
 import ./vessel { FillLevel, Vessel, VesselId }
 import ./wine { WineId }
 
@@ -17,7 +18,31 @@ pub fn Step.uses(self, id: VesselId) -> Bool {
   @acts.any(act => act.vessel() == id or (act is :pour(pour) and pour.to == id))
 }
 
-pub type Flaw = leaves_wine_low | leaves_wine_settling | discards_wine | disturbs_other_wine
+// What a step's acts come to in this cellar. Wine takes its stages in order, so settling wine
+// reaches aging, where it is, just before a step bottles it.
+pub fn in_stages(cellar: Cellar, acts: [Act]) -> List<Act> {
+  claim if (every act in acts { act is not :remove(_, _, :bottles) }) { result == acts }
+
+  var work = List<Act>()
+  for act in acts {
+    if act is :remove(from, _, :bottles) and cellar.vessels.get(from)?.is_at(:settling) == true {
+      work.push(:advance(from))
+    }
+
+    work.push(act)
+  }
+
+  work
+}
+
+pub fn after_step(cellar: Cellar, acts: [Act]) -> Cellar { cellar.after(in_stages(cellar, acts)) }
+
+pub type Flaw =
+  | leaves_wine_low
+  | leaves_wine_settling
+  | discards_wine
+  | disturbs_other_wine
+  | bottles_too_much
 
 // `states[i]` is the cellar before `steps[i]`, and the last state is the cellar at the end.
 pub type Plan { pub readonly steps: List<Step>, pub readonly states: List<Cellar> }
@@ -25,7 +50,8 @@ pub type Plan { pub readonly steps: List<Step>, pub readonly states: List<Cellar
   // The cellar accepts every act, so none overfills a vessel, uses an unwashed one or mixes wines
   // without permission.
   claim every i, step in @steps {
-    @states[i].after(step.acts) succeeds and @states[i + 1] == @states[i].after(step.acts)
+    after_step(@states[i], step.acts) succeeds
+      and @states[i + 1] == after_step(@states[i], step.acts)
   }
   // It asks for a wash only when the vessel needs one.
   claim every i, step in @steps {
@@ -36,10 +62,10 @@ pub type Plan { pub readonly steps: List<Step>, pub readonly states: List<Cellar
   claim every i in 0..@steps.size { is_safe_stop(@states[i], @states[i + 1], @states[0].level) }
   // At the end, all the aging wine is at the chosen level.
   claim every vessel in @states[@steps.size].vessels { not vessel.is_low(@states[0].level) }
-  // It never makes wine fit by bottling it or writing it off as a loss.
+  // It never makes wine fit by writing it off as a loss.
   claim every step in @steps {
     every act in step.acts {
-      if act is :remove(_, _, fate) { fate == :sediment }
+      if act is :remove(_, _, fate) { fate != :loss }
     }
   }
 
@@ -56,15 +82,15 @@ spec fn blended_in(cellar: Cellar, blend: Int) -> Int {
   cellar.wines.get(blend)?.account.blended_in else 0
 }
 
-// The liters that the sequence takes out of the cellar from this vessel, all of them as sediment.
+// The liters that the sequence takes out of this vessel as sediment.
 pub fn Plan.discarded_from(self, id: VesselId) -> Int {
-  claim result == @steps.sum(step => step.acts.sum(act => removed_from(act, id)))
+  claim result == @steps.sum(step => step.acts.sum(act => sediment_from(act, id)))
 
   @steps.sum(step => step.acts.sum(act => discarded_by(act, id)))
 }
 
 fn discarded_by(act: Act, id: VesselId) -> Int {
-  if act is :remove(from, liters, _) and from == id { liters } else { 0 }
+  if act is :remove(from, liters, :sediment) and from == id { liters } else { 0 }
 }
 
 spec fn is_safe_stop(before: Cellar, after: Cellar, level: FillLevel) -> Bool {
@@ -100,15 +126,16 @@ spec fn leaves_others_alone(start: Cellar, now: Cellar, wines: [WineId]) -> Bool
 // Sediment is taken only from under a chosen wine.
 spec fn takes_only_from(wines: [WineId], step: Step, cellar: Cellar) -> Bool {
   every act in step.acts {
-    if act is :remove(from, _, _) {
+    if act is :remove(from, _, :sediment) {
       cellar.vessels.get(from)?.contents is some(:holds(lot)) and wines.has(lot.wine)
     }
   }
 }
 
 // Tries `steps`, which are meant to bring all that's settling of `wines` to aging.
-pub fn rehearse(start: Cellar, steps: [Step], wines: [WineId]) -> Plan {
+pub fn rehearse(start: Cellar, steps: [Step], wines: [WineId], allowances: Allowances) -> Plan {
   claim if succeeds { result.steps == steps and result.serves(start, wines) }
+  claim if succeeds { keeps_to(allowances, start, result.end()) }
 
   if steps.any(step => step.discards_wine()) { fail Flaw.discards_wine }
 
@@ -119,7 +146,7 @@ pub fn rehearse(start: Cellar, steps: [Step], wines: [WineId]) -> Plan {
     invariant every state in states { leaves_others_alone(start, state, wines) }
     invariant every done in 0..i { takes_only_from(wines, steps[done], states[done]) }
 
-    next = states[i].after(step.acts)
+    next = after_step(states[i], step.acts)
     if lowers_a_vessel(states[i], next, start.level) { fail Flaw.leaves_wine_low }
     if step.takes_from_others(states[i], wines) { fail Flaw.discards_wine }
     if disturbs_others(start, next, wines) { fail Flaw.disturbs_other_wine }
@@ -129,14 +156,17 @@ pub fn rehearse(start: Cellar, steps: [Step], wines: [WineId]) -> Plan {
   end = states[steps.size]
   if end.vessels.any(vessel => vessel.is_low(start.level)) { fail Flaw.leaves_wine_low }
   if is_any_settling(end, wines) { fail Flaw.leaves_wine_settling }
+  if not allowances.cover(start, end) { fail Flaw.bottles_too_much }
   Plan { steps, states }
 }
 
-fn Step.discards_wine(self) -> Bool { @acts.any(act => act is :remove(_, _, :loss | :bottles)) }
+fn Step.discards_wine(self) -> Bool { @acts.any(act => act is :remove(_, _, :loss)) }
 
 // A saved sequence names vessels, and other wine may have come into one since it was found.
 fn Step.takes_from_others(self, cellar: Cellar, wines: [WineId]) -> Bool {
-  @acts.any(act => act is :remove(from, _, _) and not holds_one_of(cellar.vessels[from], wines))
+  @acts.any(
+    act => act is :remove(from, _, :sediment) and not holds_one_of(cellar.vessels[from], wines)
+  )
 }
 
 fn disturbs_others(start: Cellar, now: Cellar, wines: [WineId]) -> Bool {

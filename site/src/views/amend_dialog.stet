@@ -3,7 +3,7 @@ import ../dialogs
 import ../planning
 import ../rules/amend { amended }
 import ../rules/cellar { Cellar }
-import ../rules/plan { Step }
+import ../rules/plan { Step, after_step }
 import ../rules/vessel { Amount }
 import ../step_words
 import ../store
@@ -15,7 +15,7 @@ fn review(cellar: Cellar, step: Step, amounts: [Amount]) -> Review {
     return :blocked(words.explain_excess(refusal, cellar))
   }
 
-  after = cellar.after(acts) catch refusal { return :blocked(explain(refusal, cellar)) }
+  after = after_step(cellar, acts) catch refusal { return :blocked(explain(refusal, cellar)) }
 
   var warnings = words.warnings(cellar, after)
   for act in acts {
