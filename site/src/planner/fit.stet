@@ -42,6 +42,15 @@ pub type Fit {
   pub readonly effort: Int,
 }
 
+fn Group.with_jars(self, jars: Group) -> Fit {
+  Fit {
+    qvevri: @members,
+    jars: jars.members,
+    most: @most + jars.most,
+    effort: @effort + jars.effort,
+  }
+}
+
 pub fn Fit.vessels(self) -> List<VesselId> {
   var vessels = List<VesselId>()
   add_members(@qvevri, edit vessels)
@@ -89,15 +98,48 @@ pub fn fits(
       if found.size == limit and effort > found[limit - 1].effort { break }
       if main.least + rest.least <= liters <= most {
         at = found.partition_point(it => (it.effort, it.most) <= (effort, most))
-        if at < limit {
-          found.insert(at, Fit { qvevri: main.members, jars: rest.members, most, effort })
-        }
+        if at < limit { found.insert(at, main.with_jars(rest)) }
 
         found.truncate(limit)
         choices += 1
         if choices == jar_choices { break }
       }
     }
+  }
+
+  found
+}
+
+// Ways to fill some of the vessels to the brim, with from 1 to `most_over` of the liters left over.
+// The fullest qvevri come first, each with the jars that leave least over, and with the cheapest.
+pub fn overflowing_fits(
+  liters: Int,
+  most_over: Int,
+  qvevri: [Offer],
+  jars: [Offer],
+  limit: Size,
+  edit known: JarSets,
+) -> List<Fit> {
+  var mains = sets_within(qvevri, liters - most_over - jars.sum(jar => jar.most), liters)
+  mains.retain(main => main.most < liters)
+  if mains.is_empty() { return [] }
+
+  mains.sort_by(main => -main.most)
+  jar_sets = known.within(jars, liters)
+  var found = List<Fit>()
+  for main in mains {
+    if found.size >= limit { break }
+    over = liters - main.most
+    var cheapest = -1, fullest = -1
+    for at, rest in jar_sets {
+      if over - most_over <= rest.most < over {
+        if cheapest < 0 { cheapest = at }
+        if fullest < 0 or rest.most > jar_sets[fullest].most { fullest = at }
+      }
+    }
+
+    if fullest >= 0 { found.push(main.with_jars(jar_sets[fullest])) }
+    if cheapest != fullest { found.push(main.with_jars(jar_sets[cheapest])) }
   }
 
   found

@@ -2,7 +2,7 @@
 import random
 import ../rules/cellar { Cellar }
 import ../rules/helpers { aging, cellar_of, fermenting, settling }
-import ../rules/vessel { Contents, Liters }
+import ../rules/vessel { Amount, Contents, Liters }
 import ../rules/wine { WineId }
 import ./route { Goal }
 
@@ -91,4 +91,28 @@ pub fn full_size_cellar(edit rng: random.Rng) -> Cellar {
   }
 
   cellar
+}
+
+// Three wines that seldom fit, with up to three spare qvevri and three jars.
+pub fn family_cellar(edit rng: random.Rng) -> Cellar {
+  var vessels = List<(Liters, Contents)>()
+  for id in 0..2 + rng.below(3) {
+    capacity = 150 + rng.below(750)
+    (wine, liters) = (id % 3, capacity - rng.below(capacity / 4))
+    vessels.push(
+      (capacity, if rng.below(5) == 0 { aging(wine, liters) } else { settling(wine, liters) })
+    )
+  }
+
+  for _ in 0..1 + rng.below(3) {
+    vessels.push((150 + rng.below(600), if rng.below(3) == 0 { :unwashed } else { :clean }))
+  }
+
+  for _ in 0..rng.below(4) { vessels.push((5 + rng.below(46), :clean)) }
+  cellar_of(vessels)
+}
+
+// Each wine may have no allowance, a small one, a large one or all that's in range.
+pub fn allowances(wines: Size, edit rng: random.Rng) -> List<Amount> {
+  List.filled_by(wines, _ => [0, rng.below(60), rng.below(500), 20_000][rng.below(4)])
 }

@@ -1,8 +1,9 @@
 // A sequence that's partly worked out, and the wine that it could move next.
 import ../rules/agenda { Request }
+import ../rules/allowances { Allowances }
 import ../rules/cards { cards_at }
 import ../rules/cellar { Cellar }
-import ../rules/plan { Step }
+import ../rules/plan { Step, after_step }
 import ../rules/vessel { Contents, VesselId }
 import ../rules/wine { WineId }
 import ./transfer { Pool, Racking, Transfer }
@@ -10,8 +11,13 @@ import ./transfer { Pool, Racking, Transfer }
 // A detour is a transfer that only makes room for another.
 const max_detours = 2
 
-// The settling wines to bring to aging, and the sediment that the family expects in each vessel.
-pub data Goal { wines: List<WineId>, sediment: Map<VesselId, Int> = Map() }
+// The settling wines to bring to aging, the sediment that the family expects in each vessel, and
+// what they allow to be bottled.
+pub data Goal {
+  wines: List<WineId>,
+  sediment: Map<VesselId, Int> = Map(),
+  allowances: Allowances = Allowances {},
+}
 
 pub fn goal_for(cellar: Cellar, request: Request) -> Goal {
   settling = cards_at(cellar, :settling, []).map(card => card.id.wine)
@@ -19,7 +25,20 @@ pub fn goal_for(cellar: Cellar, request: Request) -> Goal {
   Goal {
     wines: settling.filter(wine => not request.left_out.has(wine)),
     sediment: Map.of(current, estimate => (estimate.vessel, estimate.liters)),
+    allowances: request.allowances,
   }
+}
+
+// The wines that a search may bottle, which are those that are ticked or have a low vessel.
+pub fn Goal.listed_wines(self, cellar: Cellar) -> List<WineId> {
+  low = cellar.low_vessels().filter_map(id => cellar.vessels[id].lot()?.wine)
+  cellar.wine_ids().filter(id => @wines.has(id) or low.has(id))
+}
+
+pub fn Goal.usable_allowances(self, cellar: Cellar) -> Allowances {
+  var usable = Allowances {}
+  for wine in @listed_wines(cellar) { usable.set(wine, @allowances.for_wine(wine)) }
+  usable
 }
 
 // Until the family says otherwise, a twentieth of a settling wine is taken to be sediment.
@@ -33,11 +52,14 @@ pub fn Goal.sediment_in(self, cellar: Cellar, id: VesselId) -> Int {
   @sediment.get(id) else (cellar.vessels[id].liters() / 20)
 }
 
-// `waiting` is the settling wine that has yet to reach aging.
+// `waiting` is the settling wine that has yet to reach aging, and `allowances` are what's left.
 pub data Route {
   cellar: Cellar,
   waiting: List<Racking>,
+  allowances: Allowances,
   steps: List<Step> = [],
+  blends: List<WineId> = [],
+  bottled: Int = 0,
   effort: Int = 0,
   detours: Int = 0,
 }
@@ -46,7 +68,7 @@ pub fn Route.new(cellar: Cellar, goal: Goal) -> Route {
   waiting = cellar.vessels_with(goal.wines, :settling)
     .map(id => Racking { vessel: id, sediment: goal.sediment_in(cellar, id) })
 
-  Route { cellar, waiting }
+  Route { cellar, waiting, allowances: goal.usable_allowances(cellar) }
 }
 
 // The vessels that still need something done.
@@ -66,13 +88,20 @@ pub fn Route.origins_of_problems(self) -> List<VesselId> {
 
 pub fn Route.is_finished(self) -> Bool { @problems().is_empty() }
 
-pub fn Route.rank(self) -> (Int, Int) { (@problems().size, @effort) }
+pub fn Route.rank(self) -> (Int, Int, Int) { (@problems().size, @bottled, @effort) }
 
 pub fn Route.contents(self) -> List<Contents> { @cellar.vessels.map(vessel => vessel.contents) }
 
 pub fn Route.problems_solved_by(self, pool: Pool) -> Int {
   if pool.stage != :aging { return 0 }
   pool.racked.size + pool.held.count(id => @cellar.vessels[id].is_low(@cellar.level))
+}
+
+// Where the wine began that would still need something done after a transfer of this pool.
+pub fn Route.origins_left_by(self, pool: Pool) -> List<VesselId> {
+  origins = @origins_of_problems()
+  if pool.stage != :aging { return origins }
+  origins.filter(id => not pool.held.has(id) and not pool.racked.any(it => it.origin() == id))
 }
 
 // `blends` are the permitted blends that the search may make.
@@ -112,7 +141,7 @@ fn groups_of(rackings: [Racking]) -> List<List<Racking>> {
 
 pub fn Route.then(self, pool: Pool, transfer: Transfer) -> Route {
   steps = transfer.steps()
-  cellar = @cellar.after(steps.flat_map(step => step.acts)) catch _ {
+  cellar = after_step(@cellar, steps.flat_map(step => step.acts)) catch _ {
     panic("a transfer broke a rule")
   }
 
@@ -125,5 +154,16 @@ pub fn Route.then(self, pool: Pool, transfer: Transfer) -> Route {
   }
 
   detours = if @problems_solved_by(pool) == 0 { @detours + 1 } else { @detours }
-  Route { cellar, waiting, steps: @steps + steps, effort: @effort + transfer.effort, detours }
+  var allowances = @allowances
+  allowances.spend(@cellar, cellar)
+  Route {
+    cellar,
+    waiting,
+    allowances,
+    steps: @steps + steps,
+    blends: @blends + cellar.blends_made_since(@cellar).filter(it => not @blends.has(it)),
+    bottled: @bottled + transfer.bottled,
+    effort: @effort + transfer.effort,
+    detours,
+  }
 }

@@ -10,16 +10,35 @@ import ./route { Goal, Route }
 import ./transfer { Pool, Transfer, homes, pour_effort, transfer_into }
 
 // `width` routes are kept for each count of problems left, and `ways` transfers tried for a pool.
-data Beam { width: Size, ways: Size }
+data Beam { width: Size, ways: Size, may_bottle: Bool = false, most_blends: Int? = none }
 
 const narrow = Beam { width: 6, ways: 6 }
 const wide = Beam { width: 40, ways: 16 }
+const narrow_bottling = Beam { ..narrow, may_bottle: true }
+const wide_bottling = Beam { ..wide, may_bottle: true }
+
+// Bottling is tried last, and then the wide beam goes first, since it often bottles less.
+const all_beams = [narrow, wide, wide_bottling, narrow_bottling]
 
 // `stuck` has the vessels whose wine was still settling or low when the search came closest.
 pub type Outcome = found(Plan) | stuck(List<VesselId>)
 
 pub fn search(cellar: Cellar, goal: Goal) -> Outcome {
   claim if result is :found(plan) { plan.serves(cellar, goal.wines) }
+
+  // It bottles only the wines that are listed, and no more of each than its own allowance.
+  claim if result is :found(plan) {
+    every id, wine in plan.end().wines {
+      is_listed = goal.wines.has(id)
+        or (any vessel in cellar.vessels {
+          vessel.is_low(cellar.level) and vessel.liters_of(id) > 0
+        })
+
+      wine.account.bottled
+        <= cellar.wines[id].account.bottled
+          + if is_listed { goal.allowances.for_wine(id) } else { 0 }
+    }
+  }
 
   // A sequence discards just the expected sediment, and only from the vessels that it's to rack.
   claim if result is :found(plan) {
@@ -31,11 +50,14 @@ pub fn search(cellar: Cellar, goal: Goal) -> Outcome {
   }
 
   start = Route(cellar, goal)
-  closest = closest_route(start, [narrow, wide])
+  closest = closest_route(start, all_beams)
   if not closest.is_finished() { return :stuck(closest.origins_of_problems()) }
 
-  steps = without_needless_blends(start, closest).steps
-  plan = rehearse(cellar, steps, goal.wines, Allowances {}) catch _ { panic("the search broke a rule") }
+  steps = improved(start, closest).steps
+  plan = rehearse(cellar, steps, goal.wines, start.allowances) catch _ {
+    panic("the search broke a rule")
+  }
+
   if not discards_as_expected(plan, cellar, goal) { panic("the search lost count of the sediment") }
   :found(plan)
 }
@@ -52,7 +74,7 @@ fn discards_as_expected(plan: Plan, cellar: Cellar, goal: Goal) -> Bool {
 
 // Whenever this is true, `search` finds a sequence too.
 pub fn is_easily_solved(cellar: Cellar, goal: Goal) -> Bool {
-  closest_route(Route(cellar, goal), [narrow]).is_finished()
+  closest_route(Route(cellar, goal), [narrow, narrow_bottling]).is_finished()
 }
 
 // Blending can't be undone, so even a permitted blend is tried only when nothing else has worked.
@@ -75,21 +97,42 @@ fn closest_route(start: Route, beams: [Beam]) -> Route {
   closest
 }
 
+// Keeping wines apart comes first, and then bottling the fewest liters.
+fn improved(start: Route, finished: Route) -> Route {
+  route = without_needless_blends(start, finished)
+  made = route.cellar.blends_made_since(start.cellar)
+
+  // `closest_route` has already tried to bottle less without any blend.
+  if route.bottled == 0 or made.is_empty() { return route }
+  for beam in [narrow, wide] {
+    other = explore(start, beam, made)
+    if other.is_finished() { return improved(start, other) }
+  }
+
+  // Other blends, though no more of them, may bottle less.
+  other = explore(
+    start,
+    Beam { ..wide_bottling, most_blends: made.size },
+    start.cellar.permitted_blends(),
+  )
+  if other.is_finished() and other.bottled < route.bottled { improved(start, other) } else { route }
+}
+
 // Gives up one blend at a time, whatever that adds to the work, until all that are left are needed.
 fn without_needless_blends(start: Route, finished: Route) -> Route {
   claim if finished.is_finished() { result.is_finished() }
 
-  // However many it has given up, neither beam can do without one more of those that are left.
+  // However many it has given up, no beam can do without one more of those that are left.
   spec kept = result.cellar.blends_made_since(start.cellar)
   claim kept.size <= 1 or every blend in kept {
-    is_needed(blend, kept, start, narrow) and is_needed(blend, kept, start, wide)
+    every beam in all_beams { is_needed(blend, kept, start, beam) }
   }
 
   made = finished.cellar.blends_made_since(start.cellar)
 
   // `closest_route` has already tried to do without any.
   if made.size <= 1 { return finished }
-  for beam in [narrow, wide] {
+  for beam in all_beams {
     for at, blend in made {
       invariant every done in 0..at { is_needed(made[done], made, start, beam) }
 
@@ -112,15 +155,25 @@ data Branch {
   parent: Size,
   pool: Frozen<Pool>,
   fit: Fit,
+  bottled: Int,
   effort: Int,
   transfer: Transfer? = none,
 }
 
-fn is_before(a: Branch, b: Branch) -> Bool { (a.effort, a.number) < (b.effort, b.number) }
+fn is_before(a: Branch, b: Branch) -> Bool {
+  (a.bottled, a.effort, a.number) < (b.bottled, b.effort, b.number)
+}
 
-// The route that leaves the fewest problems, and of those the one that's least work.
+// Branches that leave as many problems. A route that has only put off a wine's bottling would look
+// better than one that has done it, so where wine may be bottled they queue by the problems left.
+type Rivals = Map<List<VesselId>, Heap<Branch>>
+
+// The route that leaves the fewest problems, then bottles least, and then is least work.
 fn explore(start: Route, beam: Beam, blends: [WineId]) -> Route {
+  if beam.may_bottle and start.allowances.liters.is_empty() { return start }
+
   var best = start, routes: List<Route> = [start]
+  if not beam.may_bottle { routes[0].allowances = Allowances {} }
   var seen = Set.of([start.contents()]), known = JarSets()
   while not routes.is_empty() {
     var branches = branches_of(routes, beam, blends, edit known), followed = List<Route>()
@@ -129,9 +182,9 @@ fn explore(start: Route, beam: Beam, blends: [WineId]) -> Route {
     for problems in branches.keys().sorted() {
       // It takes at least a pour to settle two problems, which rules out routes that can't win.
       bar = if best.is_finished() {
-        best.effort - problems * pour_effort / 2
+        (best.bottled, best.effort - problems * pour_effort / 2)
       } else {
-        Int.max_value()
+        (Int.max_value(), 0)
       }
 
       followed.append(follow_best(routes, edit branches[problems], beam, bar, edit seen))
@@ -150,16 +203,22 @@ fn branches_of(
   beam: Beam,
   blends: [WineId],
   edit known: JarSets,
-) -> Map<Int, Heap<Branch>> {
-  var branches = Map<Int, Heap<Branch>>()
+) -> Map<Int, Rivals> {
+  var branches = Map<Int, Rivals>()
   for parent, route in routes {
     problems = route.problems().size
-    for each_pool in take route.pools(blends) {
+    has_enough = beam.most_blends is some(most) and route.blends.size >= most
+    for each_pool in take route.pools(if has_enough { route.blends } else { blends }) {
       pool = Frozen.of(each_pool)
-      edit rivals = branches.get_or_insert(problems - route.problems_solved_by(pool), Heap())
-      for fit in take homes(route.cellar, pool, beam.ways, edit known) {
-        effort = route.effort + fit.effort
-        rivals.push(Branch { number: rivals.size, parent, pool, fit, effort }, is_before)
+      liters = pool.liters(route.cellar)
+      fits = homes(route.cellar, pool, route.allowances, beam.ways, edit known)
+      if fits.is_empty() { continue }
+      edit rivals = branches.get_or_insert(problems - route.problems_solved_by(pool), Map())
+      edit queue =
+        rivals.get_or_insert(if beam.may_bottle { route.origins_left_by(pool) } else { [] }, Heap())
+      for fit in take fits {
+        (bottled, effort) = (route.bottled + max(liters - fit.most, 0), route.effort + fit.effort)
+        queue.push(Branch { number: queue.size, parent, pool, fit, bottled, effort }, is_before)
       }
     }
   }
@@ -167,31 +226,47 @@ fn branches_of(
   branches
 }
 
-// The first of the branches that lead somewhere new, for less effort than `bar`.
+// Takes from each queue in turn until the beam is full.
 fn follow_best(
   routes: [Route],
-  edit branches: Heap<Branch>,
+  edit rivals: Rivals,
   beam: Beam,
-  bar: Int,
+  bar: (Int, Int),
   edit seen: Set<List<Contents>>,
 ) -> List<Route> {
   var followed = List<Route>()
-  while followed.size < beam.width
-      and branches.pop(is_before) is some(branch)
-      and branch.effort < bar {
+  while followed.size < beam.width {
+    var round = List<Route>()
+    for _, edit queue in rivals {
+      if follow_next(routes, edit queue, bar, edit seen) is some(route) { round.push(route) }
+    }
+
+    if round.is_empty() { break }
+    round.sort_by(route => (route.bottled, route.effort))
+    followed.append(round)
+  }
+
+  followed.truncate(beam.width)
+  followed
+}
+
+// The first of the branches that leads somewhere new, unless it fails to beat `bar`.
+fn follow_next(
+  routes: [Route],
+  edit queue: Heap<Branch>,
+  bar: (Int, Int),
+  edit seen: Set<List<Contents>>,
+) -> Route? {
+  loop {
+    branch = try queue.pop(is_before)
+    if (branch.bottled, branch.effort) >= bar { return none }
     parent = routes[branch.parent]
     if branch.transfer is some(transfer) {
       route = parent.then(branch.pool, transfer)
-      if seen.add(route.contents()) { followed.push(route) }
-    } else {
-      transfer = transfer_into(parent.cellar, branch.pool, branch.fit.vessels())
-      if transfer.acts.is_empty() { continue }
-      branches.push(
-        Branch { ..branch, effort: parent.effort + transfer.effort, transfer },
-        is_before,
-      )
+      if seen.add(route.contents()) { return route }
+    } else if transfer_into(parent.cellar, branch.pool, branch.fit.vessels(), parent.allowances)
+        is some(transfer) {
+      queue.push(Branch { ..branch, effort: parent.effort + transfer.effort, transfer }, is_before)
     }
   }
-
-  followed
 }

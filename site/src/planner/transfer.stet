@@ -1,12 +1,13 @@
 // Works out single transfers. Racking, topping up and moving to a smaller qvevri are all the same
 // job here: pool some wine, and share it among a set of vessels that it fills properly.
 import ../rules/act { Act }
+import ../rules/allowances { Allowances }
 import ../rules/cellar { Cellar }
 import ../rules/plan { Step }
 import ../rules/shares { Share, pours }
 import ../rules/vessel { VesselId }
 import ../rules/wine { Stage }
-import ./fit { Fit, JarSets, Offer, fits }
+import ./fit { Fit, JarSets, Offer, fits, overflowing_fits }
 
 // These weigh one sequence against another. Scrubbing a qvevri is more work than rinsing a jar.
 pub const pour_effort = 10
@@ -22,14 +23,21 @@ pub fn Racking.origin(self) -> VesselId { @came_from else @vessel }
 // The wine in `racked` has to move. The wine in `held` is aging already, and may stay or move.
 pub data Pool { racked: List<Racking>, held: List<VesselId>, stage: Stage }
 
-pub data Transfer { washes: List<VesselId>, acts: List<Act>, effort: Int }
+pub data Transfer { washes: List<VesselId>, acts: List<Act>, bottled: Int, effort: Int }
 
 pub fn Transfer.steps(self) -> List<Step> {
   @washes.map(id => Step { acts: [:wash(id)] }) + [Step { acts: @acts }]
 }
 
-// Up to `limit` sets of vessels that the pool could be shared among.
-pub fn homes(cellar: Cellar, pool: Pool, limit: Size, edit known: JarSets) -> List<Fit> {
+// Sets of vessels that the pool could be shared among: up to `limit` that hold it all, and about as
+// many that leave a surplus which the allowances might cover.
+pub fn homes(
+  cellar: Cellar,
+  pool: Pool,
+  allowances: Allowances,
+  limit: Size,
+  edit known: JarSets,
+) -> List<Fit> {
   var qvevri = List<Offer>(), jars = List<Offer>()
   for id, vessel in cellar.vessels {
     if not vessel.is_free() and not pool.held.has(id) { continue }
@@ -37,14 +45,50 @@ pub fn homes(cellar: Cellar, pool: Pool, limit: Size, edit known: JarSets) -> Li
     offers.push(offer(cellar, id, pool.stage))
   }
 
-  fits(pool.liters(cellar), qvevri, jars, limit, edit known)
+  liters = pool.liters(cellar)
+  var found = fits(liters, qvevri, jars, limit, edit known)
+  if pool.stage == :aging and not allowances.liters.is_empty() {
+    most_over = bottlings(cellar, pool.sources(cellar), liters, allowances).sum(it => it.liters)
+    if most_over > 0 {
+      found.append(overflowing_fits(liters, most_over, qvevri, jars, limit, edit known))
+    }
+  }
+
+  found
+}
+
+// Takes as much as it can of `surplus` from the sources in turn, each under its own wine's
+// allowance.
+fn bottlings(
+  cellar: Cellar,
+  sources: [Share],
+  take surplus: Int,
+  allowances: Allowances,
+) -> List<Share> {
+  var taken = List<Share>()
+  for source in sources {
+    lot = cellar.vessels[source.vessel].lot() else continue
+    spent =
+      taken.filter(it => cellar.vessels[it.vessel].liters_of(lot.wine) > 0).sum(it => it.liters)
+    liters = min(min(surplus, source.liters), allowances.for_wine(lot.wine) - spent)
+    if liters > 0 { taken.push(Share { ..source, liters }) }
+    surplus -= liters
+  }
+
+  taken
+}
+
+// The clear wine in each of the pool's vessels.
+fn Pool.sources(self, cellar: Cellar) -> List<Share> {
+  @racked.map(it => Share { vessel: it.vessel, liters: it.clear_liters(cellar) })
+    + @held.map(id => Share { vessel: id, liters: cellar.vessels[id].liters() })
 }
 
 fn Racking.clear_liters(self, cellar: Cellar) -> Int {
   cellar.vessels[@vessel].liters() - @sediment
 }
 
-fn Pool.liters(self, cellar: Cellar) -> Int {
+pub fn Pool.liters(self, cellar: Cellar) -> Int {
   @racked.sum(racking => racking.clear_liters(cellar))
     + @held.sum(id => cellar.vessels[id].liters())
 }
@@ -69,22 +113,39 @@ fn offer(cellar: Cellar, id: VesselId, stage: Stage) -> Offer {
   Offer { vessel: id, least: least_in(cellar, id, stage), most: vessel.capacity, effort }
 }
 
-pub fn transfer_into(cellar: Cellar, pool: Pool, chosen: [VesselId]) -> Transfer {
-  var giving = pool.racked.map(it => Share { vessel: it.vessel, liters: it.clear_liters(cellar) })
-  var getting = List<Share>()
-  for id in pool.held {
-    if not chosen.has(id) {
-      giving.push(Share { vessel: id, liters: cellar.vessels[id].liters() })
-    }
-  }
+// This is none if no wine would move, or if the allowances don't cover what's left over.
+pub fn transfer_into(
+  cellar: Cellar,
+  pool: Pool,
+  chosen: [VesselId],
+  allowances: Allowances,
+) -> Transfer? {
+  sources = pool.sources(cellar)
+  var giving = sources.filter(it => not chosen.has(it.vessel)), getting = List<Share>()
 
+  // A vessel that's kept is bottled from last, and never emptied, since it would then need a wash.
+  kept =
+    sources.filter(it => chosen.has(it.vessel)).map(it => Share { ..it, liters: it.liters - 1 })
+  surplus = max(pool.liters(cellar) - chosen.sum(id => Int(cellar.vessels[id].capacity)), 0)
+  bottled = bottlings(cellar, giving + kept, surplus, allowances)
+  if bottled.sum(it => it.liters) < surplus { return none }
+
+  for edit share in giving { share.liters -= liters_from(share.vessel, bottled) }
   for share in final_shares(cellar, pool, chosen) {
-    gain = share.liters - cellar.vessels[share.vessel].liters()
+    gain = share.liters - cellar.vessels[share.vessel].liters() + liters_from(share.vessel, bottled)
     if gain > 0 { getting.push(Share { ..share, liters: gain }) }
     if gain < 0 { giving.push(Share { ..share, liters: -gain }) }
   }
 
+  // A vessel that's kept is bottled from before the pours, which may turn its wine into a blend.
   var acts = pours(giving, getting, pool.stage)
+  for share in bottled {
+    acts.insert(
+      if chosen.has(share.vessel) { 0 } else { acts.size },
+      :remove(share.vessel, share.liters, :bottles),
+    )
+  }
+
   washes = chosen.filter(id => cellar.vessels[id].contents == :unwashed)
   effort = acts.size * pour_effort + washes.sum(id => wash_effort(cellar, id))
   for racking in pool.racked {
@@ -93,7 +154,11 @@ pub fn transfer_into(cellar: Cellar, pool: Pool, chosen: [VesselId]) -> Transfer
     }
   }
 
-  Transfer { washes, acts, effort }
+  if acts.is_empty() { none } else { Transfer { washes, acts, bottled: surplus, effort } }
+}
+
+fn liters_from(id: VesselId, shares: [Share]) -> Int {
+  shares.first_where(share => share.vessel == id)?.liters else 0
 }
 
 // What each chosen vessel ends with. One that's full enough already is opened only if it must be.

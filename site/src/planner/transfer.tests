@@ -3,7 +3,8 @@ import ../rules/helpers { aging, cellar_of, settling, to_age }
 fn cheapest(cellar: Cellar, racked: [Racking], held: [VesselId]) -> Transfer {
   var known = JarSets()
   pool = Pool { racked, held, stage: :aging }
-  transfer_into(cellar, pool, homes(cellar, pool, 5, edit known)[0].vessels())
+  chosen = homes(cellar, pool, Allowances {}, 5, edit known)[0].vessels()
+  transfer_into(cellar, pool, chosen, Allowances {}) else panic("no wine moves")
 }
 
 test "wine is racked off its sediment, with a jar for the remainder" {

@@ -247,7 +247,7 @@ pub fn Cellar.blends_made_since(self, before: Cellar) -> List<WineId> {
   @wine_ids().filter(id => @wines[id].account.blended_in > before.wines[id].account.blended_in)
 }
 
-fn Cellar.wine_ids(self) -> List<WineId> { List.filled_by(@wines.size, id => id) }
+pub fn Cellar.wine_ids(self) -> List<WineId> { List.filled_by(@wines.size, id => id) }
 
 // A blend counts as a part of itself, so that either of its wines can top it up.
 pub fn Cellar.is_part_of(self, wine: WineId, blend: WineId) -> Bool {
