@@ -6,6 +6,7 @@ import ./planner/route { Goal, goal_for }
 import ./planner/search { search }
 import ./rules/act { Act }
 import ./rules/agenda { Agenda }
+import ./rules/allowances { Allowances }
 import ./rules/cellar { Cellar }
 import ./rules/plan { Plan }
 import ./rules/vessel { FillLevel, VesselId }
@@ -63,6 +64,11 @@ pub fn retry_at(level: FillLevel) {
 
 pub fn retry_without(wine: WineId) {
   store.change(book => book.include(wine, false))
+  find_sequence()
+}
+
+pub fn retry_bottling(least: Allowances) {
+  store.change(book => book.allow_at_least(least))
   find_sequence()
 }
 

@@ -1,6 +1,7 @@
 // How the page puts things.
 import unicode
 import ./rules/act { Refusal }
+import ./rules/allowances { Allowances }
 import ./rules/cellar { Cellar }
 import ./rules/move { Mistake }
 import ./rules/vessel { VesselId }
@@ -24,6 +25,11 @@ pub fn listed(names: [Text]) -> Text {
 }
 
 expect listed(["a", "a"]) == "a" and listed(["a", "b", "a", "c"]) == "a, b and c"
+
+// As in "45 L of Saperavi and 27 L of Kisi".
+pub fn liters_of_each(amounts: Allowances, cellar: Cellar) -> Text {
+  listed(amounts.liters.map((wine, liters) => "{in_liters(liters)} of {cellar.wines[wine].name}"))
+}
 
 pub fn is_same_name(a: Str, b: Str) -> Bool { unicode.name_key(a) == unicode.name_key(b) }
 

@@ -1,14 +1,15 @@
 // When no sequence is found, looks for small changes after which one is.
+import ../rules/allowances { Allowances }
 import ../rules/cellar { Cellar }
 import ../rules/vessel { FillLevel, Liters }
 import ../rules/wine { WineId }
 import ./route { Goal }
-import ./search { is_easily_solved }
+import ./search { is_easily_solved, least_allowances }
 
 const level_drops = [1, 2, 3, 5, 10]
 const jar_sizes: List<Liters> = [5, 10, 20, 50]
 
-pub type Remedy = lower_level(FillLevel) | leave_out(WineId) | add_jar(Liters)
+pub type Remedy = lower_level(FillLevel) | leave_out(WineId) | bottle(Allowances) | add_jar(Liters)
 
 pub fn remedies(cellar: Cellar, goal: Goal) -> List<Remedy> {
   var found = List<Remedy>()
@@ -20,14 +21,11 @@ pub fn remedies(cellar: Cellar, goal: Goal) -> List<Remedy> {
   // Leaving out the only wine is no help, unless there's other work that it holds up.
   if goal.wines.size > 1 or not cellar.low_vessels().is_empty() {
     for wine in goal.wines {
-      others = Goal {
-        wines: goal.wines.filter(other => other != wine),
-        sediment: copy goal.sediment,
-      }
-
-      if is_easily_solved(cellar, others) { found.push(:leave_out(wine)) }
+      if works_without(cellar, copy goal, [wine]) { found.push(:leave_out(wine)) }
     }
   }
+
+  if least_allowances(cellar, goal) is some(least) { found.push(:bottle(least)) }
 
   if jar_sizes.first_where(it => works_with_jar(copy cellar, goal, it)) is some(size) {
     found.push(:add_jar(size))
@@ -38,6 +36,11 @@ pub fn remedies(cellar: Cellar, goal: Goal) -> List<Remedy> {
 
 fn works_at(take cellar: Cellar, goal: Goal, level: FillLevel) -> Bool {
   cellar.set_level(level)
+  is_easily_solved(cellar, goal)
+}
+
+fn works_without(cellar: Cellar, take goal: Goal, wines: [WineId]) -> Bool {
+  goal.wines.retain(wine => not wines.has(wine))
   is_easily_solved(cellar, goal)
 }
 

@@ -3,7 +3,7 @@
 import ../rules/allowances { Allowances }
 import ../rules/cellar { Cellar }
 import ../rules/plan { Plan, rehearse }
-import ../rules/vessel { Contents, VesselId }
+import ../rules/vessel { Contents, VesselId, most_liters }
 import ../rules/wine { WineId }
 import ./fit { Fit, JarSets }
 import ./route { Goal, Route }
@@ -51,9 +51,10 @@ pub fn search(cellar: Cellar, goal: Goal) -> Outcome {
 
   start = Route(cellar, goal)
   closest = closest_route(start, all_beams)
-  if not closest.is_finished() { return :stuck(closest.origins_of_problems()) }
+  finished = if closest.is_finished() { some(closest) } else { as_offered(start, goal) }
+  route = finished else return :stuck(closest.origins_of_problems())
 
-  steps = improved(start, closest).steps
+  steps = improved(start, route).steps
   plan = rehearse(cellar, steps, goal.wines, start.allowances) catch _ {
     panic("the search broke a rule")
   }
@@ -75,6 +76,39 @@ fn discards_as_expected(plan: Plan, cellar: Cellar, goal: Goal) -> Bool {
 // Whenever this is true, `search` finds a sequence too.
 pub fn is_easily_solved(cellar: Cellar, goal: Goal) -> Bool {
   closest_route(Route(cellar, goal), [narrow, narrow_bottling]).is_finished()
+}
+
+// The allowances, with the fewest liters in all, that are found to be enough for a sequence.
+// `search` finds one whenever each wine's allowance is at least this.
+pub fn least_allowances(cellar: Cellar, goal: Goal) -> Allowances? {
+  var least = Allowances.used(cellar, (try least_bottling(cellar, goal)).cellar)
+
+  // Only a search that may bottle finds this route, though it turns out not to have to.
+  if least.liters.is_empty() { least.set(try goal.listed_wines(cellar).first(), 1) }
+  least
+}
+
+// A beam that's held to the allowances can miss the very route that they were offered for.
+fn as_offered(start: Route, goal: Goal) -> Route? {
+  if start.allowances.liters.is_empty() { return none }
+  route = try least_bottling(start.cellar, goal)
+  if start.allowances.cover(start.cellar, route.cellar) { route } else { none }
+}
+
+// The route that bottles least, with any permitted blends, whatever the goal's allowances are.
+fn least_bottling(cellar: Cellar, goal: Goal) -> Route? {
+  var allowances = Allowances { liters: Map.of(cellar.wine_ids(), wine => (wine, most_liters)) }
+  var best =
+    explore(Route(cellar, Goal { ..goal, allowances }), wide_bottling, cellar.permitted_blends())
+  if not best.is_finished() { return none }
+
+  // Holding it to those amounts leaves the beam room for other routes, which may bottle less.
+  loop {
+    allowances = Allowances.used(cellar, best.cellar)
+    other = closest_route(Route(cellar, Goal { ..goal, allowances }), [wide_bottling])
+    if not other.is_finished() or other.bottled >= best.bottled { return best }
+    best = other
+  }
 }
 
 // Blending can't be undone, so even a permitted blend is tried only when nothing else has worked.

@@ -16,6 +16,23 @@ pub fn Allowances.set(edit self, wine: WineId, liters: Amount) {
   if liters == 0 { _ = @liters.swap_remove(wine) } else { @liters[wine] = liters }
 }
 
+pub fn Allowances.raise_to(edit self, least: Allowances) {
+  claim every id: WineId {
+    @for_wine(id) == max((old self).for_wine(id), least.for_wine(id))
+  }
+
+  for wine, liters in least.liters {
+    if liters > @for_wine(wine) { @set(wine, liters) }
+  }
+}
+
+// The least that would cover what was bottled between the two cellars.
+pub fn Allowances.used(before: Cellar, after: Cellar) -> Allowances {
+  var used = Allowances {}
+  for id in 0..after.wines.size { used.set(id, bottled_between(before, after, id)) }
+  used
+}
+
 // Whether no wine has had more than its own allowance bottled between the two cellars.
 pub fn Allowances.cover(self, before: Cellar, after: Cellar) -> Bool {
   claim result == keeps_to(self, before, after)
@@ -45,12 +62,12 @@ pub fn Allowances.spend(edit self, before: Cellar, after: Cellar) {
 
 pub spec fn has_spent(was: Allowances, now: Allowances, before: Cellar, after: Cellar) -> Bool {
   every id: WineId {
-    bottled = (after.wines.get(id)?.account.bottled else 0)
-      - (before.wines.get(id)?.account.bottled else 0)
+    bottled =
+      (after.wines.get(id)?.account.bottled else 0) - (before.wines.get(id)?.account.bottled else 0)
     now.for_wine(id) == max(was.for_wine(id) - max(bottled, 0), 0)
   }
 }
 
-pub fn bottled_between(before: Cellar, after: Cellar, wine: WineId) -> Int {
+fn bottled_between(before: Cellar, after: Cellar, wine: WineId) -> Int {
   Int(after.wines[wine].account.bottled) - before.wines[wine].account.bottled
 }

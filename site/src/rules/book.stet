@@ -3,7 +3,7 @@ import json { Json }
 import time { Date }
 import ./act { Act, Pour }
 import ./agenda { Agenda, Estimate, Request, disturbs_sediment, takes_sediment_from, wash_title }
-import ./allowances { has_spent, keeps_to }
+import ./allowances { Allowances, has_spent, keeps_to }
 import ./cards { CardId }
 import ./cellar { Cellar, replayed }
 import ./laws { gain }
@@ -66,7 +66,7 @@ pub type Book {
     }
   }
   // Only the family's own entry and a finished step change an allowance.
-  claim every pub method except [allow, finish_step] {
+  claim every pub method except [allow, allow_at_least, finish_step] {
     @request.allowances == old @request.allowances
   }
 
@@ -130,6 +130,18 @@ pub fn Book.allow(edit self, wine: WineId, liters: Amount) {
 
   var request = @request
   request.allowances.set(wine, liters)
+  @ask(request)
+}
+
+// Raises each allowance that's less than its amount here, and lowers none.
+pub fn Book.allow_at_least(edit self, least: Allowances) {
+  claim every id: WineId {
+    @request.allowances.for_wine(id)
+      == max((old @request).allowances.for_wine(id), least.for_wine(id))
+  }
+
+  var request = @request
+  request.allowances.raise_to(least)
   @ask(request)
 }
 

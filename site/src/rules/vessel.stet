@@ -7,6 +7,8 @@ pub type VesselId = Size
 // The largest qvevri ever made hold about half of this.
 pub type Liters = Int where 1 <= it <= 20_000, "Enter whole liters, from 1 to 20,000."
 
+pub const most_liters: Liters = 20_000
+
 // Liters that may be none at all.
 pub type Amount = Int where 0 <= it <= 20_000, "Enter whole liters, from 0 to 20,000."
 

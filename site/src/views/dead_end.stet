@@ -1,7 +1,7 @@
 // Explains a search that found nothing, and offers what would help.
 import ../planner/remedy { Remedy }
 import ../planning { DeadEnd }
-import ../words { in_liters, listed }
+import ../words { in_liters, listed, liters_of_each }
 
 pub view DeadEndNotice(dead_end: DeadEnd) {
   names = listed(dead_end.vessels.map(id => dead_end.cellar.vessels[id].name))
@@ -28,6 +28,9 @@ view RemedyLine(remedy: Remedy, dead_end: DeadEnd) {
     </button>
     :leave_out(wine) => <button on.click={planning.retry_without(wine)}>
       "Leave {dead_end.cellar.wines[wine].name} settling"
+    </button>
+    :bottle(least) => <button on.click={planning.retry_bottling(least)}>
+      "Bottle {liters_of_each(least, dead_end.cellar)}"
     </button>
     :add_jar(size) => <p><strong>"Find one more jar of {in_liters(size)}, and add it."</strong></p>
   }
