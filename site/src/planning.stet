@@ -62,8 +62,10 @@ pub fn retry_at(level: FillLevel) {
   find_sequence()
 }
 
-pub fn retry_without(wine: WineId) {
-  store.change(book => book.include(wine, false))
+pub fn retry_without(wines: [WineId]) {
+  store.change(book => {
+    for wine in wines { book.include(wine, false) }
+  })
   find_sequence()
 }
 

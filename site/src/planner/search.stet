@@ -50,11 +50,12 @@ pub fn search(cellar: Cellar, goal: Goal) -> Outcome {
   }
 
   start = Route(cellar, goal)
-  closest = closest_route(start, all_beams)
-  finished = if closest.is_finished() { some(closest) } else { as_offered(start, goal) }
-  route = finished else return :stuck(closest.origins_of_problems())
+  var closest = closest_route(start, all_beams)
+  if not closest.is_finished() {
+    closest = as_offered(start, goal) else return :stuck(closest.origins_of_problems())
+  }
 
-  steps = improved(start, route).steps
+  steps = improved(start, closest).steps
   plan = rehearse(cellar, steps, goal.wines, start.allowances) catch _ {
     panic("the search broke a rule")
   }
@@ -97,15 +98,15 @@ fn as_offered(start: Route, goal: Goal) -> Route? {
 
 // The route that bottles least, with any permitted blends, whatever the goal's allowances are.
 fn least_bottling(cellar: Cellar, goal: Goal) -> Route? {
-  var allowances = Allowances { liters: Map.of(cellar.wine_ids(), wine => (wine, most_liters)) }
-  var best =
-    explore(Route(cellar, Goal { ..goal, allowances }), wide_bottling, cellar.permitted_blends())
+  var asked = copy goal
+  for wine in cellar.wine_ids() { asked.allowances.set(wine, most_liters) }
+  var best = explore(Route(cellar, asked), wide_bottling, cellar.permitted_blends())
   if not best.is_finished() { return none }
 
   // Holding it to those amounts leaves the beam room for other routes, which may bottle less.
   loop {
-    allowances = Allowances.used(cellar, best.cellar)
-    other = closest_route(Route(cellar, Goal { ..goal, allowances }), [wide_bottling])
+    asked.allowances = Allowances.used(cellar, best.cellar)
+    other = closest_route(Route(cellar, asked), [wide_bottling])
     if not other.is_finished() or other.bottled >= best.bottled { return best }
     best = other
   }

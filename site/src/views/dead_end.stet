@@ -26,8 +26,8 @@ view RemedyLine(remedy: Remedy, dead_end: DeadEnd) {
     :lower_level(level) => <button on.click={planning.retry_at(level)}>
       "Settle for {level}% full"
     </button>
-    :leave_out(wine) => <button on.click={planning.retry_without(wine)}>
-      "Leave {dead_end.cellar.wines[wine].name} settling"
+    :leave_out(wines) => <button on.click={planning.retry_without(wines)}>
+      "Leave {listed(wines.map(wine => dead_end.cellar.wines[wine].name))} settling"
     </button>
     :bottle(least) => <button on.click={planning.retry_bottling(least)}>
       "Bottle {liters_of_each(least, dead_end.cellar)}"
