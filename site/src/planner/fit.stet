@@ -22,6 +22,7 @@ type Group {
   least: Int = 0,
   most: Int = 0,
   effort: Int = 0,
+  saving: Int = 0,  // This is what the negative efforts take off.
 }
 
 fn Group.plus(self, offer: Offer) -> Group {
@@ -31,6 +32,7 @@ fn Group.plus(self, offer: Offer) -> Group {
     least: @least + offer.least,
     most: @most + offer.most,
     effort: @effort + offer.effort,
+    saving: @saving + max(-offer.effort, 0),
   }
 }
 
@@ -39,7 +41,8 @@ pub type Fit {
   qvevri: Frozen<Members>,
   jars: Frozen<Members>,
   pub readonly most: Int,
-  pub readonly effort: Int,
+  effort: Int,
+  pub readonly least_effort: Int,  // No transfer into these vessels is less work.
 }
 
 fn Group.with_jars(self, jars: Group) -> Fit {
@@ -48,6 +51,7 @@ fn Group.with_jars(self, jars: Group) -> Fit {
     jars: jars.members,
     most: @most + jars.most,
     effort: @effort + jars.effort,
+    least_effort: @effort + @saving + jars.effort + jars.saving,
   }
 }
 

@@ -110,7 +110,9 @@ pub fn Route.pools(self, blends: [WineId]) -> List<Pool> {
   for id, wine in @cellar.wines {
     pools.append(@pools_of([id]))
     if blends.has(id) and wine.recipe is some(recipe) {
-      pools.append(@pools_of([id, recipe.first, recipe.second]))
+      for pool in take @pools_of([id, recipe.first, recipe.second]) {
+        if not pools.has(pool) { pools.push(pool) }
+      }
     }
   }
 

@@ -15,7 +15,7 @@ data Beam { width: Size, ways: Size, may_bottle: Bool = false, most_blends: Int?
 const narrow = Beam { width: 6, ways: 6 }
 const wide = Beam { width: 40, ways: 16 }
 const narrow_bottling = Beam { ..narrow, may_bottle: true }
-const wide_bottling = Beam { ..wide, may_bottle: true }
+const wide_bottling = Beam { width: 40, ways: 8, may_bottle: true }
 
 // Bottling is tried last, and then the wide beam goes first, since it often bottles less.
 const all_beams = [narrow, wide, wide_bottling, narrow_bottling]
@@ -79,37 +79,38 @@ pub fn is_easily_solved(cellar: Cellar, goal: Goal) -> Bool {
   closest_route(Route(cellar, goal), [narrow, narrow_bottling]).is_finished()
 }
 
-// The allowances, with the fewest liters in all, that are found to be enough for a sequence.
-// `search` finds one whenever each wine's allowance is at least this.
+// The allowances, with the fewest liters in all, that are found to be enough. Once the goal's own
+// have been raised to these, `search` finds a sequence.
 pub fn least_allowances(cellar: Cellar, goal: Goal) -> Allowances? {
-  var least = Allowances.used(cellar, (try least_bottling(cellar, goal)).cellar)
+  var enough = Allowances.used(cellar, (try bottling_freely(cellar, goal)).cellar)
 
   // Only a search that may bottle finds this route, though it turns out not to have to.
-  if least.liters.is_empty() { least.set(try goal.listed_wines(cellar).first(), 1) }
-  least
+  if enough.liters.is_empty() { enough.set(try goal.listed_wines(cellar).first(), 1) }
+
+  // The search that they lead to has room in its beam for other routes, which may bottle less.
+  var fewer = enough
+  loop {
+    var raised = copy goal
+    raised.allowances.raise_to(fewer)
+    route = closest_route(Route(cellar, raised), [wide_bottling])
+    if not route.is_finished() { return enough }
+    if route.bottled >= fewer.total() { return fewer }
+    enough = replace(edit fewer, Allowances.used(cellar, route.cellar))
+  }
 }
 
 // A beam that's held to the allowances can miss the very route that they were offered for.
 fn as_offered(start: Route, goal: Goal) -> Route? {
   if start.allowances.liters.is_empty() { return none }
-  route = try least_bottling(start.cellar, goal)
+  route = try bottling_freely(start.cellar, copy goal)
   if start.allowances.cover(start.cellar, route.cellar) { route } else { none }
 }
 
-// The route that bottles least, with any permitted blends, whatever the goal's allowances are.
-fn least_bottling(cellar: Cellar, goal: Goal) -> Route? {
-  var asked = copy goal
-  for wine in cellar.wine_ids() { asked.allowances.set(wine, most_liters) }
-  var best = explore(Route(cellar, asked), wide_bottling, cellar.permitted_blends())
-  if not best.is_finished() { return none }
-
-  // Holding it to those amounts leaves the beam room for other routes, which may bottle less.
-  loop {
-    asked.allowances = Allowances.used(cellar, best.cellar)
-    other = closest_route(Route(cellar, asked), [wide_bottling])
-    if not other.is_finished() or other.bottled >= best.bottled { return best }
-    best = other
-  }
+// The route that bottles least, with any permitted blends and the largest allowances in range.
+fn bottling_freely(cellar: Cellar, take goal: Goal) -> Route? {
+  for wine in cellar.wine_ids() { goal.allowances.set(wine, most_liters) }
+  route = explore(Route(cellar, goal), wide_bottling, cellar.permitted_blends())
+  if route.is_finished() { route } else { none }
 }
 
 // Blending can't be undone, so even a permitted blend is tried only when nothing else has worked.
@@ -135,22 +136,22 @@ fn closest_route(start: Route, beams: [Beam]) -> Route {
 // Keeping wines apart comes first, and then bottling the fewest liters.
 fn improved(start: Route, finished: Route) -> Route {
   route = without_needless_blends(start, finished)
-  made = route.cellar.blends_made_since(start.cellar)
+  permitted = start.cellar.permitted_blends()
 
-  // `closest_route` has already tried to bottle less without any blend.
-  if route.bottled == 0 or made.is_empty() { return route }
+  // `closest_route` has already tried to bottle less with none of the blends, and with all.
+  if route.bottled == 0 or route.blends.is_empty() or route.blends.size == permitted.size {
+    return route
+  }
+
   for beam in [narrow, wide] {
-    other = explore(start, beam, made)
-    if other.is_finished() { return improved(start, other) }
+    other = explore(start, beam, route.blends.sorted())
+    if other.is_finished() { return without_needless_blends(start, other) }
   }
 
   // Other blends, though no more of them, may bottle less.
-  other = explore(
-    start,
-    Beam { ..wide_bottling, most_blends: made.size },
-    start.cellar.permitted_blends(),
-  )
-  if other.is_finished() and other.bottled < route.bottled { improved(start, other) } else { route }
+  other = explore(start, Beam { ..wide_bottling, most_blends: route.blends.size }, permitted)
+  if not other.is_finished() or other.bottled >= route.bottled { return route }
+  if other.blends.sorted() == route.blends.sorted() { other } else { improved(start, other) }
 }
 
 // Gives up one blend at a time, whatever that adds to the work, until all that are left are needed.
@@ -252,7 +253,8 @@ fn branches_of(
       edit queue =
         rivals.get_or_insert(if beam.may_bottle { route.origins_left_by(pool) } else { [] }, Heap())
       for fit in take fits {
-        (bottled, effort) = (route.bottled + max(liters - fit.most, 0), route.effort + fit.effort)
+        (bottled, effort) =
+          (route.bottled + max(liters - fit.most, 0), route.effort + fit.least_effort)
         queue.push(Branch { number: queue.size, parent, pool, fit, bottled, effort }, is_before)
       }
     }

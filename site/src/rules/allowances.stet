@@ -8,6 +8,8 @@ pub data Allowances { liters: Map<WineId, Liters> = Map() }
 
 pub fn Allowances.for_wine(self, wine: WineId) -> Amount { @liters.get(wine) else 0 }
 
+pub fn Allowances.total(self) -> Int { @liters.values().sum(liters => Int(liters)) }
+
 pub fn Allowances.set(edit self, wine: WineId, liters: Amount) {
   claim every id: WineId {
     @for_wine(id) == if id == wine { liters } else { (old self).for_wine(id) }
