@@ -10,7 +10,11 @@ pub fn title(cellar: Cellar, step: Step) -> Text {
   sources = step.acts.map(act => act.vessel())
   wines = listed(sources.map(id => cellar.wine_name_in(id)))
   pours = step.acts.filter_map(act => if act is :pour(pour) { some(pour) } else { none })
-  if pours.is_empty() { return "Clear out {wines}" }
+  if pours.is_empty() {
+    is_bottled = step.acts.any(act => act is :remove(_, _, :bottles))
+    return if is_bottled { "Bottle {wines}" } else { "Clear out {wines}" }
+  }
+
   if pours.any(pour => pour.stage == :settling) { return "Set {wines} aside for now" }
   if sources.any(id => cellar.vessels[id].is_at(:settling)) { return "Rack {wines} for aging" }
   if pours.all(pour => cellar.vessels[pour.to].is_at(:aging)) {
@@ -28,6 +32,7 @@ pub fn lines(cellar: Cellar, step: Step) -> List<Text> {
     match act {
       :pour(pour) =>
         found.push("{in_liters(pour.liters)} from {from} into {cellar.vessels[pour.to].name}")
+      :remove(_, liters, :bottles) => found.push("{in_liters(liters)} from {from} into bottles")
       :remove(_, liters, fate) => found.push("{in_liters(liters)} of {fate.name} out of {from}")
       :advance(_) | :wash(_) => {}
     }

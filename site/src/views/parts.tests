@@ -127,7 +127,7 @@ test "an estimate takes only whole liters, and one that's left blank stays as it
   set_time_limit(120s)
   entry = each("some", "-1", "20001", "", "  ")
   tab = open_tab("/")
-  expect tab.count(css("[inputmode='numeric']")) == 2
+  expect tab.count(css("[inputmode='numeric']")) == 5
   tab.type("Sediment expected in Bebia", "41")
   tab.press("enter")
   tab.type("Sediment expected in Bebia", entry)

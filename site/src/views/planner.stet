@@ -5,6 +5,7 @@ import ../planning
 import ../rules/agenda { Estimate }
 import ../rules/cards { Card, cards_at }
 import ../rules/vessel { Amount, FillLevel, VesselId }
+import ../rules/wine { WineId }
 import ../store
 import ../words { ask_for_amount, in_liters }
 import ./dead_end { DeadEndNotice }
@@ -20,6 +21,7 @@ pub view Planner() {
 view RequestForm() {
   live settling = cards_at(store.cellar, :settling, store.book.card_order)
   live low = store.cellar.low_vessels()
+  live listed = planning.goal.listed_wines(store.cellar)
 
   fn set_level(level: FillLevel) { store.change(book => book.set_level(level)) }
 
@@ -57,6 +59,14 @@ view RequestForm() {
           " is {in_liters(vessel.shortfall(store.cellar.level))} short of {store.cellar.wine_name_in(id)}"
         </p>
       }
+    </div>
+  }
+  if not @listed.is_empty() {
+    <div class="group">
+      <h3>"Bottle what won’t fit"</h3>
+      <div class="wine">
+        for wine in @listed { <AllowanceField wine={wine}/> }
+      </div>
     </div>
   }
   if @low.is_empty() and planning.goal.wines.is_empty() {
@@ -101,7 +111,6 @@ view SettlingWine(card: Card) {
 
 view SedimentField(id: VesselId) {
   live vessel = store.cellar.vessels[id]
-  live expected: Amount? = planning.goal.sediment_in(store.cellar, id)
 
   fn estimate(liters: Amount) {
     lot = @vessel.lot() else return
@@ -112,22 +121,39 @@ view SedimentField(id: VesselId) {
     store.change(book => book.estimate(Estimate { vessel: id, lot, liters }))
   }
 
-  fn refuse() {
-    toasts.show(ask_for_amount("of sediment expected in {@vessel.name}"))
-  }
+  <AmountField
+    label="Sediment expected in {@vessel.name}"
+    which="of sediment expected in {@vessel.name}"
+    liters={planning.goal.sediment_in(store.cellar, id)}
+    on.enter={estimate(value)}
+  />
+}
 
+view AllowanceField(wine: WineId) {
+  name = store.cellar.wines.get(wine)?.name else return
+
+  <AmountField
+    label="{name} that may be bottled"
+    which="of {name} that may be bottled"
+    liters={store.book.request.allowances.for_wine(wine)}
+    on.enter={store.change(book => book.allow(wine, value))}
+  />
+}
+
+// Saves as it's changed. After a blank or a refusal, it shows what's saved again.
+view AmountField(label: Str, which: Str, liters: Amount?, on.enter: Amount) {
   // Only a form tells the page of an entry that isn't an amount, so each change sends one.
   // allow(form-timing): The form has just this field, whose own handler saves it.
   <form on.change={form.submit()} on.submit={}>
-    <label class="sediment">
-      "Sediment expected in {@vessel.name}"
+    <label class="amount">
+      {label}
       <span class="input">
         <input
           inputmode="numeric"
-          value={@expected}
-          on.change={if value is some(liters) { estimate(liters) }}
+          value={liters}
+          on.change={if value is some(entered) { on.enter(entered) }}
           on.invalid.prevent={
-            refuse()
+            toasts.show(ask_for_amount(which))
             form.reset()
           }
         />

@@ -3,6 +3,7 @@ import icons { Icon }
 import ../dialogs
 import ../planning
 import ../preview
+import ../rules/allowances { Allowances }
 import ../rules/plan { Plan }
 import ../step_words
 import ../store
@@ -10,6 +11,7 @@ import ../words
 
 pub view Steps(plan: Plan) {
   live washes = plan.steps.count(step => step.is_wash())
+  live bottled = Allowances.used(plan.states[0], plan.end())
 
   <p class="summary">
     <strong>
@@ -18,6 +20,9 @@ pub view Steps(plan: Plan) {
     </strong>
     " to go. Then every aging vessel will be at least {store.cellar.level}% full."
   </p>
+  if @bottled.total() > 0 {
+    <p class="bottling">"It bottles {words.liters_of_each(@bottled, plan.end())}."</p>
+  }
   <ol class="steps">
     for i, title in planning.done key i {
       <li class="done"><span class="marker"><Icon name={icons.check}/></span><s>{title}</s></li>
