@@ -7,7 +7,7 @@ import ../rules/helpers { aging, allowing, cellar_of, settling, to_age, two_pair
 import ../rules/plan { Plan }
 import ../rules/vessel { Amount, Contents, Liters }
 import ./helpers as drawn
-import ./route { Goal }
+import ./route { Goal, Route }
 import ./search { search }
 
 fn plan_for(cellar: Cellar, allowed: [Amount]) -> Plan? {
@@ -123,4 +123,21 @@ test "the search bottles no more than brute force does" (seed: u32) {
   allowed = drawn.allowances(3, edit rng)
   fewest = fewest_without_reuse(cellar, allowed) else return
   expect bottled(cellar, allowed) is some(liters) and liters.sum() <= fewest
+}
+
+test "a cellar that has a sequence is never called hopeless" (seed: u32) {
+  set_time_limit(120s)
+  var rng = random.new(seed)
+  cellar = if seed % 2 == 0 { drawn.family_cellar(edit rng) } else { drawn.untidy_cellar(edit rng) }
+  var goal = drawn.untidy_goal(cellar, edit rng)
+  goal.allowances = allowing(drawn.allowances(3, edit rng))
+  if search(cellar, goal) is :found(_) { expect not Route(cellar, goal).is_hopeless() }
+}
+
+test "wine that no vessels could hold is hopeless, until enough of it may be bottled" {
+  cellar = cellar_of([(400, aging(0, 200)), (150, aging(1, 150)), (200, settling(2, 9))])
+  for (allowed, is_hopeless) in [(49, true), (50, false)] {
+    goal = Goal { wines: [], allowances: allowing([allowed]) }
+    expect Route(cellar, goal).is_hopeless() == is_hopeless
+  }
 }

@@ -149,6 +149,10 @@ pub fn overflowing_fits(
   found
 }
 
+pub fn can_hold_between(vessels: [Offer], low: Int, high: Int) -> Bool {
+  sets_within(vessels, low, high).any(set => set.most >= low)
+}
+
 // The sets that can hold some amount from `low` to `high`, cheapest first.
 fn sets_within(vessels: [Offer], low: Int, high: Int) -> List<Group> {
   var sets: List<Group> = [Group { members: Frozen.of(Members.nobody) }]

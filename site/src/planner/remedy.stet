@@ -9,9 +9,9 @@ import ./search { is_easily_solved, least_allowances }
 const level_drops = [1, 2, 3, 5, 10]
 const jar_sizes: List<Liters> = [5, 10, 20, 50]
 
-// This is every choice of wines to leave out, for up to eight of them. With more there are too
+// This is every choice of wines to leave out, for up to seven of them. With more there are too
 // many to try, so the rest are built up a wine at a time, from this many of the best so far.
-const max_choices = 256
+const max_choices = 128
 const choices_to_build_on = 6
 
 pub type Remedy =

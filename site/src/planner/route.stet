@@ -88,6 +88,21 @@ pub fn Route.origins_of_problems(self) -> List<VesselId> {
 
 pub fn Route.is_finished(self) -> Bool { @problems().is_empty() }
 
+// Whether some wine, which can't be blended, would fit nowhere even if it had the first choice of
+// every vessel that could be emptied. This is far quicker than a search that fails.
+pub fn Route.is_hopeless(self) -> Bool {
+  usable = @cellar.vessels_where(it => it.is_free() or it.is_at(:aging))
+    + @waiting.map(racking => racking.vessel)
+  blends = @cellar.permitted_blends()
+  @cellar.wine_ids().any(wine => {
+    if blends.any(blend => @cellar.is_part_of(wine, blend)) { return false }
+    racked = @waiting.filter(racking => @cellar.vessels[racking.vessel].liters_of(wine) > 0)
+    whole = Pool { racked, held: @cellar.vessels_with([wine], :aging), stage: :aging }
+    @problems_solved_by(whole) > 0
+      and not whole.could_fill(@cellar, usable, @allowances.for_wine(wine))
+  })
+}
+
 pub fn Route.rank(self) -> (Int, Int, Int) { (@problems().size, @bottled, @effort) }
 
 pub fn Route.contents(self) -> List<Contents> { @cellar.vessels.map(vessel => vessel.contents) }

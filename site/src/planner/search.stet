@@ -76,7 +76,8 @@ fn discards_as_expected(plan: Plan, cellar: Cellar, goal: Goal) -> Bool {
 
 // Whenever this is true, `search` finds a sequence too.
 pub fn is_easily_solved(cellar: Cellar, goal: Goal) -> Bool {
-  closest_route(Route(cellar, goal), [narrow, narrow_bottling]).is_finished()
+  start = Route(cellar, goal)
+  not start.is_hopeless() and closest_route(start, [narrow, narrow_bottling]).is_finished()
 }
 
 // The allowances, with the fewest liters in all, that are found to be enough. Once the goal's own
@@ -101,7 +102,7 @@ pub fn least_allowances(cellar: Cellar, goal: Goal) -> Allowances? {
 
 // A beam that's held to the allowances can miss the very route that they were offered for.
 fn as_offered(start: Route, goal: Goal) -> Route? {
-  if start.allowances.liters.is_empty() { return none }
+  if start.allowances.liters.is_empty() or start.is_hopeless() { return none }
   route = try bottling_freely(start.cellar, copy goal)
   if start.allowances.cover(start.cellar, route.cellar) { route } else { none }
 }
