@@ -66,6 +66,7 @@ pub fn retry_without(wines: [WineId]) {
   store.change(book => {
     for wine in wines { book.include(wine, false) }
   })
+
   find_sequence()
 }
 

@@ -29,15 +29,33 @@ pub fn goal_for(cellar: Cellar, request: Request) -> Goal {
   }
 }
 
-// The wines that a search may bottle, which are those that are ticked or have a low vessel.
+// The panel lists the wines that are ticked or have a low vessel, and a search bottles no others.
+pub fn Goal.lists(self, cellar: Cellar, wine: WineId) -> Bool {
+  @wines.has(wine) or cellar.vessels.any(it => it.liters_of(wine) > 0 and it.is_low(cellar.level))
+}
+
 pub fn Goal.listed_wines(self, cellar: Cellar) -> List<WineId> {
-  low = cellar.low_vessels().filter_map(id => cellar.vessels[id].lot()?.wine)
-  cellar.wine_ids().filter(id => @wines.has(id) or low.has(id))
+  cellar.wine_ids().filter(wine => @lists(cellar, wine))
 }
 
 pub fn Goal.usable_allowances(self, cellar: Cellar) -> Allowances {
+  claim every id in 0..cellar.wines.size {
+    is_low = any vessel in cellar.vessels {
+      vessel.is_low(cellar.level) and vessel.liters_of(id) > 0
+    }
+
+    result.for_wine(id) == if @wines.has(id) or is_low { @allowances.for_wine(id) } else { 0 }
+  }
+
   var usable = Allowances {}
-  for wine in @listed_wines(cellar) { usable.set(wine, @allowances.for_wine(wine)) }
+  for wine in 0..cellar.wines.size {
+    invariant every id in 0..wine {
+      usable.for_wine(id) == if @lists(cellar, id) { @allowances.for_wine(id) } else { 0 }
+    }
+
+    usable.set(wine, if @lists(cellar, wine) { @allowances.for_wine(wine) } else { 0 })
+  }
+
   usable
 }
 

@@ -1,6 +1,6 @@
 // A beam search for a short sequence. Each round adds one transfer to the most promising routes so
 // far. It can miss a sequence, but it can't propose a bad one, since its answer is rehearsed.
-import ../rules/allowances { Allowances }
+import ../rules/allowances { Allowances, keeps_to }
 import ../rules/cellar { Cellar }
 import ../rules/plan { Plan, rehearse }
 import ../rules/vessel { Contents, VesselId, most_liters }
@@ -27,18 +27,7 @@ pub fn search(cellar: Cellar, goal: Goal) -> Outcome {
   claim if result is :found(plan) { plan.serves(cellar, goal.wines) }
 
   // It bottles only the wines that are listed, and no more of each than its own allowance.
-  claim if result is :found(plan) {
-    every id, wine in plan.end().wines {
-      is_listed = goal.wines.has(id)
-        or (any vessel in cellar.vessels {
-          vessel.is_low(cellar.level) and vessel.liters_of(id) > 0
-        })
-
-      wine.account.bottled
-        <= cellar.wines[id].account.bottled
-          + if is_listed { goal.allowances.for_wine(id) } else { 0 }
-    }
-  }
+  claim if result is :found(plan) { keeps_to(goal.usable_allowances(cellar), cellar, plan.end()) }
 
   // A sequence discards just the expected sediment, and only from the vessels that it's to rack.
   claim if result is :found(plan) {
@@ -56,7 +45,7 @@ pub fn search(cellar: Cellar, goal: Goal) -> Outcome {
   }
 
   steps = improved(start, closest).steps
-  plan = rehearse(cellar, steps, goal.wines, start.allowances) catch _ {
+  plan = rehearse(cellar, steps, goal.wines, goal.usable_allowances(cellar)) catch _ {
     panic("the search broke a rule")
   }
 

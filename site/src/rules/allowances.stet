@@ -48,7 +48,8 @@ pub fn Allowances.cover(self, before: Cellar, after: Cellar) -> Bool {
 
 pub spec fn keeps_to(allowances: Allowances, before: Cellar, after: Cellar) -> Bool {
   every id, wine in after.wines {
-    wine.account.bottled <= before.wines[id].account.bottled + (allowances.liters.get(id) else 0)
+    was = before.wines.get(id)?.account.bottled else 0
+    wine.account.bottled <= was + (allowances.liters.get(id) else 0)
   }
 }
 

@@ -23,6 +23,9 @@ pub fn Step.uses(self, id: VesselId) -> Bool {
 pub fn in_stages(cellar: Cellar, acts: [Act]) -> List<Act> {
   claim if (every act in acts { act is not :remove(_, _, :bottles) }) { result == acts }
 
+  // It leaves no act out, keeps their order, and adds nothing but a change of stage.
+  claim result.filter(act => act is not :advance(_)) == acts.filter(act => act is not :advance(_))
+
   var work = List<Act>()
   for act in acts {
     if act is :remove(from, _, :bottles) and cellar.vessels.get(from)?.is_at(:settling) == true {
@@ -141,6 +144,10 @@ pub fn rehearse(start: Cellar, steps: [Step], wines: [WineId], allowances: Allow
 
   var states: List<Cellar> = [start]
   for i, step in steps {
+    invariant every done in 0..i {
+      after_step(states[done], steps[done].acts) returns after and states[done + 1] == after
+    }
+
     // Each state so far has passed the three checks below.
     invariant every done in 0..i { is_safe_stop(states[done], states[done + 1], start.level) }
     invariant every state in states { leaves_others_alone(start, state, wines) }
