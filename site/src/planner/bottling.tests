@@ -1,13 +1,15 @@
 // How the search spends the allowances.
 import random
 import ../rules/act { Act }
+import ../rules/agenda { Agenda }
+import ../rules/book { Book }
 import ../rules/allowances { Allowances }
 import ../rules/cellar { Cellar }
-import ../rules/helpers { aging, allowing, cellar_of, settling, to_age, two_pairs }
+import ../rules/helpers { aging, allowing, cellar_of, day, settling, to_age, two_pairs }
 import ../rules/plan { Plan }
 import ../rules/vessel { Amount, Contents, Liters }
 import ./helpers as drawn
-import ./route { Goal, Route }
+import ./route { Goal, Route, goal_for }
 import ./search { search }
 
 fn plan_for(cellar: Cellar, allowed: [Amount]) -> Plan? {
@@ -140,4 +142,28 @@ test "wine that no vessels could hold is hopeless, until enough of it may be bot
     goal = Goal { wines: [], allowances: allowing([allowed]) }
     expect Route(cellar, goal).is_hopeless() == is_hopeless
   }
+}
+
+test "a sequence can be worked to its end, and spends just what it bottles" (seed: u32) {
+  set_time_limit(120s)
+  var rng = random.new(seed)
+  cellar = if seed % 2 == 0 { drawn.family_cellar(edit rng) } else { drawn.untidy_cellar(edit rng) }
+  allowed = drawn.allowances(3, edit rng)
+  var book = Book.of(cellar)
+  book.allow_at_least(allowing(allowed))
+  goal = goal_for(cellar, book.request)
+  :found(plan) = search(cellar, goal) else return
+
+  book.follow(Agenda.of(plan, goal.wines))
+  for at, step in plan.steps {
+    expect book.plan()?.steps == plan.steps[at..]
+    book.finish_step(step.acts, "Done", day())
+  }
+
+  for id, wine in book.cellar.wines {
+    expect wine.account.bottled + book.request.allowances.for_wine(id) == (allowed.get(id) else 0)
+  }
+
+  sediment = cellar.vessels.filter(it => it.is_at(:settling)).sum(it => it.liters() / 20)
+  expect book.cellar.wines.sum(wine => wine.account.sediment) == sediment
 }

@@ -144,3 +144,17 @@ test "no choice of wines that has a sequence leaves fewer liters than the one of
   fewest = working.map(it => it.1).min()
   expect offered.first() == if working.any(it => it.0 == 1) { none } else { fewest }
 }
+
+// Held to the amounts on offer, the beam misses the routes of 6 and 109. Those of 82 and 132 bottle
+// nothing, though a search that may bottle nothing misses them.
+test "at full size, the bottling that's offered leads to a sequence even where the beam slips" {
+  set_time_limit(120s)
+  seed = each(6, 109, 82, 132)
+  var rng = random.new(seed), goal = Goal { wines: [0, 1, 2, 3, 4, 5] }
+  cellar = drawn.full_size_cellar(edit rng)
+  expect search(cellar, goal) is :stuck(_)
+
+  goal.allowances = least_allowances(cellar, goal) else panic("no bottling is offered")
+  expect (goal.allowances.total() == 1) == (seed is 82 | 132)
+  expect search(cellar, goal) is :found(_)
+}

@@ -1,7 +1,9 @@
 // Allowances, and the sequences that bottle, as the family sees them.
 import json
+import random
 import test_tabs { BrowserTab, css, open_tab, wait }
 import ../helpers { cards, choose, find_sequence, journal, lose, restore, steps, vessel, wash }
+import ../planner/helpers as drawn
 import ../rules/book { Book }
 import ../rules/cellar { Cellar }
 import ../rules/helpers as setup { aging, settling }
@@ -316,4 +318,15 @@ test "the fields, the remedies and the sequence fit a phone" {
 
   take_offer(tab, offers(tab)[1])
   expect bottling(tab).size == 1 and not tab.overflows_horizontally(css("html"))
+}
+
+test "with 12 qvevri, 8 jars and 6 wines, each of a dead end's buttons leads to a sequence" {
+  set_time_limit(120s)
+  var rng = random.new(3)
+  tab = open_with(drawn.full_size_cellar(edit rng))
+  find_sequence(tab)
+  buttons = tab.texts(css(".remedies button"))
+  expect buttons.size == 2 and buttons[0].contains(" and ") and buttons[1].starts_with("Bottle ")
+  take_offer(tab, buttons[each(0, 1)])
+  expect not steps(tab).is_empty()
 }
