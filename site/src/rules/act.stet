@@ -48,3 +48,6 @@ pub type Refusal =
   | not_permitted(VesselId)
   | same_wine
   | blend_exists
+  | retired(VesselId)
+  | at_earlier_stage(VesselId)
+  | never_lost

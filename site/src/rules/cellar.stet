@@ -3,8 +3,8 @@
 import json { Json }
 import ./act { Act, Pour, Refusal }
 import ./laws {
-  all_removed, booked, covers, follows, gain, is_sound, permits, permits_as, removed, total,
-  touches,
+  all_removed, booked, can_give_back, covers, follows, gain, is_given_back, is_sound, permits,
+  permits_as, removed, total, touches,
 }
 import ./vessel { FillLevel, Kind, Liters, Lot, Vessel, VesselId }
 import ./wine { Account, Color, Fate, Recipe, Stage, Wine, WineId }
@@ -66,8 +66,9 @@ pub type Cellar {
       if was.contents == :retired { @vessels[id].contents == :retired }
     }
   }
-  // Only an act moves or changes wine that's in a vessel, and only a harvest brings more.
-  claim every pub method except [apply, harvest] {
+  // Only an act moves or changes wine that's in a vessel, and only a harvest or a corrected loss
+  // brings more.
+  claim every pub method except [apply, harvest, give_back] {
     (every id, was in old @vessels { @vessels[id].lot() == was.lot() })
       and (every id, was in old @wines { @wines[id].account == was.account })
   }
@@ -280,6 +281,26 @@ pub fn Cellar.harvest(edit self, wine: WineId, to: VesselId, liters: Liters) {
   @wines[wine].account.harvested += liters
 }
 
+// Puts back wine that was booked as lost. It takes the stage of any wine that it meets, which has
+// usually gone on in that vessel since.
+pub fn Cellar.give_back(edit self, lost: Lot, to: VesselId) {
+  claim succeeds == can_give_back(lost, to, old @vessels, old @wines)
+  claim if succeeds { is_given_back(lost, to, old self, self) }
+  claim @vessels.size == old @vessels.size and @wines.size == old @wines.size
+
+  target = @vessels.get(to) else fail Refusal.unknown
+  if lost.liters > (@wines.get(lost.wine)?.account.lost else 0) { fail Refusal.never_lost }
+  if target.contents == :retired { fail Refusal.retired(to) }
+  stage = target.lot()?.stage else lost.stage
+  wine = @wine_after_pouring(lost.wine, stage, to)
+  if stage == :bottled { fail Refusal.wrong_stage }
+  if Int(stage) < Int(lost.stage) { fail Refusal.at_earlier_stage(to) }
+  if lost.liters > target.room() { fail Refusal.overfills(to) }
+
+  @wines[lost.wine].account.lost -= lost.liters
+  fill(edit @vessels[to], edit @wines, lost.wine, Lot { wine, stage, liters: lost.liters })
+}
+
 pub fn Cellar.apply(edit self, act: Act) {
   claim succeeds == is_sound(act, old @vessels, old @wines)
   claim if fails { identical(self, old self) }
@@ -488,19 +509,24 @@ fn Cellar.pour(edit self, pour: Pour) {
   wine = @wine_after_pouring(source.wine, stage, to)
   if liters > @vessels[to].room() { fail Refusal.overfills(to) }
 
-  // If this makes a blend, the liters that are poured and those that they meet both join it.
-  if source.wine != wine {
-    @wines[source.wine].account.blended_out += liters
-    @wines[wine].account.blended_in += liters
-  }
-
-  if @vessels[to].contents is :holds(met) and met.wine != wine {
-    @wines[met.wine].account.blended_out += met.liters
-    @wines[wine].account.blended_in += met.liters
-  }
-
-  @vessels[to].contents = :holds(Lot { wine, stage, liters: @vessels[to].liters() + liters })
+  fill(edit @vessels[to], edit @wines, source.wine, Lot { wine, stage, liters })
   @vessels[from].contents = source.without(liters)
+}
+
+// Adds some of the `poured` wine to a vessel, where it arrives as `lot`. If this makes a blend, the
+// liters that are poured and those that they meet both join it.
+fn fill(edit vessel: Vessel, edit wines: [Wine], poured: WineId, lot: Lot) {
+  if poured != lot.wine {
+    wines[poured].account.blended_out += lot.liters
+    wines[lot.wine].account.blended_in += lot.liters
+  }
+
+  if vessel.contents is :holds(met) and met.wine != lot.wine {
+    wines[met.wine].account.blended_out += met.liters
+    wines[lot.wine].account.blended_in += met.liters
+  }
+
+  vessel.contents = :holds(Lot { ..lot, liters: vessel.liters() + lot.liters })
 }
 
 // Wine never skips a stage or goes back to one, so aging wine can't escape its fill level.

@@ -1,4 +1,5 @@
-import ./helpers { aging, cellar_of, settling }
+import ./helpers { aging, cellar_of, fermenting, settling }
+import ./vessel { Contents }
 
 // Vessel 0 has 90 L of one wine and vessel 1 has 40 L of another. Vessels 2 and 3 are clean.
 fn two_wines() -> Cellar {
@@ -98,4 +99,52 @@ test "a vessel is offered for a wine just if a liter could be poured in, after a
   cellar.retire(3)
   cellar.add_blend("Both", :gold, 0, 1)
   expect cellar.homes_for(0, :aging) == [0, 1, 2, 6]
+}
+
+// Vessel 0 has lost 20 L of settling Kisi, and vessel 1 is as given.
+fn after_a_loss(other: Contents) -> Cellar {
+  cellar_of([(100, settling(0, 90)), (60, other)]).after([:remove(0, 20, :loss)])
+}
+
+fn lost_kisi(liters: Liters) -> Lot { Lot { wine: 0, stage: :settling, liters } }
+
+test "lost wine goes back up to the brim, and no more of it than the ledger has as lost" {
+  var cellar = after_a_loss(settling(0, 45))
+  expect cellar.give_back(lost_kisi(21), 0) fails :never_lost
+  expect cellar.give_back(lost_kisi(16), 1) fails :overfills(1)
+  cellar.give_back(lost_kisi(15), 1)
+  expect cellar.vessels.map(vessel => vessel.contents) == [settling(0, 70), settling(0, 60)]
+  expect cellar.wines[0].account == Account { harvested: 135, lost: 5 }
+}
+
+test "lost wine keeps its stage in a clean vessel, and otherwise joins the same or a later one" {
+  (was, now) = each((Contents.clean, settling(0, 5)), (aging(0, 40), aging(0, 45)))
+  var cellar = after_a_loss(was)
+  cellar.give_back(lost_kisi(5), 1)
+  expect cellar.vessels[1].contents == now
+
+  cellar = after_a_loss(fermenting(0, 40))
+  expect cellar.give_back(lost_kisi(5), 1) fails :at_earlier_stage(1)
+}
+
+test "lost wine doesn't go back into an unwashed or a retired vessel" {
+  var cellar = after_a_loss(:unwashed)
+  expect cellar.give_back(lost_kisi(5), 1) fails :unwashed(1)
+  cellar.retire(1)
+  expect cellar.give_back(lost_kisi(5), 1) fails :retired(1)
+  expect cellar.give_back(lost_kisi(5), 2) fails :unknown
+}
+
+test "lost wine joins another only as a permitted blend, and comes off its own losses" {
+  var cellar = after_a_loss(settling(1, 40))
+  expect cellar.give_back(lost_kisi(5), 1) fails :not_permitted(1)
+  cellar.add_blend("Both", :gold, 0, 1)
+  cellar.give_back(lost_kisi(5), 1)
+  cellar.give_back(lost_kisi(2), 1)
+  expect cellar.vessels[1].contents == settling(3, 47)
+  expect cellar.wines[0].account == Account { harvested: 90, blended_out: 7, lost: 13 }
+  expect cellar.wines[3].account == Account { blended_in: 47 }
+
+  cellar.set_permitted(3, false)
+  expect cellar.give_back(lost_kisi(1), 1) fails :not_permitted(1)
 }

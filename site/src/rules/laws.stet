@@ -1,7 +1,8 @@
 // The rules of cellar work, stated apart from the code that keeps them, for claims to refer to.
 // None of this is built, and it must never share a helper with the checks in cellar.stet.
 import ./act { Act }
-import ./vessel { Vessel }
+import ./cellar { Cellar }
+import ./vessel { Lot, Vessel }
 import ./wine { Account, Fate, Stage, Wine }
 
 // Whether the act is sound work in a cellar with these vessels and wines.
@@ -19,6 +20,41 @@ pub spec fn is_sound(act: Act, vessels: [Vessel], wines: [Wine]) -> Bool {
     :advance(_) => lot.stage is :fermenting | :settling
     :wash(_) => false
   }
+}
+
+// Whether wine that was booked as lost may go back into this vessel.
+pub spec fn can_give_back(lost: Lot, id: Int, vessels: [Vessel], wines: [Wine]) -> Bool {
+  vessel = vessels.get(id) else return false
+  stage = if vessel.contents is :holds(met) { met.stage } else { lost.stage }
+  lost.liters <= (wines.get(lost.wine)?.account.lost else 0)
+    and stage != :bottled
+    and (stage == lost.stage
+      or follows(stage, lost.stage)
+      or (lost.stage, stage) is (:fermenting, :aging))
+    and can_take(vessel, lost.wine, stage, lost.liters, wines)
+}
+
+// Whether the lost wine is back in the vessel and off its account's losses, and that is all.
+pub spec fn is_given_back(lost: Lot, id: Int, before: Cellar, after: Cellar) -> Bool {
+  was = before.vessels[id]
+  met = was.lot() else lost
+  after.vessels[id] == Vessel { ..was, contents: after.vessels[id].contents }
+    and after.vessels[id].contents is :holds(lot)
+    and lot.liters == was.liters() + lost.liters
+    and lot.stage == met.stage
+    and (if met.wine == lost.wine {
+      lot.wine == lost.wine
+    } else {
+      permits_as(before.wines, lot.wine, lost.wine, met.wine)
+    })
+    and (every other, vessel in before.vessels { other == id or after.vessels[other] == vessel })
+    and (every wine, then in before.wines {
+      now = after.wines[wine].account
+      now.lost == then.account.lost - (if wine == lost.wine { lost.liters } else { 0 })
+        and now.harvested == then.account.harvested
+        and now.bottled == then.account.bottled
+        and now.sediment == then.account.sediment
+    })
 }
 
 spec fn can_take(vessel: Vessel, wine: Int, stage: Stage, liters: Int, wines: [Wine]) -> Bool {
