@@ -84,9 +84,14 @@ pub fn redo_change() {
   if @history.redo(edit changed) { save(changed) }
 }
 
-pub fn record(acts: [Act], reason: Str = "") {
+pub fn record(acts: [Act]) {
   day = today()
-  change(it => it.record(acts, day, reason: reason))
+  change(it => it.record(acts, day))
+}
+
+pub fn record_loss(from: VesselId, liters: Liters, reason: Str) {
+  day = today()
+  change(it => it.record_loss(from, liters, day, reason: reason))
 }
 
 pub fn harvest(name: Str, color: Color, shares: [Share]) {

@@ -49,7 +49,8 @@ pub fn explain(refusal: Refusal, cellar: Cellar) -> Text {
     :same_wine => "Choose two different wines."
     :blend_exists => "Those two wines already have a blend."
     :retired(id) => "{vessels[id].name} has been retired, and takes no wine."
-    :at_earlier_stage(id) => "The wine in {vessels[id].name} is at an earlier stage, and wine never goes back a stage."
+    :at_earlier_stage(id) =>
+      "The wine in {vessels[id].name} is at an earlier stage, and wine never goes back a stage."
     :never_lost => "The ledger has no such loss."
   }
 }

@@ -7,9 +7,10 @@ import ./allowances { Allowances, has_spent, keeps_to }
 import ./cards { CardId }
 import ./cellar { Cellar, replayed }
 import ./laws { gain }
+import ./loss { Loss }
 import ./plan { Plan, Step, in_stages }
 import ./shares { Share }
-import ./vessel { Amount, FillLevel, Kind, Liters, VesselId }
+import ./vessel { Amount, FillLevel, Kind, Liters, Lot, VesselId }
 import ./wine { Account, Color, Fate, WineId }
 
 pub table Work | label: Str {
@@ -31,7 +32,16 @@ pub type Book {
   pub readonly card_order: List<CardId> = [],
   pub readonly request: Request = Request {},
   pub readonly agenda: Agenda? = none,
+  pub readonly losses: Map<Size, Loss> = Map(),  // Each is under its line's place in the journal.
 }
+  // A loss that can be corrected began at the liters that its line shows.
+  claim every line, loss in @losses {
+    line < @journal.size
+      and @journal[line].work == :loss
+      and @journal[line].liters == loss.lot.liters
+  }
+  // No other work makes a loss that can be corrected, or changes what has been given back.
+  claim every pub method except [record_loss] { @losses == old @losses }
   // No line of the journal is ever changed or removed.
   claim every method {
     @journal.size >= old @journal.size and @journal[..old @journal.size] == old @journal
@@ -50,8 +60,8 @@ pub type Book {
         and (now.is_outdated or (not was.is_outdated and @request == old @request))
     }
   }
-  // Nothing else outdates it but work done by hand, and `record` claims just which.
-  claim every pub method except [follow, record] {
+  // Nothing else outdates it but work done by hand, and each of those methods claims just which.
+  claim every pub method except [follow, record, record_loss] {
     if @agenda is some(now) and old @agenda is some(was) and @request == old @request {
       now.is_outdated == was.is_outdated
     }
@@ -272,6 +282,31 @@ pub fn Book.record(edit self, acts: [Act], day: Date, reason: Str = "") {
       @cross_off(at, wash_title(@cellar, id))
     }
   }
+}
+
+// Records a loss by itself, which unlike one in a move or a step can be corrected later.
+pub fn Book.record_loss(edit self, from: VesselId, liters: Liters, day: Date, reason: Str = "") {
+  spec acts = [Act.remove(from, liters, :loss)]
+  claim succeeds == (replayed(old @cellar, acts) succeeds)
+  claim if fails { identical(self, old self) } else { records(old self, self, acts, day) }
+  claim if succeeds and old @agenda is some(was) and @agenda is some(now) {
+    now.is_outdated == (was.is_outdated or takes_sediment_from(was.steps, from))
+  }
+
+  // Its line can be corrected by all that was lost, and any other line by as much as before.
+  claim if succeeds {
+    (old @cellar).vessels[from].contents is :holds(lot)
+      and @losses.get(old @journal.size) == Loss { vessel: from, lot: Lot { ..lot, liters } }
+  }
+
+  claim every line: Size {
+    line == old @journal.size or @losses.get(line) == (old @losses).get(line)
+  }
+
+  (line, held) = (@journal.size, @cellar.vessels.get(from)?.lot())
+  @record([:remove(from, liters, :loss)], day, reason: reason)
+  lot = held else panic("a vessel that has lost wine had some")
+  @losses[line] = Loss { vessel: from, lot: Lot { ..lot, liters } }
 }
 
 // The cellar is the old one after the acts, and the journal is the old one with a line for each.

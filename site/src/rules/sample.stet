@@ -50,7 +50,7 @@ fn work_a_season(edit book: Book, today: Date) {
   book.record([:remove(giorgi, 15, :sediment), :wash(giorgi)], ago(today, 16))
   book.harvest("Rkatsiteli", :amber, into(babua, 920), ago(today, 12))
   book.harvest("Tavkveri", :ruby, into(giorgi, 270), ago(today, 9))
-  book.record([:remove(alazani, 22, :loss)], ago(today, 2), reason: "seeped into the clay")
+  book.record_loss(alazani, 22, ago(today, 2), reason: "seeped into the clay")
 }
 
 fn into(vessel: VesselId, liters: Liters) -> List<Share> { [Share { vessel, liters }] }

@@ -48,7 +48,7 @@ view LossForm(id: VesselId) {
       return
     }
 
-    store.record([:remove(id, lost, :loss)], reason: @reason.trim()) catch refusal {
+    store.record_loss(id, lost, @reason.trim()) catch refusal {
       @problem = explain(refusal, store.cellar)
       return
     }
