@@ -13,6 +13,10 @@ pub fn in_liters(liters: Int) -> Text { "{liters.with_commas()} L" }
 pub fn ask_for_liters(which: Str) -> Text { "Enter the whole liters {which}, from 1 to 20,000." }
 pub fn ask_for_amount(which: Str) -> Text { "Enter the whole liters {which}, from 0 to 20,000." }
 
+pub fn ask_for_correction(standing: Int) -> Text {
+  "Enter the whole liters really lost, from 0 to {standing.with_commas()}."
+}
+
 // Names each one once, as in "Kisi, Mtsvane and Saperavi".
 pub fn listed(names: [Text]) -> Text {
   var distinct = List<Text>()
@@ -52,6 +56,7 @@ pub fn explain(refusal: Refusal, cellar: Cellar) -> Text {
     :at_earlier_stage(id) =>
       "The wine in {vessels[id].name} is at an earlier stage, and wine never goes back a stage."
     :never_lost => "The ledger has no such loss."
+    :more_than_stands(standing) => ask_for_correction(standing)
   }
 }
 

@@ -1,5 +1,5 @@
 // The smallest pieces of cellar work, and the reasons for which the cellar refuses one.
-import ./vessel { Liters, VesselId }
+import ./vessel { Amount, Liters, VesselId }
 import ./wine { Fate, Stage }
 
 // `stage` is the wine's stage once it has arrived.
@@ -51,3 +51,4 @@ pub type Refusal =
   | retired(VesselId)
   | at_earlier_stage(VesselId)
   | never_lost
+  | more_than_stands(Amount)

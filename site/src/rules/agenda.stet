@@ -112,6 +112,14 @@ pub fn Agenda.note_work_by_hand(edit self, acts: [Act]) {
   @aged_in_place.append(@vessels_to_rack().filter(id => acts.has(:advance(id))))
 }
 
+// A corrected loss puts liters into a vessel, so it's such work too.
+pub fn Agenda.note_correction(edit self, id: VesselId) {
+  claim self == Agenda { ..old self, is_outdated: @is_outdated }
+  claim @is_outdated == (old @is_outdated or takes_sediment_from(@steps, id))
+
+  if @vessels_to_rack().has(id) { @is_outdated = true }
+}
+
 // The vessels that it has still to take sediment from.
 fn Agenda.vessels_to_rack(self) -> List<VesselId> {
   claim every id: VesselId { result.has(id) == takes_sediment_from(@steps, id) }

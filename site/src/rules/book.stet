@@ -1,12 +1,12 @@
 // The cellar book is all that the page saves: the cellar, and a journal of the work done in it.
 import json { Json }
 import time { Date }
-import ./act { Act, Pour }
+import ./act { Act, Pour, Refusal }
 import ./agenda { Agenda, Estimate, Request, disturbs_sediment, takes_sediment_from, wash_title }
 import ./allowances { Allowances, has_spent, keeps_to }
 import ./cards { CardId }
 import ./cellar { Cellar, replayed }
-import ./laws { gain }
+import ./laws { can_give_back, gain, is_given_back }
 import ./loss { Loss }
 import ./plan { Plan, Step, in_stages }
 import ./shares { Share }
@@ -21,6 +21,7 @@ pub table Work | label: Str {
   loss         | "Loss"
   bottling     | "Bottling"
   wash         | "Wash"
+  correction   | "Correction"
 }
 
 // Like a line in ink, an entry keeps the names that things had on the day.
@@ -41,7 +42,7 @@ pub type Book {
       and @journal[line].liters == loss.lot.liters
   }
   // No other work makes a loss that can be corrected, or changes what has been given back.
-  claim every pub method except [record_loss] { @losses == old @losses }
+  claim every pub method except [record_loss, correct_loss] { @losses == old @losses }
   // No line of the journal is ever changed or removed.
   claim every method {
     @journal.size >= old @journal.size and @journal[..old @journal.size] == old @journal
@@ -61,7 +62,7 @@ pub type Book {
     }
   }
   // Nothing else outdates it but work done by hand, and each of those methods claims just which.
-  claim every pub method except [follow, record, record_loss] {
+  claim every pub method except [follow, record, record_loss, correct_loss] {
     if @agenda is some(now) and old @agenda is some(was) and @request == old @request {
       now.is_outdated == was.is_outdated
     }
@@ -307,6 +308,61 @@ pub fn Book.record_loss(edit self, from: VesselId, liters: Liters, day: Date, re
   @record([:remove(from, liters, :loss)], day, reason: reason)
   lot = held else panic("a vessel that has lost wine had some")
   @losses[line] = Loss { vessel: from, lot: Lot { ..lot, liters } }
+}
+
+// Puts right the loss on this line of the journal, of which only `really_lost` liters were lost.
+pub fn Book.correct_loss(edit self, line: Size, really_lost: Amount, day: Date) {
+  claim succeeds
+    == (old @losses.get(line) is some(loss) and can_correct(loss, really_lost, old @cellar))
+  claim if fails { identical(self, old self) }
+  claim if succeeds { corrects(old self, self, line, really_lost, day) }
+
+  // The cellar gains just what is added to this loss's total, and no other loss changes.
+  claim if succeeds {
+    @cellar.vessels.sum(it => it.liters()) - (old @cellar).vessels.sum(it => it.liters())
+      == @losses[line].given_back - (old @losses)[line].given_back
+  }
+
+  claim every other: Size {
+    other == line or @losses.get(other) == (old @losses).get(other)
+  }
+
+  loss = copy (@losses.get(line) else fail Refusal.never_lost)
+  lot = loss.excess(really_lost) else return
+  @cellar.give_back(lot, loss.vessel)
+  @losses[line] = Loss { ..loss, given_back: loss.given_back + lot.liters }
+
+  (wine, detail) = (@cellar.wines[lot.wine].name, "Back into {@cellar.vessels[loss.vessel].name}")
+  @journal.push(Entry { day, work: :correction, wine, detail, liters: lot.liters })
+  if edit @agenda is some(agenda) { agenda.note_correction(loss.vessel) }
+}
+
+spec fn can_correct(loss: Loss, really_lost: Amount, cellar: Cellar) -> Bool {
+  back = loss.lot.liters - loss.given_back - really_lost
+  if back <= 0 { return back == 0 }
+  can_give_back(Lot { ..loss.lot, liters: back }, loss.vessel, cellar.vessels, cellar.wines)
+}
+
+// The loss stands at what was really lost, and the difference is back in its vessel and has a line.
+spec fn corrects(before: Book, after: Book, line: Size, really_lost: Amount, day: Date) -> Bool {
+  loss = before.losses.get(line) else return false
+  back = loss.lot.liters - loss.given_back - really_lost
+  if back <= 0 { return identical(after, before) }
+  after.losses.get(line) == Loss { ..loss, given_back: loss.lot.liters - really_lost }
+    and is_given_back(Lot { ..loss.lot, liters: back }, loss.vessel, before.cellar, after.cellar)
+    and after.journal.size == before.journal.size + 1
+    and after.journal.last() is some(entry)
+    and entry.day == day
+    and entry.work == :correction
+    and entry.liters == back
+    and after.request == before.request
+    and after.card_order == before.card_order
+    and if before.agenda is some(was) {
+      is_outdated = was.is_outdated or takes_sediment_from(was.steps, loss.vessel)
+      after.agenda == Agenda { ..was, is_outdated }
+    } else {
+      after.agenda is none
+    }
 }
 
 // The cellar is the old one after the acts, and the journal is the old one with a line for each.
