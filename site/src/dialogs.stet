@@ -10,6 +10,7 @@ pub type Dialog =
   | harvest
   | restore
   | amend(Step)
+  | correction(line: Size)
   | move(card: Card, to: Stage)
 
 pub var current: Dialog? = none

@@ -8,7 +8,7 @@ import ./rules/act { Act }
 import ./rules/book { Book }
 import ./rules/sample { sample_book }
 import ./rules/shares { Share }
-import ./rules/vessel { Kind, Liters, VesselId }
+import ./rules/vessel { Amount, Kind, Liters, VesselId }
 import ./rules/wine { Color }
 import ./unreadable
 
@@ -92,6 +92,11 @@ pub fn record(acts: [Act]) {
 pub fn record_loss(from: VesselId, liters: Liters, reason: Str) {
   day = today()
   change(it => it.record_loss(from, liters, day, reason: reason))
+}
+
+pub fn correct_loss(line: Size, really_lost: Amount) {
+  day = today()
+  change(it => it.correct_loss(line, really_lost, day))
 }
 
 pub fn harvest(name: Str, color: Color, shares: [Share]) {

@@ -2,6 +2,7 @@
 import fields { Fields }
 import time { Date }
 import extra/data_table { DataTable, Table, column }
+import ../dialogs
 import ../rules/balance { Balance, balances }
 import ../rules/book { Entry }
 import ../store
@@ -72,11 +73,26 @@ view Journal() {
     column("wine", "Wine", filter: true),
     column("detail", "Details", sortable: false),
     column("liters", "Liters", numeric: true),
+    data_table.actions_column("Corrections", width: 104),
   ]
   live table = data_table.table(@lines, line => "{line.number}", @columns)
 
   <section class="panel stack journal">
     <h2>"Journal"</h2>
-    <DataTable table={@table} label="Journal" empty="Work is written here as you record it."/>
+    <DataTable table={@table} label="Journal" empty="Work is written here as you record it.">
+      view cell(line, field) {
+        if field == "actions" {
+          <CorrectButton line={line.number - 1}/>
+        } else {
+          "{@table.cell_text(line, field)}"
+        }
+      }
+    </DataTable>
   </section>
+}
+
+view CorrectButton(line: Size) {
+  if store.book.losses.get(line) is some(loss) and loss.standing() > 0 {
+    <button class="small" on.click={dialogs.open(:correction(line))}>"Correct"</button>
+  }
 }

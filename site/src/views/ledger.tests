@@ -17,5 +17,5 @@ test "the ledger accounts for the harvest after a sequence and a loss" {
     == ["Khikhvi", "400", "0", "252", "75", "70", "3"]
 
   latest = tab.texts(css(".journal tbody tr:first-child > *"))
-  expect latest[0] == "Loss" and latest[2..] == ["Khikhvi", "From Mzia: a supra", "3"]
+  expect latest[0] == "Loss" and latest[2..] == ["Khikhvi", "From Mzia: a supra", "3", "Correct"]
 }

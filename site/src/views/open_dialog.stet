@@ -1,6 +1,7 @@
 import ../dialogs
 import ./amend_dialog { AmendDialog }
 import ./book_menu { RestoreDialog }
+import ./correction_dialog { CorrectionDialog }
 import ./harvest_dialog { HarvestDialog }
 import ./move_dialog { MoveDialog }
 import ./vessel_dialog { NewVesselDialog, VesselDialog }
@@ -14,6 +15,7 @@ pub view OpenDialog() {
     :harvest => <HarvestDialog/>
     :restore => <RestoreDialog/>
     :amend(step) => <AmendDialog step={step}/>
+    :correction(line) => <CorrectionDialog line={line}/>
     :move(card, stage) => <MoveDialog card={card} stage={stage}/>
   }
 }

@@ -1,0 +1,76 @@
+// Corrects a loss that was typed too large.
+import widgets/toasts
+import ../dialogs
+import ../rules/cellar { Cellar }
+import ../rules/loss { Loss }
+import ../rules/vessel { Amount }
+import ../store
+import ../words { ask_for_correction, explain }
+import ./parts { Modal, Problem }
+
+// A refusal isn't shown until the form is sent, so it gives no warning here.
+fn warnings_for(cellar: Cellar, loss: Loss, really_lost: Amount?) -> List<Text> {
+  var after = copy cellar
+  _ = {
+    lot = loss.excess(really_lost else return []) else return []
+    after.give_back(lot, loss.vessel)
+  } catch _ {
+    return []
+  }
+
+  words.warnings(cellar, after)
+}
+
+pub view CorrectionDialog(line: Size) {
+  loss = store.book.losses.get(line) else return
+  entry = store.book.journal[line]
+
+  <Modal title="Correct a loss">
+    <p>"{entry.wine}, {entry.day}. {entry.detail}"</p>
+    <CorrectionForm line={line} loss={loss}/>
+  </Modal>
+}
+
+view CorrectionForm(line: Size, loss: Loss) {
+  var liters: Amount? = loss.standing()
+  var problem = ""
+
+  fn refuse() { @problem = ask_for_correction(loss.standing()) }
+
+  fn save() {
+    really_lost = @liters else return refuse()
+    if really_lost == loss.standing() { return dialogs.close() }
+
+    // Another tab may have changed the book unheard, and this line may now be some other loss.
+    shown = copy store.book
+    store.catch_up()
+    if store.book != shown {
+      return toasts.show("The cellar was changed in another tab, so this correction wasn’t saved.")
+    }
+
+    store.correct_loss(line, really_lost) catch refusal {
+      @problem = explain(refusal, store.cellar)
+      return
+    }
+
+    dialogs.close()
+  }
+
+  <form on.submit={save()} on.input={@problem = ""}>
+    <label>
+      "Liters really lost"
+      <input
+        inputmode="numeric"
+        required
+        autofocus
+        value={edit @liters}
+        on.invalid.prevent={refuse()}
+      />
+    </label>
+    <Problem text={@problem}/>
+    for warning in warnings_for(store.cellar, loss, @liters) {
+      <p class="alert warning" role="status">{warning}</p>
+    }
+    <footer><button class="primary">"Save the correction"</button></footer>
+  </form>
+}

@@ -1,0 +1,162 @@
+import test_tabs { BrowserTab, css, open_tab }
+import ../helpers { choose, journal, lose, problems, restore, vessel }
+
+with test_tabs
+
+const field = "Liters really lost"
+
+// The sample, as the page backed it up before a loss could be corrected.
+const older_backup: Str = embed "backup_before_corrections.json"
+
+// Opens the form for the loss that's in this row of the journal, where the top one is 1.
+fn open_form(tab: BrowserTab, row: Int) {
+  tab.click("Ledger")
+  tab.click(css(".journal tbody tr:nth-child({row}) button", text: "Correct"))
+}
+
+fn send(tab: BrowserTab, entry: Str) {
+  tab.type(field, entry)
+  tab.click("Save the correction")
+}
+
+fn correct(tab: BrowserTab, row: Int, liters: Int) {
+  open_form(tab, row)
+  send(tab, "{liters}")
+}
+
+fn cells(tab: BrowserTab, row: Int) -> List<Text> {
+  tab.texts(css(".journal tbody tr:nth-child({row}) > *"))
+}
+
+// The work, the wine, the details, the liters and any button.
+fn line(tab: BrowserTab, row: Int) -> Text {
+  ([cells(tab, row)[0]] + cells(tab, row)[2..]).join("|")
+}
+
+fn account(tab: BrowserTab, wine: Int) -> Text {
+  tab.texts(css(".accounts tbody tr:nth-child({wine + 1}) > *")).join("|")
+}
+
+fn buttons(tab: BrowserTab) -> Int { tab.count(css(".journal tbody button")) }
+
+fn on_board(tab: BrowserTab, name: Str) -> Text {
+  tab.click("Cellar")
+  vessel(tab, name)
+}
+
+fn saved(tab: BrowserTab) -> Text? { tab.stored(:unsent, "cellar-book") }
+
+test "a correction reaches the board, the ledger and the journal, and is saved" {
+  set_time_limit(120s)
+  tab = open_tab("/")
+  expect tab.is_visible("Put right")
+  correct(tab, 1, 2)
+  expect not tab.is_visible(field)
+  tab.reload()
+  expect vessel(tab, "Alazani") == "Kisi, 572 / 600 L, Aging · 95%"
+  expect not tab.is_visible("Put right")
+
+  expect journal(tab).size == 24 and tab.is_visible("3,720 L harvested, and where it is now")
+  expect tab.texts(css(".parts dd")) == ["3,377 L", "75 L", "266 L", "2 L"]
+  expect account(tab, 1) == "Kisi|680|0|602|0|76|2"
+  expect line(tab, 1) == "Correction|Kisi|Back into Alazani|20|"
+  expect line(tab, 2) == "Loss|Kisi|From Alazani: seeped into the clay|22|Correct"
+
+  // A test's clock starts on this day, and the sample's loss was two days earlier.
+  expect cells(tab, 1)[1] == "2027-03-01" and cells(tab, 2)[1] == "2027-02-27"
+}
+
+test "a loss is corrected again from what stands, and at 0 its button goes until Undo" {
+  set_time_limit(120s)
+  tab = open_tab("/")
+  correct(tab, 1, 2)
+  tab.reload()
+  open_form(tab, 2)
+  expect tab.value(field) == "2"
+  send(tab, "3")
+  expect problems(tab) == ["Enter the whole liters really lost, from 0 to 2."]
+  send(tab, "0")
+  expect tab.texts(css(".parts dd"))[3] == "0 L" and buttons(tab) == 0
+  expect line(tab, 1) == "Correction|Kisi|Back into Alazani|2|"
+  expect on_board(tab, "Alazani") == "Kisi, 574 / 600 L, Aging · 95%"
+
+  tab.click("Undo")
+  expect vessel(tab, "Alazani") == "Kisi, 572 / 600 L, Aging · 95%"
+  expect journal(tab).size == 24 and buttons(tab) == 1
+}
+
+test "anything but whole liters in range is refused, and the same amount just closes the form" {
+  set_time_limit(120s)
+  tab = open_tab("/")
+  before = saved(tab)
+  open_form(tab, 1)
+  expect tab.count(css("dialog input")) == 1 and tab.value(field) == "22"
+  for entry in ["", "2.5", "-1", "23", "  ", "some", "20001"] {
+    send(tab, entry)
+    expect problems(tab) == ["Enter the whole liters really lost, from 0 to 22."]
+  }
+
+  send(tab, "22")
+  expect not tab.is_visible(field) and saved(tab) == before
+  expect journal(tab).size == 23 and tab.is_disabled("Undo")
+}
+
+test "a button corrects its own loss, however the journal is sorted" {
+  set_time_limit(120s)
+  tab = open_tab("/")
+  lose(tab, "Babua", 200)
+  lose(tab, "Babua", 5)
+  tab.reload()
+  tab.click("Ledger")
+  tab.click("Liters")
+  expect line(tab, 1) == "Loss|Rkatsiteli|From Babua: a supra|5|Correct"
+  row = tab.texts(css(".journal tbody tr > :nth-child(5)")).find("200") else panic("it's listed")
+  correct(tab, row + 1, 20)
+  expect account(tab, 4) == "Rkatsiteli|920|0|895|0|0|25"
+
+  open_form(tab, 1)
+  expect tab.value(field) == "5"
+  tab.click("Close")
+  expect on_board(tab, "Babua") == "Rkatsiteli, 895 / 1,200 L, Fermenting"
+}
+
+test "a loss follows its vessel through a new name and a backup" {
+  set_time_limit(120s)
+  tab = open_tab("/")
+  tab.click("Open Mzia")
+  tab.type("Liters lost", "50")
+  tab.click("Record the loss")
+  tab.click("Open Mzia")
+  tab.click("Edit this vessel")
+  tab.type("Name", "Eka")
+  tab.click("Save the vessel")
+  choose(tab, "Download a backup")
+  choose(tab, "Start an empty cellar")
+  tab.click("Replace it")
+  restore(tab, tab.downloads()[0].text())
+
+  correct(tab, 1, 5)
+  expect line(tab, 1) == "Correction|Khikhvi|Back into Eka|45|"
+  expect line(tab, 2) == "Loss|Khikhvi|From Mzia|50|Correct"
+  expect on_board(tab, "Eka") == "Khikhvi, 250 / 260 L, Aging · 96%"
+}
+
+test "a loss in a move has no button, even if it's the whole move" {
+  set_time_limit(120s)
+  tab = open_tab("/")
+  tab.click("Bottle Khikhvi")
+  tab.type("Liters taken out of Mzia", each("100", "10"))
+  tab.type("Lost from Mzia", "10")
+  tab.click("Record it")
+  tab.click("Ledger")
+  expect line(tab, 1) == "Loss|Khikhvi|From Mzia|10|" and buttons(tab) == 1
+}
+
+test "an older backup restores with all its lines, and its losses have no button" {
+  set_time_limit(120s)
+  tab = open_tab("/")
+  lines = journal(tab)
+  restore(tab, older_backup)
+  expect journal(tab) == lines and lines.size == 23 and buttons(tab) == 0
+  expect line(tab, 1) == "Loss|Kisi|From Alazani: seeped into the clay|22|"
+}
