@@ -26,7 +26,7 @@ pub view CorrectionDialog(line: Size) {
   entry = store.book.journal[line]
 
   <Modal title="Correct a loss">
-    <p>"{entry.wine}, {entry.day}. {entry.detail}"</p>
+    <p class="loss-line">"{entry.wine}, {entry.day}. {entry.detail}"</p>
     <CorrectionForm line={line} loss={loss}/>
   </Modal>
 }

@@ -1,5 +1,9 @@
-import test_tabs { BrowserTab, css, open_tab }
-import ../helpers { choose, journal, lose, problems, restore, vessel }
+import json
+import test_tabs { BrowserTab, css, open_tab, wait }
+import ../helpers { choose, find_sequence, journal, lose, problems, restore, steps, vessel, wash }
+import ../rules/act { Pour }
+import ../rules/book { Book }
+import ../rules/helpers as setup
 
 with test_tabs
 
@@ -159,4 +163,143 @@ test "an older backup restores with all its lines, and its losses have no button
   restore(tab, older_backup)
   expect journal(tab) == lines and lines.size == 23 and buttons(tab) == 0
   expect line(tab, 1) == "Loss|Kisi|From Alazani: seeped into the clay|22|"
+}
+
+test "a loss that emptied its vessel is corrected once that has been washed" {
+  set_time_limit(120s)
+  tab = open_tab("/")
+  lose(tab, "Jar 1", 30)
+  correct(tab, 1, 3)
+  expect problems(tab) == ["Jar 1 has to be washed first."]
+  tab.click("Close")
+  expect on_board(tab, "Jar 1") == "Empty, 30 L, Unwashed"
+
+  wash(tab, "Jar 1")
+  open_form(tab, 2)
+  tab.type(field, "3")
+  expect tab.texts(css(".alert.warning"))
+    == ["Jar 1 would be only 90% full, and aging wine needs 95%."]
+  tab.click("Save the correction")
+  expect on_board(tab, "Jar 1") == "Kisi, 27 / 30 L, Low · 90%"
+}
+
+// V0 lost all its 20 L of aging Kisi, and has been washed. That loss is the journal's last row.
+fn emptied_by_a_loss() -> Book {
+  var book = Book.of(setup.cellar_of([
+    (100, setup.aging(0, 20)), (100, setup.aging(0, 90)), (100, setup.aging(1, 80)),
+    (100, setup.settling(0, 50)),
+  ]))
+  book.record_loss(0, 20, setup.day())
+  book.record([:wash(0)], setup.day())
+  book
+}
+
+fn open_with(book: Book) -> BrowserTab {
+  tab = open_tab("/")
+  tab.store(:unsent, "cellar-book", json.encode(book))
+  tab
+}
+
+test "a correction that would break one of the cellar's rules says why, and changes nothing" {
+  set_time_limit(120s)
+  var book = emptied_by_a_loss()
+  reason = match each(0..4) {
+    0 => {
+      book.record([setup.to_age(1, 0, 90)], setup.day())
+      "V0 has room for only 10 L."
+    }
+    1 => {
+      book.record([setup.to_age(2, 0, 80)], setup.day())
+      "V0 has a different wine, and that blend isn’t permitted."
+    }
+    2 => {
+      book.record([:pour(Pour { from: 3, to: 0, liters: 50, stage: :settling })], setup.day())
+      "The wine in V0 is at an earlier stage, and wine never goes back a stage."
+    }
+    else => {
+      book.retire(0)
+      "V0 has been retired, and takes no wine."
+    }
+  }
+
+  tab = open_with(book)
+  correct(tab, book.journal.size, 2)
+  expect problems(tab) == [reason] and tab.value(field) == "2"
+  tab.click("Close")
+  expect saved(tab) == json.encode(book) and tab.is_disabled("Undo")
+}
+
+test "a correction that makes a permitted blend says so first" {
+  set_time_limit(120s)
+  var book = emptied_by_a_loss()
+  book.add_blend("Both", :gold, 0, 1)
+  book.record([setup.to_age(2, 0, 80)], setup.day())
+  tab = open_with(book)
+  open_form(tab, 3)
+  tab.type(field, "2")
+  expect tab.texts(css(".alert.warning")) == ["This blends different wines as Both."]
+  tab.click("Save the correction")
+  expect account(tab, 0) == "Kisi|160|-18|140|0|0|2"
+  expect on_board(tab, "V0") == "Both, 98 / 100 L, Aging · 98%"
+}
+
+test "a correction leaves a sequence on show, unless that is to rack the same vessel" {
+  set_time_limit(120s)
+  tab = open_tab("/")
+  lose(tab, "Bebia", 2)
+  lose(tab, "Babua", 200)
+  find_sequence(tab)
+  found = steps(tab)
+  correct(tab, 1, 20)
+  tab.click("Cellar")
+  expect steps(tab) == found and not found.is_empty()
+
+  correct(tab, 3, 1)
+  tab.click("Cellar")
+  expect steps(tab).is_empty() and tab.has_text(css(".planner"), "no longer works")
+}
+
+test "two tabs can't both give back the same liters" {
+  set_time_limit(120s)
+  (here, there) = (open_tab("/"), open_tab("/"))
+  open_form(here, 1)
+  correct(there, 1, 2)
+  expect not here.is_visible(field)
+  open_form(here, 2)
+  expect here.value(field) == "2"
+}
+
+test "a form that another tab's work has overtaken unheard saves nothing, and says why" {
+  set_time_limit(120s)
+  var book = emptied_by_a_loss()
+  tab = open_with(book)
+  open_form(tab, 2)
+  book.correct_loss(0, 10, setup.day())
+  tab.store(:unsent, "cellar-book", json.encode(book), is_heard: false)
+  send(tab, each("5", "15"))
+  expect tab.screen().contains("changed in another tab, so this correction wasn’t saved.")
+  expect saved(tab) == json.encode(book) and not tab.is_visible(field)
+}
+
+fn fits(tab: BrowserTab, target: Str, width: F64) -> Bool {
+  box = tab.bounding_box(target)
+  box.x >= 0.0 and box.x + box.width <= width
+}
+
+test "the button and the form fit a phone, with the most liters and the longest reason" {
+  set_time_limit(120s)
+  var book = Book.of(setup.cellar_of([(20_000, setup.aging(0, 20_000))]))
+  book.record_loss(0, 19_999, setup.day(), reason: "W".repeat(60))
+  tab = open_with(book)
+  tab.resize(320, 640)
+  tab.click("Ledger")
+  expect fits(tab, "Correct", 320.0) and not tab.overflows_horizontally(css("html"))
+
+  correct(tab, 1, 20_000)
+  wait(1s)
+  expect problems(tab) == ["Enter the whole liters really lost, from 0 to 19,999."]
+  expect fits(tab, field, 320.0) and fits(tab, "Save the correction", 320.0)
+  expect not tab.overflows_horizontally(css("dialog"))
+  send(tab, "0")
+  expect line(tab, 1) == "Correction|Kisi|Back into V0|19999"  // A card hides its empty cells.
 }

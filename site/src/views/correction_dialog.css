@@ -1,0 +1,1 @@
+.loss-line { overflow-wrap: anywhere }
