@@ -235,6 +235,7 @@ pub fn Book.record(edit self, acts: [Act], day: Date, reason: Str = "") {
   claim succeeds == (replayed(old @cellar, acts) succeeds)
   claim if fails { identical(self, old self) } else { records(old self, self, acts, day) }
   claim @request == old @request
+  claim moves_only(acts, old @cellar, @cellar)
 
   // A wash that the sequence is waiting for leaves it, and all its other steps stay as they were.
   spec steps = steps_to_do(old @agenda)
