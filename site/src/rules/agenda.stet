@@ -25,6 +25,11 @@ pub spec fn Request.estimates_for(self, id: VesselId) -> [Estimate] {
   @estimates.filter(estimate => estimate.vessel == id)
 }
 
+// The liters of the estimate that holds for a vessel with this lot in it, if there is one.
+pub spec fn Request.expects(self, id: VesselId, lot: Lot?) -> Int? {
+  @estimates_for(id).filter(estimate => lot == estimate.lot).last()?.liters
+}
+
 pub fn Request.estimate(edit self, estimate: Estimate) {
   claim every id: VesselId {
     @estimates_for(id)

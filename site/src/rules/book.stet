@@ -295,6 +295,8 @@ pub fn Book.record_loss(edit self, from: VesselId, liters: Liters, day: Date, re
     now.is_outdated == (was.is_outdated or takes_sediment_from(was.steps, from))
   }
 
+  claim keeps_request(old self, self)
+
   // Its line can be corrected by all that was lost, and any other line by as much as before.
   claim if succeeds {
     (old @cellar).vessels[from].contents is :holds(lot)
@@ -317,6 +319,7 @@ pub fn Book.correct_loss(edit self, line: Size, really_lost: Amount, day: Date) 
     == (old @losses.get(line) is some(loss) and can_correct(loss, really_lost, old @cellar))
   claim if fails { identical(self, old self) }
   claim if succeeds { corrects(old self, self, line, really_lost, day) }
+  claim keeps_request(old self, self)
 
   // The cellar gains just what is added to this loss's total, and no other loss changes.
   claim if succeeds {
@@ -336,6 +339,20 @@ pub fn Book.correct_loss(edit self, line: Size, really_lost: Amount, day: Date) 
   (wine, detail) = (@cellar.wines[lot.wine].name, "Back into {@cellar.vessels[loss.vessel].name}")
   @journal.push(Entry { day, work: :correction, wine, detail, liters: lot.liters })
   if edit @agenda is some(agenda) { agenda.note_correction(loss.vessel) }
+}
+
+// Each estimate is as it was, unless its vessel has fewer liters than that or is empty, and no
+// vessel gains one. The ticks and the allowances stay too.
+spec fn keeps_request(before: Book, after: Book) -> Bool {
+  after.request == Request { ..before.request, estimates: after.request.estimates }
+    and (every id, was in before.cellar.vessels {
+      now = after.cellar.vessels[id]
+      if before.request.expects(id, was.lot()) is some(liters) and now.liters() > 0 {
+        after.request.expects(id, now.lot()) == min(liters, now.liters())
+      } else {
+        after.request.expects(id, now.lot()) is none
+      }
+    })
 }
 
 spec fn can_correct(loss: Loss, really_lost: Amount, cellar: Cellar) -> Bool {
