@@ -16,7 +16,7 @@ test "the goal has each settling wine that isn't left out" {
   expect goal_for(cellar, request).wines == [0, 2]
 }
 
-test "the latest estimate of the sediment holds until the vessel's contents change" {
+test "the latest estimate of the sediment holds until other work changes the vessel's contents" {
   cellar = cellar_of([(400, settling(0, 300)), (400, settling(0, 300))])
   lot = Lot { wine: 0, stage: :settling, liters: 300 }
   var request = Request {}

@@ -7,7 +7,7 @@ import ./plan { Plan, Step, rehearse }
 import ./vessel { Lot, VesselId }
 import ./wine { WineId }
 
-// The sediment expected under a lot. It lapses when the vessel's contents change.
+// The sediment expected under a lot. It holds only while the vessel has just that lot in it.
 pub data Estimate { vessel: VesselId, lot: Lot, liters: Int } where 0 <= liters <= lot.liters
 
 pub data Request {
@@ -36,12 +36,42 @@ pub fn Request.estimate(edit self, estimate: Estimate) {
       == if id == estimate.vessel { [estimate] } else { (old self).estimates_for(id) }
   }
 
-  prove every id: VesselId { drops_just(@estimates, estimate.vessel, id) } by {
-    dropping(@estimates, estimate.vessel, id)
+  @drop_estimates(estimate.vessel)
+  @estimates.push(estimate)
+}
+
+// A loss or its correction has changed the lot in a vessel, and left its sediment where it was.
+pub fn Request.carry_over(edit self, vessel: VesselId, before: Lot?, after: Lot?) {
+  claim self == Request { ..old self, estimates: @estimates }
+  claim every id: VesselId {
+    id == vessel or @estimates_for(id) == (old self).estimates_for(id)
   }
 
-  @estimates.retain(other => other.vessel != estimate.vessel)
-  @estimates.push(estimate)
+  claim if (old self).expects(vessel, before) is some(liters) and after is some(lot) {
+    @expects(vessel, after) == min(liters, lot.liters)
+  } else {
+    @expects(vessel, after) is none
+  }
+
+  held = @estimates.filter(it => it.vessel == vessel).filter(it => before == it.lot).last()?.liters
+  if held is some(liters) and after is some(lot) {
+    @estimate(Estimate { vessel, lot, liters: min(liters, lot.liters) })
+  } else {
+    // One that had lapsed would hold again if the vessel came back to the liters that it was for.
+    @drop_estimates(vessel)
+  }
+}
+
+fn Request.drop_estimates(edit self, vessel: VesselId) {
+  claim every id: VesselId {
+    @estimates_for(id) == if id == vessel { [] } else { (old self).estimates_for(id) }
+  }
+
+  prove every id: VesselId { drops_just(@estimates, vessel, id) } by {
+    dropping(@estimates, vessel, id)
+  }
+
+  @estimates.retain(other => other.vessel != vessel)
 }
 
 spec fn drops_just(estimates: [Estimate], dropped: VesselId, id: VesselId) -> Bool {

@@ -6,7 +6,7 @@ import ./agenda { Agenda, Estimate, Request, disturbs_sediment, takes_sediment_f
 import ./allowances { Allowances, has_spent, keeps_to }
 import ./cards { CardId }
 import ./cellar { Cellar, replayed }
-import ./laws { can_give_back, gain, is_given_back }
+import ./laws { can_give_back, gain, is_given_back, touches }
 import ./loss { Loss }
 import ./plan { Plan, Step, in_stages }
 import ./shares { Share }
@@ -51,15 +51,19 @@ pub type Book {
   claim every method {
     @journal.size > old @journal.size or shows_no_work(old @cellar, @cellar)
   }
-  // A sequence keeps the wines and the blends that it was found for, and a change to the request
-  // outdates it for good. Its own steps don't, and `finish_step` claims as much.
+  // A sequence keeps the wines and the blends that it was found for, and is outdated for good.
   claim every method except [follow, finish_step] {
     if @agenda is some(now) {
       old @agenda is some(was)
         and now.wines == was.wines
         and now.blends == was.blends
-        and (now.is_outdated or (not was.is_outdated and @request == old @request))
+        and (now.is_outdated or not was.is_outdated)
     }
+  }
+  // A change to the request outdates it. Its own steps don't, nor does carrying an estimate over a
+  // loss, and each of those methods claims just what it does to the request.
+  claim every method except [follow, finish_step, record_loss, correct_loss] {
+    if @agenda is some(now) { now.is_outdated or @request == old @request }
   }
   // Nothing else outdates it but work done by hand, and each of those methods claims just which.
   claim every pub method except [follow, record, record_loss, correct_loss] {
@@ -311,6 +315,7 @@ pub fn Book.record_loss(edit self, from: VesselId, liters: Liters, day: Date, re
   @record([:remove(from, liters, :loss)], day, reason: reason)
   lot = held else panic("a vessel that has lost wine had some")
   @losses[line] = Loss { vessel: from, lot: Lot { ..lot, liters } }
+  @request.carry_over(from, lot, @cellar.vessels[from].lot())
 }
 
 // Puts right the loss on this line of the journal, of which only `really_lost` liters were lost.
@@ -333,7 +338,9 @@ pub fn Book.correct_loss(edit self, line: Size, really_lost: Amount, day: Date) 
 
   loss = copy (@losses.get(line) else fail Refusal.never_lost)
   lot = loss.excess(really_lost) else return
+  held = @cellar.vessels.get(loss.vessel)?.lot()
   @cellar.give_back(lot, loss.vessel)
+  @request.carry_over(loss.vessel, held, @cellar.vessels[loss.vessel].lot())
   @losses[line] = Loss { ..loss, given_back: loss.given_back + lot.liters }
 
   (wine, detail) = (@cellar.wines[lot.wine].name, "Back into {@cellar.vessels[loss.vessel].name}")
@@ -373,7 +380,6 @@ spec fn corrects(before: Book, after: Book, line: Size, really_lost: Amount, day
     and entry.day == day
     and entry.work == :correction
     and entry.liters == back
-    and after.request == before.request
     and after.card_order == before.card_order
     and if before.agenda is some(was) {
       is_outdated = was.is_outdated or takes_sediment_from(was.steps, loss.vessel)
@@ -488,11 +494,15 @@ fn Book.carry_out(edit self, acts: [Act], day: Date, reason: Str) {
   @journal.append(entries)
 }
 
-// No vessel's liters change unless one of the acts changes them.
+// No vessel's liters change unless one of the acts changes them, and one that they don't touch is
+// just as it was.
 spec fn moves_only(acts: [Act], before: Cellar, after: Cellar) -> Bool {
   after.vessels.size == before.vessels.size
     and (every id, was in before.vessels {
       after.vessels[id].liters() == was.liters() or (any act in acts { gain(act, id) != 0 })
+    })
+    and (every id, was in before.vessels {
+      after.vessels[id] == was or (any act in acts { touches(act, id) })
     })
 }
 

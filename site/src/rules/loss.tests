@@ -1,7 +1,7 @@
 import json
 import random
 import ./act { Act, Pour }
-import ./agenda { Agenda }
+import ./agenda { Agenda, Estimate }
 import ./book { Book, Work }
 import ./helpers { aging, cellar_of, day, fermenting, settling, to_age }
 import ./plan { Step }
@@ -64,6 +64,17 @@ test "a correction stops a sequence for good only if it has sediment to take fro
 
   book.correct_loss(0, 7, day())
   expect book.agenda?.is_outdated == true and book.plan() is none
+}
+
+test "carrying an estimate over a loss and its correction doesn't stop a sequence" {
+  lot = Lot { wine: 0, stage: :settling, liters: 85 }
+  var book = Book.of(cellar_of([(100, :holds(lot)), (85, :clean)]))
+  book.estimate(Estimate { vessel: 0, lot, liters: 0 })
+  book.follow(Agenda { wines: [0], steps: [Step { acts: [to_age(0, 1, 85)] }] })
+  book.record_loss(0, 10, day())
+  expect book.plan() is none
+  book.correct_loss(0, 0, day())
+  expect book.plan() is not none and book.request.estimates.map(it => it.liters) == [0]
 }
 
 fn any_act(edit rng: random.Rng, book: Book) -> Act {
