@@ -183,6 +183,26 @@ test "a loss that emptied its vessel is corrected once that has been washed" {
   expect on_board(tab, "Jar 1") == "Kisi, 27 / 30 L, Low · 90%"
 }
 
+test "the form warns before it puts liters back into a vessel that its wine has left" {
+  set_time_limit(120s)
+  tab = open_tab("/")
+  lose(tab, "Giorgi", 200)
+  for button in ["Settle Tavkveri", "Into Patara", "Record it"] { tab.click(button) }
+  wash(tab, "Giorgi")
+  open_form(tab, 3)
+  tab.type(field, "20")
+  expect tab.texts(css(".alert.warning"))
+    == ["Giorgi is empty now. It will have 180 L of Tavkveri, fermenting."]
+  tab.type(field, "200")
+  expect tab.count(css(".alert.warning")) == 0
+  send(tab, "20")
+  expect on_board(tab, "Giorgi") == "Tavkveri, 180 / 350 L, Fermenting"
+
+  open_form(tab, 5)
+  tab.type(field, "2")
+  expect tab.has_text(css(".loss-line"), "From Alazani") and tab.count(css(".alert.warning")) == 0
+}
+
 // V0 lost all its 20 L of aging Kisi, and has been washed. That loss is the journal's last row.
 fn emptied_by_a_loss() -> Book {
   var book = Book.of(setup.cellar_of([
