@@ -1,9 +1,12 @@
 import json
+import random
 import test_tabs { BrowserTab, css, open_tab, wait }
 import ../helpers { choose, find_sequence, journal, lose, problems, restore, steps, vessel, wash }
-import ../rules/act { Pour }
+import ../rules/act { Act, Pour }
 import ../rules/book { Book }
 import ../rules/helpers as setup
+import ../rules/vessel as vessels { Lot }
+import ../rules/wine { Stage }
 
 with test_tabs
 
@@ -212,6 +215,40 @@ fn emptied_by_a_loss() -> Book {
   book.record_loss(0, 20, setup.day())
   book.record([:wash(0)], setup.day())
   book
+}
+
+test "the form says that a vessel is empty just when saving would put wine in it" (seed: u32) {
+  var rng = random.new(seed)
+  stage = Stage.all[rng.below(3)]
+  var book =
+    Book.of(setup.cellar_of([(2000, :holds(Lot { wine: 1, stage, liters: 2000 })), (2000, :clean)]))
+  book.record_loss(0, [2000, 1 + rng.below(2000)][rng.below(2)], setup.day())
+
+  // The rest of the wine may move out, and back again once its vessel has been washed.
+  for _ in 0..rng.below(6) {
+    from = rng.below(2)
+    act: Act = if book.cellar.vessels[from].lot() is some(lot) {
+      :pour(Pour { from, to: 1 - from, liters: lot.liters, stage })
+    } else {
+      :wash(from)
+    }
+
+    _ = book.record([act], setup.day()) catch _ {}
+  }
+
+  (before, loss) = (copy book.cellar, copy book.losses[0])
+  really_lost = [0, loss.standing(), rng.below(loss.standing() + 9)][rng.below(3)]
+  _ = book.correct_loss(0, really_lost, setup.day()) catch _ {}
+
+  var expected = List<Text>()
+  liters = book.cellar.vessels[0].liters()
+  if before.vessels[0].liters() == 0 and liters > 0 {
+    expected.push(
+      "V0 is empty now. It will have {liters.with_commas()} L of Mtsvane, {stage.name}."
+    )
+  }
+
+  expect warnings_for(before, loss, really_lost).filter(it => it.contains("empty")) == expected
 }
 
 fn open_with(book: Book) -> BrowserTab {
