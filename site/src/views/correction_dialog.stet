@@ -5,7 +5,7 @@ import ../rules/cellar { Cellar }
 import ../rules/loss { Loss }
 import ../rules/vessel { Amount }
 import ../store
-import ../words { ask_for_correction, explain }
+import ../words { ask_for_correction, explain, in_liters }
 import ./parts { Modal, Problem }
 
 // A refusal isn't shown until the form is sent, so it gives no warning here.
@@ -18,7 +18,14 @@ fn warnings_for(cellar: Cellar, loss: Loss, really_lost: Amount?) -> List<Text> 
     return []
   }
 
-  words.warnings(cellar, after)
+  var warnings = words.warnings(cellar, after)
+  vessel = after.vessels[loss.vessel]
+  if cellar.vessels[loss.vessel].contents == :clean and vessel.lot() is some(lot) {
+    wine = "{in_liters(lot.liters)} of {after.wine_name_in(loss.vessel)}"
+    warnings.insert(0, "{vessel.name} is empty now. It will have {wine}, {lot.stage.name}.")
+  }
+
+  warnings
 }
 
 pub view CorrectionDialog(line: Size) {

@@ -180,8 +180,10 @@ test "a loss that emptied its vessel is corrected once that has been washed" {
   wash(tab, "Jar 1")
   open_form(tab, 2)
   tab.type(field, "3")
-  expect tab.texts(css(".alert.warning"))
-    == ["Jar 1 would be only 90% full, and aging wine needs 95%."]
+  expect tab.texts(css(".alert.warning")) == [
+    "Jar 1 is empty now. It will have 27 L of Kisi, aging.",
+    "Jar 1 would be only 90% full, and aging wine needs 95%.",
+  ]
   tab.click("Save the correction")
   expect on_board(tab, "Jar 1") == "Kisi, 27 / 30 L, Low · 90%"
 }
