@@ -1,6 +1,6 @@
 // The rows in which vessels are ticked, on a phone.
 import json
-import test_tabs { BrowserTab, css, open_tab, wait }
+import test_tabs { BoundingBox, BrowserTab, css, open_tab, wait }
 import ../rules/book { Book }
 import ../rules/helpers as setup
 
@@ -26,4 +26,69 @@ test "on a phone, a vessel with a long name has ordinary lines of text and a who
 
   tab.click("Mark {name} as washed")
   expect not tab.is_disabled("Into {name}")
+}
+
+fn is_inside(inner: BoundingBox, outer: BoundingBox) -> Bool {
+  inner.x >= outer.x - 0.5
+    and inner.y >= outer.y - 0.5
+    and inner.x + inner.width <= outer.x + outer.width + 0.5
+    and inner.y + inner.height <= outer.y + outer.height + 0.5
+}
+
+fn are_apart(a: BoundingBox, b: BoundingBox) -> Bool {
+  a.x + a.width <= b.x or b.x + b.width <= a.x or a.y + a.height <= b.y or b.y + b.height <= a.y
+}
+
+// Each part of a row is inside it and clear of the others, and its words have room for whole lines.
+fn expect_readable(tab: BrowserTab, width: Int) {
+  rows = tab.bounding_boxes(css(":is(.picker li, .source)"))
+  parts =
+    tab.bounding_boxes(css(":is(.picker li, .source) :is(label > span, input, button, .badge)"))
+  expect rows.all(row => row.x >= 0.0 and row.x + row.width <= F64(width))
+  for at, part in parts {
+    expect rows.any(row => is_inside(part, row))
+    expect parts[..at].all(other => are_apart(part, other))
+  }
+
+  for words in tab.bounding_boxes(css(":is(.picker li, .source) label > span")) {
+    expect words.width >= 170.0 or words.height < 30.0
+  }
+
+  for part in ["dialog", "dialog label", "dialog label > span", "dialog button"] {
+    expect not tab.overflows_horizontally(css(part))
+  }
+}
+
+// The forms allow 24 characters for a vessel, and 32 for a wine.
+test "every kind of row is readable at any width, with the longest names that are allowed" {
+  set_time_limit(120s)
+  stem = each("W".repeat(23), "ღ".repeat(23), "The old one by the door")
+  wine = "W".repeat(32)
+  var cellar = setup.cellar_of(
+    [
+      (20_000, setup.settling(0, 20_000)), (20_000, setup.aging(0, 10_000)), (20_000, :unwashed),
+      (1, :clean),
+    ],
+    wines: [wine],
+  )
+  for id, vessel in copy cellar.vessels {
+    cellar.correct_vessel(id, "{stem}{id}", vessel.kind, vessel.capacity)
+  }
+
+  tab = open_tab("/")
+  tab.store(:unsent, "cellar-book", json.encode(Book.of(cellar)))
+  for opener in ["Age {wine}", "Add a wine"] {
+    for button in [opener, "Into {stem}3"] { tab.click(button) }
+
+    // That's far too much, so the badge is at its widest and the form names the vessel again.
+    tab.type("Liters into {stem}3", "20000")
+    if opener != "Add a wine" { tab.click("Record it") }
+    for width in [320, 390, 480, 560, 1280] {
+      tab.resize(width, 800)
+      wait(1s)
+      expect_readable(tab, width)
+    }
+
+    tab.click("Close")
+  }
 }
