@@ -10,9 +10,9 @@ header { display: flex; align-items: baseline; justify-content: space-between; g
 .hint { padding-inline: 0.4rem }
 .cards { flex: 1; min-height: 2rem }
 
-.wine-card { display: grid; flex: 1; gap: 0.45rem; min-width: 0; padding-block: 0.35rem }
+.wine-card { display: grid; flex: 1; gap: 0.45rem; min-width: 0; padding-block: 0.35rem; overflow-wrap: anywhere }
 .wine-card footer { display: flex; flex-wrap: wrap; justify-content: space-between; margin: 0.15rem 0 0 -0.6rem }
-.wine-card h3 { font-size: 1.1rem; overflow-wrap: anywhere }
+.wine-card h3 { font-size: 1.1rem }
 .liters { font-size: 0.85rem; font-weight: 600; white-space: nowrap }
 
 .line { display: grid; grid-template-columns: 1fr auto; gap: 0.15rem; margin: 0; font-size: 0.78rem; color: var(--muted-foreground) }

@@ -127,8 +127,11 @@ test "a card can be dragged to the next column, and no further" {
 
 test "on a phone, the words in a vessel's row keep clear of its dividing lines" {
   tab = open_tab("/")
+  for button in ["Open Patara", "Edit this vessel"] { tab.click(button) }
+  tab.type("Name", "The little one by a door")
+  tab.click("Save the vessel")
   tab.resize(each(320, 390), 800)
-  for button in ["Age Mtsvane", "Into Patara"] { tab.click(button) }
+  for button in ["Age Mtsvane", "Into The little one by a door"] { tab.click(button) }
   wait(1s)
   rows = tab.bounding_boxes(css(".picker li"))
   words = tab.bounding_boxes(css(".picker label > span"))

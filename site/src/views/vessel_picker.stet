@@ -42,19 +42,21 @@ pub view VesselPicker(
             and @choices.find_where(it => it.vessel == id) is some(at) {
           filled = vessel.liters() + share.liters
           is_low = stage == :aging and filled < vessel.least(store.cellar.level)
-          <input
-            class="liters"
-            inputmode="numeric"
-            aria-label="Liters into {vessel.name}"
-            placeholder={in_liters(share.liters)}
-            value={edit @choices[at].liters}
-            on.invalid.prevent={on.problem(
-              "Enter whole liters for {vessel.name}, from 0 to 20,000."
-            )}
-          />
-          <span class="badge" class.warning={is_low} class.danger={filled > vessel.capacity}>
-            "{filled * 100 / vessel.capacity}% full"
-          </span>
+          <div class="share">
+            <input
+              class="liters"
+              inputmode="numeric"
+              aria-label="Liters into {vessel.name}"
+              placeholder={in_liters(share.liters)}
+              value={edit @choices[at].liters}
+              on.invalid.prevent={on.problem(
+                "Enter whole liters for {vessel.name}, from 0 to 20,000."
+              )}
+            />
+            <span class="badge" class.warning={is_low} class.danger={filled > vessel.capacity}>
+              "{filled * 100 / vessel.capacity}% full"
+            </span>
+          </div>
         }
       </li>
     }
