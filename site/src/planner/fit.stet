@@ -155,16 +155,18 @@ pub fn can_hold_between(vessels: [Offer], low: Int, high: Int) -> Bool {
 
 // The sets that can hold some amount from `low` to `high`, cheapest first.
 fn sets_within(vessels: [Offer], low: Int, high: Int) -> List<Group> {
-  var sets: List<Group> = [Group { members: Frozen.of(Members.nobody) }]
   var room_to_come = vessels.sum(vessel => vessel.most)
+  if room_to_come < low { return [] }
+
+  var sets: List<Group> = [Group { members: Frozen.of(Members.nobody) }]
   for vessel in vessels.sorted_by(vessel => -vessel.most) {
+    if sets.size > max_sets { keep_cheapest(edit sets) }
     room_to_come -= vessel.most
     for i in 0..sets.size {
       if sets[i].least + vessel.least <= high { sets.push(sets[i].plus(vessel)) }
     }
 
     sets.retain(set => set.most + room_to_come >= low)
-    if sets.size > max_sets { keep_cheapest(edit sets) }
   }
 
   keep_cheapest(edit sets)

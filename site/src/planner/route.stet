@@ -6,7 +6,8 @@ import ../rules/cellar { Cellar }
 import ../rules/plan { Step, after_step }
 import ../rules/vessel { Contents, VesselId }
 import ../rules/wine { WineId }
-import ./transfer { Pool, Racking, Transfer }
+import ./layout { Layout, Need, lay_out }
+import ./transfer { Pool, Racking, Transfer, offer }
 
 // A detour is a transfer that only makes room for another.
 const max_detours = 2
@@ -106,19 +107,56 @@ pub fn Route.origins_of_problems(self) -> List<VesselId> {
 
 pub fn Route.is_finished(self) -> Bool { @problems().is_empty() }
 
-// Whether some wine, which can't be blended, would fit nowhere even if it had the first choice of
-// every vessel that could be emptied. This is far quicker than a search that fails.
-pub fn Route.is_hopeless(self) -> Bool {
-  usable = @cellar.vessels_where(it => it.is_free() or it.is_at(:aging))
-    + @waiting.map(racking => racking.vessel)
-  blends = @cellar.permitted_blends()
-  @cellar.wine_ids().any(wine => {
-    if blends.any(blend => @cellar.is_part_of(wine, blend)) { return false }
-    racked = @waiting.filter(racking => @cellar.vessels[racking.vessel].liters_of(wine) > 0)
-    whole = Pool { racked, held: @cellar.vessels_with([wine], :aging), stage: :aging }
-    @problems_solved_by(whole) > 0
-      and not whole.could_fill(@cellar, usable, @allowances.for_wine(wine))
+// Whether there can be no sequence. This is far quicker than a search that fails.
+pub fn Route.is_hopeless(self) -> Bool { @layout(@cellar.permitted_blends()) == :impossible }
+
+// Where the wines could end up, if these blends may be made.
+pub fn Route.layout(self, blends: [WineId]) -> Layout {
+  if not @has_room_to_rack() { return :impossible }
+
+  // A small wine has few vessels to choose from, so it goes first.
+  var needs = families(@cellar, blends).map(wines => Need {
+    wines,
+    liters: @whole_of(wines).liters(@cellar),
+    most_over: wines.sum(wine => Int(@allowances.for_wine(wine))),
   })
+
+  needs.retain(need => need.liters > need.most_over)
+  needs.sort_by(need => need.liters)
+
+  // A vessel that has aging wine is the last to be tried.
+  var usable =
+    @cellar.vessels_where(it => it.is_free() or it.is_at(:aging)) + @waiting.map(it => it.vessel)
+  usable.sort_by(id => (@cellar.vessels[id].is_at(:aging), -@cellar.vessels[id].capacity))
+  offers = usable.map(id => offer(@cellar, id, :aging))
+  qvevri = offers.filter(it => @cellar.vessels[it.vessel].kind == :qvevri)
+  lay_out(needs, qvevri, offers.filter(it => not qvevri.has(it)))
+}
+
+// A vessel's clear wine needs room elsewhere before the vessel can be used again. That's easiest
+// if the smallest go first.
+fn Route.has_room_to_rack(self) -> Bool {
+  open = @cellar.vessels.filter(it => it.is_free() or it.is_at(:aging))
+  var room = open.sum(vessel => vessel.room()) + @allowances.total()
+  for racking in @waiting.sorted_by(it => it.clear_liters(@cellar)) {
+    room -= racking.clear_liters(@cellar)
+    if room < 0 { return false }
+    room += @cellar.vessels[racking.vessel].capacity
+  }
+
+  true
+}
+
+// The wines, in the groups that these blends would let meet.
+fn families(cellar: Cellar, blends: [WineId]) -> List<List<WineId>> {
+  var found = cellar.wine_ids().map(wine => List.filled(1, wine))
+  for blend in blends {
+    joined = found.filter(wines => wines.any(wine => cellar.is_part_of(wine, blend)))
+    found.retain(wines => not joined.has(wines))
+    found.push(joined.flat_map(wines => wines))
+  }
+
+  found
 }
 
 pub fn Route.rank(self) -> (Int, Int, Int) { (@problems().size, @bottled, @effort) }
@@ -159,11 +197,17 @@ pub fn Route.pools(self, blends: [WineId]) -> List<Pool> {
 }
 
 fn Route.pools_of(self, wines: [WineId]) -> List<Pool> {
-  held = @cellar.vessels_with(wines, :aging)
+  whole = @whole_of(wines)
+  var groups = groups_of(whole.racked)
+  if not whole.held.is_empty() { groups.push([]) }
+  groups.map(racked => Pool { racked, held: whole.held, stage: :aging })
+}
+
+// All of these wines that's waiting or aging.
+fn Route.whole_of(self, wines: [WineId]) -> Pool {
   settling = @cellar.vessels_with(wines, :settling)
-  var groups = groups_of(@waiting.filter(racking => settling.has(racking.vessel)))
-  if not held.is_empty() { groups.push([]) }
-  groups.map(racked => Pool { racked, held, stage: :aging })
+  racked = @waiting.filter(racking => settling.has(racking.vessel))
+  Pool { racked, held: @cellar.vessels_with(wines, :aging), stage: :aging }
 }
 
 // A wine's vessels are racked one at a time, or all together.

@@ -200,6 +200,11 @@ fn explore(start: Route, beam: Beam, blends: [WineId]) -> Route {
 
   var best = start, routes: List<Route> = [start]
   if not beam.may_bottle { routes[0].allowances = Allowances {} }
+
+  // With all the permitted blends it goes on even so, to find the vessels that a dead end names.
+  has_fewer_blends = blends.size < start.cellar.permitted_blends().size
+  if has_fewer_blends and routes[0].layout(blends) == :impossible { return best }
+
   var seen = Set.of([start.contents()]), known = JarSets()
   while not routes.is_empty() {
     var branches = branches_of(routes, beam, blends, edit known), followed = List<Route>()

@@ -7,7 +7,7 @@ import ../rules/plan { Step }
 import ../rules/shares { Share, pours }
 import ../rules/vessel { VesselId }
 import ../rules/wine { Stage }
-import ./fit { Fit, JarSets, Offer, can_hold_between, fits, overflowing_fits }
+import ./fit { Fit, JarSets, Offer, fits, overflowing_fits }
 
 // These weigh one sequence against another. Scrubbing a qvevri is more work than rinsing a jar.
 pub const pour_effort = 10
@@ -57,13 +57,6 @@ pub fn homes(
   found
 }
 
-// Whether the pool, less up to `most_over` liters, would fill some of these vessels if all were
-// free.
-pub fn Pool.could_fill(self, cellar: Cellar, vessels: [VesselId], most_over: Int) -> Bool {
-  offers = vessels.map(id => Offer { ..offer(cellar, id, @stage), effort: 0 })
-  can_hold_between(offers, @liters(cellar) - most_over, @liters(cellar))
-}
-
 // Takes as much as it can of `surplus` from the sources in turn, each under its own wine's
 // allowance.
 fn bottlings(
@@ -91,7 +84,7 @@ fn Pool.sources(self, cellar: Cellar) -> List<Share> {
     + @held.map(id => Share { vessel: id, liters: cellar.vessels[id].liters() })
 }
 
-fn Racking.clear_liters(self, cellar: Cellar) -> Int {
+pub fn Racking.clear_liters(self, cellar: Cellar) -> Int {
   cellar.vessels[@vessel].liters() - @sediment
 }
 
@@ -109,7 +102,7 @@ fn wash_effort(cellar: Cellar, id: VesselId) -> Int {
   if cellar.vessels[id].kind == :jar { jar_wash_effort } else { qvevri_wash_effort }
 }
 
-fn offer(cellar: Cellar, id: VesselId, stage: Stage) -> Offer {
+pub fn offer(cellar: Cellar, id: VesselId, stage: Stage) -> Offer {
   vessel = cellar.vessels[id]
   effort = match vessel.contents {
     :clean => pour_effort
