@@ -71,7 +71,8 @@ test "bottling is always offered, and any one of the remedies leads to a sequenc
       :add_jar(size) => changed.add_vessel("New", :jar, size)
     }
 
-    expect search(changed, asked) is :found(_)
+    :found(plan) = search(changed, asked) else panic("a remedy led to no sequence")
+    if remedy is :bottle(_) { expect not goal.allowances.cover(cellar, plan.end()) }
   }
 }
 
@@ -146,15 +147,16 @@ test "no choice of wines that has a sequence leaves fewer liters than the one of
 }
 
 // Held to the amounts on offer, the beam misses the routes of 6 and 109. Those of 82 and 132 bottle
-// nothing, though a search that may bottle nothing misses them.
-test "at full size, the bottling that's offered leads to a sequence even where the beam slips" {
+// nothing, though the first beams miss them. Those of 64 and 129 bottle a single liter.
+test "at full size, bottling is offered only for a sequence that needs it, and leads to one" {
   set_time_limit(120s)
-  seed = each(6, 109, 82, 132)
+  seed = each(6, 109, 82, 132, 64, 129)
   var rng = random.new(seed), goal = Goal { wines: [0, 1, 2, 3, 4, 5] }
   cellar = drawn.full_size_cellar(edit rng)
-  expect search(cellar, goal) is :stuck(_)
+  expect (search(cellar, goal) is :found(_)) == (seed is 82 | 132)
+  if seed is 82 | 132 { return }
 
   goal.allowances = least_allowances(cellar, goal) else panic("no bottling is offered")
-  expect (goal.allowances.total() == 1) == (seed is 82 | 132)
-  expect search(cellar, goal) is :found(_)
+  :found(plan) = search(cellar, goal) else panic("the offer led to no sequence")
+  expect Allowances.used(cellar, plan.end()).total() > 0
 }
