@@ -14,6 +14,11 @@ pub data Need { wines: List<WineId>, liters: Int, most_over: Int }
 // A layout gives the wines that each vessel is kept for.
 pub type Layout = possible(Map<VesselId, List<WineId>>) | impossible | unknown
 
+// Whether the vessel is kept for other wines than this.
+pub fn Layout.bars(self, wine: WineId, id: VesselId) -> Bool {
+  self is :possible(kept) and kept.get(id) is some(wines) and not wines.has(wine)
+}
+
 // A need's liters that have no room yet, and those that aren't yet owed to a vessel's level.
 data Left { without_room: Int, spare: Int }
 

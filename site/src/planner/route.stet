@@ -6,8 +6,9 @@ import ../rules/cellar { Cellar }
 import ../rules/plan { Step, after_step }
 import ../rules/vessel { Contents, VesselId }
 import ../rules/wine { WineId }
+import ./fit { JarSets }
 import ./layout { Layout, Need, lay_out }
-import ./transfer { Pool, Racking, Transfer, offer }
+import ./transfer { Pool, Racking, Transfer, homes, offer, transfer_into }
 
 // A detour is a transfer that only makes room for another.
 const max_detours = 2
@@ -81,6 +82,7 @@ pub data Route {
   bottled: Int = 0,
   effort: Int = 0,
   detours: Int = 0,
+  takes_turns: Bool = false,  // Setting wine aside is no detour, while no other is set aside.
 }
 
 pub fn Route.new(cellar: Cellar, goal: Goal) -> Route {
@@ -192,8 +194,14 @@ pub fn Route.pools(self, blends: [WineId]) -> List<Pool> {
     pools.push(Pool { racked: [racking], held: [], stage: :settling })
   }
 
-  pools.retain(pool => @detours < max_detours or @problems_solved_by(pool) > 0)
+  pools.retain(pool => @detours < max_detours or not @is_detour(pool))
   pools
+}
+
+fn Route.is_detour(self, pool: Pool) -> Bool {
+  has_its_turn =
+    @takes_turns and pool.stage == :settling and @waiting.all(it => it.came_from is none)
+  @problems_solved_by(pool) == 0 and not has_its_turn
 }
 
 fn Route.pools_of(self, wines: [WineId]) -> List<Pool> {
@@ -232,7 +240,7 @@ pub fn Route.then(self, pool: Pool, transfer: Transfer) -> Route {
     }
   }
 
-  detours = if @problems_solved_by(pool) == 0 { @detours + 1 } else { @detours }
+  detours = if @is_detour(pool) { @detours + 1 } else { @detours }
   var allowances = @allowances
   allowances.spend(@cellar, cellar)
   Route {
@@ -244,5 +252,29 @@ pub fn Route.then(self, pool: Pool, transfer: Transfer) -> Route {
     bottled: @bottled + transfer.bottled,
     effort: @effort + transfer.effort,
     detours,
+    takes_turns: @takes_turns,
   }
+}
+
+// Sets each wine aside in turn, washes its vessel and pours it back, wherever that leaves the
+// vessel properly full. The same vessels are free afterward, so no wine gets in another's way.
+pub fn Route.with_wines_poured_back(self, edit known: JarSets) -> Route {
+  var route = self
+  for racking in @waiting {
+    if racking.clear_liters(@cellar) < @cellar.vessels[racking.vessel].least(@cellar.level) {
+      continue
+    }
+
+    out = Pool { racked: [racking], held: [], stage: :settling }
+    spares = homes(route.cellar, out, Allowances {}, 1, edit known).first()?.vessels() else continue
+    aside = route.after_pouring(out, spares)
+    racked = aside.waiting.filter(it => spares.has(it.vessel))
+    route = aside.after_pouring(Pool { racked, held: [], stage: :aging }, [racking.vessel])
+  }
+
+  route
+}
+
+fn Route.after_pouring(self, pool: Pool, into: [VesselId]) -> Route {
+  @then(pool, transfer_into(@cellar, pool, into, Allowances {}) else panic("the wine fits there"))
 }

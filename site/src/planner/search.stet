@@ -6,19 +6,41 @@ import ../rules/plan { Plan, rehearse }
 import ../rules/vessel { Contents, VesselId, most_liters }
 import ../rules/wine { WineId }
 import ./fit { Fit, JarSets }
+import ./layout { Layout }
 import ./route { Goal, Route }
 import ./transfer { Pool, Transfer, homes, pour_effort, transfer_into }
 
 // `width` routes are kept for each count of problems left, and `ways` transfers tried for a pool.
-data Beam { width: Size, ways: Size, may_bottle: Bool = false, most_blends: Int? = none }
+data Beam {
+  width: Size,
+  ways: Size,
+  may_bottle: Bool = false,
+  takes_turns: Bool = false,      // Any number of wines may be set aside, one at a time.
+  keeps_to_layout: Bool = false,  // No wine ages in a vessel that the layout keeps for another.
+  most_blends: Int? = none,
+}
 
 const narrow = Beam { width: 6, ways: 6 }
 const wide = Beam { width: 40, ways: 16 }
-const narrow_bottling = Beam { ..narrow, may_bottle: true }
-const wide_bottling = Beam { width: 40, ways: 8, may_bottle: true }
+const in_turns = Beam { width: 10, ways: 6, takes_turns: true }
+const laid_out = Beam { width: 3, ways: 4, takes_turns: true, keeps_to_layout: true }
+const plain_beams: List<Beam> = [narrow, wide, in_turns, laid_out]
 
-// Bottling is tried last, and then the wide beam goes first, since it often bottles less.
-const all_beams = [narrow, wide, wide_bottling, narrow_bottling]
+// Here the wide beam goes first, since it often bottles less.
+const wide_bottling = Beam { width: 40, ways: 8, may_bottle: true }
+const narrow_bottling = Beam { ..narrow, may_bottle: true }
+const in_turns_bottling = Beam { ..in_turns, width: 6, may_bottle: true }
+const laid_out_bottling = Beam { ..laid_out, may_bottle: true }
+
+const bottling_beams: List<Beam> = [
+  wide_bottling,
+  narrow_bottling,
+  in_turns_bottling,
+  laid_out_bottling,
+]
+
+const all_beams = plain_beams + bottling_beams
+const quick_beams = [narrow, laid_out, narrow_bottling, laid_out_bottling]
 
 // `stuck` has the vessels whose wine was still settling or low when the search came closest.
 pub type Outcome = found(Plan) | stuck(List<VesselId>)
@@ -66,13 +88,13 @@ fn discards_as_expected(plan: Plan, cellar: Cellar, goal: Goal) -> Bool {
 // Whenever this is true, `search` finds a sequence too.
 pub fn is_easily_solved(cellar: Cellar, goal: Goal) -> Bool {
   start = Route(cellar, goal)
-  not start.is_hopeless() and closest_route(start, [narrow, narrow_bottling]).is_finished()
+  not start.is_hopeless() and closest_route(start, quick_beams).is_finished()
 }
 
 // The allowances, with the fewest liters in all, that are found to be enough. Once the goal's own
 // have been raised to these, `search` finds a sequence.
 pub fn least_allowances(cellar: Cellar, goal: Goal) -> Allowances? {
-  var enough = Allowances.used(cellar, (try bottling_freely(cellar, goal)).cellar)
+  var enough = Allowances.used(cellar, (try bottling_freely(cellar, goal).last()).cellar)
 
   // Only a search that may bottle finds this route, though it turns out not to have to.
   if enough.liters.is_empty() { enough.set(try goal.listed_wines(cellar).first(), 1) }
@@ -92,15 +114,17 @@ pub fn least_allowances(cellar: Cellar, goal: Goal) -> Allowances? {
 // A beam that's held to the allowances can miss the very route that they were offered for.
 fn as_offered(start: Route, goal: Goal) -> Route? {
   if start.allowances.liters.is_empty() or start.is_hopeless() { return none }
-  route = try bottling_freely(start.cellar, copy goal)
-  if start.allowances.cover(start.cellar, route.cellar) { route } else { none }
+  routes = bottling_freely(start.cellar, copy goal)
+  routes.first_where(route => start.allowances.cover(start.cellar, route.cellar))
 }
 
-// The route that bottles least, with any permitted blends and the largest allowances in range.
-fn bottling_freely(cellar: Cellar, take goal: Goal) -> Route? {
+// Routes with any permitted blends and the largest allowances in range. The last bottles least.
+fn bottling_freely(cellar: Cellar, take goal: Goal) -> List<Route> {
   for wine in cellar.wine_ids() { goal.allowances.set(wine, most_liters) }
-  route = explore(Route(cellar, goal), wide_bottling, cellar.permitted_blends())
-  if route.is_finished() { route } else { none }
+  (start, blends) = (Route(cellar, goal), cellar.permitted_blends())
+  first = explore(start, wide_bottling, blends)
+  second = explore(start, in_turns_bottling, blends, to_beat: first)
+  [first, second].filter(route => route.is_finished())
 }
 
 // Blending can't be undone, so even a permitted blend is tried only when nothing else has worked.
@@ -125,6 +149,16 @@ fn closest_route(start: Route, beams: [Beam]) -> Route {
 
 // Keeping wines apart comes first, and then bottling the fewest liters.
 fn improved(start: Route, finished: Route) -> Route {
+  route = with_best_blends(start, finished)
+  if route.bottled == 0 { return route }
+
+  // It may have bottled wines that could have taken turns instead.
+  other = explore(start, in_turns_bottling, route.blends.sorted(), to_beat: route)
+  if other.blends.size < route.blends.size { improved(start, other) } else { other }
+}
+
+// Makes only the blends that are needed, and of those the ones that leave least to bottle.
+fn with_best_blends(start: Route, finished: Route) -> Route {
   route = without_needless_blends(start, finished)
   permitted = start.cellar.permitted_blends()
 
@@ -133,7 +167,7 @@ fn improved(start: Route, finished: Route) -> Route {
     return route
   }
 
-  for beam in [narrow, wide] {
+  for beam in plain_beams {
     other = explore(start, beam, route.blends.sorted())
     if other.is_finished() { return without_needless_blends(start, other) }
   }
@@ -141,7 +175,11 @@ fn improved(start: Route, finished: Route) -> Route {
   // Other blends, though no more of them, may bottle less.
   other = explore(start, Beam { ..wide_bottling, most_blends: route.blends.size }, permitted)
   if not other.is_finished() or other.bottled >= route.bottled { return route }
-  if other.blends.sorted() == route.blends.sorted() { other } else { improved(start, other) }
+  if other.blends.sorted() == route.blends.sorted() {
+    other
+  } else {
+    with_best_blends(start, other)
+  }
 }
 
 // Gives up one blend at a time, whatever that adds to the work, until all that are left are needed.
@@ -191,23 +229,36 @@ fn is_before(a: Branch, b: Branch) -> Bool {
 }
 
 // Branches that leave as many problems. A route that has only put off a wine's bottling would look
-// better than one that has done it, so where wine may be bottled they queue by the problems left.
+// better than one that has done it, as would one that has put off a turn, so in such beams they
+// queue by the problems left.
 type Rivals = Map<List<VesselId>, Heap<Branch>>
 
-// The route that leaves the fewest problems, then bottles least, and then is least work.
-fn explore(start: Route, beam: Beam, blends: [WineId]) -> Route {
-  if beam.may_bottle and start.allowances.liters.is_empty() { return start }
+// The route that leaves the fewest problems, then bottles least, and then is least work. That's
+// `to_beat`, if none is found that's better.
+fn explore(start: Route, beam: Beam, blends: [WineId], to_beat: Route? = none) -> Route {
+  var best = to_beat else start
+  if beam.may_bottle and start.allowances.liters.is_empty() { return best }
 
-  var best = start, routes: List<Route> = [start]
-  if not beam.may_bottle { routes[0].allowances = Allowances {} }
+  var first = Route { ..start, takes_turns: beam.takes_turns }
+  if not beam.may_bottle { first.allowances = Allowances {} }
 
   // With all the permitted blends it goes on even so, to find the vessels that a dead end names.
+  layout = first.layout(blends)
   has_fewer_blends = blends.size < start.cellar.permitted_blends().size
-  if has_fewer_blends and routes[0].layout(blends) == :impossible { return best }
+  if layout == :impossible and (has_fewer_blends or beam.keeps_to_layout) { return best }
+  kept_to = if beam.keeps_to_layout { layout } else { Layout.unknown }
 
-  var seen = Set.of([start.contents()]), known = JarSets()
+  var routes: List<Route> = [first], seen = Set.of([start.contents()]), known = JarSets()
+
+  // However many wines can simply be poured back, no beam is too narrow to find that.
+  if beam.takes_turns {
+    plain = first.with_wines_poured_back(edit known)
+    if plain.rank() < best.rank() { best = plain }
+    if seen.add(plain.contents()) { routes.push(plain) }
+  }
+
   while not routes.is_empty() {
-    var branches = branches_of(routes, beam, blends, edit known), followed = List<Route>()
+    var branches = branches_of(routes, beam, blends, kept_to, edit known), followed = List<Route>()
 
     // Routes compete only with those that are as far along, so one that's making room survives.
     for problems in branches.keys().sorted() {
@@ -233,6 +284,7 @@ fn branches_of(
   routes: [Route],
   beam: Beam,
   blends: [WineId],
+  layout: Layout,
   edit known: JarSets,
 ) -> Map<Int, Rivals> {
   var branches = Map<Int, Rivals>()
@@ -242,11 +294,11 @@ fn branches_of(
     for each_pool in take route.pools(if has_enough { route.blends } else { blends }) {
       pool = Frozen.of(each_pool)
       liters = pool.liters(route.cellar)
-      fits = homes(route.cellar, pool, route.allowances, beam.ways, edit known)
+      fits = homes(route.cellar, pool, route.allowances, beam.ways, edit known, layout: layout)
       if fits.is_empty() { continue }
       edit rivals = branches.get_or_insert(problems - route.problems_solved_by(pool), Map())
-      edit queue =
-        rivals.get_or_insert(if beam.may_bottle { route.origins_left_by(pool) } else { [] }, Heap())
+      left = if beam.may_bottle or beam.takes_turns { route.origins_left_by(pool) } else { [] }
+      edit queue = rivals.get_or_insert(left, Heap())
       for fit in take fits {
         (bottled, effort) =
           (route.bottled + max(liters - fit.most, 0), route.effort + fit.least_effort)

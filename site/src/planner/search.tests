@@ -351,30 +351,14 @@ test "a dead end names vessels that need work today, and hold the wines left ove
   :stuck(named) = search(cellar, goal) else return
 
   start = Route(cellar, goal)
-  closest = closest_route(start, [narrow, wide])
+  closest = closest_route(start, plain_beams)
   expect named.all(id => start.problems().has(id) and named.count(other => other == id) == 1)
 
   (today, left_over) = (wines_in(cellar, named), wines_in(closest.cellar, closest.problems()))
   expect today.all(wine => left_over.has(wine)) and left_over.all(wine => today.has(wine))
 }
 
-// Every pour, removal and wash of a sequence, or the vessels of a dead end, as one number.
-fn fingerprint(outcome: Outcome) -> Int {
-  numbers: List<Int> = match outcome {
-    :found(plan) => plan.steps.flat_map(step => step.acts).flat_map(act => [
-      act.vessel(),
-      act.liters(),
-      if act is :pour(pour) { Int(pour.to) } else { 99 },
-    ])
-    :stuck(vessels) => vessels.map(id => Int(id))
-  }
-
-  var print = 0
-  for number in numbers { print = (print * 1009 + number + 1) % 1_000_003 }
-  print
-}
-
-fn fingerprint_of_seed(seed: u32) -> Int {
+fn has_sequence(seed: u32) -> Bool {
   var rng = random.new(seed)
   cellar = match seed % 4 {
     _ if seed % 50 == 2 => drawn.full_size_cellar(edit rng)
@@ -384,12 +368,19 @@ fn fingerprint_of_seed(seed: u32) -> Int {
     else => random_blending_cellar(seed)
   }
 
-  fingerprint(search(cellar, Goal { wines: [0, 1, 2, 3, 4, 5] }))
+  search(cellar, Goal { wines: [0, 1, 2, 3, 4, 5] }) is :found(_)
 }
 
-// The sums were taken from the planner as it was before it could bottle anything.
-test "with nothing to be bottled, 200 drawn cellars get the answers that they always have" {
+// Each "y" is a seed that the planner solved before it let wines take turns.
+test "of 200 drawn cellars, those that have always had a sequence still do" {
   set_time_limit(120s)
-  (from, expected) = each((0, 8584048), (50, 10348693), (100, 10960044), (150, 10784758))
-  expect List.filled_by(50, i => fingerprint_of_seed(u32(from + i))).sum() == expected
+  (from, solved) = each(
+    (0, "...y..yy....yy.y......y.y..yyyy.y.y...y.y..y..yy.."),
+    (50, "y...yy.yy...yyy..yy...yy.yy.yyy..yy.....yy.y..y..y"),
+    (100, "y.yyy.yy..y.y..yy.y....yy.yyy.....yy..y.y.yyy...y."),
+    (150, "yy...y..yy...yy.y.y..y..y....y..yyy.y.y..yy..yy.yy"),
+  )
+  for at, mark in solved.bytes {
+    if mark == 'y' { expect has_sequence(u32(from + at)) }
+  }
 }

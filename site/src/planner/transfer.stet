@@ -6,8 +6,9 @@ import ../rules/cellar { Cellar }
 import ../rules/plan { Step }
 import ../rules/shares { Share, pours }
 import ../rules/vessel { VesselId }
-import ../rules/wine { Stage }
+import ../rules/wine { Stage, WineId }
 import ./fit { Fit, JarSets, Offer, fits, overflowing_fits }
+import ./layout { Layout }
 
 // These weigh one sequence against another. Scrubbing a qvevri is more work than rinsing a jar.
 pub const pour_effort = 10
@@ -30,17 +31,21 @@ pub fn Transfer.steps(self) -> List<Step> {
 }
 
 // Sets of vessels that the pool could be shared among: up to `limit` that hold it all, and about as
-// many that leave a surplus which the allowances might cover.
+// many that leave a surplus which the allowances might cover. Wine ages only where `layout` lets
+// it.
 pub fn homes(
   cellar: Cellar,
   pool: Pool,
   allowances: Allowances,
   limit: Size,
   edit known: JarSets,
+  layout: Layout = :unknown,
 ) -> List<Fit> {
+  wine = pool.first_wine(cellar)
   var qvevri = List<Offer>(), jars = List<Offer>()
   for id, vessel in cellar.vessels {
     if not vessel.is_free() and not pool.held.has(id) { continue }
+    if pool.stage == :aging and layout.bars(wine, id) { continue }
     edit offers = if vessel.kind == :jar { jars } else { qvevri }
     offers.push(offer(cellar, id, pool.stage))
   }
@@ -76,6 +81,11 @@ fn bottlings(
   }
 
   taken
+}
+
+fn Pool.first_wine(self, cellar: Cellar) -> WineId {
+  id = @racked.first()?.vessel else @held[0]
+  cellar.vessels[id].lot()?.wine else panic("a pool's vessels have wine in them")
 }
 
 // The clear wine in each of the pool's vessels.
