@@ -1,7 +1,9 @@
 import random
+import ../rules/agenda { Request }
 import ../rules/helpers { aging, allowing, cellar_of, settling }
 import ../rules/vessel { Amount, Contents }
 import ./helpers as drawn
+import ./route { goal_for }
 import ./search { search }
 
 fn bottling(liters: [Amount]) -> Remedy { :bottle(allowing(liters)) }
@@ -159,4 +161,40 @@ test "at full size, bottling is offered only for a sequence that needs it, and l
   goal.allowances = least_allowances(cellar, goal) else panic("no bottling is offered")
   :found(plan) = search(cellar, goal) else panic("the offer led to no sequence")
   expect Allowances.used(cellar, plan.end()).total() > 0
+}
+
+// These are two of 3,000 drawn cellars. Every beam that may bottle nothing misses their sequences.
+fn found_only_by_bottling(which: Int) -> Cellar {
+  wines: List<Text> = ["A", "B", "C", "D"]
+  if which == 0 {
+    return cellar_of(
+      [
+        (350, aging(0, 261)), (540, settling(1, 540)), (590, settling(2, 458)),
+        (350, settling(3, 332)), (110, settling(3, 110)), (230, aging(1, 176)),
+        (210, settling(3, 161)), (350, :clean), (50, :unwashed), (24, :unwashed), (50, :clean),
+        (12, :clean),
+      ],
+      wines: wines,
+    )
+  }
+
+  var cellar = cellar_of(
+    [
+      (250, settling(0, 250)), (590, aging(1, 590)), (240, settling(2, 179)),
+      (370, settling(3, 254)),
+      (190, aging(1, 190)), (240, settling(0, 240)), (230, settling(0, 169)), (520, :clean),
+      (430, :clean), (13, :clean), (14, :unwashed), (43, :unwashed), (29, :clean), (25, :unwashed),
+    ],
+    wines: wines,
+  )
+  cellar.set_level(85)
+  cellar
+}
+
+test "a sequence that only a bottling search finds is shown at once, in place of any blend" {
+  set_time_limit(120s)
+  var cellar = found_only_by_bottling(each(0, 1))
+  if each(false, true) { cellar.add_blend("Both", :gold, 2, 3) }
+  :found(plan) = search(cellar, goal_for(cellar, Request {})) else panic("no sequence was found")
+  expect plan.blends().is_empty()
 }

@@ -161,6 +161,9 @@ fn families(cellar: Cellar, blends: [WineId]) -> List<List<WineId>> {
   found
 }
 
+// Whether a route that goes on from this one keeps to its allowances.
+pub fn Route.allows(self, later: Route) -> Bool { @allowances.cover(@cellar, later.cellar) }
+
 pub fn Route.rank(self) -> (Int, Int, Int) { (@problems().size, @bottled, @effort) }
 
 pub fn Route.contents(self) -> List<Contents> { @cellar.vessels.map(vessel => vessel.contents) }

@@ -61,13 +61,14 @@ pub fn search(cellar: Cellar, goal: Goal) -> Outcome {
   }
 
   start = Route(cellar, goal)
-  var closest = closest_route(start, all_beams)
-  if not closest.is_finished() {
-    closest = as_offered(start, goal) else return :stuck(closest.origins_of_problems())
+  closest = closest_route(start, all_beams)
+  route = if closest.is_finished() {
+    improved(start, goal, closest)
+  } else {
+    as_offered(start, goal) else return :stuck(closest.origins_of_problems())
   }
 
-  steps = improved(start, closest).steps
-  plan = rehearse(cellar, steps, goal.wines, goal.usable_allowances(cellar)) catch _ {
+  plan = rehearse(cellar, route.steps, goal.wines, goal.usable_allowances(cellar)) catch _ {
     panic("the search broke a rule")
   }
 
@@ -94,28 +95,45 @@ pub fn is_easily_solved(cellar: Cellar, goal: Goal) -> Bool {
 // The allowances, with the fewest liters in all, that are found to be enough. Once the goal's own
 // have been raised to these, `search` finds a sequence.
 pub fn least_allowances(cellar: Cellar, goal: Goal) -> Allowances? {
-  var enough = Allowances.used(cellar, (try bottling_freely(cellar, goal).last()).cellar)
+  enough_for(try bottling_freely(cellar, copy goal).last(), cellar, goal)
+}
 
-  // Only a search that may bottle finds this route, though it turns out not to have to.
-  if enough.liters.is_empty() { enough.set(try goal.listed_wines(cellar).first(), 1) }
-
-  // The search that they lead to has room in its beam for other routes, which may bottle less.
+// The search that a route's allowances lead to has room in its beam for others, which may bottle
+// less.
+fn enough_for(found: Route, cellar: Cellar, goal: Goal) -> Allowances {
+  var enough = Allowances.used(cellar, found.cellar)
   var fewer = enough
   loop {
-    var raised = copy goal
-    raised.allowances.raise_to(fewer)
-    route = closest_route(Route(cellar, raised), [wide_bottling])
+    route = closest_route(Route(cellar, raised_to(fewer, copy goal)), [wide_bottling])
     if not route.is_finished() { return enough }
     if route.bottled >= fewer.total() { return fewer }
     enough = replace(edit fewer, Allowances.used(cellar, route.cellar))
   }
 }
 
-// A beam that's held to the allowances can miss the very route that they were offered for.
+fn raised_to(least: Allowances, take goal: Goal) -> Goal {
+  goal.allowances.raise_to(least)
+  goal
+}
+
+// A beam that's held to the allowances can miss a route that needs no more than they give. So once
+// all have failed, this works out the very sequence that an offer of bottling would lead to.
 fn as_offered(start: Route, goal: Goal) -> Route? {
-  if start.allowances.liters.is_empty() or start.is_hopeless() { return none }
-  routes = bottling_freely(start.cellar, copy goal)
-  routes.first_where(route => start.allowances.cover(start.cellar, route.cellar))
+  if start.is_hopeless() { return none }
+  free = bottling_freely(start.cellar, copy goal)
+  if free.first_where(it => start.allows(it)) is some(route) { return improved(start, goal, route) }
+
+  asked = raised_to(enough_for(try free.last(), start.cellar, goal), copy goal)
+  raised = Route(start.cellar, asked)
+  closest = closest_route(raised, bottling_beams)
+  found = if closest.is_finished() {
+    closest
+  } else {
+    try free.first_where(it => raised.allows(it))
+  }
+
+  route = improved(raised, asked, found)
+  if start.allows(route) { route } else { none }
 }
 
 // Routes with any permitted blends and the largest allowances in range. The last bottles least.
@@ -148,13 +166,34 @@ fn closest_route(start: Route, beams: [Beam]) -> Route {
 }
 
 // Keeping wines apart comes first, and then bottling the fewest liters.
-fn improved(start: Route, finished: Route) -> Route {
-  route = with_best_blends(start, finished)
-  if route.bottled == 0 { return route }
+fn improved(start: Route, goal: Goal, finished: Route) -> Route {
+  route = polished(start, with_best_blends(start, finished))
 
-  // It may have bottled wines that could have taken turns instead.
+  // No beam can do without one of its blends, but a search with that one withdrawn would try
+  // harder.
+  for blend in route.blends {
+    var stricter = copy start.cellar
+    for other in start.cellar.permitted_blends() {
+      stricter.set_permitted(other, other != blend and route.blends.has(other)) catch _ {
+        panic("a permitted blend has a recipe")
+      }
+    }
+
+    if as_offered(Route(stricter, goal), goal) is some(better) { return better }
+  }
+
+  route
+}
+
+// The route may have bottled wines that could have taken turns instead.
+fn polished(start: Route, route: Route) -> Route {
+  if route.bottled == 0 { return route }
   other = explore(start, in_turns_bottling, route.blends.sorted(), to_beat: route)
-  if other.blends.size < route.blends.size { improved(start, other) } else { other }
+  if other.blends.size == route.blends.size {
+    other
+  } else {
+    polished(start, without_needless_blends(start, other))
+  }
 }
 
 // Makes only the blends that are needed, and of those the ones that leave least to bottle.
@@ -235,8 +274,8 @@ type Rivals = Map<List<VesselId>, Heap<Branch>>
 
 // The route that leaves the fewest problems, then bottles least, and then is least work. That's
 // `to_beat`, if none is found that's better.
-fn explore(start: Route, beam: Beam, blends: [WineId], to_beat: Route? = none) -> Route {
-  var best = to_beat else start
+fn explore(start: Route, beam: Beam, blends: [WineId], to_beat: read Route? = none) -> Route {
+  var best: Route = to_beat else start
   if beam.may_bottle and start.allowances.liters.is_empty() { return best }
 
   var first = Route { ..start, takes_turns: beam.takes_turns }
