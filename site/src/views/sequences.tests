@@ -72,3 +72,15 @@ test "a sequence that needs no bottling comes from the first search" {
   tab.click("Discard this plan")
   for wine in wines { expect tab.value("{wine} that may be bottled") == "0" }
 }
+
+test "a spare qvevri that could take both wines doesn't make a sequence blend them all" {
+  set_time_limit(120s)
+  settled: List<(Liters, Contents)> = [(900, settling(0, 526)), (950, settling(1, 842))]
+  var cellar = cellar_of(settled + clean([490, 790, 1300, 20]))
+  cellar.add_blend("White", :gold, 0, 1)
+  tab = searched(cellar)
+  finish(tab, steps(tab).size)
+  expect vessel(tab, "V2") == "Kisi, 490 / 490 L, Aging · 100%"
+  expect vessel(tab, "V3") == "Mtsvane, 790 / 790 L, Aging · 100%"
+  expect vessel(tab, "V5") == "White, 20 / 20 L, Aging · 100%"
+}
