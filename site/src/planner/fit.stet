@@ -40,6 +40,7 @@ fn Group.plus(self, offer: Offer) -> Group {
 pub type Fit {
   qvevri: Frozen<Members>,
   jars: Frozen<Members>,
+  pub readonly least: Int,
   pub readonly most: Int,
   effort: Int,
   pub readonly least_effort: Int,  // No transfer into these vessels is less work.
@@ -49,6 +50,7 @@ fn Group.with_jars(self, jars: Group) -> Fit {
   Fit {
     qvevri: @members,
     jars: jars.members,
+    least: @least + jars.least,
     most: @most + jars.most,
     effort: @effort + jars.effort,
     least_effort: @effort + @saving + jars.effort + jars.saving,
@@ -81,16 +83,18 @@ fn JarSets.within(edit self, jars: [Offer], liters: Int) -> edit List<Group> {
   sets
 }
 
-// Up to `limit` ways to hold exactly `liters` in some of the qvevri, with jars for the remainder.
-// The cheapest comes first, and there's always one if any set of these vessels would do.
+// Up to `limit` ways to hold `liters`, or all but `most_over` of them, in some of the qvevri, with
+// jars for the remainder. The cheapest comes first, and there's always one if any set of these
+// vessels would do.
 pub fn fits(
   liters: Int,
   qvevri: [Offer],
   jars: [Offer],
   limit: Size,
   edit known: JarSets,
+  most_over: Int = 0,
 ) -> List<Fit> {
-  mains = sets_within(qvevri, liters - jars.sum(jar => jar.most), liters)
+  mains = sets_within(qvevri, liters - most_over - jars.sum(jar => jar.most), liters)
   if mains.is_empty() { return [] }
 
   jar_sets = known.within(jars, liters)
@@ -100,7 +104,7 @@ pub fn fits(
     for rest in jar_sets {
       (effort, most) = (main.effort + rest.effort, main.most + rest.most)
       if found.size == limit and effort > found[limit - 1].effort { break }
-      if main.least + rest.least <= liters <= most {
+      if main.least + rest.least <= liters <= most + most_over {
         at = found.partition_point(it => (it.effort, it.most) <= (effort, most))
         if at < limit { found.insert(at, main.with_jars(rest)) }
 

@@ -80,6 +80,7 @@ pub data Route {
   steps: List<Step> = [],
   blends: List<WineId> = [],
   bottled: Int = 0,
+  blended: Int = 0,  // These are the liters that have been turned into a blend.
   effort: Int = 0,
   detours: Int = 0,
   takes_turns: Bool = false,  // Setting wine aside is no detour, while no other is set aside.
@@ -164,8 +165,6 @@ fn families(cellar: Cellar, blends: [WineId]) -> List<List<WineId>> {
 // Whether a route that goes on from this one keeps to its allowances.
 pub fn Route.allows(self, later: Route) -> Bool { @allowances.cover(@cellar, later.cellar) }
 
-pub fn Route.rank(self) -> (Int, Int, Int) { (@problems().size, @bottled, @effort) }
-
 pub fn Route.contents(self) -> List<Contents> { @cellar.vessels.map(vessel => vessel.contents) }
 
 pub fn Route.problems_solved_by(self, pool: Pool) -> Int {
@@ -229,11 +228,21 @@ fn groups_of(rackings: [Racking]) -> List<List<Racking>> {
   groups
 }
 
-pub fn Route.then(self, pool: Pool, transfer: Transfer) -> Route {
-  steps = transfer.steps()
-  cellar = after_step(@cellar, steps.flat_map(step => step.acts)) catch _ {
+pub fn Route.cellar_after(self, transfer: Transfer) -> Cellar {
+  after_step(@cellar, transfer.steps().flat_map(step => step.acts)) catch _ {
     panic("a transfer broke a rule")
   }
+}
+
+// The liters that it would have blended in all, if it went on to this cellar.
+pub fn Route.blended_by_then(self, later: Cellar) -> Int {
+  @blended + blended_in(later) - blended_in(@cellar)
+}
+
+fn blended_in(cellar: Cellar) -> Int { cellar.wines.sum(wine => Int(wine.account.blended_in)) }
+
+pub fn Route.then(self, pool: Pool, transfer: Transfer) -> Route {
+  cellar = @cellar_after(transfer)
 
   // Wine that was only set aside is still waiting, though it has left its sediment behind.
   var waiting = @waiting.filter(racking => not pool.racked.has(racking))
@@ -250,9 +259,10 @@ pub fn Route.then(self, pool: Pool, transfer: Transfer) -> Route {
     cellar,
     waiting,
     allowances,
-    steps: @steps + steps,
+    steps: @steps + transfer.steps(),
     blends: @blends + cellar.blends_made_since(@cellar).filter(it => not @blends.has(it)),
     bottled: @bottled + transfer.bottled,
+    blended: @blended_by_then(cellar),
     effort: @effort + transfer.effort,
     detours,
     takes_turns: @takes_turns,

@@ -8,6 +8,7 @@ import ../rules/wine { WineId }
 import ./fit { Fit, JarSets }
 import ./layout { Layout }
 import ./route { Goal, Route }
+import ./split { splits }
 import ./transfer { Pool, Transfer, homes, pour_effort, transfer_into }
 
 // `width` routes are kept for each count of problems left, and `ways` transfers tried for a pool.
@@ -17,6 +18,8 @@ data Beam {
   may_bottle: Bool = false,
   takes_turns: Bool = false,      // Any number of wines may be set aside, one at a time.
   keeps_to_layout: Bool = false,  // No wine ages in a vessel that the layout keeps for another.
+  // The liters that are blended count, and remainders may be split off.
+  blends_least: Bool = false,
   most_blends: Int? = none,
 }
 
@@ -38,6 +41,9 @@ const bottling_beams: List<Beam> = [
   in_turns_bottling,
   laid_out_bottling,
 ]
+
+// This one only improves on a route that another has found.
+const sparing = Beam { width: 12, ways: 6, takes_turns: true, blends_least: true }
 
 const all_beams = plain_beams + bottling_beams
 const quick_beams = [narrow, laid_out, narrow_bottling, laid_out_bottling]
@@ -165,9 +171,9 @@ fn closest_route(start: Route, beams: [Beam]) -> Route {
   closest
 }
 
-// Keeping wines apart comes first, and then bottling the fewest liters.
+// Keeping wines apart comes first, then bottling the fewest liters, and then blending the fewest.
 fn improved(start: Route, goal: Goal, finished: Route) -> Route {
-  route = polished(start, with_best_blends(start, finished))
+  route = with_least_blended(start, with_least_bottled(start, finished))
 
   // No beam can do without one of its blends, but a search with that one withdrawn would try
   // harder.
@@ -185,19 +191,36 @@ fn improved(start: Route, goal: Goal, finished: Route) -> Route {
   route
 }
 
-// The route may have bottled wines that could have taken turns instead.
-fn polished(start: Route, route: Route) -> Route {
-  if route.bottled == 0 { return route }
-  other = explore(start, in_turns_bottling, route.blends.sorted(), to_beat: route)
-  if other.blends.size == route.blends.size {
-    other
-  } else {
-    polished(start, without_needless_blends(start, other))
+// Other blends may take fewer liters, and so may one more, provided that each is needed.
+fn with_least_blended(start: Route, finished: Route) -> Route {
+  var best = polished(start, finished)
+  permitted = start.cellar.permitted_blends()
+  if best.blends.is_empty() or best.blends.size == permitted.size { return best }
+
+  for most_blends in [best.blends.size, best.blends.size + 1] {
+    beam = Beam { ..sparing, may_bottle: best.bottled > 0, most_blends }
+    found = explore(start, beam, permitted, to_beat: best)
+    if found == best { continue }
+    other = polished(start, without_needless_blends(start, found))
+    is_worth_its_blends = other.blends.size <= best.blends.size or other.blended < best.blended
+    if is_worth_its_blends and beam.cost_of(other) < beam.cost_of(best) { best = other }
   }
+
+  best
+}
+
+// The route may have bottled wines that could have taken turns, or blended more than the
+// remainders.
+fn polished(start: Route, route: Route) -> Route {
+  if route.bottled == 0 and route.blends.is_empty() { return route }
+  beam = Beam { ..sparing, may_bottle: route.bottled > 0 }
+  other = explore(start, beam, route.blends.sorted(), to_beat: route)
+  if other.blends.size == route.blends.size { return other }
+  polished(start, without_needless_blends(start, other))
 }
 
 // Makes only the blends that are needed, and of those the ones that leave least to bottle.
-fn with_best_blends(start: Route, finished: Route) -> Route {
+fn with_least_bottled(start: Route, finished: Route) -> Route {
   route = without_needless_blends(start, finished)
   permitted = start.cellar.permitted_blends()
 
@@ -217,7 +240,7 @@ fn with_best_blends(start: Route, finished: Route) -> Route {
   if other.blends.sorted() == route.blends.sorted() {
     other
   } else {
-    with_best_blends(start, other)
+    with_least_bottled(start, other)
   }
 }
 
@@ -251,20 +274,36 @@ spec fn is_needed(blend: WineId, blends: [WineId], start: Route, beam: Beam) -> 
   not explore(start, beam, blends.filter(it => it != blend)).is_finished()
 }
 
-// A route with one more transfer, which is ranked before any cellar is copied for it. Few are ever
-// followed, so until one's turn comes it has no `transfer`, and `effort` is the least it could be.
-data Branch {
-  number: Int,
-  parent: Size,
-  pool: Frozen<Pool>,
-  fit: Fit,
-  bottled: Int,
-  effort: Int,
-  transfer: Transfer? = none,
+// What a beam weighs routes by, in the order that these count.
+data Cost { bottled: Int, blended: Int, effort: Int }
+
+Cost is Ordered
+
+fn Beam.cost_of(self, route: Route) -> Cost {
+  Cost {
+    bottled: route.bottled,
+    blended: if @blends_least { route.blended } else { 0 },
+    effort: route.effort,
+  }
 }
 
+fn Beam.cost_after(self, route: Route, transfer: Transfer) -> Cost {
+  Cost {
+    bottled: route.bottled + transfer.bottled,
+    blended: if @blends_least { route.blended_by_then(route.cellar_after(transfer)) } else { 0 },
+    effort: route.effort + transfer.effort,
+  }
+}
+
+fn Beam.rank(self, route: Route) -> (Int, Cost) { (route.problems().size, @cost_of(route)) }
+
+// A route with one more transfer, which is ranked before any cellar is copied for it. Few are ever
+// followed, so until one's turn comes it has only a fit, and `cost` is the least it could be.
+data Branch { number: Int, parent: Size, pool: Frozen<Pool>, way: Way, cost: Cost }
+type Way = fit(Fit) | transfer(Transfer)
+
 fn is_before(a: Branch, b: Branch) -> Bool {
-  (a.bottled, a.effort, a.number) < (b.bottled, b.effort, b.number)
+  if a.cost == b.cost { a.number < b.number } else { a.cost < b.cost }
 }
 
 // Branches that leave as many problems. A route that has only put off a wine's bottling would look
@@ -272,7 +311,7 @@ fn is_before(a: Branch, b: Branch) -> Bool {
 // queue by the problems left.
 type Rivals = Map<List<VesselId>, Heap<Branch>>
 
-// The route that leaves the fewest problems, then bottles least, and then is least work. That's
+// The route that leaves the fewest problems, and then costs least. That's
 // `to_beat`, if none is found that's better.
 fn explore(start: Route, beam: Beam, blends: [WineId], to_beat: read Route? = none) -> Route {
   var best: Route = to_beat else start
@@ -292,7 +331,7 @@ fn explore(start: Route, beam: Beam, blends: [WineId], to_beat: read Route? = no
   // However many wines can simply be poured back, no beam is too narrow to find that.
   if beam.takes_turns {
     plain = first.with_wines_poured_back(edit known)
-    if plain.rank() < best.rank() { best = plain }
+    if beam.rank(plain) < beam.rank(best) { best = plain }
     if seen.add(plain.contents()) { routes.push(plain) }
   }
 
@@ -303,16 +342,16 @@ fn explore(start: Route, beam: Beam, blends: [WineId], to_beat: read Route? = no
     for problems in branches.keys().sorted() {
       // It takes at least a pour to settle two problems, which rules out routes that can't win.
       bar = if best.is_finished() {
-        (best.bottled, best.effort - problems * pour_effort / 2)
+        Cost { ..beam.cost_of(best), effort: best.effort - problems * pour_effort / 2 }
       } else {
-        (Int.max_value(), 0)
+        Cost { bottled: Int.max_value(), blended: 0, effort: 0 }
       }
 
       followed.append(follow_best(routes, edit branches[problems], beam, bar, edit seen))
     }
 
     routes = followed
-    if routes.first() is some(leader) and leader.rank() < best.rank() { best = leader }
+    if routes.first() is some(leader) and beam.rank(leader) < beam.rank(best) { best = leader }
   }
 
   best
@@ -338,10 +377,22 @@ fn branches_of(
       edit rivals = branches.get_or_insert(problems - route.problems_solved_by(pool), Map())
       left = if beam.may_bottle or beam.takes_turns { route.origins_left_by(pool) } else { [] }
       edit queue = rivals.get_or_insert(left, Heap())
+      if beam.blends_least {
+        surplus = max(liters - (fits.map(fit => fit.most).max() else 0), 0)
+        for transfer in take splits(route.cellar, pool, surplus, route.allowances, edit known) {
+          cost = beam.cost_after(route, transfer)
+          queue.push(
+            Branch { number: queue.size, parent, pool, way: :transfer(transfer), cost },
+            is_before,
+          )
+        }
+      }
+
       for fit in take fits {
         (bottled, effort) =
           (route.bottled + max(liters - fit.most, 0), route.effort + fit.least_effort)
-        queue.push(Branch { number: queue.size, parent, pool, fit, bottled, effort }, is_before)
+        cost = Cost { ..beam.cost_of(route), bottled, effort }
+        queue.push(Branch { number: queue.size, parent, pool, way: :fit(fit), cost }, is_before)
       }
     }
   }
@@ -354,18 +405,18 @@ fn follow_best(
   routes: [Route],
   edit rivals: Rivals,
   beam: Beam,
-  bar: (Int, Int),
+  bar: Cost,
   edit seen: Set<List<Contents>>,
 ) -> List<Route> {
   var followed = List<Route>()
   while followed.size < beam.width {
     var round = List<Route>()
     for _, edit queue in rivals {
-      if follow_next(routes, edit queue, bar, edit seen) is some(route) { round.push(route) }
+      if follow_next(routes, edit queue, beam, bar, edit seen) is some(route) { round.push(route) }
     }
 
     if round.is_empty() { break }
-    round.sort_by(route => (route.bottled, route.effort))
+    round.sort_by(route => beam.cost_of(route))
     followed.append(round)
   }
 
@@ -377,19 +428,25 @@ fn follow_best(
 fn follow_next(
   routes: [Route],
   edit queue: Heap<Branch>,
-  bar: (Int, Int),
+  beam: Beam,
+  bar: Cost,
   edit seen: Set<List<Contents>>,
 ) -> Route? {
   loop {
     branch = try queue.pop(is_before)
-    if (branch.bottled, branch.effort) >= bar { return none }
+    if branch.cost >= bar { return none }
     parent = routes[branch.parent]
-    if branch.transfer is some(transfer) {
-      route = parent.then(branch.pool, transfer)
-      if seen.add(route.contents()) { return route }
-    } else if transfer_into(parent.cellar, branch.pool, branch.fit.vessels(), parent.allowances)
-        is some(transfer) {
-      queue.push(Branch { ..branch, effort: parent.effort + transfer.effort, transfer }, is_before)
+    match branch.way {
+      :transfer(transfer) => {
+        route = parent.then(branch.pool, transfer)
+        if seen.add(route.contents()) { return route }
+      }
+      :fit(fit) => {
+        transfer =
+          transfer_into(parent.cellar, branch.pool, fit.vessels(), parent.allowances) else continue
+        cost = beam.cost_after(parent, transfer)
+        queue.push(Branch { ..branch, way: :transfer(transfer), cost }, is_before)
+      }
     }
   }
 }

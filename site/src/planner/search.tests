@@ -90,15 +90,16 @@ fn final_lots(plan: Plan) -> List<Text> {
 
 test "one pair having to be blended is no reason to blend another" {
   plan = plan_for(crowded_cellar([195, 198]), both_pairs)
-  expect final_lots(plan).sorted() == ["1140 White", "190 Saperavi", "190 Tavkveri"]
-  expect final_liters(plan) == [0, 0, 1140, 0, 0, 0, 190, 190]
+  expect final_lots(plan).sorted()
+    == ["190 Saperavi", "190 Tavkveri", "285 Rkatsiteli", "855 White"]
+  expect final_liters(plan) == [0, 855, 0, 285, 0, 0, 190, 190]
   expect plan.states[plan.steps.size].wines.sum(wine => wine.account.sediment) == 80
 }
 
 test "two blends are made if both are needed" {
   plan = plan_for(crowded_cellar([]), both_pairs)
-  expect final_lots(plan) == ["1140 White", "380 Red"]
-  expect final_liters(plan) == [0, 0, 1140, 0, 0, 380]
+  expect final_lots(plan) == ["855 White", "285 Rkatsiteli", "380 Red"]
+  expect final_liters(plan) == [0, 855, 0, 285, 0, 380]
 }
 
 test "nothing is blended if more washes keep every wine apart" {
@@ -144,7 +145,8 @@ test "topping up a blend with one of its wines is given up too, if it can be" {
     (300, settling(2, 200)), (250, settling(3, 200)), (390, :clean),
   ])
   cellar.apply(to_age(0, 1, 40))
-  expect final_lots(plan_for(cellar, both_pairs)) == ["10 Rkatsiteli", "90 White", "380 Red"]
+  expect final_lots(plan_for(cellar, both_pairs))
+    == ["95 Saperavi", "10 Rkatsiteli", "90 White", "285 Red"]
 }
 
 test "a search that fails names the vessel that it couldn't put right" {

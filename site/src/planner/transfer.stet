@@ -64,7 +64,7 @@ pub fn homes(
 
 // Takes as much as it can of `surplus` from the sources in turn, each under its own wine's
 // allowance.
-fn bottlings(
+pub fn bottlings(
   cellar: Cellar,
   sources: [Share],
   take surplus: Int,
@@ -89,7 +89,7 @@ fn Pool.first_wine(self, cellar: Cellar) -> WineId {
 }
 
 // The clear wine in each of the pool's vessels.
-fn Pool.sources(self, cellar: Cellar) -> List<Share> {
+pub fn Pool.sources(self, cellar: Cellar) -> List<Share> {
   @racked.map(it => Share { vessel: it.vessel, liters: it.clear_liters(cellar) })
     + @held.map(id => Share { vessel: id, liters: cellar.vessels[id].liters() })
 }
@@ -141,7 +141,7 @@ pub fn transfer_into(
   if bottled.sum(it => it.liters) < surplus { return none }
 
   for edit share in giving { share.liters -= liters_from(share.vessel, bottled) }
-  for share in final_shares(cellar, pool, chosen) {
+  for share in final_shares(cellar, pool.liters(cellar), pool.stage, chosen) {
     gain = share.liters - cellar.vessels[share.vessel].liters() + liters_from(share.vessel, bottled)
     if gain > 0 { getting.push(Share { ..share, liters: gain }) }
     if gain < 0 { giving.push(Share { ..share, liters: -gain }) }
@@ -156,6 +156,18 @@ pub fn transfer_into(
     )
   }
 
+  transfer = transfer_of(cellar, pool, chosen, acts)
+  if transfer.acts.is_empty() { none } else { transfer }
+}
+
+// Adds the washes and the sediment to the acts that move the pool's clear wine.
+pub fn transfer_of(
+  cellar: Cellar,
+  pool: Pool,
+  chosen: [VesselId],
+  take acts: List<Act>,
+) -> Transfer {
+  bottled = acts.sum(act => if act is :remove(_, _, :bottles) { act.liters() } else { 0 })
   washes = chosen.filter(id => cellar.vessels[id].contents == :unwashed)
   effort = acts.size * pour_effort + washes.sum(id => wash_effort(cellar, id))
   for racking in pool.racked {
@@ -164,24 +176,24 @@ pub fn transfer_into(
     }
   }
 
-  if acts.is_empty() { none } else { Transfer { washes, acts, bottled: surplus, effort } }
+  Transfer { washes, acts, bottled, effort }
 }
 
-fn liters_from(id: VesselId, shares: [Share]) -> Int {
+pub fn liters_from(id: VesselId, shares: [Share]) -> Int {
   shares.first_where(share => share.vessel == id)?.liters else 0
 }
 
 // What each chosen vessel ends with. One that's full enough already is opened only if it must be.
-fn final_shares(cellar: Cellar, pool: Pool, chosen: [VesselId]) -> List<Share> {
+pub fn final_shares(cellar: Cellar, total: Int, stage: Stage, chosen: [VesselId]) -> List<Share> {
   var opened = List<Share>(), sealed = List<Share>()
   for id in chosen {
-    (liters, least) = (cellar.vessels[id].liters(), least_in(cellar, id, pool.stage))
+    (liters, least) = (cellar.vessels[id].liters(), least_in(cellar, id, stage))
     edit shares = if liters < least { opened } else { sealed }
     shares.push(Share { vessel: id, liters: max(liters, least) })
   }
 
   // What's over goes to the opened vessels in proportion to their room, so that each has a margin.
-  var spare = pool.liters(cellar) - (opened + sealed).sum(share => share.liters)
+  var spare = total - (opened + sealed).sum(share => share.liters)
   var room_left = opened.sum(share => cellar.vessels[share.vessel].capacity - share.liters)
   for edit share in opened {
     if spare <= 0 or room_left == 0 { break }
@@ -194,7 +206,7 @@ fn final_shares(cellar: Cellar, pool: Pool, chosen: [VesselId]) -> List<Share> {
 
   // The sealed ones take anything that's still over, or give what's lacking.
   for edit share in sealed {
-    least = least_in(cellar, share.vessel, pool.stage)
+    least = least_in(cellar, share.vessel, stage)
     liters = (share.liters + spare).clamp(least, cellar.vessels[share.vessel].capacity)
     spare -= liters - share.liters
     share.liters = liters

@@ -326,7 +326,8 @@ test "with 12 qvevri, 8 jars and 6 wines, each of a dead end's buttons leads to 
   tab = open_with(drawn.full_size_cellar(edit rng))
   find_sequence(tab)
   buttons = tab.texts(css(".remedies button"))
-  expect buttons.size == 2 and buttons[0].contains(" and ") and buttons[1].starts_with("Bottle ")
-  take_offer(tab, buttons[each(0, 1)])
+  expect buttons.size == 3 and buttons[0] == "Settle for 85% full"
+  expect buttons[1].contains(" and ") and buttons[2].starts_with("Bottle ")
+  take_offer(tab, buttons[each(0, 1, 2)])
   expect not steps(tab).is_empty()
 }

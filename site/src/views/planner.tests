@@ -3,6 +3,7 @@ import test_tabs { BrowserTab, css, open_tab, wait }
 import ../helpers { cards, find_sequence, journal, lose, steps, vessel, wash }
 import ../rules/book { Book }
 import ../rules/helpers as setup
+import ../rules/vessel as vessels { Liters }
 
 with test_tabs
 
@@ -190,8 +191,11 @@ test "a wash in a form's list of vessels counts too" {
 }
 
 test "a plan with no washes doesn't count them" {
+  // No wine could age in the qvevri that these are settling in.
+  settled = List.filled_by(4, wine => (Liters(2000), setup.settling(wine, [600, 200][wine / 2])))
+  cellar = setup.two_pairs(settled + [(1150, :clean), (390, :clean)])
   tab = open_tab("/")
-  tab.store(:unsent, "cellar-book", json.encode(Book.of(setup.crowded_cellar([]))))
+  tab.store(:unsent, "cellar-book", json.encode(Book.of(cellar)))
   find_sequence(tab)
   expect tab.texts(css(".summary"))
     == ["2 transfers to go. Then every aging vessel will be at least 95% full."]
