@@ -181,14 +181,30 @@ fn sets_within(vessels: [Offer], low: Int, high: Int) -> List<Group> {
 fn keep_cheapest(edit sets: List<Group>) {
   if sets.size <= 1 { return }
 
-  var seen = Set<(Int, Int, Int)>()
-  seen.reserve(sets.size)
   sets.sort_by(set => set.effort)
-  sets.retain(set => seen.add((set.least, set.most, set.size)))
+  drop_alike(edit sets)
   if sets.size <= max_sets { return }
   others = fewest_covering(sets[max_sets..])
   sets.truncate(max_sets)
   sets.append(others.sorted_by(set => set.effort))
+}
+
+// A Set would do this, but making one for every list adds a tenth to a search in a browser.
+fn drop_alike(edit sets: List<Group>) {
+  var seen = List<Group?>.filled(2 * sets.size, none)
+  sets.retain(set => {
+    var at = (set.least * 31 + set.most) % seen.size
+    while seen[at] is some(other) {
+      if other.least == set.least and other.most == set.most and other.size == set.size {
+        return false
+      }
+
+      at = (at + 1) % seen.size
+    }
+
+    seen[at] = set
+    true
+  })
 }
 
 // As few of the sets as can hold every amount that any of them can.

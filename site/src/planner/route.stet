@@ -162,8 +162,10 @@ fn families(cellar: Cellar, blends: [WineId]) -> List<List<WineId>> {
   found
 }
 
-// Whether a route that goes on from this one keeps to its allowances.
-pub fn Route.allows(self, later: Route) -> Bool { @allowances.cover(@cellar, later.cellar) }
+// The first of these routes, which go on from this one, that keeps to its allowances.
+pub fn Route.first_allowed(self, routes: [Route]) -> Route? {
+  routes.first_where(route => @allowances.cover(@cellar, route.cellar))
+}
 
 pub fn Route.contents(self) -> List<Contents> { @cellar.vessels.map(vessel => vessel.contents) }
 

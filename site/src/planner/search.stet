@@ -69,12 +69,13 @@ pub fn search(cellar: Cellar, goal: Goal) -> Outcome {
   start = Route(cellar, goal)
   closest = closest_route(start, all_beams)
   route = if closest.is_finished() {
-    improved(start, goal, closest)
+    improved(start, closest)
   } else {
     as_offered(start, goal) else return :stuck(closest.origins_of_problems())
   }
 
-  plan = rehearse(cellar, route.steps, goal.wines, goal.usable_allowances(cellar)) catch _ {
+  steps = with_blends_withdrawn(cellar, goal, route).steps
+  plan = rehearse(cellar, steps, goal.wines, goal.usable_allowances(cellar)) catch _ {
     panic("the search broke a rule")
   }
 
@@ -101,19 +102,29 @@ pub fn is_easily_solved(cellar: Cellar, goal: Goal) -> Bool {
 // The allowances, with the fewest liters in all, that are found to be enough. Once the goal's own
 // have been raised to these, `search` finds a sequence.
 pub fn least_allowances(cellar: Cellar, goal: Goal) -> Allowances? {
-  enough_for(try bottling_freely(cellar, copy goal).last(), cellar, goal)
+  offer_for(cellar, goal, bottling_freely(cellar, copy goal))?.allowances
 }
+
+// Allowances that are enough, and the route that a search finds once they've been given.
+data Offered { allowances: Allowances, route: Route }
 
 // The search that a route's allowances lead to has room in its beam for others, which may bottle
 // less.
-fn enough_for(found: Route, cellar: Cellar, goal: Goal) -> Allowances {
-  var enough = Allowances.used(cellar, found.cellar)
-  var fewer = enough
+fn offer_for(cellar: Cellar, goal: Goal, free: [Route]) -> Offered? {
+  var offered: Offered? = none
+  var allowances = Allowances.used(cellar, (try free.last()).cellar)
   loop {
-    route = closest_route(Route(cellar, raised_to(fewer, copy goal)), [wide_bottling])
-    if not route.is_finished() { return enough }
-    if route.bottled >= fewer.total() { return fewer }
-    enough = replace(edit fewer, Allowances.used(cellar, route.cellar))
+    raised = Route(cellar, raised_to(allowances, copy goal))
+    closest = closest_route(raised, bottling_beams)
+    route = if closest.is_finished() {
+      closest
+    } else {
+      raised.first_allowed(free) else return offered
+    }
+
+    if route.bottled >= allowances.total() { return Offered { allowances, route } }
+    fewer = Allowances.used(cellar, route.cellar)
+    offered = Offered { allowances: replace(edit allowances, fewer), route }
   }
 }
 
@@ -127,19 +138,31 @@ fn raised_to(least: Allowances, take goal: Goal) -> Goal {
 fn as_offered(start: Route, goal: Goal) -> Route? {
   if start.is_hopeless() { return none }
   free = bottling_freely(start.cellar, copy goal)
-  if free.first_where(it => start.allows(it)) is some(route) { return improved(start, goal, route) }
+  if start.first_allowed(free) is some(route) { return improved(start, route) }
 
-  asked = raised_to(enough_for(try free.last(), start.cellar, goal), copy goal)
-  raised = Route(start.cellar, asked)
-  closest = closest_route(raised, bottling_beams)
-  found = if closest.is_finished() {
-    closest
-  } else {
-    try free.first_where(it => raised.allows(it))
+  offered = try offer_for(start.cellar, goal, free)
+  raised = Route(start.cellar, raised_to(offered.allowances, copy goal))
+  start.first_allowed([improved(raised, offered.route)])
+}
+
+// No beam can do without one of the route's blends, but with that one withdrawn `as_offered` might.
+// Asking takes too long to do for a route that bottles, as each offer of bottling would have to.
+fn with_blends_withdrawn(cellar: Cellar, goal: Goal, route: Route) -> Route {
+  if route.bottled > 0 { return route }
+  for blend in route.blends {
+    var stricter = copy cellar
+    for other in cellar.permitted_blends() {
+      stricter.set_permitted(other, other != blend and route.blends.has(other)) catch _ {
+        panic("a permitted blend has a recipe")
+      }
+    }
+
+    if as_offered(Route(stricter, goal), goal) is some(better) {
+      return with_blends_withdrawn(stricter, goal, better)
+    }
   }
 
-  route = improved(raised, asked, found)
-  if start.allows(route) { route } else { none }
+  route
 }
 
 // Routes with any permitted blends and the largest allowances in range. The last bottles least.
@@ -172,41 +195,26 @@ fn closest_route(start: Route, beams: [Beam]) -> Route {
 }
 
 // Keeping wines apart comes first, then bottling the fewest liters, and then blending the fewest.
-fn improved(start: Route, goal: Goal, finished: Route) -> Route {
-  route = with_least_blended(start, with_least_bottled(start, finished))
-
-  // No beam can do without one of its blends, but a search with that one withdrawn would try
-  // harder.
-  for blend in route.blends {
-    var stricter = copy start.cellar
-    for other in start.cellar.permitted_blends() {
-      stricter.set_permitted(other, other != blend and route.blends.has(other)) catch _ {
-        panic("a permitted blend has a recipe")
-      }
-    }
-
-    if as_offered(Route(stricter, goal), goal) is some(better) { return better }
-  }
-
-  route
+fn improved(start: Route, finished: Route) -> Route {
+  with_least_blended(start, with_least_bottled(start, finished))
 }
 
 // Other blends may take fewer liters, and so may one more, provided that each is needed.
 fn with_least_blended(start: Route, finished: Route) -> Route {
-  var best = polished(start, finished)
+  route = polished(start, finished)
   permitted = start.cellar.permitted_blends()
-  if best.blends.is_empty() or best.blends.size == permitted.size { return best }
+  if route.blends.is_empty() or route.blends.size == permitted.size { return route }
 
-  for most_blends in [best.blends.size, best.blends.size + 1] {
-    beam = Beam { ..sparing, may_bottle: best.bottled > 0, most_blends }
-    found = explore(start, beam, permitted, to_beat: best)
-    if found == best { continue }
+  for most_blends in [route.blends.size + 1, route.blends.size] {
+    beam = Beam { ..sparing, may_bottle: route.bottled > 0, most_blends }
+    found = explore(start, beam, permitted, to_beat: route)
+    if found == route { break }
     other = polished(start, without_needless_blends(start, found))
-    is_worth_its_blends = other.blends.size <= best.blends.size or other.blended < best.blended
-    if is_worth_its_blends and beam.cost_of(other) < beam.cost_of(best) { best = other }
+    is_worth_its_blends = other.blends.size <= route.blends.size or other.blended < route.blended
+    if is_worth_its_blends and beam.cost_of(other) < beam.cost_of(route) { return other }
   }
 
-  best
+  route
 }
 
 // The route may have bottled wines that could have taken turns, or blended more than the
