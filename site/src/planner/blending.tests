@@ -6,6 +6,7 @@ import ../rules/book { Book }
 import ../rules/cellar { Cellar }
 import ../rules/helpers { aging, allowing, cellar_of, day, settling, to_age, two_pairs }
 import ../rules/vessel { Amount, Contents, Liters }
+import ./helpers as drawn
 import ./route { Goal }
 import ./search { search }
 
@@ -138,4 +139,22 @@ test "a few liters are blended beside wines that have to take turns" {
   cellar.add_blend("Both", :gold, 0, 1)
   cellar.set_level(100)
   expect outcome(cellar) == (0, 13)
+}
+
+test "with blends in its vessels already, an untidy cellar's sequence can be worked to its end" (
+  seed: u32,
+) {
+  set_time_limit(120s)
+  var rng = random.new(seed)
+  var cellar = drawn.untidy_cellar(edit rng)
+  for blend in cellar.permitted_blends() {
+    capacity = 1 + rng.below(60)
+    id = cellar.add_vessel("Blended", :qvevri, capacity)
+    cellar.harvest(blend, id, capacity - rng.below(capacity) / 3)
+    for _ in 0..1 + rng.below(2) { cellar.apply(:advance(id)) }
+  }
+
+  allowed = if rng.below(2) == 0 { drawn.allowances(6, edit rng) } else { List<Amount>() }
+  (bottled, _) = outcome(cellar, allowed: allowed) else return
+  expect bottled <= allowed.sum(liters => Int(liters))
 }
