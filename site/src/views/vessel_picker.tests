@@ -54,7 +54,7 @@ fn expect_readable(tab: BrowserTab, width: Int) {
     expect words.width >= 170.0 or words.height < 30.0
   }
 
-  for part in ["dialog", "dialog label", "dialog label > span", "dialog button"] {
+  for part in ["html", "dialog", "dialog label", "dialog label > span", "dialog button"] {
     expect not tab.overflows_horizontally(css(part))
   }
 }
