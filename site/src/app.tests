@@ -1,6 +1,6 @@
 import json
 import test_tabs { css, open_tab, wait }
-import ./helpers { find_sequence, lose, problems, vessel, wash }
+import ./helpers { find_sequence, lose, open_book, save_elsewhere, vessel, wash }
 import ./rules/book { Book }
 import ./rules/helpers as setup
 
@@ -48,8 +48,7 @@ test "work is saved, and can be undone and redone" {
 
 test "Undo takes back the last 100 changes" {
   set_time_limit(5m)
-  tab = open_tab("/")
-  tab.store(:unsent, "cellar-book", json.encode(Book()))
+  tab = open_book(Book())
   for change in 0..=100 {
     tab.type("Keep aging vessels at least", "{80 + change % 7}% full")
   }
@@ -71,9 +70,9 @@ test "another tab's work closes a form here, and can't be erased by Undo" {
 }
 
 test "a saved cellar whose liters don't add up isn't loaded, and the page says so" {
-  saved = json.encode(Book.of(setup.cellar_of([(100, setup.aging(0, 97))])))
+  sound = json.encode(Book.of(setup.cellar_of([(100, setup.aging(0, 97))])))
   tab = open_tab("/")
-  tab.store(:unsent, "cellar-book", saved.replace(`"liters":97`, `"liters":98`))
+  save_elsewhere(tab, sound.replace(`"liters":97`, `"liters":98`))
   tab.reload()
   expect tab.texts(css(".unreadable p")) == [
     "1 saved cellar couldn’t be read. The cellar on show is the sample. You can restore a backup from the menu.",

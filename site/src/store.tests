@@ -2,16 +2,18 @@
 import json
 import random
 import test_tabs { BrowserTab, css, open_tab, wait }
-import ./helpers { choose, find_sequence, problems, restore, vessel, wash }
+import ./helpers {
+  choose, find_sequence, problems, restore, save_elsewhere, saved, saved_key, vessel, wash,
+}
 import ./rules/helpers as setup
 
 with test_tabs
 
 const damaged = `{"cellar": ქვევრი`
 
-fn open_with(saved: Str) -> BrowserTab {
+fn open_unreadable(text: Str) -> BrowserTab {
   tab = open_tab("/")
-  tab.store(:unsent, "cellar-book", saved, is_heard: false)
+  save_elsewhere(tab, text, is_heard: false)
   tab.reload()
   tab
 }
@@ -45,7 +47,7 @@ fn start_empty(tab: BrowserTab) {
 
 test "the notice of an unreadable cellar outlasts a change, starting over and a reload" {
   set_time_limit(120s)
-  tab = open_with(damaged)
+  tab = open_unreadable(damaged)
   find_sequence(tab)
   expect problems(tab).size == 1
   expect offered(tab) == [damaged] and calls_it_the_sample(tab)
@@ -60,10 +62,10 @@ test "the notice of an unreadable cellar outlasts a change, starting over and a 
 
 test "each unreadable cellar is offered until it's forgotten, which asks first" {
   set_time_limit(120s)
-  tab = open_with(damaged)
+  tab = open_unreadable(damaged)
   expect offered(tab) == [damaged]
   start_empty(tab)
-  tab.store(:unsent, "cellar-book", "second", is_heard: false)
+  save_elsewhere(tab, "second", is_heard: false)
   tab.reload()
   tab.click("Add a vessel")
   tab.type("Name", "Doki")
@@ -89,13 +91,13 @@ test "whatever is done in two tabs, both offer just the texts that weren't forgo
   var rng = random.new(u32(each(0..10))), kept = List<Text>()
   backup = json.encode(Book.of(setup.cellar_of([(100, setup.aging(0, 97))])))
   tabs = [open_tab("/"), open_tab("/")]
-  tabs[0].store(:unsent, "cellar-book", backup)
+  save_elsewhere(tabs[0], backup)
   for _ in 0..10 {
     tab = tabs[rng.below(2)]
     match rng.below(9) {
       0..=2 => {
         text = bad_texts[rng.below(bad_texts.size)]
-        tab.store(:unsent, "cellar-book", text)
+        save_elsewhere(tab, text)
         if not kept.has(text) { kept.push(text) }
       }
       3 => tab.type("Keep aging vessels at least", "{80 + rng.below(10)}% full")
@@ -125,7 +127,7 @@ test "texts that an earlier version put aside are offered, and a repeated one go
   set_time_limit(120s)
   tab = open_tab("/")
   for (suffix, text) in [("", "a"), (".10", "c"), (".2", "b"), (".3", "a")] {
-    tab.store(:unsent, "cellar-book.unread{suffix}", text, is_heard: false)
+    tab.store(:unsent, "{saved_key}.unread{suffix}", text, is_heard: false)
   }
 
   tab.reload()
@@ -136,7 +138,7 @@ test "texts that an earlier version put aside are offered, and a repeated one go
 }
 
 test "a text that's forgotten before any change stays forgotten" {
-  tab = open_with(damaged)
+  tab = open_unreadable(damaged)
   forget(tab, 0)
   if each(true, false) { wash(tab, "Nino") }
   tab.reload()
@@ -146,7 +148,7 @@ test "a text that's forgotten before any change stays forgotten" {
 
 test "a text that this tab never heard of is offered once a change replaces it" {
   tab = open_tab("/")
-  tab.store(:unsent, "cellar-book", damaged, is_heard: false)
+  save_elsewhere(tab, damaged, is_heard: false)
   wash(tab, "Nino")
   expect offered(tab) == [damaged]
 }
@@ -154,12 +156,12 @@ test "a text that this tab never heard of is offered once a change replaces it" 
 test "with no room for a copy, the text is still offered, and forgetting it keeps the cellar" {
   set_time_limit(120s)
   tab = open_tab("/")
-  tab.store(:unsent, "cellar-book", damaged, is_heard: false)
+  save_elsewhere(tab, damaged, is_heard: false)
   tab.set_storage_full(true)
   tab.reload()
   wash(tab, "Nino")
   expect offered(tab) == [damaged] and not calls_it_the_sample(tab)
-  expect tab.stored(:unsent, "cellar-book") == damaged
+  expect saved(tab) == damaged
   forget(tab, 0)
   expect offered(tab).is_empty() and vessel(tab, "Nino") == "Empty, 480 L, Clean"
 }
@@ -168,7 +170,7 @@ test "forgetting a text that came while a cellar was on show keeps that cellar, 
   set_time_limit(120s)
   tab = open_tab("/")
   wash(tab, "Nino")
-  tab.store(:unsent, "cellar-book", damaged)
+  save_elsewhere(tab, damaged)
   expect vessel(tab, "Nino") == "Empty, 480 L, Clean" and tab.is_enabled("Undo")
   expect offered(tab) == [damaged] and not calls_it_the_sample(tab)
   forget(tab, 0)
@@ -183,10 +185,10 @@ test "forgetting a text that fills the storage saves the changes that had no roo
   tab = open_tab("/")
   _ = tab.bounding_box("Add a vessel")  // This takes the test to a browser that has a real limit.
   large = damaged + "0123456789".repeat(440_000)
-  tab.store(:unsent, "cellar-book", large, is_heard: false)
+  save_elsewhere(tab, large, is_heard: false)
   tab.reload()
   wash(tab, "Nino")
-  expect tab.stored_keys(:unsent) == ["cellar-book"] and offered(tab) == [large]
+  expect tab.stored_keys(:unsent) == [saved_key] and offered(tab) == [large]
   forget(tab, 0)
   tab.reload()
   expect problems(tab).is_empty() and vessel(tab, "Nino") == "Empty, 480 L, Clean"

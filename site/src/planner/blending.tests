@@ -4,7 +4,7 @@ import ../rules/agenda { Agenda }
 import ../rules/allowances { Allowances }
 import ../rules/book { Book }
 import ../rules/cellar { Cellar }
-import ../rules/helpers { aging, allowing, cellar_of, day, settling, to_age, two_pairs }
+import ../rules/helpers { aging, allowing, cellar_of, clean, day, settling, to_age, two_pairs }
 import ../rules/vessel { Amount, Contents, Liters }
 import ./helpers as drawn
 import ./route { Goal }
@@ -29,10 +29,6 @@ fn outcome(cellar: Cellar, allowed: [Amount] = []) -> (Int, Int)? {
 }
 
 fn blended_in(cellar: Cellar) -> Int { cellar.wines.sum(wine => Int(wine.account.blended_in)) }
-
-fn clean(capacities: [Liters]) -> List<(Liters, Contents)> {
-  capacities.map(capacity => (capacity, Contents.clean))
-}
 
 // Wines 0 and 1 may be blended, and the vessels that they settle in are too large to age them.
 fn pair(first: Liters, second: Liters, others: [(Liters, Contents)]) -> Cellar {

@@ -3,7 +3,6 @@ import random
 import ../rules/act { Act }
 import ../rules/agenda { Agenda }
 import ../rules/book { Book }
-import ../rules/allowances { Allowances }
 import ../rules/cellar { Cellar }
 import ../rules/helpers { aging, allowing, cellar_of, day, settling, to_age, two_pairs }
 import ../rules/plan { Plan }

@@ -18,6 +18,10 @@ pub fn aging(wine: WineId, liters: Liters) -> Contents {
   :holds(Lot { wine, stage: :aging, liters })
 }
 
+pub fn clean(capacities: [Liters]) -> List<(Liters, Contents)> {
+  capacities.map(capacity => (capacity, Contents.clean))
+}
+
 pub fn to_age(from: VesselId, to: VesselId, liters: Liters) -> Act {
   :pour(Pour { from, to, liters, stage: :aging })
 }
@@ -44,6 +48,16 @@ pub fn cellar_of(vessels: [(Liters, Contents)], wines: [Text] = three_wines) -> 
       cellar.harvest(0, id, 1)
       cellar.apply(:remove(id, 1, :loss))
     }
+  }
+
+  cellar
+}
+
+// Gives the first vessels these names in place of V0, V1 and so on.
+pub fn with_names(take cellar: Cellar, names: [Text]) -> Cellar {
+  for id, name in names {
+    was = copy cellar.vessels[id]
+    cellar.correct_vessel(id, name, was.kind, was.capacity)
   }
 
   cellar

@@ -1,7 +1,5 @@
-import json
 import test_tabs { css, open_tab }
-import ../helpers { find_sequence, problems, steps, vessel }
-import ../rules/book { Book }
+import ../helpers { amounts, find_sequence, finish_steps, open_cellar, problems, steps, vessel }
 import ../rules/helpers as setup
 
 with test_tabs
@@ -10,7 +8,7 @@ test "a step is recorded as it really went, and missing liters are a loss" {
   set_time_limit(120s)
   tab = open_tab("/")
   find_sequence(tab)
-  for _ in 0..2 { tab.click("Mark as done") }
+  finish_steps(tab, 2)
   tab.click("Other amounts")
   tab.type("In place of 26 L of sediment out of Tamada", "35")
   expect problems(tab) == ["That comes to more than the 520 L in Tamada."]
@@ -25,8 +23,7 @@ test "a step is recorded as it really went, and missing liters are a loss" {
 
 test "wine that was set aside off its sediment isn't charged for it again" {
   cellar = setup.cellar_of([(300, setup.settling(0, 300)), (900, :clean)])
-  tab = open_tab("/")
-  tab.store(:unsent, "cellar-book", json.encode(Book.of(cellar)))
+  tab = open_cellar(cellar)
   find_sequence(tab)
   expect steps(tab) == ["Set Kisi aside for now", "Wash V0", "Rack Kisi for aging"]
   tab.click("Other amounts")
@@ -35,5 +32,5 @@ test "wine that was set aside off its sediment isn't charged for it again" {
   tab.click("Record it")
   expect tab.value("Sediment expected in V1") == "0"
   find_sequence(tab)
-  expect tab.texts(css(".steps p")) == ["288 L from V1 into V0"]
+  expect amounts(tab) == ["288 L from V1 into V0"]
 }

@@ -1,10 +1,11 @@
 // Allowances, and the sequences that bottle, as the family sees them.
-import json
 import random
-import test_tabs { BrowserTab, css, open_tab, wait }
-import ../helpers { cards, choose, find_sequence, journal, lose, restore, steps, vessel, wash }
+import test_tabs { BrowserTab, css, wait }
+import ../helpers {
+  allow, amounts, cards, choose, find_sequence, finish_steps, has_stopped, journal, lose, offers,
+  open_cellar, restore, steps, take_offer, vessel, wash, work_unheard,
+}
 import ../planner/helpers as drawn
-import ../rules/book { Book }
 import ../rules/cellar { Cellar }
 import ../rules/helpers as setup { aging, settling }
 import ../rules/vessel as vessels { Contents, Liters }
@@ -33,18 +34,8 @@ const kisi_step: List<Text> = [
 
 fn named(listed: [(Text, Liters, Contents)]) -> Cellar {
   wines: List<Text> = ["Saperavi", "Kisi", "Mtsvane", "Khikhvi"]
-  var cellar = setup.cellar_of(listed.map(it => (it.1, it.2)), wines: wines)
-  for id, (name, capacity, _) in listed {
-    cellar.correct_vessel(id, name, copy cellar.vessels[id].kind, capacity)
-  }
-
-  cellar
-}
-
-fn open_with(cellar: Cellar) -> BrowserTab {
-  tab = open_tab("/")
-  tab.store(:unsent, "cellar-book", json.encode(Book.of(cellar)))
-  tab
+  cellar = setup.cellar_of(listed.map(it => (it.1, it.2)), wines: wines)
+  setup.with_names(cellar, listed.map(it => it.0))
 }
 
 fn with_surplus(others: [(Text, Liters, Contents)] = []) -> BrowserTab {
@@ -53,30 +44,12 @@ fn with_surplus(others: [(Text, Liters, Contents)] = []) -> BrowserTab {
     ("Nino", 400, :clean),
     ("Jar 1", 30, :clean),
   ]
-  open_with(named(listed + others))
+  open_cellar(named(listed + others))
 }
 
 fn with_kisi_too() -> BrowserTab { with_surplus(others: [("Bebia", 900, settling(kisi, 660))]) }
 
-fn allow(tab: BrowserTab, wine: Str, liters: Int) {
-  tab.type("{wine} that may be bottled", "{liters}")
-  tab.press("enter")
-}
-
-fn amounts(tab: BrowserTab) -> List<Text> { tab.texts(css(".steps p")) }
-
 fn bottling(tab: BrowserTab) -> List<Text> { tab.texts(css(".planner .bottling")) }
-
-fn offers(tab: BrowserTab) -> List<Text> { tab.texts(css(".remedies button, .remedies strong")) }
-
-fn take_offer(tab: BrowserTab, label: Str) {
-  tab.click(label)
-  wait(100ms)
-}
-
-fn has_stopped(tab: BrowserTab) -> Bool {
-  steps(tab).is_empty() and tab.has_text(css(".planner"), "no longer works")
-}
 
 test "a dead end offers to bottle the surplus, which reaches the board, the ledger and the journal" {
   set_time_limit(120s)
@@ -144,7 +117,7 @@ test "an allowance is saved and backed up" {
 }
 
 test "each wine that's ticked or low has one field, and no other wine has any" {
-  tab = open_with(named([
+  tab = open_cellar(named([
     ("A", 600, settling(saperavi, 500)),
     ("B", 400, aging(saperavi, 9)),
     ("C", 400, aging(saperavi, 9)),
@@ -218,7 +191,7 @@ test "more of one wine is bottled if the other may not be" {
   allow(tab, "Saperavi", 100)
   find_sequence(tab)
   expect bottling(tab) == ["It bottles 75 L of Saperavi."]
-  for _ in steps(tab) { tab.click("Mark as done") }
+  finish_steps(tab, steps(tab).size)
   expect vessel(tab, "Babua").starts_with("Kisi") and vessel(tab, "Jar 1").starts_with("Kisi")
 }
 
@@ -229,7 +202,7 @@ test "wines are kept apart if the allowances let them be" {
     ("Nino", 390, :clean), ("Giorgi", 180, :clean), ("Mzia", 180, :clean),
   ])
   cellar.add_blend("Both", :gold, kisi, mtsvane)
-  tab = open_with(cellar)
+  tab = open_cellar(cellar)
   for wine in ["Kisi", "Mtsvane"] { allow(tab, wine, 10) }
   find_sequence(tab)
   expect bottling(tab) == ["It bottles 10 L of Kisi and 10 L of Mtsvane."]
@@ -246,7 +219,7 @@ test "wines are kept apart if the allowances let them be" {
 
 test "a dead end offers to leave several wines settling, or to bottle a whole one" {
   set_time_limit(120s)
-  tab = open_with(named([
+  tab = open_cellar(named([
     ("Babua", 900, settling(saperavi, 500)), ("Bebia", 800, settling(kisi, 420)),
     ("Tamada", 700, settling(mtsvane, 400)), ("Nino", 400, :clean),
   ]))
@@ -263,7 +236,7 @@ test "a dead end offers to leave several wines settling, or to bottle a whole on
 }
 
 fn with_low_khikhvi() -> BrowserTab {
-  tab = open_with(named([
+  tab = open_cellar(named([
     ("Mzia", 260, aging(khikhvi, 200)),
     ("Giorgi", 200, aging(kisi, 200)),
     ("Patara", 150, :clean),
@@ -291,11 +264,11 @@ test "a sequence doesn't bottle another wine that has come into its vessel" {
 test "a tab that missed a lowered allowance can't bottle past it" {
   set_time_limit(120s)
   here = with_low_khikhvi()
-  there = open_tab("/", browser: "other")
-  there.store(:unsent, "cellar-book", here.stored(:unsent, "cellar-book"))
-  there.click("Discard this plan")
-  allow(there, "Khikhvi", 49)
-  here.store(:unsent, "cellar-book", there.stored(:unsent, "cellar-book"), is_heard: false)
+  work_unheard(here, there => {
+    there.click("Discard this plan")
+    allow(there, "Khikhvi", 49)
+  })
+
   here.click("Mark as done")
   expect cards(here, :bottled).is_empty() and here.value("Khikhvi that may be bottled") == "49"
 }
@@ -307,7 +280,7 @@ test "the fields, the remedies and the sequence fit a phone" {
     "Aleksandroulimujuretuliusakhelouriojaleshi",
   ]
   settled = List.filled_by(6, wine => (Liters(9000), settling(wine, 1200 + wine)))
-  tab = open_with(setup.cellar_of(settled + [(1150, :clean)], wines: names))
+  tab = open_cellar(setup.cellar_of(settled + [(1150, :clean)], wines: names))
   tab.resize(320, 700)
   find_sequence(tab)
   wait(1s)
@@ -323,7 +296,7 @@ test "the fields, the remedies and the sequence fit a phone" {
 test "with 12 qvevri, 8 jars and 6 wines, each of a dead end's buttons leads to a sequence" {
   set_time_limit(120s)
   var rng = random.new(3)
-  tab = open_with(drawn.full_size_cellar(edit rng))
+  tab = open_cellar(drawn.full_size_cellar(edit rng))
   find_sequence(tab)
   buttons = tab.texts(css(".remedies button"))
   expect buttons.size == 3 and buttons[0] == "Settle for 85% full"

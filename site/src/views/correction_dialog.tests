@@ -1,7 +1,10 @@
 import json
 import random
 import test_tabs { BrowserTab, css, open_tab, wait }
-import ../helpers { choose, find_sequence, journal, lose, problems, restore, steps, vessel, wash }
+import ../helpers {
+  choose, correct, find_sequence, has_stopped, journal, lose, open_book, open_correction, problems,
+  restore, save_elsewhere, saved, steps, vessel, wash,
+}
 import ../rules/act { Act, Pour }
 import ../rules/book { Book }
 import ../rules/helpers as setup
@@ -15,20 +18,9 @@ const field = "Liters really lost"
 // The sample, as the page backed it up before a loss could be corrected.
 const older_backup: Str = embed "backup_before_corrections.json"
 
-// Opens the form for the loss that's in this row of the journal, where the top one is 1.
-fn open_form(tab: BrowserTab, row: Int) {
-  tab.click("Ledger")
-  tab.click(css(".journal tbody tr:nth-child({row}) button", text: "Correct"))
-}
-
 fn send(tab: BrowserTab, entry: Str) {
   tab.type(field, entry)
   tab.click("Save the correction")
-}
-
-fn correct(tab: BrowserTab, row: Int, liters: Int) {
-  open_form(tab, row)
-  send(tab, "{liters}")
 }
 
 fn cells(tab: BrowserTab, row: Int) -> List<Text> {
@@ -50,8 +42,6 @@ fn on_board(tab: BrowserTab, name: Str) -> Text {
   tab.click("Cellar")
   vessel(tab, name)
 }
-
-fn saved(tab: BrowserTab) -> Text? { tab.stored(:unsent, "cellar-book") }
 
 test "a correction reaches the board, the ledger and the journal, and is saved" {
   set_time_limit(120s)
@@ -78,7 +68,7 @@ test "a loss is corrected again from what stands, and at 0 its button goes until
   tab = open_tab("/")
   correct(tab, 1, 2)
   tab.reload()
-  open_form(tab, 2)
+  open_correction(tab, 2)
   expect tab.value(field) == "2"
   send(tab, "3")
   expect problems(tab) == ["Enter the whole liters really lost, from 0 to 2."]
@@ -96,7 +86,7 @@ test "anything but whole liters in range is refused, and the same amount just cl
   set_time_limit(120s)
   tab = open_tab("/")
   before = saved(tab)
-  open_form(tab, 1)
+  open_correction(tab, 1)
   expect tab.count(css("dialog input")) == 1 and tab.value(field) == "22"
   for entry in ["", "2.5", "-1", "23", "  ", "some", "20001"] {
     send(tab, entry)
@@ -121,7 +111,7 @@ test "a button corrects its own loss, however the journal is sorted" {
   correct(tab, row + 1, 20)
   expect account(tab, 4) == "Rkatsiteli|920|0|895|0|0|25"
 
-  open_form(tab, 1)
+  open_correction(tab, 1)
   expect tab.value(field) == "5"
   tab.click("Close")
   expect on_board(tab, "Babua") == "Rkatsiteli, 895 / 1,200 L, Fermenting"
@@ -178,7 +168,7 @@ test "a loss that emptied its vessel is corrected once that has been washed" {
   expect on_board(tab, "Jar 1") == "Empty, 30 L, Unwashed"
 
   wash(tab, "Jar 1")
-  open_form(tab, 2)
+  open_correction(tab, 2)
   tab.type(field, "3")
   expect tab.texts(css(".alert.warning")) == [
     "Jar 1 is empty now. It will have 27 L of Kisi, aging.",
@@ -194,7 +184,7 @@ test "the form warns before it puts liters back into a vessel that its wine has 
   lose(tab, "Giorgi", 200)
   for button in ["Settle Tavkveri", "Into Patara", "Record it"] { tab.click(button) }
   wash(tab, "Giorgi")
-  open_form(tab, 3)
+  open_correction(tab, 3)
   tab.type(field, "20")
   expect tab.texts(css(".alert.warning"))
     == ["Giorgi is empty now. It will have 180 L of Tavkveri, fermenting."]
@@ -203,7 +193,7 @@ test "the form warns before it puts liters back into a vessel that its wine has 
   send(tab, "20")
   expect on_board(tab, "Giorgi") == "Tavkveri, 180 / 350 L, Fermenting"
 
-  open_form(tab, 5)
+  open_correction(tab, 5)
   tab.type(field, "2")
   expect tab.has_text(css(".loss-line"), "From Alazani") and tab.count(css(".alert.warning")) == 0
 }
@@ -253,12 +243,6 @@ test "the form says that a vessel is empty just when saving would put wine in it
   expect warnings_for(before, loss, really_lost).filter(it => it.contains("empty")) == expected
 }
 
-fn open_with(book: Book) -> BrowserTab {
-  tab = open_tab("/")
-  tab.store(:unsent, "cellar-book", json.encode(book))
-  tab
-}
-
 test "a correction that would break one of the cellar's rules says why, and changes nothing" {
   set_time_limit(120s)
   var book = emptied_by_a_loss()
@@ -281,7 +265,7 @@ test "a correction that would break one of the cellar's rules says why, and chan
     }
   }
 
-  tab = open_with(book)
+  tab = open_book(book)
   correct(tab, book.journal.size, 2)
   expect problems(tab) == [reason] and tab.value(field) == "2"
   tab.click("Close")
@@ -293,8 +277,8 @@ test "a correction that makes a permitted blend says so first" {
   var book = emptied_by_a_loss()
   book.add_blend("Both", :gold, 0, 1)
   book.record([setup.to_age(2, 0, 80)], setup.day())
-  tab = open_with(book)
-  open_form(tab, 3)
+  tab = open_book(book)
+  open_correction(tab, 3)
   tab.type(field, "2")
   expect tab.texts(css(".alert.warning")) == ["This blends different wines as Both."]
   tab.click("Save the correction")
@@ -315,26 +299,26 @@ test "a correction leaves a sequence on show, unless that is to rack the same ve
 
   correct(tab, 3, 1)
   tab.click("Cellar")
-  expect steps(tab).is_empty() and tab.has_text(css(".planner"), "no longer works")
+  expect has_stopped(tab)
 }
 
 test "two tabs can't both give back the same liters" {
   set_time_limit(120s)
   (here, there) = (open_tab("/"), open_tab("/"))
-  open_form(here, 1)
+  open_correction(here, 1)
   correct(there, 1, 2)
   expect not here.is_visible(field)
-  open_form(here, 2)
+  open_correction(here, 2)
   expect here.value(field) == "2"
 }
 
 test "a form that another tab's work has overtaken unheard saves nothing, and says why" {
   set_time_limit(120s)
   var book = emptied_by_a_loss()
-  tab = open_with(book)
-  open_form(tab, 2)
+  tab = open_book(book)
+  open_correction(tab, 2)
   book.correct_loss(0, 10, setup.day())
-  tab.store(:unsent, "cellar-book", json.encode(book), is_heard: false)
+  save_elsewhere(tab, json.encode(book), is_heard: false)
   send(tab, each("5", "15"))
   expect tab.screen().contains("changed in another tab, so this correction wasn’t saved.")
   expect saved(tab) == json.encode(book) and not tab.is_visible(field)
@@ -349,7 +333,7 @@ test "the button and the form fit a phone, with the most liters and the longest 
   set_time_limit(120s)
   var book = Book.of(setup.cellar_of([(20_000, setup.aging(0, 20_000))]))
   book.record_loss(0, 19_999, setup.day(), reason: "W".repeat(60))
-  tab = open_with(book)
+  tab = open_book(book)
   tab.resize(320, 640)
   tab.click("Ledger")
   expect fits(tab, "Correct", 320.0) and not tab.overflows_horizontally(css("html"))

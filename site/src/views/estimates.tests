@@ -1,8 +1,6 @@
 // What a loss and its correction do to the sediment that the planner expects.
-import json
-import test_tabs { BrowserTab, css, open_tab, wait }
-import ../helpers { find_sequence, lose }
-import ../rules/book { Book }
+import test_tabs { BrowserTab, css, open_tab }
+import ../helpers { correct, find_sequence, lose, open_cellar, take_offer }
 import ../rules/helpers as setup
 
 with test_tabs
@@ -12,8 +10,7 @@ fn expected(tab: BrowserTab, name: Str) -> Text { tab.value("Sediment expected i
 test "wine that was set aside is still clear after a loss" {
   set_time_limit(120s)
   cellar = setup.cellar_of([(500, setup.settling(0, 500)), (900, :clean)])
-  tab = open_tab("/")
-  tab.store(:unsent, "cellar-book", json.encode(Book.of(cellar)))
+  tab = open_cellar(cellar)
   find_sequence(tab)
   tab.click("Mark as done")
   lose(tab, "V1", 10)
@@ -21,8 +18,7 @@ test "wine that was set aside is still clear after a loss" {
   expect expected(tab, "V1") == "0"
 
   find_sequence(tab)
-  tab.click("Settle for 93% full")
-  wait(100ms)
+  take_offer(tab, "Settle for 93% full")
   expect tab.texts(css(".steps h3, .steps p"))
     == ["Wash V0", "Rack Kisi for aging", "465 L from V1 into V0"]
 }
@@ -34,10 +30,8 @@ test "a typed estimate outlasts a loss and its correction, and is cut to the lit
   lose(tab, "Bebia", 20)
   expect expected(tab, "Bebia") == "120"
 
-  tab.click("Ledger")
-  tab.click(css(".journal tbody tr:first-child button", text: "Correct"))
-  tab.type("Liters really lost", "2")
-  for button in ["Save the correction", "Cellar"] { tab.click(button) }
+  correct(tab, 1, 2)
+  tab.click("Cellar")
   expect expected(tab, "Bebia") == "120"
 
   lose(tab, "Bebia", 700)

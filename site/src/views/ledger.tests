@@ -1,12 +1,12 @@
 import test_tabs { css, open_tab }
-import ../helpers { find_sequence, lose }
+import ../helpers { find_sequence, finish_steps, lose }
 
 with test_tabs
 
 test "the ledger accounts for the harvest after a sequence and a loss" {
   tab = open_tab("/")
   find_sequence(tab)
-  for _ in 0..5 { tab.click("Mark as done") }
+  finish_steps(tab, 5)
   lose(tab, "Mzia", 3)
   tab.click("Ledger")
 

@@ -1,7 +1,5 @@
-import json
 import test_tabs { BrowserTab, css, open_tab, wait }
-import ../helpers { cards, problems, vessel }
-import ../rules/book { Book }
+import ../helpers { cards, open_cellar, problems, vessel }
 import ../rules/helpers as setup
 
 with test_tabs
@@ -67,8 +65,7 @@ test "wine can age where it is, with a warning if that leaves it low" {
 
 fn begin_settling_two() -> BrowserTab {
   cellar = setup.cellar_of([(100, setup.fermenting(0, 80)), (100, setup.fermenting(0, 70))])
-  tab = open_tab("/")
-  tab.store(:unsent, "cellar-book", json.encode(Book.of(cellar)))
+  tab = open_cellar(cellar)
   tab.click("Settle Kisi")
   tab
 }

@@ -1,6 +1,6 @@
 // What each field for liters says about an entry that it can't take.
 import test_tabs { BrowserTab, css, open_tab }
-import ../helpers { find_sequence, problems, vessel }
+import ../helpers { find_sequence, problems, saved, vessel }
 
 with test_tabs
 
@@ -95,8 +95,6 @@ fn ready_to_send(form: Form) -> BrowserTab {
   for (label, text) in form.typed { tab.type(label, text) }
   tab
 }
-
-fn saved(tab: BrowserTab) -> Text? { tab.stored(:unsent, "cellar-book") }
 
 test "every field for liters in a form refuses all but whole liters, and gives its range" {
   set_time_limit(120s)

@@ -1,7 +1,8 @@
-import json
 import test_tabs { BrowserTab, css, open_tab, wait }
-import ../helpers { cards, find_sequence, journal, lose, steps, vessel, wash }
-import ../rules/book { Book }
+import ../helpers {
+  amounts, cards, find_sequence, finish_steps, has_stopped, journal, lose, open_cellar, steps,
+  take_offer, to_go, vessel, wash,
+}
 import ../rules/helpers as setup
 import ../rules/vessel as vessels { Liters }
 
@@ -11,7 +12,7 @@ test "the sample's sequence is found, and working through it fills every aging v
   tab = open_tab("/")
   expect tab.texts(css(".shortfall")) == ["Alazani is 18 L short of Kisi"]
   find_sequence(tab)
-  expect tab.texts(css(".summary strong")) == ["3 transfers and 2 washes"]
+  expect to_go(tab) == "3 transfers and 2 washes"
   expect tab.texts(css(".steps h3, .steps p")) == [
     "Top up Kisi", "30 L from Jar 1 into Alazani",
     "Wash Nino",
@@ -22,7 +23,7 @@ test "the sample's sequence is found, and working through it fills every aging v
     "40 L of sediment out of Bebia",
   ]
 
-  for _ in 0..5 { tab.click("Mark as done") }
+  finish_steps(tab, 5)
   expect vessel(tab, "Alazani") == "Kisi, 582 / 600 L, Aging · 97%"
   expect vessel(tab, "Nino") == "Mtsvane, 474 / 480 L, Aging · 98%"
   expect vessel(tab, "Tamada") == "Saperavi, 745 / 750 L, Aging · 99%"
@@ -41,8 +42,7 @@ test "the level, the ticks and the sediment all go into the search" {
     and tab.value("Sediment expected in Tamada") == "26"
   tab.type("Sediment expected in Tamada", "70")
   find_sequence(tab)
-  expect tab.texts(css(".steps p"))
-    == ["450 L from Tamada into Nino", "70 L of sediment out of Tamada"]
+  expect amounts(tab) == ["450 L from Tamada into Nino", "70 L of sediment out of Tamada"]
 }
 
 test "finishing a sequence leaves the sediment that's expected of an unticked wine" {
@@ -51,7 +51,7 @@ test "finishing a sequence leaves the sediment that's expected of an unticked wi
   tab.click("Bring Saperavi to aging")
   find_sequence(tab)
   expect steps(tab).size == 3
-  for _ in 0..3 { tab.click("Mark as done") }
+  finish_steps(tab, 3)
   tab.click("Bring Saperavi to aging")
   expect tab.value("Sediment expected in Bebia") == "40"
 }
@@ -73,7 +73,7 @@ test "a sequence outlasts other work, until that makes it unsound" {
   lose(tab, "Mzia", 8)
   expect steps(tab).size == 5
   lose(tab, "Mzia", 1)
-  expect steps(tab).is_empty() and tab.has_text(css(".planner"), "no longer works")
+  expect has_stopped(tab)
 }
 
 test "a sequence that was overtaken doesn't come back to rack another wine" {
@@ -81,10 +81,9 @@ test "a sequence that was overtaken doesn't come back to rack another wine" {
   cellar = setup.cellar_of([
     (400, setup.settling(0, 300)), (290, :clean), (300, :unwashed), (500, setup.fermenting(1, 350)),
   ])
-  tab = open_tab("/")
-  tab.store(:unsent, "cellar-book", json.encode(Book.of(cellar)))
+  tab = open_cellar(cellar)
   find_sequence(tab)
-  expect tab.texts(css(".steps p")) == ["285 L from V0 into V1", "15 L of sediment out of V0"]
+  expect amounts(tab) == ["285 L from V0 into V1", "15 L of sediment out of V0"]
 
   for button in ["Age Kisi", "Mark V2 as washed", "Into V2", "Record it"] { tab.click(button) }
   for button in ["Settle Mtsvane", "Mark V0 as washed", "Into V0", "Record it"] {
@@ -92,7 +91,7 @@ test "a sequence that was overtaken doesn't come back to rack another wine" {
   }
 
   expect vessel(tab, "V0") == "Mtsvane, 350 / 400 L, Settling"
-  expect steps(tab) == [] and tab.has_text(css(".planner"), "no longer works")
+  expect has_stopped(tab)
 }
 
 test "a sequence that had stopped working doesn't come back against a later tick or estimate" {
@@ -109,7 +108,7 @@ test "a sequence that had stopped working doesn't come back against a later tick
 
   // Mzia is full enough at this level, so the old steps would be sound again.
   tab.type("Keep aging vessels at least", "94% full")
-  expect steps(tab) == [] and tab.has_text(css(".planner"), "no longer works")
+  expect has_stopped(tab)
   find_sequence(tab)
   expect steps(tab).has("Rack Mtsvane for aging")
 }
@@ -118,18 +117,15 @@ test "a sequence that kept two wines apart doesn't turn into one that blends the
   var cellar =
     setup.cellar_of([(400, setup.settling(0, 300)), (300, :clean), (10, setup.aging(1, 10))])
   cellar.add_blend("Both", :gold, 0, 1)
-  tab = open_tab("/")
-  tab.store(:unsent, "cellar-book", json.encode(Book.of(cellar)))
+  tab = open_cellar(cellar)
   find_sequence(tab)
-  expect tab.texts(css(".steps p")) == ["285 L from V0 into V1", "15 L of sediment out of V0"]
+  expect amounts(tab) == ["285 L from V0 into V1", "15 L of sediment out of V0"]
 
   for button in ["Transfer Mtsvane, aging", "Into V1", "Record it"] { tab.click(button) }
   expect steps(tab) == []
   find_sequence(tab)
   expect steps(tab) == ["Wash V2", "Move Mtsvane", "Wash V1", "Rack Kisi for aging"]
 }
-
-fn to_go(tab: BrowserTab) -> Text { tab.texts(css(".summary strong")).join(", ") }
 
 test "a wash that's done ahead of its turn is crossed off, in one change that's saved" {
   set_time_limit(120s)
@@ -152,7 +148,7 @@ test "a wash that's done ahead of its turn is crossed off, in one change that's 
   tab.reload()
   expect steps(tab) == rest
 
-  for _ in rest { tab.click("Mark as done") }
+  finish_steps(tab, rest.size)
   expect vessel(tab, "Alazani") == "Kisi, 582 / 600 L, Aging · 97%"
   expect vessel(tab, "Nino") == "Mtsvane, 474 / 480 L, Aging · 98%"
   expect vessel(tab, "Tamada") == "Saperavi, 745 / 750 L, Aging · 99%"
@@ -194,8 +190,7 @@ test "a plan with no washes doesn't count them" {
   // No wine could age in the qvevri that these are settling in.
   settled = List.filled_by(4, wine => (Liters(2000), setup.settling(wine, [600, 200][wine / 2])))
   cellar = setup.two_pairs(settled + [(1150, :clean), (390, :clean)])
-  tab = open_tab("/")
-  tab.store(:unsent, "cellar-book", json.encode(Book.of(cellar)))
+  tab = open_cellar(cellar)
   find_sequence(tab)
   expect tab.texts(css(".summary"))
     == ["2 transfers to go. Then every aging vessel will be at least 95% full."]
@@ -233,17 +228,14 @@ test "a dead end offers remedies, and each one leads to a sequence" {
 
   find_sequence(tab)
   expect tab.has_text(css(".planner .alert"), "no answer for the wine in Bebia.")
-  tab.click(remedy)
-  wait(100ms)
+  take_offer(tab, remedy)
   expect steps(tab).has("Rack Mtsvane for aging")
 }
 
 // At 95% this is a dead end, and at 93% it has a sequence.
 fn just_short() -> BrowserTab {
   cellar = setup.cellar_of([(400, setup.settling(0, 300)), (305, :clean)])
-  tab = open_tab("/")
-  tab.store(:unsent, "cellar-book", json.encode(Book.of(cellar)))
-  tab
+  open_cellar(cellar)
 }
 
 test "a dead end whose remedies were cut short by another search doesn't block the planner" {

@@ -1,27 +1,16 @@
 // Cellars in which the right sequence is easy to miss, as the family sees them.
-import json
-import test_tabs { BrowserTab, css, open_tab }
-import ../helpers { find_sequence, steps, vessel }
-import ../rules/book { Book }
+import test_tabs { BrowserTab, css }
+import ../helpers { find_sequence, finish_steps, open_cellar, steps, to_go, vessel }
 import ../rules/cellar { Cellar }
-import ../rules/helpers as setup { aging, cellar_of, settling }
+import ../rules/helpers as setup { aging, cellar_of, clean, settling }
 import ../rules/vessel as vessels { Contents, Liters }
 
 with test_tabs
 
 fn searched(cellar: Cellar) -> BrowserTab {
-  tab = open_tab("/")
-  tab.store(:unsent, "cellar-book", json.encode(Book.of(cellar)))
+  tab = open_cellar(cellar)
   find_sequence(tab)
   tab
-}
-
-fn finish(tab: BrowserTab, count: Int) {
-  for _ in 0..count { tab.click("Mark as done") }
-}
-
-fn clean(capacities: [Liters]) -> List<(Liters, Contents)> {
-  capacities.map(capacity => (capacity, Contents.clean))
 }
 
 test "three full qvevri are set aside in turn and poured back, even if a blend is permitted" {
@@ -31,9 +20,9 @@ test "three full qvevri are set aside in turn and poured back, even if a blend i
   ])
   if each(false, true) { cellar.add_blend("White", :gold, 0, 1) }
   tab = searched(cellar)
-  expect tab.texts(css(".summary strong")) == ["6 transfers and 5 washes"]
+  expect to_go(tab) == "6 transfers and 5 washes"
 
-  finish(tab, 11)
+  finish_steps(tab, 11)
   expect vessel(tab, "V0") == "Kisi, 285 / 300 L, Aging · 95%"
   expect vessel(tab, "V1") == "Mtsvane, 475 / 500 L, Aging · 95%"
   expect vessel(tab, "V2") == "Saperavi, 665 / 700 L, Aging · 95%"
@@ -46,11 +35,11 @@ test "six wines are set aside in turn beside a top-up, with a reload half way" {
   full = List.filled_by(6, at => (Liters(200 + 100 * at), settling(at, 200 + 100 * at)))
   others: List<(Liters, Contents)> = [(800, :clean), (260, aging(6, 240)), (10, aging(6, 10))]
   tab = searched(cellar_of(full + others, wines: List.filled_by(7, wine => "W{wine}")))
-  expect tab.texts(css(".summary strong")) == ["13 transfers and 11 washes"]
+  expect to_go(tab) == "13 transfers and 11 washes"
 
-  finish(tab, 12)
+  finish_steps(tab, 12)
   tab.reload()
-  finish(tab, 12)
+  finish_steps(tab, 12)
   for at, liters in [190, 285, 380, 475, 570, 665] {
     expect vessel(tab, "V{at}") == "W{at}, {liters} / {200 + 100 * at} L, Aging · 95%"
   }
@@ -79,7 +68,7 @@ test "a spare qvevri that could take both wines doesn't make a sequence blend th
   var cellar = cellar_of(settled + clean([490, 790, 1300, 20]))
   cellar.add_blend("White", :gold, 0, 1)
   tab = searched(cellar)
-  finish(tab, steps(tab).size)
+  finish_steps(tab, steps(tab).size)
   expect vessel(tab, "V2") == "Kisi, 490 / 490 L, Aging · 100%"
   expect vessel(tab, "V3") == "Mtsvane, 790 / 790 L, Aging · 100%"
   expect vessel(tab, "V5") == "White, 20 / 20 L, Aging · 100%"

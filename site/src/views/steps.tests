@@ -1,7 +1,10 @@
 // What work done by hand does to the sequence that's on show.
 import json
 import test_tabs { BrowserTab, css, open_tab }
-import ../helpers { find_sequence, steps, vessel, wash }
+import ../helpers {
+  amounts, find_sequence, has_stopped, open_cellar, save_elsewhere, steps, to_go, vessel, wash,
+  work_unheard,
+}
 import ../rules/book { Book }
 import ../rules/helpers as setup
 import ../rules/vessel as vessels { Contents }
@@ -10,12 +13,6 @@ with test_tabs
 
 const racking: List<Text> = ["285 L from Babua into Nino", "15 L of sediment out of Babua"]
 
-fn amounts(tab: BrowserTab) -> List<Text> { tab.texts(css(".steps p")) }
-
-fn has_stopped(tab: BrowserTab) -> Bool {
-  steps(tab).is_empty() and tab.has_text(css(".planner"), "no longer works")
-}
-
 // This opens the ledger.
 fn sediment_in_ledger(tab: BrowserTab) -> Text {
   tab.click("Ledger")
@@ -23,16 +20,10 @@ fn sediment_in_ledger(tab: BrowserTab) -> Text {
 }
 
 fn about_to_rack_kisi() -> BrowserTab {
-  var cellar = setup.cellar_of([
+  cellar = setup.cellar_of([
     (300, setup.settling(0, 300)), (290, :clean), (300, :clean), (15, setup.aging(0, 15)),
   ])
-  for id, name in ["Babua", "Nino", "Giorgi", "Jar 1"] {
-    was = copy cellar.vessels[id]
-    cellar.correct_vessel(id, name, was.kind, was.capacity)
-  }
-
-  tab = open_tab("/")
-  tab.store(:unsent, "cellar-book", json.encode(Book.of(cellar)))
+  tab = open_cellar(setup.with_names(cellar, ["Babua", "Nino", "Giorgi", "Jar 1"]))
   find_sequence(tab)
   expect amounts(tab) == racking
   tab
@@ -93,16 +84,13 @@ test "a sequence outlasts work on vessels that it takes no sediment from" {
   tab.type("Liters taken out of Mzia", "5")
   tab.click("Record it")
   wash(tab, "Nino")
-  expect tab.texts(css(".summary strong")) == ["3 transfers and 1 wash"]
+  expect to_go(tab) == "3 transfers and 1 wash"
 }
 
 test "a tab that missed another's work can't finish a step which that work has stopped" {
   set_time_limit(120s)
   here = about_to_rack_kisi()
-  there = open_tab("/", browser: "other")
-  there.store(:unsent, "cellar-book", here.stored(:unsent, "cellar-book"))
-  rack_by_hand_and_refill(there)
-  here.store(:unsent, "cellar-book", there.stored(:unsent, "cellar-book"), is_heard: false)
+  work_unheard(here, there => rack_by_hand_and_refill(there))
   here.click("Mark as done")
   expect has_stopped(here) and sediment_in_ledger(here) == "15 L"
 }
@@ -112,9 +100,9 @@ const earlier_agenda = `{"wines":[0],"blends":[],"done":[],"is_outdated":false,"
   + `{"pour":{"from":0,"to":1,"liters":285,"stage":"aging"}},{"remove":[0,15,"sediment"]}]}]}`
 
 fn with_earlier_sequence(contents: Contents) -> BrowserTab {
-  saved = json.encode(Book.of(setup.cellar_of([(300, contents), (290, :clean)])))
+  older = json.encode(Book.of(setup.cellar_of([(300, contents), (290, :clean)])))
   tab = open_tab("/")
-  tab.store(:unsent, "cellar-book", saved[..saved.size - 1] + `,"agenda":` + earlier_agenda + "}")
+  save_elsewhere(tab, older[..older.size - 1] + `,"agenda":` + earlier_agenda + "}")
   expect tab.is_visible("Open V0")
   tab
 }

@@ -1,7 +1,6 @@
 // The rows in which vessels are ticked, on a phone.
-import json
 import test_tabs { BoundingBox, BrowserTab, css, open_tab, wait }
-import ../rules/book { Book }
+import ../helpers { open_cellar }
 import ../rules/helpers as setup
 
 with test_tabs
@@ -64,19 +63,14 @@ test "every kind of row is readable at any width, with the longest names that ar
   set_time_limit(120s)
   stem = each("W".repeat(23), "ღ".repeat(23), "The old one by the door")
   wine = "W".repeat(32)
-  var cellar = setup.cellar_of(
+  cellar = setup.cellar_of(
     [
       (20_000, setup.settling(0, 20_000)), (20_000, setup.aging(0, 10_000)), (20_000, :unwashed),
       (1, :clean),
     ],
     wines: [wine],
   )
-  for id, vessel in copy cellar.vessels {
-    cellar.correct_vessel(id, "{stem}{id}", vessel.kind, vessel.capacity)
-  }
-
-  tab = open_tab("/")
-  tab.store(:unsent, "cellar-book", json.encode(Book.of(cellar)))
+  tab = open_cellar(setup.with_names(cellar, List.filled_by(4, id => "{stem}{id}")))
   for opener in ["Age {wine}", "Add a wine"] {
     for button in [opener, "Into {stem}3"] { tab.click(button) }
 
