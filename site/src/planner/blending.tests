@@ -1,12 +1,12 @@
 // How many liters a sequence turns into a blend.
 import random
-import ../rules/agenda { Agenda }
 import ../rules/allowances { Allowances }
-import ../rules/book { Book }
+import ../rules/book
 import ../rules/cellar { Cellar }
-import ../rules/helpers { aging, allowing, cellar_of, clean, day, settling, to_age, two_pairs }
+import ../rules/helpers as setup { aging, allowing, cellar_of, clean, settling, to_age, two_pairs }
 import ../rules/vessel { Amount, Contents, Liters }
-import ./helpers as drawn
+import ./drawn
+import ./helpers { book_after }
 import ./route { Goal }
 import ./search { search }
 
@@ -17,14 +17,7 @@ fn outcome(cellar: Cellar, allowed: [Amount] = []) -> (Int, Int)? {
   goal = Goal { wines: cellar.wine_ids(), sediment, allowances: allowing(allowed) }
   :found(plan) = search(cellar, goal) else return none
 
-  var book = Book.of(cellar)
-  book.allow_at_least(goal.allowances)
-  book.follow(Agenda.of(plan, goal.wines))
-  for step in plan.steps {
-    expect book.plan() is not none
-    book.finish_step(step.acts, "Done", day())
-  }
-
+  book = book_after(plan, goal)
   (Allowances.used(cellar, book.cellar).total(), blended_in(book.cellar) - blended_in(cellar))
 }
 

@@ -1,27 +1,28 @@
 // How the search spends the allowances.
 import random
 import ../rules/act { Act }
-import ../rules/agenda { Agenda }
-import ../rules/book { Book }
+import ../rules/agenda { Request }
+import ../rules/book
 import ../rules/cellar { Cellar }
-import ../rules/helpers { aging, allowing, cellar_of, day, settling, to_age, two_pairs }
+import ../rules/helpers as setup { aging, allowing, cellar_of, settling, to_age, two_pairs }
 import ../rules/plan { Plan }
 import ../rules/vessel { Amount, Contents, Liters }
-import ./helpers as drawn
+import ./drawn
+import ./helpers { book_after }
 import ./route { Goal, Route, goal_for }
 import ./search { search }
 
-fn plan_for(cellar: Cellar, allowed: [Amount]) -> Plan? {
+fn plan_within(cellar: Cellar, allowed: [Amount]) -> Plan? {
   goal = Goal { wines: [0, 1, 2, 3], allowances: allowing(allowed) }
   if search(cellar, goal) is :found(plan) { plan } else { none }
 }
 
 fn acts(cellar: Cellar, allowed: [Amount]) -> List<Act>? {
-  plan_for(cellar, allowed).map(plan => plan.steps.flat_map(step => step.acts))
+  plan_within(cellar, allowed).map(plan => plan.steps.flat_map(step => step.acts))
 }
 
 fn bottled(cellar: Cellar, allowed: [Amount]) -> List<Int>? {
-  plan_for(cellar, allowed).map(plan => plan.end().wines.map(wine => Int(wine.account.bottled)))
+  plan_within(cellar, allowed).map(plan => plan.end().wines.map(wine => Int(wine.account.bottled)))
 }
 
 fn with_surplus(others: [(Liters, Contents)]) -> Cellar {
@@ -164,17 +165,10 @@ test "a sequence can be worked to its end, and spends just what it bottles" (see
   var rng = random.new(seed)
   cellar = if seed % 2 == 0 { drawn.family_cellar(edit rng) } else { drawn.untidy_cellar(edit rng) }
   allowed = drawn.allowances(3, edit rng)
-  var book = Book.of(cellar)
-  book.allow_at_least(allowing(allowed))
-  goal = goal_for(cellar, book.request)
+  goal = goal_for(cellar, Request { allowances: allowing(allowed) })
   :found(plan) = search(cellar, goal) else return
 
-  book.follow(Agenda.of(plan, goal.wines))
-  for at, step in plan.steps {
-    expect book.plan()?.steps == plan.steps[at..]
-    book.finish_step(step.acts, "Done", day())
-  }
-
+  book = book_after(plan, goal)
   for id, wine in book.cellar.wines {
     expect wine.account.bottled + book.request.allowances.for_wine(id) == (allowed.get(id) else 0)
   }

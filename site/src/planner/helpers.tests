@@ -1,118 +1,45 @@
-// Drawn questions for the planner's tests.
-import random
+// Ways for the planner's tests to ask for a sequence, work through it and read it back.
+import ../rules/agenda { Agenda, Estimate }
+import ../rules/book { Book }
 import ../rules/cellar { Cellar }
-import ../rules/helpers { aging, cellar_of, fermenting, settling }
-import ../rules/vessel { Amount, Contents, Liters }
-import ../rules/wine { WineId }
+import ../rules/helpers { day }
+import ../rules/plan { Plan }
 import ./route { Goal }
+import ./search { search }
 
-// Anything may be anywhere: low vessels, settling wine in jars, vessels of a liter, retired ones.
-pub fn untidy_cellar(edit rng: random.Rng) -> Cellar {
-  var vessels = List<(Liters, Contents)>()
-  for _ in 0..3 + rng.below(6) {
-    capacity = 1 + rng.below(if rng.below(3) == 0 { 6 } else { 60 })
-    (wine, liters) = (rng.below(3), capacity - rng.below(capacity) / (1 + rng.below(4)))
-    vessels.push(
-      (
-        capacity,
-        match rng.below(10) {
-          0..=2 => :clean
-          3 | 4 => :unwashed
-          5 | 6 => aging(wine, liters)
-          7 => fermenting(wine, liters)
-          else => settling(wine, liters)
-        },
-      )
-    )
-  }
+pub const three_wines = Goal { wines: [0, 1, 2] }
 
-  var cellar = cellar_of(vessels)
-  cellar.set_level(80 + rng.below(21))
-  if cellar.vessels[0].is_free() and rng.below(3) == 0 { cellar.retire(0) }
-  for (first, second) in [(0, 1), (3, 2), (1, 2)] {
-    cellar.add_blend("Blend", :gold, first, second)
-    cellar.set_permitted(cellar.wines.size - 1, rng.below(2) == 0)
-  }
-
-  cellar
+pub fn plan_for(cellar: Cellar, goal: Goal = three_wines) -> Plan {
+  :found(plan) = search(cellar, goal) else panic("no sequence was found")
+  plan
 }
 
-// Settling wine nearly fills its qvevri and few others are free, so it often has to be set aside.
-pub fn cramped_cellar(edit rng: random.Rng) -> Cellar {
-  var vessels = List<(Liters, Contents)>()
-  for _ in 0..2 + rng.below(2) {
-    capacity = 60 + rng.below(100)
-    vessels.push((capacity, settling(rng.below(3), capacity - rng.below(capacity / 4))))
+pub fn final_liters(plan: Plan) -> List<Int> { plan.end().vessels.map(it => it.liters()) }
+
+fn book_asking_for(goal: Goal, cellar: Cellar) -> Book {
+  var book = Book.of(cellar)
+  book.allow_at_least(goal.allowances)
+  for wine in 0..cellar.wines.size { book.include(wine, goal.wines.has(wine)) }
+  for vessel, liters in goal.sediment {
+    if cellar.vessels[vessel].lot() is some(lot) { book.estimate(Estimate { vessel, lot, liters }) }
   }
 
-  for _ in 0..1 + rng.below(2) { vessels.push((30 + rng.below(300), :clean)) }
-
-  var cellar = cellar_of(vessels)
-  cellar.set_level(80 + rng.below(10))
-  cellar
+  book
 }
 
-// An estimate may be anything from none of a vessel's wine to all of it.
-pub fn untidy_goal(cellar: Cellar, edit rng: random.Rng) -> Goal {
-  wines: List<WineId> = [0, 1, 2]
-  var goal = Goal { wines: wines.filter(_ => rng.below(4) > 0) }
-  for id, vessel in cellar.vessels {
-    liters = vessel.liters()
-    if rng.below(2) == 0 {
-      goal.sediment[id] = [0, liters, rng.below(liters + 1)][rng.below(3)]
-    }
+// The book at each of the plan's states, as its steps are marked as done. The rest of the sequence
+// has to stay on show throughout.
+pub fn books_along(plan: Plan, goal: Goal) -> List<Book> {
+  var book = book_asking_for(goal, plan.states[0])
+  book.follow(Agenda.of(plan, goal.wines))
+  var books: List<Book> = [book]
+  for at, step in plan.steps {
+    expect book.plan()?.steps == plan.steps[at..]
+    book.finish_step(step.acts, "Done", day())
+    books.push(book)
   }
 
-  goal
+  books
 }
 
-// 12 qvevri, 8 jars and 6 wines, with up to three blends permitted.
-pub fn full_size_cellar(edit rng: random.Rng) -> Cellar {
-  var vessels = List<(Liters, Contents)>()
-  used = 6 + rng.below(5)
-  for id in 0..20 {
-    capacity = if id < 12 { 150 + 10 * rng.below(106) } else { 5 + rng.below(46) }
-    wine = if id < 6 { id } else { rng.below(6) }
-    contents: Contents = if id >= used {
-      if rng.below(3) == 0 { :unwashed } else { :clean }
-    } else if rng.below(5) == 0 {
-      aging(wine, capacity - rng.below(capacity / 8))
-    } else {
-      settling(wine, capacity - rng.below(capacity / 3))
-    }
-
-    vessels.push((capacity, contents))
-  }
-
-  var cellar = cellar_of(vessels, wines: ["A", "B", "C", "D", "E", "F"])
-  cellar.set_level([95, 95, 95, 98, 100][rng.below(5)])
-  for pair in 0..rng.below(4) {
-    cellar.add_blend("Blend {pair}", :gold, 2 * pair, 2 * pair + 1)
-  }
-
-  cellar
-}
-
-// Three wines that seldom fit, with up to three spare qvevri and three jars.
-pub fn family_cellar(edit rng: random.Rng) -> Cellar {
-  var vessels = List<(Liters, Contents)>()
-  for id in 0..2 + rng.below(3) {
-    capacity = 150 + rng.below(750)
-    (wine, liters) = (id % 3, capacity - rng.below(capacity / 4))
-    vessels.push(
-      (capacity, if rng.below(5) == 0 { aging(wine, liters) } else { settling(wine, liters) })
-    )
-  }
-
-  for _ in 0..1 + rng.below(3) {
-    vessels.push((150 + rng.below(600), if rng.below(3) == 0 { :unwashed } else { :clean }))
-  }
-
-  for _ in 0..rng.below(4) { vessels.push((5 + rng.below(46), :clean)) }
-  cellar_of(vessels)
-}
-
-// Each wine may have no allowance, a small one, a large one or all that's in range.
-pub fn allowances(wines: Size, edit rng: random.Rng) -> List<Amount> {
-  List.filled_by(wines, _ => [0, rng.below(60), rng.below(500), 20_000][rng.below(4)])
-}
+pub fn book_after(plan: Plan, goal: Goal) -> Book { books_along(plan, goal)[plan.steps.size] }

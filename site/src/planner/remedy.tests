@@ -1,8 +1,9 @@
 import random
 import ../rules/agenda { Request }
-import ../rules/helpers { aging, allowing, cellar_of, settling }
+import ../rules/helpers as setup { aging, allowing, cellar_of, settling }
 import ../rules/vessel { Amount, Contents }
-import ./helpers as drawn
+import ./drawn
+import ./helpers { plan_for }
 import ./route { goal_for }
 import ./search { search }
 
@@ -73,7 +74,7 @@ test "bottling is always offered, and any one of the remedies leads to a sequenc
       :add_jar(size) => changed.add_vessel("New", :jar, size)
     }
 
-    :found(plan) = search(changed, asked) else panic("a remedy led to no sequence")
+    plan = plan_for(changed, asked)
     if remedy is :bottle(_) { expect not goal.allowances.cover(cellar, plan.end()) }
   }
 }
@@ -159,8 +160,7 @@ test "at full size, bottling is offered only for a sequence that needs it, and l
   if seed is 82 | 132 { return }
 
   goal.allowances = least_allowances(cellar, goal) else panic("no bottling is offered")
-  :found(plan) = search(cellar, goal) else panic("the offer led to no sequence")
-  expect Allowances.used(cellar, plan.end()).total() > 0
+  expect Allowances.used(cellar, plan_for(cellar, goal).end()).total() > 0
 }
 
 // These are two of 3,000 drawn cellars. Every beam that may bottle nothing misses their sequences.
@@ -195,6 +195,5 @@ test "a sequence that only a bottling search finds is shown at once, in place of
   set_time_limit(120s)
   var cellar = found_only_by_bottling(each(0, 1))
   if each(false, true) { cellar.add_blend("Both", :gold, 2, 3) }
-  :found(plan) = search(cellar, goal_for(cellar, Request {})) else panic("no sequence was found")
-  expect plan.blends().is_empty()
+  expect plan_for(cellar, goal_for(cellar, Request {})).blends().is_empty()
 }

@@ -1,24 +1,12 @@
 import random
-import ../rules/agenda { Agenda, Estimate }
-import ../rules/book { Book }
-import ../rules/helpers {
-  aging, cellar_of, crowded_cellar, day, fermenting, settling, to_age, two_pairs,
-}
+import ../rules/book
+import ../rules/helpers as setup { aging, cellar_of, crowded_cellar, settling, to_age, two_pairs }
 import ../rules/vessel { Liters }
-import ./helpers as drawn
+import ./drawn
+import ./helpers { book_after, books_along, final_liters, plan_for, three_wines }
 import ./route { goal_for }
 
-const all_wines = Goal { wines: [0, 1, 2] }
 const both_pairs = Goal { wines: [0, 1, 2, 3] }
-
-fn plan_for(cellar: Cellar, goal: Goal = all_wines) -> Plan {
-  :found(plan) = search(cellar, goal) else panic("no sequence was found")
-  plan
-}
-
-fn final_liters(plan: Plan) -> List<Int> {
-  plan.states[plan.steps.size].vessels.map(it => it.liters())
-}
 
 test "a cellar that's in order needs no steps" {
   expect plan_for(cellar_of([])).steps.is_empty()
@@ -71,7 +59,7 @@ test "the family's estimate of the sediment is used, and a wine that's left out 
 
 test "wines are blended only with permission, and only if they have to be" {
   var cellar = cellar_of([(400, settling(0, 300)), (350, settling(1, 300)), (600, :clean)])
-  expect search(cellar, all_wines) == :stuck([0, 1])
+  expect search(cellar, three_wines) == :stuck([0, 1])
 
   cellar.add_blend("Both", :gold, 0, 1)
   expect plan_for(cellar).states[1].vessels[2].contents == aging(3, 570)
@@ -151,34 +139,12 @@ test "topping up a blend with one of its wines is given up too, if it can be" {
 
 test "a search that fails names the vessel that it couldn't put right" {
   cellar = cellar_of([(400, settling(0, 300)), (290, :clean), (100, aging(1, 50))])
-  expect search(cellar, all_wines) == :stuck([2])
+  expect search(cellar, three_wines) == :stuck([2])
 }
 
 test "a search that fails names the vessel that the wine is in today, not one that it tried" {
   cellar = cellar_of([(300, settling(0, 100)), (400, settling(1, 305)), (200, :clean)])
-  expect search(cellar, all_wines) == :stuck([0])
-}
-
-fn random_cellar(seed: u32, qvevri: Int, jars: Int) -> Cellar {
-  var rng = random.new(seed), vessels = List<(Liters, Contents)>()
-  for id in 0..qvevri + jars {
-    capacity = if id < qvevri { 100 + rng.below(150) } else { 5 + rng.below(30) }
-    liters = capacity - rng.below(capacity / 5)
-    contents: Contents = match rng.below(if id < qvevri { 9 } else { 5 }) {
-      0 | 1 => :clean
-      2 | 3 => :unwashed
-      4 => aging(rng.below(3), liters)
-      5 => fermenting(rng.below(3), liters)
-      else => settling(rng.below(3), liters)
-    }
-
-    vessels.push((capacity, contents))
-  }
-
-  var cellar = cellar_of(vessels)
-  cellar.set_level(88 + rng.below(13))
-  if rng.below(2) == 0 { cellar.add_blend("Both", :gold, 0, 1) }
-  cellar
+  expect search(cellar, three_wines) == :stuck([0])
 }
 
 // Tries every way to give the free vessels to the three wines, with no vessel used twice.
@@ -205,8 +171,9 @@ fn has_direct_answer(cellar: Cellar) -> Bool {
 
 test "the search solves whatever brute force does, and discards only the sediment" (seed: u32) {
   set_time_limit(120s)
-  cellar = random_cellar(seed, 5, 2)
-  :found(plan) = search(cellar, all_wines) else {
+  var rng = random.new(seed)
+  cellar = drawn.sized_cellar(5, 2, edit rng)
+  :found(plan) = search(cellar, three_wines) else {
     expect not has_direct_answer(cellar)
     return
   }
@@ -220,32 +187,8 @@ test "the search solves whatever brute force does, and discards only the sedimen
 
 test "a cellar of 24 qvevri and 10 jars is solved" {
   set_time_limit(120s)
-  expect search(random_cellar(1, 24, 10), all_wines) is :found(_)
-}
-
-// Five wines that are settling or low, with three blends that share them and one blend of a blend.
-// The free qvevri are sized for one wine or for two, so that there's often a choice.
-fn random_blending_cellar(seed: u32) -> Cellar {
-  var rng = random.new(seed), vessels = List<(Liters, Contents)>()
-  for wine in 0..5 {
-    contents = if rng.below(5) == 0 { aging(wine, 190) } else { settling(wine, 200) }
-    vessels.push((300 + rng.below(40), contents))
-  }
-
-  for _ in 0..3 + rng.below(3) {
-    capacity = 190 * (1 + rng.below(2)) + rng.below(12)
-    vessels.push((capacity, if rng.below(2) == 0 { :clean } else { :unwashed }))
-  }
-
-  if rng.below(4) == 0 { vessels.push((580, :clean)) }
-
-  var cellar = cellar_of(vessels, wines: ["A", "B", "C", "D", "E"])
-  for (first, second) in [(0, 1), (2, 3), (1, 2), (5, 4)] {
-    cellar.add_blend("Blend", :gold, first, second)
-  }
-
-  cellar.set_permitted(5 + rng.below(4), rng.below(2) == 0)
-  cellar
+  var rng = random.new(1)
+  expect search(drawn.sized_cellar(24, 10, edit rng), three_wines) is :found(_)
 }
 
 // Each wine comes to 190 L, and only blends 5 and 6 can both be made of whole wines.
@@ -269,7 +212,8 @@ fn permitting(take cellar: Cellar, blends: [Int]) -> Cellar {
 
 test "with any one of a sequence's blends withdrawn, the rest lead to no sequence" (seed: u32) {
   set_time_limit(120s)
-  cellar = random_blending_cellar(seed)
+  var rng = random.new(seed)
+  cellar = drawn.blending_cellar(edit rng)
   goal = Goal { wines: [0, 1, 2, 3, 4] }
   :found(plan) = search(cellar, goal) else {
     expect not has_room_singly_or_in_pairs(cellar)
@@ -290,13 +234,7 @@ test "in an untidy cellar, a sequence can be worked to its end and books its sed
   goal = drawn.untidy_goal(cellar, edit rng)
   :found(plan) = search(cellar, goal) else return
 
-  var book = Book.of(cellar)
-  book.follow(Agenda.of(plan, goal.wines))
-  for at, step in plan.steps {
-    expect book.plan()?.steps == plan.steps[at..]
-    book.finish_step(step.acts, "Done", day())
-  }
-
+  book = book_after(plan, goal)
   var sediment = 0
   for id, vessel in cellar.vessels {
     if vessel.is_at(:settling) and goal.wines.any(wine => vessel.liters_of(wine) > 0) {
@@ -309,16 +247,6 @@ test "in an untidy cellar, a sequence can be worked to its end and books its sed
     == cellar.vessels.sum(it => it.liters()) - sediment
 }
 
-fn book_asking_for(goal: Goal, cellar: Cellar) -> Book {
-  var book = Book.of(cellar)
-  for wine in 0..cellar.wines.size { book.include(wine, goal.wines.has(wine)) }
-  for vessel, liters in goal.sediment {
-    if cellar.vessels[vessel].lot() is some(lot) { book.estimate(Estimate { vessel, lot, liters }) }
-  }
-
-  book
-}
-
 test "after any step, a new search expects just the sediment that's still to come" (seed: u32) {
   set_time_limit(120s)
   var rng = random.new(seed)
@@ -326,11 +254,8 @@ test "after any step, a new search expects just the sediment that's still to com
   goal = drawn.untidy_goal(cellar, edit rng)
   :found(plan) = search(cellar, goal) else return
 
-  var book = book_asking_for(goal, cellar)
-  book.follow(Agenda.of(plan, goal.wines))
-  for at, step in plan.steps {
-    book.finish_step(step.acts, "Done", day())
-    to_come = plan.steps[at + 1..].flat_map(it => it.acts).filter(act => act is :remove(_, _, _))
+  for done, book in books_along(plan, goal) {
+    to_come = plan.steps[done..].flat_map(it => it.acts).filter(act => act is :remove(_, _, _))
     afresh = Route(book.cellar, goal_for(book.cellar, book.request))
     expect afresh.waiting.sum(it => it.sediment) == to_come.sum(act => act.liters())
   }
@@ -366,8 +291,8 @@ fn has_sequence(seed: u32) -> Bool {
     _ if seed % 50 == 2 => drawn.full_size_cellar(edit rng)
     0 => drawn.untidy_cellar(edit rng)
     1 => drawn.cramped_cellar(edit rng)
-    2 => random_cellar(seed, 6, 3)
-    else => random_blending_cellar(seed)
+    2 => drawn.sized_cellar(6, 3, edit rng)
+    else => drawn.blending_cellar(edit rng)
   }
 
   search(cellar, Goal { wines: [0, 1, 2, 3, 4, 5] }) is :found(_)

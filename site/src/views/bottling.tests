@@ -5,7 +5,7 @@ import ../helpers {
   allow, amounts, cards, choose, find_sequence, finish_steps, has_stopped, journal, lose, offers,
   open_cellar, restore, steps, take_offer, vessel, wash, work_unheard,
 }
-import ../planner/helpers as drawn
+import ../planner/drawn
 import ../rules/cellar { Cellar }
 import ../rules/helpers as setup { aging, settling }
 import ../rules/vessel as vessels { Contents, Liters }
