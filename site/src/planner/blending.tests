@@ -1,14 +1,135 @@
-// How many liters a sequence turns into a blend.
+// Which blends a sequence makes, and then how many liters it turns into them.
 import random
 import ../rules/allowances { Allowances }
 import ../rules/book
 import ../rules/cellar { Cellar }
-import ../rules/helpers as setup { aging, allowing, cellar_of, clean, settling, to_age, two_pairs }
+import ../rules/helpers as setup {
+  aging, allowing, cellar_of, clean, crowded_cellar, settling, to_age, two_pairs,
+}
+import ../rules/plan { Plan }
 import ../rules/vessel { Amount, Contents, Liters }
 import ./drawn
-import ./helpers { book_after }
+import ./helpers { book_after, final_liters, plan_for, three_wines }
 import ./route { Goal }
 import ./search { search }
+
+const both_pairs = Goal { wines: [0, 1, 2, 3] }
+
+test "wines are blended only with permission, and only if they have to be" {
+  var cellar = cellar_of([(400, settling(0, 300)), (350, settling(1, 300)), (600, :clean)])
+  expect search(cellar, three_wines) == :stuck([0, 1])
+
+  cellar.add_blend("Both", :gold, 0, 1)
+  expect plan_for(cellar).states[1].vessels[2].contents == aging(3, 570)
+
+  for capacity in [290, 295] { cellar.add_vessel("New", :qvevri, capacity) }
+  expect final_liters(plan_for(cellar)) == [0, 0, 0, 285, 285]
+}
+
+// What each vessel that has wine ends with, in the vessels' order.
+fn final_lots(plan: Plan) -> List<Text> {
+  end = plan.end()
+  end
+    .vessels_where(it => it.liters() > 0)
+    .map(id => "{end.vessels[id].liters()} {end.wine_name_in(id)}")
+}
+
+test "one pair having to be blended is no reason to blend another" {
+  plan = plan_for(crowded_cellar([195, 198]), both_pairs)
+  expect final_lots(plan).sorted()
+    == ["190 Saperavi", "190 Tavkveri", "285 Rkatsiteli", "855 White"]
+  expect final_liters(plan) == [0, 855, 0, 285, 0, 0, 190, 190]
+  expect plan.end().wines.sum(wine => wine.account.sediment) == 80
+}
+
+test "two blends are made if both are needed" {
+  plan = plan_for(crowded_cellar([]), both_pairs)
+  expect final_lots(plan) == ["855 White", "285 Rkatsiteli", "380 Red"]
+  expect final_liters(plan) == [0, 855, 0, 285, 0, 380]
+}
+
+test "nothing is blended if more washes keep every wine apart" {
+  expect final_lots(plan_for(crowded_cellar([195, 198, 580, 590]), both_pairs)).sorted()
+    == ["190 Saperavi", "190 Tavkveri", "570 Mtsvane", "570 Rkatsiteli"]
+}
+
+test "where either of two blends would do, just one is made" {
+  cellar = two_pairs([
+    (300, settling(0, 200)), (310, settling(1, 200)), (320, settling(2, 200)),
+    (330, settling(3, 200)), (385, :clean), (390, :clean), (195, :unwashed), (198, :unwashed),
+  ])
+  lots = final_lots(plan_for(cellar, both_pairs)).sorted()
+  expect lots == ["190 Saperavi", "190 Tavkveri", "380 White"]
+    or lots == ["190 Mtsvane", "190 Rkatsiteli", "380 Red"]
+}
+
+// Each wine comes to 190 L, and each pair could fill a clean qvevri as a blend. To stay apart, a
+// pair needs two of the `small` unwashed ones.
+fn paired_cellar(pairs: Int, small: Int) -> Cellar {
+  var vessels = List<(Liters, Contents)>()
+  for wine in 0..2 * pairs { vessels.push((300, settling(wine, 200))) }
+  for _ in 0..pairs { vessels.push((390, :clean)) }
+  for _ in 0..small { vessels.push((195, :unwashed)) }
+
+  var cellar = cellar_of(vessels, wines: List.filled_by(2 * pairs, wine => "Wine {wine}"))
+  for pair in 0..pairs { cellar.add_blend("Blend", :gold, 2 * pair, 2 * pair + 1) }
+  cellar
+}
+
+test "blends are given up for as long as there's room to keep another pair apart" {
+  set_time_limit(120s)
+  (pairs, small, blends) = each((3, 1, 3), (3, 2, 2), (3, 3, 2), (3, 4, 1), (3, 6, 0), (4, 6, 1))
+  goal = Goal { wines: List.filled_by(2 * pairs, wine => wine) }
+  lots = final_lots(plan_for(paired_cellar(pairs, small), goal))
+  expect lots.count(lot => lot == "380 Blend") == blends
+  expect lots.count(lot => lot.starts_with("190 Wine")) == 2 * (pairs - blends)
+}
+
+test "topping up a blend with one of its wines is given up too, if it can be" {
+  var cellar = two_pairs([
+    (100, aging(0, 40)), (100, aging(1, 50)), (10, aging(0, 10)), (92, :unwashed),
+    (300, settling(2, 200)), (250, settling(3, 200)), (390, :clean),
+  ])
+  cellar.apply(to_age(0, 1, 40))
+  expect final_lots(plan_for(cellar, both_pairs))
+    == ["95 Saperavi", "10 Rkatsiteli", "90 White", "285 Red"]
+}
+
+// Each wine comes to 190 L, and only blends 5 and 6 can both be made of whole wines.
+fn has_room_singly_or_in_pairs(cellar: Cellar) -> Bool {
+  sizes = cellar.vessels.filter(it => it.is_free()).map(it => it.capacity)
+  pairs = if cellar.is_permitted(5) and cellar.is_permitted(6) { 2 } else { 1 }
+  sizes.count(size => size <= 200) + 2 * min(pairs, sizes.count(size => 380 <= size <= 400)) >= 5
+}
+
+// The blends that are ever in a vessel. These cellars begin with none.
+fn blends_poured(plan: Plan) -> List<Int> {
+  [5, 6, 7, 8].filter(blend => {
+    plan.states.any(state => state.vessels.any(vessel => vessel.liters_of(blend) > 0))
+  })
+}
+
+fn permitting(take cellar: Cellar, blends: [Int]) -> Cellar {
+  for blend in 5..=8 { cellar.set_permitted(blend, blends.has(blend)) }
+  cellar
+}
+
+test "with any one of a sequence's blends withdrawn, the rest lead to no sequence" (seed: u32) {
+  set_time_limit(120s)
+  var rng = random.new(seed)
+  cellar = drawn.blending_cellar(edit rng)
+  goal = Goal { wines: [0, 1, 2, 3, 4] }
+  :found(plan) = search(cellar, goal) else {
+    expect not has_room_singly_or_in_pairs(cellar)
+    return
+  }
+
+  made = blends_poured(plan)
+  for blend in made {
+    is_needed = search(permitting(cellar, made.filter(it => it != blend)), goal) is :stuck(_)
+    expect is_needed
+  }
+}
 
 // The liters that are bottled and that are blended, once every step has been marked as done. No
 // wine here has any sediment.
