@@ -1,7 +1,6 @@
 // The sequences and the dead ends that the search comes to. Blends, bottling and taking turns each
 // have a file of their own.
 import random
-import ../rules/book
 import ../rules/helpers as setup { aging, cellar_of, settling, to_age }
 import ../rules/vessel { Liters }
 import ./drawn

@@ -90,20 +90,6 @@ test "nothing is bottled if the wine fits" {
   expect not amounts(tab).any(line => line.contains("bottles"))
 }
 
-test "an allowance takes only whole liters in range, and a blank one stays as it was" {
-  set_time_limit(120s)
-  entry = each("2.5", "some", "-1", "20001", "", "  ")
-  tab = with_surplus()
-  allow(tab, "Saperavi", 20_000)
-  tab.type(allowed, entry)
-  tab.press("tab")
-  reason = "Enter the whole liters of Saperavi that may be bottled, from 0 to 20,000."
-  expect tab.screen().contains(reason) == not entry.is_blank()
-  expect tab.value(allowed) == "20000"
-  tab.click("Undo")
-  expect tab.value(allowed) == "0" and tab.is_disabled("Undo")
-}
-
 test "an allowance is saved and backed up" {
   set_time_limit(120s)
   tab = with_surplus()

@@ -1,4 +1,4 @@
-import test_tabs { BrowserTab, css, open_tab, wait }
+import test_tabs { BrowserTab, css, open_tab }
 import ../helpers { cards, open_cellar, problems, vessel }
 import ../rules/helpers as setup
 
@@ -120,23 +120,6 @@ test "a card can be dragged to the next column, and no further" {
   expect tab.texts(css("dialog h2")) == ["Move Tavkveri to settling"]
   tab.click("Close")
   expect cards(tab, :fermenting) == ["Rkatsiteli", "920 L", "Tavkveri", "270 L"]
-}
-
-test "on a phone, the words in a vessel's row keep clear of its dividing lines" {
-  tab = open_tab("/")
-  for button in ["Open Patara", "Edit this vessel"] { tab.click(button) }
-  tab.type("Name", "The little one by a door")
-  tab.click("Save the vessel")
-  tab.resize(each(320, 390), 800)
-  for button in ["Age Mtsvane", "Into The little one by a door"] { tab.click(button) }
-  wait(1s)
-  rows = tab.bounding_boxes(css(".picker li"))
-  words = tab.bounding_boxes(css(".picker label > span"))
-  expect words.size == 6 and words[1].height > 30.0
-  for i, row in rows {
-    expect words[i].y - row.y >= 6.0
-    expect (row.y + row.height) - (words[i].y + words[i].height) >= 6.0
-  }
 }
 
 test "a vessel that's given 0 L in a move stays clean" {

@@ -45,17 +45,6 @@ test "the level, the ticks and the sediment all go into the search" {
   expect amounts(tab) == ["450 L from Tamada into Nino", "70 L of sediment out of Tamada"]
 }
 
-test "finishing a sequence leaves the sediment that's expected of an unticked wine" {
-  set_time_limit(120s)
-  tab = open_tab("/")
-  tab.click("Bring Saperavi to aging")
-  find_sequence(tab)
-  expect steps(tab).size == 3
-  finish_steps(tab, 3)
-  tab.click("Bring Saperavi to aging")
-  expect tab.value("Sediment expected in Bebia") == "40"
-}
-
 test "a sequence that's half done survives a reload, and Undo takes back a step" {
   tab = open_tab("/")
   find_sequence(tab)

@@ -5,6 +5,23 @@ import ../rules/helpers as setup
 
 with test_tabs
 
+test "on a phone, the words in a vessel's row keep clear of its dividing lines" {
+  tab = open_tab("/")
+  for button in ["Open Patara", "Edit this vessel"] { tab.click(button) }
+  tab.type("Name", "The little one by a door")
+  tab.click("Save the vessel")
+  tab.resize(each(320, 390), 800)
+  for button in ["Age Mtsvane", "Into The little one by a door"] { tab.click(button) }
+  wait(1s)
+  rows = tab.bounding_boxes(css(".picker li"))
+  words = tab.bounding_boxes(css(".picker label > span"))
+  expect words.size == 6 and words[1].height > 30.0
+  for i, row in rows {
+    expect words[i].y - row.y >= 6.0
+    expect (row.y + row.height) - (words[i].y + words[i].height) >= 6.0
+  }
+}
+
 test "on a phone, a vessel with a long name has ordinary lines of text and a whole wash button" {
   set_time_limit(120s)
   (name, width, opener) =

@@ -1,6 +1,7 @@
 // What each field for liters says about an entry that it can't take.
 import test_tabs { BrowserTab, css, open_tab }
-import ../helpers { find_sequence, problems, saved, vessel }
+import ../helpers { allow, find_sequence, open_cellar, problems, saved, vessel }
+import ../rules/helpers as setup
 
 with test_tabs
 
@@ -145,4 +146,19 @@ test "after a refusal, an estimate's field shows what's saved, and follows Undo"
 
   tab.click("Undo")
   expect tab.value("Sediment expected in Bebia") == "40" and tab.is_disabled("Undo")
+}
+
+test "an allowance takes only whole liters in range, and a blank one stays as it was" {
+  set_time_limit(120s)
+  entry = each("2.5", "some", "-1", "20001", "", "  ")
+  field = "Saperavi that may be bottled"
+  tab = open_cellar(setup.cellar_of([(600, setup.settling(2, 500))]))
+  allow(tab, "Saperavi", 20_000)
+  tab.type(field, entry)
+  tab.press("tab")
+  reason = "Enter the whole liters of Saperavi that may be bottled, from 0 to 20,000."
+  expect tab.screen().contains(reason) == not entry.is_blank()
+  expect tab.value(field) == "20000"
+  tab.click("Undo")
+  expect tab.value(field) == "0" and tab.is_disabled("Undo")
 }
