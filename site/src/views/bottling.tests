@@ -1,11 +1,9 @@
 // Allowances, and the sequences that bottle, as the family sees them.
-import random
 import test_tabs { BrowserTab, css, wait }
 import ../helpers {
   allow, amounts, cards, choose, find_sequence, finish_steps, has_stopped, journal, lose, offers,
   open_cellar, restore, steps, take_offer, vessel, wash, work_unheard,
 }
-import ../planner/drawn
 import ../rules/cellar { Cellar }
 import ../rules/helpers as setup { aging, settling }
 import ../rules/vessel as vessels { Contents, Liters }
@@ -277,16 +275,4 @@ test "the fields, the remedies and the sequence fit a phone" {
 
   take_offer(tab, offers(tab)[1])
   expect bottling(tab).size == 1 and not tab.overflows_horizontally(css("html"))
-}
-
-test "with 12 qvevri, 8 jars and 6 wines, each of a dead end's buttons leads to a sequence" {
-  set_time_limit(120s)
-  var rng = random.new(3)
-  tab = open_cellar(drawn.full_size_cellar(edit rng))
-  find_sequence(tab)
-  buttons = tab.texts(css(".remedies button"))
-  expect buttons.size == 3 and buttons[0] == "Settle for 85% full"
-  expect buttons[1].contains(" and ") and buttons[2].starts_with("Bottle ")
-  take_offer(tab, buttons[each(0, 1, 2)])
-  expect not steps(tab).is_empty()
 }

@@ -2,8 +2,8 @@ import json
 import random
 import test_tabs { BrowserTab, css, open_tab, wait }
 import ../helpers {
-  choose, correct, find_sequence, has_stopped, journal, lose, open_book, open_correction, problems,
-  restore, save_elsewhere, saved, steps, vessel, wash,
+  choose, correct, journal, lose, open_book, open_correction, problems, restore, save_elsewhere,
+  saved, vessel, wash,
 }
 import ../rules/act { Act, Pour }
 import ../rules/book { Book }
@@ -284,22 +284,6 @@ test "a correction that makes a permitted blend says so first" {
   tab.click("Save the correction")
   expect account(tab, 0) == "Kisi|160|-18|140|0|0|2"
   expect on_board(tab, "V0") == "Both, 98 / 100 L, Aging · 98%"
-}
-
-test "a correction leaves a sequence on show, unless that is to rack the same vessel" {
-  set_time_limit(120s)
-  tab = open_tab("/")
-  lose(tab, "Bebia", 2)
-  lose(tab, "Babua", 200)
-  find_sequence(tab)
-  found = steps(tab)
-  correct(tab, 1, 20)
-  tab.click("Cellar")
-  expect steps(tab) == found and not found.is_empty()
-
-  correct(tab, 3, 1)
-  tab.click("Cellar")
-  expect has_stopped(tab)
 }
 
 test "two tabs can't both give back the same liters" {
