@@ -201,6 +201,37 @@ test "wines are kept apart if the allowances let them be" {
   expect vessel(tab, "Nino") == "Both, 380 / 390 L, Aging · 97%"
 }
 
+test "an allowance that's large enough to keep the remainders apart is spent on that" {
+  set_time_limit(120s)
+  var cellar = named([
+    ("Babua", 900, settling(kisi, 526)), ("Bebia", 950, settling(mtsvane, 842)),
+    ("Nino", 490, :clean), ("Tamada", 790, :clean), ("Jar 1", 15, :clean),
+  ])
+  cellar.add_blend("Both", :gold, kisi, mtsvane)
+  cellar.set_level(100)
+  tab = open_cellar(cellar)
+  find_sequence(tab)
+  expect offers(tab)
+    == ["Settle for 90% full", "Bottle 5 L of Kisi", "Find one more jar of 5 L, and add it."]
+
+  if each(false, true) {
+    for wine in ["Kisi", "Mtsvane"] { allow(tab, wine, 10) }
+    find_sequence(tab)
+    expect bottling(tab) == ["It bottles 10 L of Kisi and 10 L of Mtsvane."]
+    finish_steps(tab, steps(tab).size)
+    expect vessel(tab, "Jar 1") == "Empty, 15 L, Clean"
+  } else {
+    allow(tab, "Kisi", 5)
+    find_sequence(tab)
+    expect bottling(tab) == ["It bottles 5 L of Kisi."]
+    finish_steps(tab, steps(tab).size)
+    expect vessel(tab, "Jar 1") == "Both, 15 / 15 L, Aging · 100%"
+  }
+
+  expect vessel(tab, "Nino") == "Kisi, 490 / 490 L, Aging · 100%"
+  expect vessel(tab, "Tamada") == "Mtsvane, 790 / 790 L, Aging · 100%"
+}
+
 test "a dead end offers to leave several wines settling, or to bottle a whole one" {
   set_time_limit(120s)
   tab = open_cellar(named([

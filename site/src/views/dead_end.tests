@@ -1,9 +1,10 @@
 // A search that finds no sequence, and the remedies that it offers.
 import random
 import test_tabs { BrowserTab, css, open_tab, wait }
-import ../helpers { find_sequence, open_cellar, steps, take_offer }
+import ../helpers { find_sequence, offers, open_cellar, steps, take_offer }
 import ../planner/drawn
 import ../rules/helpers as setup
+import ../rules/vessel { Liters }
 
 with test_tabs
 
@@ -22,6 +23,27 @@ test "a dead end offers remedies, and each one leads to a sequence" {
   expect tab.has_text(css(".planner .alert"), "no answer for the wine in Bebia.")
   take_offer(tab, remedy)
   expect steps(tab).has("Rack Mtsvane for aging")
+}
+
+test "a lower level that leaves nothing to do shows no sequence" {
+  tab = open_cellar(setup.cellar_of([(100, setup.aging(0, 94))]))
+  find_sequence(tab)
+  expect offers(tab) == ["Settle for 94% full", "Bottle 94 L of Kisi"]
+  take_offer(tab, "Settle for 94% full")
+  expect steps(tab).is_empty()
+  expect tab.texts(css(".planner .alert"))
+    == ["There’s nothing to plan. No aging wine is low, and no settling wine is ticked."]
+}
+
+test "a dead end that has no remedy names its vessels, and gives advice" {
+  tab = open_cellar(setup.cellar_of(List.filled(2, (Liters(20_000), setup.settling(0, 15_000)))))
+  find_sequence(tab)
+  expect tab.texts(css(".planner .alert"))
+    == ["No sequence was found. The closest one had no answer for the wine in V0 and V1."]
+  expect offers(tab).is_empty()
+  expect tab.is_visible(
+    "Try bottling some wine, freeing a qvevri, adding a vessel or permitting a blend."
+  )
 }
 
 test "with 12 qvevri, 8 jars and 6 wines, each of a dead end's buttons leads to a sequence" {

@@ -1,7 +1,7 @@
 // The sediment that the planner expects, and what later work does to an estimate of it.
 import test_tabs { BrowserTab, css, open_tab, wait }
 import ../helpers {
-  amounts, correct, find_sequence, finish_steps, lose, open_cellar, steps, take_offer,
+  amounts, correct, find_sequence, finish_steps, lose, open_cellar, steps, take_offer, vessel,
 }
 import ../rules/helpers as setup
 
@@ -67,6 +67,44 @@ test "a typed estimate outlasts a loss and its correction, and is cut to the lit
   expect expected(tab, "Bebia") == "120" and expected(tab, "Tamada") == "26"
   lose(tab, "Tamada", 20)
   expect expected(tab, "Tamada") == "25"
+}
+
+test "an estimate that a loss has cut to all that's left stays cut when the loss is corrected" {
+  set_time_limit(120s)
+  tab = open_tab("/")
+  tab.type("Sediment expected in Bebia", "120")
+  lose(tab, "Bebia", 700)
+  expect expected(tab, "Bebia") == "110"
+  find_sequence(tab)
+  expect tab.texts(css(".steps li:first-child :is(h3, p)"))
+    == ["Clear out Saperavi", "110 L of sediment out of Bebia"]
+
+  tab.click("Discard this plan")
+  correct(tab, 1, 0)
+  tab.click("Cellar")
+  expect vessel(tab, "Bebia") == "Saperavi, 810 / 900 L, Settling"
+  expect expected(tab, "Bebia") == "110"
+}
+
+test "a lapsed estimate holds again when its liters come back, unless a loss came between" {
+  set_time_limit(120s)
+  (has_loss, at_the_end) = each((false, "120"), (true, "40"))
+  tab = open_tab("/")
+  tab.type("Sediment expected in Bebia", "120")
+  tab.click("Transfer Saperavi, settling")
+  tab.type("Liters taken out of Bebia", "10")
+  for button in ["Into Jar 4", "Record it"] { tab.click(button) }
+  expect expected(tab, "Bebia") == "40"
+
+  if has_loss {
+    lose(tab, "Bebia", 5)
+    correct(tab, 1, 0)
+    tab.click("Cellar")
+  }
+
+  for button in ["Transfer Saperavi, settling", "Into Bebia", "Record it"] { tab.click(button) }
+  expect vessel(tab, "Bebia") == "Saperavi, 810 / 900 L, Settling"
+  expect expected(tab, "Bebia") == at_the_end
 }
 
 test "on a first visit, a click straight after typing an estimate isn't lost" {

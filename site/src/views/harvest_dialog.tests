@@ -56,6 +56,17 @@ test "a ticked vessel stays clean if its share rounds down to nothing" {
   expect tab.is_visible("3,740 L harvested, and where it is now")
 }
 
+test "a new wine's problem goes when anything is typed, and comes back only when it's sent" {
+  tab = begin_chinuri("100", ["Patara"])
+  tab.type("Liters into Patara", "130")
+  tab.click("Start fermenting")
+  expect problems(tab) == ["The vessels are given 30 L more than there is."]
+  tab.type("Liters into Patara", "120")
+  expect problems(tab).is_empty()
+  tab.click("Start fermenting")
+  expect problems(tab) == ["The vessels are given 20 L more than there is."]
+}
+
 test "liters pressed that aren't an amount are refused with the reason" {
   tab = begin_chinuri(each(" ", "0", "12.5"), ["Patara"])
   tab.click("Start fermenting")

@@ -34,6 +34,16 @@ test "a word is refused as a move's sediment, until it's mended" {
   expect problems(tab).is_empty() and tab.is_visible("250 L goes into bottles")
 }
 
+test "marking a vessel as washed clears an entry that isn't whole liters, and quotes it" {
+  field = each("Sediment in Tamada", "Lost from Tamada", "Liters into Patara")
+  tab = open_tab("/")
+  for button in ["Age Mtsvane", "Into Patara"] { tab.click(button) }
+  tab.type(field, "26.5")
+  tab.click("Mark Nino as washed")
+  expect tab.value(field) == "" and tab.has_text(css("#notices"), "26.5")
+  expect tab.is_visible("520 L of wine goes into")
+}
+
 test "a word is refused as one of a step's other amounts" {
   tab = open_tab("/")
   find_sequence(tab)

@@ -39,6 +39,22 @@ test "a move that would overfill a vessel changes nothing" {
   expect not tab.is_checked("Into Patara") and problems(tab).is_empty()
 }
 
+test "a move shows no problem until it's sent, and from then on the problem follows what's typed" {
+  tab = open_tab("/")
+  for button in ["Settle Tavkveri", "Into Patara"] { tab.click(button) }
+  tab.type("Liters into Patara", "270")
+  expect problems(tab).is_empty()
+  tab.click("Record it")
+  expect problems(tab) == ["Patara has room for only 150 L."]
+
+  tab.type("Liters into Patara", "300")
+  expect problems(tab) == ["The vessels are given 30 L more than there is."]
+  tab.type("Liters into Patara", "100")
+  expect problems(tab) == ["170 L has nowhere to go. Tick another vessel, or change the amounts."]
+  tab.type("Liters taken out of Giorgi", "100")
+  expect problems(tab).is_empty()
+}
+
 test "a wine that's partly moved has a card in both columns" {
   tab = open_tab("/")
   tab.click("Settle Tavkveri")
