@@ -104,11 +104,11 @@ pub fn harvest(name: Str, color: Color, shares: [Share]) {
   change(it => it.harvest(name, color, shares, day))
 }
 
-// Corrects a vessel, or adds one if there's no id.
+// Edits a vessel, or adds one if there's no id.
 pub fn save_vessel(id: VesselId?, name: Str, kind: Kind, capacity: Liters) {
   change(it => {
     if id is some(known) {
-      it.correct_vessel(known, name, kind, capacity)
+      it.edit_vessel(known, name, kind, capacity)
     } else {
       it.add_vessel(name, kind, capacity)
     }

@@ -5,17 +5,17 @@ import ../rules/vessel { VesselId }
 // enough of the others that no amount loses its fit.
 const max_sets = 200
 
-// Other wines may need the same jars, so the search is offered a few ways to hold a remainder.
+// Other wines may need the same jars, so the search is given a few ways to hold a remainder.
 const jar_choices = 3
 
 // A vessel that can hold from `least` to `most` liters. `effort` ranks it against the others, and
 // is negative where using it saves the work of emptying it.
-pub data Offer { vessel: VesselId, least: Int, most: Int, effort: Int }
+pub data Space { vessel: VesselId, least: Int, most: Int, effort: Int }
 
 // A search makes millions of sets, so each shares its members with the set that it grew from.
 type Members = nobody | with_one(Frozen<Members>, VesselId)
 
-// A set of vessels, with the sums of their offers.
+// A set of vessels, with the sums of their spaces.
 type Group {
   members: Frozen<Members>,
   size: Int = 0,
@@ -25,14 +25,14 @@ type Group {
   saving: Int = 0,  // This is what the negative efforts take off.
 }
 
-fn Group.plus(self, offer: Offer) -> Group {
+fn Group.plus(self, space: Space) -> Group {
   Group {
-    members: Frozen.of(Members.with_one(@members, offer.vessel)),
+    members: Frozen.of(Members.with_one(@members, space.vessel)),
     size: @size + 1,
-    least: @least + offer.least,
-    most: @most + offer.most,
-    effort: @effort + offer.effort,
-    saving: @saving + max(-offer.effort, 0),
+    least: @least + space.least,
+    most: @most + space.most,
+    effort: @effort + space.effort,
+    saving: @saving + max(-space.effort, 0),
   }
 }
 
@@ -71,13 +71,13 @@ fn add_members(members: Members, edit vessels: List<VesselId>) {
 }
 
 // Listing the sets of jars is most of a search's work, and the same jars come up again and again.
-pub type JarSets { known: Map<(List<Offer>, Int), List<Group>> = Map() }
+pub type JarSets { known: Map<(List<Space>, Int), List<Group>> = Map() }
 
 pub fn JarSets.new() -> JarSets { JarSets {} }
 
 // The sets of these jars that `liters` are enough for, cheapest first.
-fn JarSets.within(edit self, jars: [Offer], liters: Int) -> edit List<Group> {
-  key: (List<Offer>, Int) = (copy jars, min(liters, jars.sum(jar => jar.least)))
+fn JarSets.within(edit self, jars: [Space], liters: Int) -> edit List<Group> {
+  key: (List<Space>, Int) = (copy jars, min(liters, jars.sum(jar => jar.least)))
   edit sets = @known.get_or_insert(key, [])
   if sets.is_empty() { sets = sets_within(jars, 0, liters) }
   sets
@@ -88,8 +88,8 @@ fn JarSets.within(edit self, jars: [Offer], liters: Int) -> edit List<Group> {
 // vessels would do.
 pub fn fits(
   liters: Int,
-  qvevri: [Offer],
-  jars: [Offer],
+  qvevri: [Space],
+  jars: [Space],
   limit: Size,
   edit known: JarSets,
   most_over: Int = 0,
@@ -123,8 +123,8 @@ pub fn fits(
 pub fn overflowing_fits(
   liters: Int,
   most_over: Int,
-  qvevri: [Offer],
-  jars: [Offer],
+  qvevri: [Space],
+  jars: [Space],
   limit: Size,
   edit known: JarSets,
 ) -> List<Fit> {
@@ -153,12 +153,12 @@ pub fn overflowing_fits(
   found
 }
 
-pub fn can_hold_between(vessels: [Offer], low: Int, high: Int) -> Bool {
+pub fn can_hold_between(vessels: [Space], low: Int, high: Int) -> Bool {
   sets_within(vessels, low, high).any(set => set.most >= low)
 }
 
 // The sets that can hold some amount from `low` to `high`, cheapest first.
-fn sets_within(vessels: [Offer], low: Int, high: Int) -> List<Group> {
+fn sets_within(vessels: [Space], low: Int, high: Int) -> List<Group> {
   var room_to_come = vessels.sum(vessel => vessel.most)
   if room_to_come < low { return [] }
 

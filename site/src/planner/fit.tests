@@ -1,7 +1,7 @@
 import random
 
-fn one(vessel: VesselId, least: Int, most: Int, effort: Int = 1) -> Offer {
-  Offer { vessel, least, most, effort }
+fn one(vessel: VesselId, least: Int, most: Int, effort: Int = 1) -> Space {
+  Space { vessel, least, most, effort }
 }
 
 fn vessels_for(liters: Int) -> List<List<VesselId>> {
@@ -18,7 +18,7 @@ expect vessels_for(19) == [[3]]
 expect vessels_for(303).is_empty()
 
 // Works out every amount up to `liters` that some of the vessels could hold between them.
-fn can_hold(vessels: [Offer], liters: Int) -> Bool {
+fn can_hold(vessels: [Space], liters: Int) -> Bool {
   var is_held = List.filled_by(liters + 1, amount => amount == 0)
   for vessel in vessels {
     for others in reverse 0..liters {

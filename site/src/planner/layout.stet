@@ -2,7 +2,7 @@
 // takes far less time than a search.
 import ../rules/vessel { VesselId }
 import ../rules/wine { WineId }
-import ./fit { Offer, can_hold_between }
+import ./fit { Space, can_hold_between }
 
 // A large cellar has too many layouts to try.
 const max_tries = 30_000
@@ -24,14 +24,14 @@ data Left { without_room: Int, spare: Int }
 
 // All the needs take their qvevri first, and then share out the jars for what's over.
 type Packer {
-  rounds: List<List<Offer>>,
+  rounds: List<List<Space>>,
   left: List<Left>,
   owners: List<(VesselId, Size)> = [],
   tries: Int = 0,
 }
 
-// The offers that come first are tried first.
-pub fn lay_out(needs: [Need], qvevri: [Offer], jars: [Offer]) -> Layout {
+// The spaces that come first are tried first.
+pub fn lay_out(needs: [Need], qvevri: [Space], jars: [Space]) -> Layout {
   left = needs.map(need => Left { without_room: need.liters - need.most_over, spare: need.liters })
   var packer = Packer { rounds: [qvevri, jars], left }
   if packer.begin(0) {
@@ -47,11 +47,11 @@ pub fn lay_out(needs: [Need], qvevri: [Offer], jars: [Offer]) -> Layout {
 
 fn Packer.begin(edit self, round: Size) -> Bool {
   if round == @rounds.size { return true }
-  later = @rounds[round + 1..].sum(offers => offers.sum(offer => offer.most))
-  @place(round, 0, 0, @rounds[round].sum(offer => offer.most), later)
+  later = @rounds[round + 1..].sum(spaces => spaces.sum(space => space.most))
+  @place(round, 0, 0, @rounds[round].sum(space => space.most), later)
 }
 
-// Gives need `at` any of the round's offers from `from` on, and then sees to the other needs.
+// Gives need `at` any of the round's spaces from `from` on, and then sees to the other needs.
 // `room` is what's still free in this round's vessels, and `later` in those of the next.
 fn Packer.place(edit self, round: Size, at: Size, from: Size, room: Int, later: Int) -> Bool {
   @tries += 1
@@ -65,7 +65,7 @@ fn Packer.place(edit self, round: Size, at: Size, from: Size, room: Int, later: 
   if over == 0 { return false }
 
   for next in from..@rounds[round].size {
-    Offer { vessel, least, most, .. } = copy @rounds[round][next]
+    Space { vessel, least, most, .. } = copy @rounds[round][next]
     if least > was.spare or @owners.any(owner => owner.0 == vessel) { continue }
     @owners.push((vessel, at))
     @left[at] = Left { without_room: was.without_room - most, spare: was.spare - least }

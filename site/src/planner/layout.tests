@@ -1,7 +1,7 @@
 import random
 
 // Tries every way to give each vessel to one of the needs, or to none.
-fn has_layout(needs: [Need], vessels: [Offer]) -> Bool {
+fn has_layout(needs: [Need], vessels: [Space]) -> Bool {
   for choice in 0..4.pow(vessels.size) {
     all_fit = needs.all(need => {
       is_held(need, vessels.filter(it => choice / 4.pow(it.vessel) % 4 == need.wines[0]))
@@ -13,7 +13,7 @@ fn has_layout(needs: [Need], vessels: [Offer]) -> Bool {
   false
 }
 
-fn is_held(need: Need, own: [Offer]) -> Bool {
+fn is_held(need: Need, own: [Space]) -> Bool {
   own.sum(it => it.least) <= need.liters <= own.sum(it => it.most) + need.most_over
 }
 
@@ -27,7 +27,7 @@ test "a layout is found just when brute force finds one, and it holds every wine
 
   vessels = List.filled_by(6, vessel => {
     most = 1 + rng.below(if vessel < 3 { 80 } else { 20 })
-    Offer { vessel, least: most - rng.below(most) / 4, most, effort: 0 }
+    Space { vessel, least: most - rng.below(most) / 4, most, effort: 0 }
   })
 
   layout = lay_out(needs, vessels[..3], vessels[3..])
@@ -40,9 +40,9 @@ test "a layout is found just when brute force finds one, and it holds every wine
 }
 
 test "when there are too many layouts to try, only a wine that fits nowhere rules them all out" {
-  vessels = List.filled_by(30, vessel => Offer { vessel, least: 100, most: 100, effort: 0 })
+  vessels = List.filled_by(30, vessel => Space { vessel, least: 100, most: 100, effort: 0 })
   (last, expected) = each((50, Layout.impossible), (200, Layout.unknown))
-  odd_one: List<Offer> = [Offer { vessel: 30, least: 9000, most: 9000, effort: 0 }]
+  odd_one: List<Space> = [Space { vessel: 30, least: 9000, most: 9000, effort: 0 }]
   needs = List.filled_by(4, wine => Need {
     wines: [wine],
     liters: if wine < 3 { 1000 } else { last },

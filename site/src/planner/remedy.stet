@@ -62,19 +62,19 @@ fn several_to_leave(cellar: Cellar, goal: Goal) -> List<WineId>? {
 
 // Starts with every wine left out, and takes them back for as long as there's a sequence.
 fn built_up(cellar: Cellar, goal: Goal) -> List<WineId>? {
-  var level: List<List<WineId>> = [goal.wines]
-  var working = level.filter(wines => works_without(cellar, copy goal, wines))
-  while not level.is_empty() {
-    var next = level.flat_map(wines => wines.map(back => wines.filter(wine => wine != back)))
+  var latest: List<List<WineId>> = [goal.wines]
+  var working = latest.filter(wines => works_without(cellar, copy goal, wines))
+  while not latest.is_empty() {
+    var next = latest.flat_map(wines => wines.map(back => wines.filter(wine => wine != back)))
     next.sort_by(wines => settling_liters(cellar, wines))
-    level = []
+    latest = []
     var tried = Set<List<WineId>>()
     for wines in next {
-      if level.size == choices_to_build_on { break }
-      if tried.add(wines) and works_without(cellar, copy goal, wines) { level.push(wines) }
+      if latest.size == choices_to_build_on { break }
+      if tried.add(wines) and works_without(cellar, copy goal, wines) { latest.push(wines) }
     }
 
-    working.extend(level)
+    working.extend(latest)
   }
 
   working.min_by(wines => settling_liters(cellar, wines))

@@ -8,7 +8,7 @@ import ../rules/vessel { Contents, VesselId }
 import ../rules/wine { WineId }
 import ./fit { JarSets }
 import ./layout { Layout, Need, lay_out }
-import ./transfer { Pool, Racking, Transfer, homes, offer, transfer_into }
+import ./transfer { Pool, Racking, Transfer, homes, space_in, transfer_into }
 
 // A detour is a transfer that only makes room for another.
 const max_detours = 2
@@ -131,9 +131,9 @@ pub fn Route.layout(self, blends: [WineId]) -> Layout {
   var usable =
     @cellar.vessels_where(it => it.is_free() or it.is_at(:aging)) + @waiting.map(it => it.vessel)
   usable.sort_by(id => (@cellar.vessels[id].is_at(:aging), -@cellar.vessels[id].capacity))
-  offers = usable.map(id => offer(@cellar, id, :aging))
-  qvevri = offers.filter(it => @cellar.vessels[it.vessel].kind == :qvevri)
-  lay_out(needs, qvevri, offers.filter(it => not qvevri.has(it)))
+  spaces = usable.map(id => space_in(@cellar, id, :aging))
+  qvevri = spaces.filter(it => @cellar.vessels[it.vessel].kind == :qvevri)
+  lay_out(needs, qvevri, spaces.filter(it => not qvevri.has(it)))
 }
 
 // A vessel's clear wine needs room elsewhere before the vessel can be used again. That's easiest

@@ -57,12 +57,12 @@ pub fn search(cellar: Cellar, goal: Goal) -> Outcome {
   // It bottles only the wines that are listed, and no more of each than its own allowance.
   claim if result is :found(plan) { keeps_to(goal.usable_allowances(cellar), cellar, plan.end()) }
 
-  // A sequence discards just the expected sediment, and only from the vessels that it's to rack.
+  // A sequence takes just the expected sediment, and only from the vessels that it's to rack.
   claim if result is :found(plan) {
     every id, vessel in cellar.vessels {
       is_racked =
         vessel.contents is :holds(lot) and lot.stage == :settling and goal.wines.has(lot.wine)
-      plan.discarded_from(id) == if is_racked { goal.sediment_in(cellar, id) } else { 0 }
+      plan.sediment_taken_from(id) == if is_racked { goal.sediment_in(cellar, id) } else { 0 }
     }
   }
 
@@ -79,15 +79,18 @@ pub fn search(cellar: Cellar, goal: Goal) -> Outcome {
     panic("the search broke a rule")
   }
 
-  if not discards_as_expected(plan, cellar, goal) { panic("the search lost count of the sediment") }
+  if not takes_expected_sediment(plan, cellar, goal) {
+    panic("the search lost count of the sediment")
+  }
+
   :found(plan)
 }
 
-fn discards_as_expected(plan: Plan, cellar: Cellar, goal: Goal) -> Bool {
+fn takes_expected_sediment(plan: Plan, cellar: Cellar, goal: Goal) -> Bool {
   racked = cellar.vessels_with(goal.wines, :settling)
   for id in 0..cellar.vessels.size {
     expected = if racked.has(id) { goal.sediment_in(cellar, id) } else { 0 }
-    if plan.discarded_from(id) != expected { return false }
+    if plan.sediment_taken_from(id) != expected { return false }
   }
 
   true

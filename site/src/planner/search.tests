@@ -88,7 +88,7 @@ fn has_direct_answer(cellar: Cellar) -> Bool {
   false
 }
 
-test "the search solves whatever brute force does, and discards only the sediment" (seed: u32) {
+test "the search solves whatever brute force does, and takes out only the sediment" (seed: u32) {
   set_time_limit(120s)
   var rng = random.new(seed)
   cellar = drawn.sized_cellar(5, 2, edit rng)

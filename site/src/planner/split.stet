@@ -7,10 +7,10 @@ import ../rules/cellar { Cellar }
 import ../rules/shares { Share, pours }
 import ../rules/vessel { VesselId }
 import ../rules/wine { WineId }
-import ./fit { JarSets, Offer, fits }
-import ./transfer { Pool, Transfer, bottlings, final_shares, liters_from, offer, transfer_of }
+import ./fit { JarSets, Space, fits }
+import ./transfer { Pool, Transfer, bottlings, final_shares, liters_from, space_in, transfer_of }
 
-// Other wines may need the same vessels, so the search is offered a few ways to do each thing.
+// Other wines may need the same vessels, so the search is given a few ways to do each thing.
 const shared_choices = 2
 const ways_for_a_wine = 6
 const ways_for_a_shared_vessel = 3
@@ -43,11 +43,11 @@ pub fn splits(
 
   // A vessel that's bottled dry would need a wash.
   held = pool.held.filter(id => liters_from(id, bottled) < cellar.vessels[id].liters())
-  offers = (cellar.vessels_where(it => it.is_free()) + held).map(id => offer(cellar, id, :aging))
+  spaces = (cellar.vessels_where(it => it.is_free()) + held).map(id => space_in(cellar, id, :aging))
 
   var found = List<Transfer>(), choices = 0
-  for shared in offers.sorted_by(it => it.least - cellar.vessels[it.vessel].liters_of(blend)) {
-    var ways = divisions(cellar, parts, shared, offers, edit known)
+  for shared in spaces.sorted_by(it => it.least - cellar.vessels[it.vessel].liters_of(blend)) {
+    var ways = divisions(cellar, parts, shared, spaces, edit known)
     if ways.is_empty() { continue }
     ways.sort_by(way => {
       (way.filter(it => it.wine != blend).sum(it => it.shared), way.sum(it => it.effort))
@@ -77,8 +77,8 @@ fn parts_of(cellar: Cellar, pool: Pool, bottled: [Share]) -> List<Part> {
 fn divisions(
   cellar: Cellar,
   parts: [Part],
-  shared: Offer,
-  offers: [Offer],
+  shared: Space,
+  spaces: [Space],
   edit known: JarSets,
 ) -> List<List<Part>> {
   var ways: List<List<Part>> = [[]]
@@ -90,7 +90,7 @@ fn divisions(
       if fewest > part.liters() { continue }
 
       taken = way.flat_map(it => it.vessels) + [shared.vessel]
-      left = offers.filter(it => not taken.has(it.vessel))
+      left = spaces.filter(it => not taken.has(it.vessel))
       for housed in part.housed(cellar, left, fewest, most, edit known) {
         longer.push(way + [housed])
       }
@@ -117,13 +117,13 @@ fn divisions(
 fn Part.housed(
   self,
   cellar: Cellar,
-  offers: [Offer],
+  spaces: [Space],
   fewest: Int,
   most: Int,
   edit known: JarSets,
 ) -> List<Part> {
-  var qvevri = List<Offer>(), jars = List<Offer>()
-  for candidate in offers {
+  var qvevri = List<Space>(), jars = List<Space>()
+  for candidate in spaces {
     vessel = cellar.vessels[candidate.vessel]
     if not vessel.is_free() and vessel.liters_of(@wine) == 0 { continue }
     edit same_kind = if vessel.kind == :jar { jars } else { qvevri }

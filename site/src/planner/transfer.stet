@@ -7,7 +7,7 @@ import ../rules/plan { Step }
 import ../rules/shares { Share, pours }
 import ../rules/vessel { VesselId }
 import ../rules/wine { Stage, WineId }
-import ./fit { Fit, JarSets, Offer, fits, overflowing_fits }
+import ./fit { Fit, JarSets, Space, fits, overflowing_fits }
 import ./layout { Layout }
 
 // These weigh one sequence against another. Scrubbing a qvevri is more work than rinsing a jar.
@@ -42,12 +42,12 @@ pub fn homes(
   layout: Layout = :unknown,
 ) -> List<Fit> {
   wine = pool.first_wine(cellar)
-  var qvevri = List<Offer>(), jars = List<Offer>()
+  var qvevri = List<Space>(), jars = List<Space>()
   for id, vessel in cellar.vessels {
     if not vessel.is_free() and not pool.held.has(id) { continue }
     if pool.stage == :aging and layout.bars(wine, id) { continue }
-    edit offers = if vessel.kind == :jar { jars } else { qvevri }
-    offers.push(offer(cellar, id, pool.stage))
+    edit spaces = if vessel.kind == :jar { jars } else { qvevri }
+    spaces.push(space_in(cellar, id, pool.stage))
   }
 
   liters = pool.liters(cellar)
@@ -112,7 +112,7 @@ fn wash_effort(cellar: Cellar, id: VesselId) -> Int {
   if cellar.vessels[id].kind == :jar { jar_wash_effort } else { qvevri_wash_effort }
 }
 
-pub fn offer(cellar: Cellar, id: VesselId, stage: Stage) -> Offer {
+pub fn space_in(cellar: Cellar, id: VesselId, stage: Stage) -> Space {
   vessel = cellar.vessels[id]
   effort = match vessel.contents {
     :clean => pour_effort
@@ -120,7 +120,7 @@ pub fn offer(cellar: Cellar, id: VesselId, stage: Stage) -> Offer {
     else => if vessel.is_low(cellar.level) { 0 } else { -pour_effort }
   }
 
-  Offer { vessel: id, least: least_in(cellar, id, stage), most: vessel.capacity, effort }
+  Space { vessel: id, least: least_in(cellar, id, stage), most: vessel.capacity, effort }
 }
 
 // This is none if no wine would move, or if the allowances don't cover what's left over.

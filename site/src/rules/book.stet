@@ -108,8 +108,8 @@ pub fn Book.add_vessel(edit self, name: Str, kind: Kind, capacity: Liters) {
   @cellar.add_vessel(name, kind, capacity)
 }
 
-pub fn Book.correct_vessel(edit self, id: VesselId, name: Str, kind: Kind, capacity: Liters) {
-  @cellar.correct_vessel(id, name, kind, capacity)
+pub fn Book.edit_vessel(edit self, id: VesselId, name: Str, kind: Kind, capacity: Liters) {
+  @cellar.edit_vessel(id, name, kind, capacity)
 }
 
 pub fn Book.retire(edit self, id: VesselId) { @cellar.retire(id) }

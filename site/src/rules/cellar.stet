@@ -146,7 +146,7 @@ pub fn Cellar.add_vessel(edit self, name: Str, kind: Kind, capacity: Liters) -> 
   @vessels.size - 1
 }
 
-pub fn Cellar.correct_vessel(edit self, id: VesselId, name: Str, kind: Kind, capacity: Liters) {
+pub fn Cellar.edit_vessel(edit self, id: VesselId, name: Str, kind: Kind, capacity: Liters) {
   claim succeeds == (id < old @vessels.size and capacity >= (old @vessels)[id].liters())
   claim if succeeds {
     @vessels[id] == Vessel { name, kind, capacity, contents: (old @vessels)[id].contents }

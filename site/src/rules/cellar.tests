@@ -81,11 +81,11 @@ test "a pair of wines has one blend at most" {
   expect cellar.add_blend("Alone", :rose, 1, 1) fails :same_wine
 }
 
-test "a retired vessel takes no wine, even after a correction or a wash" {
+test "a retired vessel takes no wine, even after an edit or a wash" {
   var cellar = two_wines().after([pouring(1, 2, 40)])
   expect cellar.retire(2) fails :occupied(2)
   cellar.retire(1)
-  cellar.correct_vessel(1, "Mended", :jar, 50)
+  cellar.edit_vessel(1, "Mended", :jar, 50)
   expect cellar.after([:wash(1)]) fails :needs_no_wash(1)
   expect cellar.after([pouring(2, 1, 5)]) fails :unknown
   expect cellar.harvest(0, 1, 5) fails :occupied(1)

@@ -57,7 +57,7 @@ pub fn cellar_of(vessels: [(Liters, Contents)], wines: [Text] = three_wines) -> 
 pub fn with_names(take cellar: Cellar, names: [Text]) -> Cellar {
   for id, name in names {
     was = copy cellar.vessels[id]
-    cellar.correct_vessel(id, name, was.kind, was.capacity)
+    cellar.edit_vessel(id, name, was.kind, was.capacity)
   }
 
   cellar

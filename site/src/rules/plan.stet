@@ -43,7 +43,8 @@ pub fn after_step(cellar: Cellar, acts: [Act]) -> Cellar { cellar.after(in_stage
 pub type Flaw =
   | leaves_wine_low
   | leaves_wine_settling
-  | discards_wine
+  | records_a_loss
+  | takes_other_sediment
   | disturbs_other_wine
   | bottles_too_much
 
@@ -86,13 +87,13 @@ spec fn blended_in(cellar: Cellar, blend: Int) -> Int {
 }
 
 // The liters that the sequence takes out of this vessel as sediment.
-pub fn Plan.discarded_from(self, id: VesselId) -> Int {
+pub fn Plan.sediment_taken_from(self, id: VesselId) -> Int {
   claim result == @steps.sum(step => step.acts.sum(act => sediment_from(act, id)))
 
-  @steps.sum(step => step.acts.sum(act => discarded_by(act, id)))
+  @steps.sum(step => step.acts.sum(act => sediment_taken_by(act, id)))
 }
 
-fn discarded_by(act: Act, id: VesselId) -> Int {
+fn sediment_taken_by(act: Act, id: VesselId) -> Int {
   if act is :remove(from, liters, :sediment) and from == id { liters } else { 0 }
 }
 
@@ -140,7 +141,7 @@ pub fn rehearse(start: Cellar, steps: [Step], wines: [WineId], allowances: Allow
   claim if succeeds { result.steps == steps and result.serves(start, wines) }
   claim if succeeds { keeps_to(allowances, start, result.end()) }
 
-  if steps.any(step => step.discards_wine()) { fail Flaw.discards_wine }
+  if steps.any(step => step.records_a_loss()) { fail Flaw.records_a_loss }
 
   var states: List<Cellar> = [start]
   for i, step in steps {
@@ -155,7 +156,7 @@ pub fn rehearse(start: Cellar, steps: [Step], wines: [WineId], allowances: Allow
 
     next = after_step(states[i], step.acts)
     if lowers_a_vessel(states[i], next, start.level) { fail Flaw.leaves_wine_low }
-    if step.takes_from_others(states[i], wines) { fail Flaw.discards_wine }
+    if step.takes_from_others(states[i], wines) { fail Flaw.takes_other_sediment }
     if disturbs_others(start, next, wines) { fail Flaw.disturbs_other_wine }
     states.push(next)
   }
@@ -167,7 +168,7 @@ pub fn rehearse(start: Cellar, steps: [Step], wines: [WineId], allowances: Allow
   Plan { steps, states }
 }
 
-fn Step.discards_wine(self) -> Bool { @acts.any(act => act is :remove(_, _, :loss)) }
+fn Step.records_a_loss(self) -> Bool { @acts.any(act => act is :remove(_, _, :loss)) }
 
 // A saved sequence names vessels, and other wine may have come into one since it was found.
 fn Step.takes_from_others(self, cellar: Cellar, wines: [WineId]) -> Bool {

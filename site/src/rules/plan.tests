@@ -28,7 +28,7 @@ test "a sequence that breaks a rule is refused" {
     [0],
     nothing,
   ) fails Flaw.leaves_wine_settling
-  expect rehearse(start, [step([:remove(0, 110, :loss)])], [0], nothing) fails Flaw.discards_wine
+  expect rehearse(start, [step([:remove(0, 110, :loss)])], [0], nothing) fails Flaw.records_a_loss
 }
 
 test "aging wine can't be left low even between two steps" {

@@ -1,4 +1,4 @@
-// One vessel up close, with the jobs that involve no other: a wash, a loss, or a correction.
+// One vessel up close, with the jobs that involve no other: a wash, a loss, or an edit.
 import icons { Icon }
 import ../dialogs
 import ../rules/vessel { Kind, Liters, Vessel, VesselId }

@@ -53,7 +53,7 @@ test "a vessel with wine in it can't be retired, or made too small for it" {
   expect vessel(tab, "Alazani") == "Kisi, 552 / 552 L, Aging · 100%"
 }
 
-test "correcting an unwashed vessel doesn't wash it" {
+test "editing an unwashed vessel doesn't wash it" {
   tab = open_tab("/")
   tab.click("Open Nino")
   tab.click("Edit this vessel")
