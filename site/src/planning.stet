@@ -2,13 +2,13 @@
 import worker
 import widgets/toasts
 import ./planner/remedy { Remedy, remedies }
-import ./planner/route { Goal, goal_for }
 import ./planner/search { search }
 import ./rules/act { Act }
 import ./rules/agenda { Agenda }
 import ./rules/allowances { Allowances }
 import ./rules/cellar { Cellar }
 import ./rules/plan { Plan }
+import ./rules/request { Goal, goal_for }
 import ./rules/vessel { FillLevel, VesselId }
 import ./rules/wine { WineId }
 import ./step_words

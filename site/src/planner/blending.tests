@@ -7,10 +7,10 @@ import ../rules/helpers as setup {
   aging, allowing, cellar_of, clean, crowded_cellar, settling, to_age, two_pairs,
 }
 import ../rules/plan { Plan }
+import ../rules/request { Goal }
 import ../rules/vessel { Amount, Contents, Liters }
 import ./drawn
 import ./helpers { book_after, final_liters, plan_for, three_wines }
-import ./route { Goal }
 import ./search { search }
 
 const both_pairs = Goal { wines: [0, 1, 2, 3] }

@@ -1,15 +1,14 @@
 // How the search spends the allowances.
 import random
 import ../rules/act { Act }
-import ../rules/agenda { Request }
 import ../rules/book
 import ../rules/cellar { Cellar }
 import ../rules/helpers as setup { aging, allowing, cellar_of, settling, to_age, two_pairs }
 import ../rules/plan { Plan }
+import ../rules/request { Goal, Request, goal_for }
 import ../rules/vessel { Amount, Contents, Liters }
 import ./drawn
 import ./helpers { book_after }
-import ./route { Goal, goal_for }
 import ./search { search }
 
 fn plan_within(cellar: Cellar, allowed: [Amount]) -> Plan? {

@@ -3,9 +3,9 @@
 import random
 import ../rules/cellar { Cellar }
 import ../rules/helpers { aging, cellar_of, fermenting, settling }
+import ../rules/request { Goal }
 import ../rules/vessel { Amount, Contents, Liters }
 import ../rules/wine { WineId }
-import ./route { Goal }
 
 // Anything may be anywhere: low vessels, settling wine in jars, vessels of a liter, retired ones.
 pub fn untidy_cellar(edit rng: random.Rng) -> Cellar {

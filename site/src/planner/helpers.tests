@@ -1,10 +1,10 @@
 // Ways for the planner's tests to ask for a sequence, work through it and read it back.
-import ../rules/agenda { Agenda, Estimate }
+import ../rules/agenda { Agenda }
 import ../rules/book { Book }
 import ../rules/cellar { Cellar }
 import ../rules/helpers { day }
 import ../rules/plan { Plan }
-import ./route { Goal }
+import ../rules/request { Estimate, Goal }
 import ./search { search }
 
 pub const three_wines = Goal { wines: [0, 1, 2] }

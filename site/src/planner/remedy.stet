@@ -1,9 +1,9 @@
 // When no sequence is found, looks for small changes after which one is.
 import ../rules/allowances { Allowances }
 import ../rules/cellar { Cellar }
+import ../rules/request { Goal }
 import ../rules/vessel { FillLevel, Liters }
 import ../rules/wine { WineId }
-import ./route { Goal }
 import ./search { is_easily_solved, least_allowances }
 
 const level_drops = [1, 2, 3, 5, 10]

@@ -1,10 +1,9 @@
 import random
-import ../rules/agenda { Request }
 import ../rules/helpers as setup { aging, allowing, cellar_of, settling }
+import ../rules/request { Request, goal_for }
 import ../rules/vessel { Amount, Contents }
 import ./drawn
 import ./helpers { plan_for }
-import ./route { goal_for }
 import ./search { search }
 
 fn bottling(liters: [Amount]) -> Remedy { :bottle(allowing(liters)) }

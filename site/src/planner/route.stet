@@ -1,9 +1,8 @@
 // A sequence that's partly worked out, and the wine that it could move next.
-import ../rules/agenda { Request }
 import ../rules/allowances { Allowances }
-import ../rules/cards { cards_at }
 import ../rules/cellar { Cellar }
 import ../rules/plan { Step, after_step }
+import ../rules/request { Goal }
 import ../rules/vessel { Contents, VesselId }
 import ../rules/wine { WineId }
 import ./fit { JarSets }
@@ -12,65 +11,6 @@ import ./transfer { Pool, Racking, Transfer, homes, space_in, transfer_into }
 
 // A detour is a transfer that only makes room for another.
 const max_detours = 2
-
-// The settling wines to bring to aging, the sediment that the family expects in each vessel, and
-// what they allow to be bottled.
-pub data Goal {
-  wines: List<WineId>,
-  sediment: Map<VesselId, Int> = Map(),
-  allowances: Allowances = Allowances {},
-}
-
-pub fn goal_for(cellar: Cellar, request: Request) -> Goal {
-  settling = cards_at(cellar, :settling, []).map(card => card.id.wine)
-  current = request.estimates.filter(it => cellar.vessels.get(it.vessel)?.lot() == it.lot)
-  Goal {
-    wines: settling.filter(wine => not request.left_out.has(wine)),
-    sediment: Map.of(current, estimate => (estimate.vessel, estimate.liters)),
-    allowances: request.allowances,
-  }
-}
-
-// The panel lists the wines that are ticked or have a low vessel, and a search bottles no others.
-pub fn Goal.lists(self, cellar: Cellar, wine: WineId) -> Bool {
-  @wines.has(wine) or cellar.vessels.any(it => it.liters_of(wine) > 0 and it.is_low(cellar.level))
-}
-
-pub fn Goal.listed_wines(self, cellar: Cellar) -> List<WineId> {
-  cellar.wine_ids().filter(wine => @lists(cellar, wine))
-}
-
-pub fn Goal.usable_allowances(self, cellar: Cellar) -> Allowances {
-  claim every id in 0..cellar.wines.size {
-    is_low = any vessel in cellar.vessels {
-      vessel.is_low(cellar.level) and vessel.liters_of(id) > 0
-    }
-
-    result.for_wine(id) == if @wines.has(id) or is_low { @allowances.for_wine(id) } else { 0 }
-  }
-
-  var usable = Allowances {}
-  for wine in 0..cellar.wines.size {
-    invariant every id in 0..wine {
-      usable.for_wine(id) == if @lists(cellar, id) { @allowances.for_wine(id) } else { 0 }
-    }
-
-    usable.set(wine, if @lists(cellar, wine) { @allowances.for_wine(wine) } else { 0 })
-  }
-
-  usable
-}
-
-// Until the family says otherwise, a twentieth of a settling wine is taken to be sediment.
-pub fn Goal.sediment_in(self, cellar: Cellar, id: VesselId) -> Int {
-  claim if @sediment.get(id) is some(estimate) {
-    result == estimate
-  } else {
-    result * 100 <= cellar.vessels[id].liters() * 5 < (result + 1) * 100
-  }
-
-  @sediment.get(id) else (cellar.vessels[id].liters() / 20)
-}
 
 // `waiting` is the settling wine that has yet to reach aging, and `allowances` are what's left.
 pub data Route {

@@ -3,11 +3,12 @@
 import ../rules/allowances { Allowances, keeps_to }
 import ../rules/cellar { Cellar }
 import ../rules/plan { Plan, rehearse }
+import ../rules/request { Goal }
 import ../rules/vessel { Contents, VesselId, most_liters }
 import ../rules/wine { WineId }
 import ./fit { Fit, JarSets }
 import ./layout { Layout }
-import ./route { Goal, Route }
+import ./route { Route }
 import ./split { splits }
 import ./transfer { Pool, Transfer, homes, pour_effort, transfer_into }
 

@@ -2,10 +2,10 @@
 // have a file of their own.
 import random
 import ../rules/helpers as setup { aging, cellar_of, settling, to_age }
+import ../rules/request { goal_for }
 import ../rules/vessel { Liters }
 import ./drawn
 import ./helpers { book_after, books_along, final_liters, plan_for, three_wines }
-import ./route { goal_for }
 
 test "a cellar that's in order needs no steps" {
   expect plan_for(cellar_of([])).steps.is_empty()

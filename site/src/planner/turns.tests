@@ -3,9 +3,9 @@ import random
 import ../rules/allowances { Allowances }
 import ../rules/cellar { Cellar }
 import ../rules/helpers { aging, cellar_of, fermenting, settling }
+import ../rules/request { Goal }
 import ../rules/vessel { Contents, Liters }
 import ./remedy { remedies }
-import ./route { Goal }
 import ./search { search }
 
 // The vessels of a cellar that's being drawn, and the sediment in each that has some.

@@ -1,90 +1,11 @@
-// What the family has asked the planner for, and the sequence that they're working through.
+// The sequence that the family is working through, as it's saved.
 import ./act { Act }
 import ./allowances { Allowances, keeps_to }
 import ./cellar { Cellar }
 import ./laws { gain, sediment_from }
 import ./plan { Plan, Step, rehearse }
-import ./vessel { Lot, VesselId }
+import ./vessel { VesselId }
 import ./wine { WineId }
-
-// The sediment expected under a lot. It holds only while the vessel has just that lot in it.
-pub data Estimate { vessel: VesselId, lot: Lot, liters: Int } where 0 <= liters <= lot.liters
-
-pub data Request {
-  left_out: List<WineId> = [],
-  estimates: List<Estimate> = [],
-  allowances: Allowances = Allowances {},
-}
-
-pub fn Request.include(edit self, wine: WineId, is_included: Bool) {
-  @left_out.retain(other => other != wine)
-  if not is_included { @left_out.push(wine) }
-}
-
-pub spec fn Request.estimates_for(self, id: VesselId) -> [Estimate] {
-  @estimates.filter(estimate => estimate.vessel == id)
-}
-
-// The liters of the estimate that holds for a vessel with this lot in it, if there is one.
-pub spec fn Request.expects(self, id: VesselId, lot: Lot?) -> Int? {
-  @estimates_for(id).filter(estimate => lot == estimate.lot).last()?.liters
-}
-
-pub fn Request.estimate(edit self, estimate: Estimate) {
-  claim every id: VesselId {
-    @estimates_for(id)
-      == if id == estimate.vessel { [estimate] } else { (old self).estimates_for(id) }
-  }
-
-  @drop_estimates(estimate.vessel)
-  @estimates.push(estimate)
-}
-
-// A loss or its correction has changed the lot in a vessel, and left its sediment where it was.
-pub fn Request.carry_over(edit self, vessel: VesselId, before: Lot?, after: Lot?) {
-  claim self == Request { ..old self, estimates: @estimates }
-  claim every id: VesselId {
-    id == vessel or @estimates_for(id) == (old self).estimates_for(id)
-  }
-
-  claim if (old self).expects(vessel, before) is some(liters) and after is some(lot) {
-    @expects(vessel, after) == min(liters, lot.liters)
-  } else {
-    @expects(vessel, after) is none
-  }
-
-  held = @estimates.filter(it => it.vessel == vessel).filter(it => before == it.lot).last()?.liters
-  if held is some(liters) and after is some(lot) {
-    @estimate(Estimate { vessel, lot, liters: min(liters, lot.liters) })
-  } else {
-    // One that had lapsed would hold again if the vessel came back to the liters that it was for.
-    @drop_estimates(vessel)
-  }
-}
-
-fn Request.drop_estimates(edit self, vessel: VesselId) {
-  claim every id: VesselId {
-    @estimates_for(id) == if id == vessel { [] } else { (old self).estimates_for(id) }
-  }
-
-  prove every id: VesselId { drops_just(@estimates, vessel, id) } by {
-    dropping(@estimates, vessel, id)
-  }
-
-  @estimates.retain(other => other.vessel != vessel)
-}
-
-spec fn drops_just(estimates: [Estimate], dropped: VesselId, id: VesselId) -> Bool {
-  estimates.filter(it => it.vessel != dropped).filter(it => it.vessel == id)
-    == if id == dropped { [] } else { estimates.filter(it => it.vessel == id) }
-}
-
-// Dropping one vessel's estimates leaves any other's as they were.
-proof fn dropping(estimates: [Estimate], dropped: VesselId, id: VesselId) {
-  claim drops_just(estimates, dropped, id)
-
-  if estimates.size > 0 { dropping(estimates[..estimates.size - 1], dropped, id) }
-}
 
 pub data Agenda {
   wines: List<WineId>,

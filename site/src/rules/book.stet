@@ -2,13 +2,14 @@
 import json { Json }
 import time { Date }
 import ./act { Act, Pour, Refusal }
-import ./agenda { Agenda, Estimate, Request, disturbs_sediment, takes_sediment_from, wash_title }
+import ./agenda { Agenda, disturbs_sediment, takes_sediment_from, wash_title }
 import ./allowances { Allowances, has_spent, keeps_to }
 import ./cards { CardId }
 import ./cellar { Cellar, replayed }
 import ./laws { can_give_back, gain, is_given_back, touches }
 import ./loss { Loss }
 import ./plan { Plan, Step, in_stages }
+import ./request { Estimate, Request }
 import ./shares { Share }
 import ./vessel { Amount, FillLevel, Kind, Liters, Lot, VesselId }
 import ./wine { Account, Color, Fate, WineId }

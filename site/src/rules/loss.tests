@@ -1,10 +1,11 @@
 import json
 import random
 import ./act { Act, Pour }
-import ./agenda { Agenda, Estimate }
+import ./agenda { Agenda }
 import ./book { Book, Work }
 import ./helpers { aging, cellar_of, day, fermenting, settling, to_age }
 import ./plan { Step }
+import ./request { Estimate }
 
 test "only a loss that's entered by itself can be corrected" {
   var book = Book.of(cellar_of([(100, aging(0, 90)), (100, settling(1, 90))]))

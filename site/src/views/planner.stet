@@ -2,8 +2,8 @@
 import icons { Icon }
 import widgets/toasts
 import ../planning
-import ../rules/agenda { Estimate }
 import ../rules/cards { Card, cards_at }
+import ../rules/request { Estimate }
 import ../rules/vessel { Amount, FillLevel, VesselId }
 import ../rules/wine { WineId }
 import ../store
