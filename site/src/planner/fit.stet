@@ -12,6 +12,8 @@ const jar_choices = 3
 // is negative where using it saves the work of emptying it.
 pub data Space { vessel: VesselId, least: Int, most: Int, effort: Int }
 
+pub data Spaces { qvevri: List<Space> = [], jars: List<Space> = [] }
+
 // A search makes millions of sets, so each shares its members with the set that it grew from.
 type Members = nobody | with_one(Frozen<Members>, VesselId)
 
@@ -88,12 +90,12 @@ fn JarSets.within(edit self, jars: [Space], liters: Int) -> edit List<Group> {
 // vessels would do.
 pub fn fits(
   liters: Int,
-  qvevri: [Space],
-  jars: [Space],
+  spaces: Spaces,
   limit: Size,
   edit known: JarSets,
   most_over: Int = 0,
 ) -> List<Fit> {
+  Spaces { qvevri, jars } = spaces
   mains = sets_within(qvevri, liters - most_over - jars.sum(jar => jar.most), liters)
   if mains.is_empty() { return [] }
 
@@ -123,11 +125,11 @@ pub fn fits(
 pub fn overflowing_fits(
   liters: Int,
   most_over: Int,
-  qvevri: [Space],
-  jars: [Space],
+  spaces: Spaces,
   limit: Size,
   edit known: JarSets,
 ) -> List<Fit> {
+  Spaces { qvevri, jars } = spaces
   var mains = sets_within(qvevri, liters - most_over - jars.sum(jar => jar.most), liters)
   mains.retain(main => main.most < liters)
   if mains.is_empty() { return [] }

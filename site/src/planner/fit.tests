@@ -5,9 +5,9 @@ fn one(vessel: VesselId, least: Int, most: Int, effort: Int = 1) -> Space {
 }
 
 fn vessels_for(liters: Int) -> List<List<VesselId>> {
-  qvevri = [one(0, 475, 500, effort: 5), one(1, 285, 300), one(2, 190, 200)]
+  qvevri: List<Space> = [one(0, 475, 500, effort: 5), one(1, 285, 300), one(2, 190, 200)]
   var known = JarSets()
-  fits(liters, qvevri, [one(3, 19, 20)], 9, edit known).map(fit => fit.vessels())
+  fits(liters, Spaces { qvevri, jars: [one(3, 19, 20)] }, 9, edit known).map(fit => fit.vessels())
 }
 
 expect vessels_for(480) == [[1, 2], [0]]
@@ -45,7 +45,8 @@ test "however many vessels there are, wine that some of them would hold is given
 
   liters = rng.below(vessels.sum(it => it.most) + 2)
   var known = JarSets()
-  found = fits(liters, vessels[..qvevri], vessels[qvevri..], 1000, edit known)
+  spaces = Spaces { qvevri: vessels[..qvevri], jars: vessels[qvevri..] }
+  found = fits(liters, spaces, 1000, edit known)
   expect found.is_empty() == not can_hold(vessels, liters)
   for fit in found {
     chosen = vessels.filter(it => fit.vessels().has(it.vessel))

@@ -2,7 +2,7 @@
 // takes far less time than a search.
 import ../rules/vessel { VesselId }
 import ../rules/wine { WineId }
-import ./fit { Space, can_hold_between }
+import ./fit { Space, Spaces, can_hold_between }
 
 // A large cellar has too many layouts to try.
 const max_tries = 30_000
@@ -31,7 +31,8 @@ type Packer {
 }
 
 // The spaces that come first are tried first.
-pub fn lay_out(needs: [Need], qvevri: [Space], jars: [Space]) -> Layout {
+pub fn lay_out(needs: [Need], take spaces: Spaces) -> Layout {
+  Spaces { qvevri, jars } = take spaces
   left = needs.map(need => Left { without_room: need.liters - need.most_over, spare: need.liters })
   var packer = Packer { rounds: [qvevri, jars], left }
   if packer.begin(0) {
@@ -41,7 +42,8 @@ pub fn lay_out(needs: [Need], qvevri: [Space], jars: [Space]) -> Layout {
   if packer.tries <= max_tries { return :impossible }
 
   // The tries may have run out before they came to a need that fits nowhere.
-  could_each = needs.all(it => can_hold_between(qvevri + jars, it.liters - it.most_over, it.liters))
+  all_spaces = packer.rounds.flat_map(round => round)
+  could_each = needs.all(it => can_hold_between(all_spaces, it.liters - it.most_over, it.liters))
   if could_each { :unknown } else { :impossible }
 }
 

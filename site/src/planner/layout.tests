@@ -30,7 +30,7 @@ test "a layout is found just when brute force finds one, and it holds every wine
     Space { vessel, least: most - rng.below(most) / 4, most, effort: 0 }
   })
 
-  layout = lay_out(needs, vessels[..3], vessels[3..])
+  layout = lay_out(needs, Spaces { qvevri: vessels[..3], jars: vessels[3..] })
   :possible(kept) = layout else {
     expect layout == :impossible and not has_layout(needs, vessels)
     return
@@ -49,5 +49,5 @@ test "when there are too many layouts to try, only a wine that fits nowhere rule
     most_over: 0,
   })
 
-  expect lay_out(needs, vessels + odd_one, []) == expected
+  expect lay_out(needs, Spaces { qvevri: vessels + odd_one }) == expected
 }

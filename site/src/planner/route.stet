@@ -7,7 +7,7 @@ import ../rules/vessel { Contents, VesselId }
 import ../rules/wine { WineId }
 import ./fit { JarSets }
 import ./layout { Layout, Need, lay_out }
-import ./transfer { Pool, Racking, Transfer, homes, space_in, transfer_into }
+import ./transfer { Pool, Racking, Transfer, homes, spaces_in, transfer_into }
 
 // A detour is a transfer that only makes room for another.
 const max_detours = 2
@@ -71,9 +71,7 @@ pub fn Route.layout(self, blends: [WineId]) -> Layout {
   var usable =
     @cellar.vessels_where(it => it.is_free() or it.is_at(:aging)) + @waiting.map(it => it.vessel)
   usable.sort_by(id => (@cellar.vessels[id].is_at(:aging), -@cellar.vessels[id].capacity))
-  spaces = usable.map(id => space_in(@cellar, id, :aging))
-  qvevri = spaces.filter(it => @cellar.vessels[it.vessel].kind == :qvevri)
-  lay_out(needs, qvevri, spaces.filter(it => not qvevri.has(it)))
+  lay_out(needs, spaces_in(@cellar, usable, :aging))
 }
 
 // A vessel's clear wine needs room elsewhere before the vessel can be used again. That's easiest

@@ -8,7 +8,9 @@ import ../rules/shares { Share, pours }
 import ../rules/vessel { VesselId }
 import ../rules/wine { WineId }
 import ./fit { JarSets, Space, fits }
-import ./transfer { Pool, Transfer, bottlings, final_shares, liters_from, space_in, transfer_of }
+import ./transfer {
+  Pool, Transfer, bottlings, final_shares, liters_from, space_in, spaces_in, transfer_of,
+}
 
 // Other wines may need the same vessels, so the search is given a few ways to do each thing.
 const shared_choices = 2
@@ -43,11 +45,12 @@ pub fn splits(
 
   // A vessel that's bottled dry would need a wash.
   held = pool.held.filter(id => liters_from(id, bottled) < cellar.vessels[id].liters())
-  spaces = (cellar.vessels_where(it => it.is_free()) + held).map(id => space_in(cellar, id, :aging))
+  open = cellar.vessels_where(it => it.is_free()) + held
+  spaces = open.map(id => space_in(cellar, id, :aging))
 
   var found = List<Transfer>(), choices = 0
   for shared in spaces.sorted_by(it => it.least - cellar.vessels[it.vessel].liters_of(blend)) {
-    var ways = divisions(cellar, parts, shared, spaces, edit known)
+    var ways = divisions(cellar, parts, shared, open, edit known)
     if ways.is_empty() { continue }
     ways.sort_by(way => {
       (way.filter(it => it.wine != blend).sum(it => it.shared), way.sum(it => it.effort))
@@ -78,7 +81,7 @@ fn divisions(
   cellar: Cellar,
   parts: [Part],
   shared: Space,
-  spaces: [Space],
+  open: [VesselId],
   edit known: JarSets,
 ) -> List<List<Part>> {
   var ways: List<List<Part>> = [[]]
@@ -90,7 +93,7 @@ fn divisions(
       if fewest > part.liters() { continue }
 
       taken = way.flat_map(it => it.vessels) + [shared.vessel]
-      left = spaces.filter(it => not taken.has(it.vessel))
+      left = open.filter(id => not taken.has(id))
       for housed in part.housed(cellar, left, fewest, most, edit known) {
         longer.push(way + [housed])
       }
@@ -117,21 +120,14 @@ fn divisions(
 fn Part.housed(
   self,
   cellar: Cellar,
-  spaces: [Space],
+  open: [VesselId],
   fewest: Int,
   most: Int,
   edit known: JarSets,
 ) -> List<Part> {
-  var qvevri = List<Space>(), jars = List<Space>()
-  for candidate in spaces {
-    vessel = cellar.vessels[candidate.vessel]
-    if not vessel.is_free() and vessel.liters_of(@wine) == 0 { continue }
-    edit same_kind = if vessel.kind == :jar { jars } else { qvevri }
-    same_kind.push(candidate)
-  }
-
-  found =
-    fits(@liters() - fewest, qvevri, jars, ways_for_a_wine, edit known, most_over: most - fewest)
+  own = open.filter(id => cellar.vessels[id].is_free() or cellar.vessels[id].liters_of(@wine) > 0)
+  spaces = spaces_in(cellar, own, :aging)
+  found = fits(@liters() - fewest, spaces, ways_for_a_wine, edit known, most_over: most - fewest)
   found.map(fit => Part {
     ..self,
     vessels: fit.vessels(),

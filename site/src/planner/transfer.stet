@@ -7,7 +7,7 @@ import ../rules/plan { Step }
 import ../rules/shares { Share, pours }
 import ../rules/vessel { VesselId }
 import ../rules/wine { Stage, WineId }
-import ./fit { Fit, JarSets, Space, fits, overflowing_fits }
+import ./fit { Fit, JarSets, Space, Spaces, fits, overflowing_fits }
 import ./layout { Layout }
 
 // These weigh one sequence against another. Scrubbing a qvevri is more work than rinsing a jar.
@@ -42,20 +42,18 @@ pub fn homes(
   layout: Layout = :unknown,
 ) -> List<Fit> {
   wine = pool.first_wine(cellar)
-  var qvevri = List<Space>(), jars = List<Space>()
+  var open = List<VesselId>()
   for id, vessel in cellar.vessels {
     if not vessel.is_free() and not pool.held.has(id) { continue }
-    if pool.stage == :aging and layout.bars(wine, id) { continue }
-    edit spaces = if vessel.kind == :jar { jars } else { qvevri }
-    spaces.push(space_in(cellar, id, pool.stage))
+    if pool.stage != :aging or not layout.bars(wine, id) { open.push(id) }
   }
 
-  liters = pool.liters(cellar)
-  var found = fits(liters, qvevri, jars, limit, edit known)
+  (liters, spaces) = (pool.liters(cellar), spaces_in(cellar, open, pool.stage))
+  var found = fits(liters, spaces, limit, edit known)
   if pool.stage == :aging and not allowances.liters.is_empty() {
     most_over = bottlings(cellar, pool.sources(cellar), liters, allowances).sum(it => it.liters)
     if most_over > 0 {
-      found.append(overflowing_fits(liters, most_over, qvevri, jars, limit, edit known))
+      found.append(overflowing_fits(liters, most_over, spaces, limit, edit known))
     }
   }
 
@@ -121,6 +119,17 @@ pub fn space_in(cellar: Cellar, id: VesselId, stage: Stage) -> Space {
   }
 
   Space { vessel: id, least: least_in(cellar, id, stage), most: vessel.capacity, effort }
+}
+
+// Each kind keeps the order that its vessels are given in.
+pub fn spaces_in(cellar: Cellar, vessels: [VesselId], stage: Stage) -> Spaces {
+  var spaces = Spaces {}
+  for id in vessels {
+    edit same_kind = if cellar.vessels[id].kind == :jar { spaces.jars } else { spaces.qvevri }
+    same_kind.push(space_in(cellar, id, stage))
+  }
+
+  spaces
 }
 
 // This is none if no wine would move, or if the allowances don't cover what's left over.
