@@ -4,7 +4,8 @@ import ../rules/cellar { Cellar }
 import ../rules/request { Goal }
 import ../rules/vessel { FillLevel, Liters }
 import ../rules/wine { WineId }
-import ./search { is_easily_solved, least_allowances }
+import ./offer { least_allowances }
+import ./search { is_easily_solved }
 
 const level_drops = [1, 2, 3, 5, 10]
 const jar_sizes: List<Liters> = [5, 10, 20, 50]

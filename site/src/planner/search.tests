@@ -3,7 +3,8 @@
 import random
 import ../rules/helpers as setup { aging, cellar_of, settling, to_age }
 import ../rules/request { goal_for }
-import ../rules/vessel { Liters }
+import ../rules/vessel { Contents, Liters }
+import ./beam { plain_beams }
 import ./drawn
 import ./helpers { book_after, books_along, final_liters, plan_for, three_wines }
 
