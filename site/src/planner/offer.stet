@@ -1,4 +1,5 @@
-// Works out how much a dead end should offer to bottle.
+// Works out how much a dead end should offer to bottle. That may turn out to be no more than is
+// allowed already, so it's also the search's last resort.
 import ../rules/allowances { Allowances }
 import ../rules/cellar { Cellar }
 import ../rules/request { Goal }
@@ -11,19 +12,19 @@ import ./route { Route }
 // The allowances, with the fewest liters in all, that are found to be enough. Once the goal's own
 // have been raised to these, `search` finds a sequence.
 pub fn least_allowances(cellar: Cellar, goal: Goal) -> Allowances? {
-  offer_for(cellar, goal, bottling_freely(cellar, copy goal))?.allowances
+  least_offer(cellar, goal, bottling_freely(cellar, copy goal))?.allowances
 }
 
 // A beam that's held to the allowances can miss a route that needs no more than they give. So once
 // all have failed, this works out the very sequence that an offer of bottling would lead to.
-pub fn as_offered(start: Route, goal: Goal) -> Route? {
+pub fn last_resort(start: Route, goal: Goal) -> Route? {
   if start.is_hopeless() { return none }
   free = bottling_freely(start.cellar, copy goal)
   if start.first_allowed(free) is some(route) { return improved(start, route) }
 
-  offered = try offer_for(start.cellar, goal, free)
-  raised = Route(start.cellar, raised_to(offered.allowances, copy goal))
-  start.first_allowed([improved(raised, offered.route)])
+  offer = try least_offer(start.cellar, goal, free)
+  raised = Route(start.cellar, raised_to(offer.allowances, copy goal))
+  start.first_allowed([improved(raised, offer.route)])
 }
 
 // Routes with any permitted blends and the largest allowances in range. The last bottles least.
@@ -36,12 +37,12 @@ fn bottling_freely(cellar: Cellar, take goal: Goal) -> List<Route> {
 }
 
 // Allowances that are enough, and the route that a search finds once they've been given.
-data Offered { allowances: Allowances, route: Route }
+data Offer { allowances: Allowances, route: Route }
 
 // The search that a route's allowances lead to has room in its beam for others, which may bottle
 // less.
-fn offer_for(cellar: Cellar, goal: Goal, free: [Route]) -> Offered? {
-  var offered: Offered? = none
+fn least_offer(cellar: Cellar, goal: Goal, free: [Route]) -> Offer? {
+  var offer: Offer? = none
   var allowances = Allowances.used(cellar, (try free.last()).cellar)
   loop {
     raised = Route(cellar, raised_to(allowances, copy goal))
@@ -49,12 +50,12 @@ fn offer_for(cellar: Cellar, goal: Goal, free: [Route]) -> Offered? {
     route = if closest.is_finished() {
       closest
     } else {
-      raised.first_allowed(free) else return offered
+      raised.first_allowed(free) else return offer
     }
 
-    if route.bottled >= allowances.total() { return Offered { allowances, route } }
+    if route.bottled >= allowances.total() { return Offer { allowances, route } }
     fewer = Allowances.used(cellar, route.cellar)
-    offered = Offered { allowances: replace(edit allowances, fewer), route }
+    offer = Offer { allowances: replace(edit allowances, fewer), route }
   }
 }
 

@@ -8,12 +8,14 @@ import ../rules/vessel { VesselId }
 import ./beam { all_beams, quick_beams }
 import ./explore { closest_route }
 import ./improve { improved }
-import ./offer { as_offered }
+import ./offer { last_resort }
 import ./route { Route }
 
 // `stuck` has the vessels whose wine was still settling or low when the search came closest.
 pub type Outcome = found(Plan) | stuck(List<VesselId>)
 
+// The beams look for a route, and `improved` makes the best of it. If they find none there's a last
+// resort, which then also gets a chance to keep more wines apart.
 pub fn search(cellar: Cellar, goal: Goal) -> Outcome {
   claim if result is :found(plan) { plan.serves(cellar, goal.wines) }
 
@@ -34,10 +36,10 @@ pub fn search(cellar: Cellar, goal: Goal) -> Outcome {
   route = if closest.is_finished() {
     improved(start, closest)
   } else {
-    as_offered(start, goal) else return :stuck(closest.origins_of_problems())
+    last_resort(start, goal) else return :stuck(closest.origins_of_problems())
   }
 
-  steps = with_blends_withdrawn(cellar, goal, route).steps
+  steps = with_fewer_blends_by_last_resort(cellar, goal, route).steps
   plan = rehearse(cellar, steps, goal.wines, goal.usable_allowances(cellar)) catch _ {
     panic("the search broke a rule")
   }
@@ -47,6 +49,27 @@ pub fn search(cellar: Cellar, goal: Goal) -> Outcome {
   }
 
   :found(plan)
+}
+
+// `improved` has given up every blend that a beam can do without, but `last_resort` might do
+// without another. That's far slower and itself calls `improved`, so it's asked only here, at the
+// end. It takes too long to do for a route that bottles, as each offer of bottling would have to.
+fn with_fewer_blends_by_last_resort(cellar: Cellar, goal: Goal, route: Route) -> Route {
+  if route.bottled > 0 { return route }
+  for blend in route.blends {
+    var stricter = copy cellar
+    for other in cellar.permitted_blends() {
+      stricter.set_permitted(other, other != blend and route.blends.has(other)) catch _ {
+        panic("a permitted blend has a recipe")
+      }
+    }
+
+    if last_resort(Route(stricter, goal), goal) is some(better) {
+      return with_fewer_blends_by_last_resort(stricter, goal, better)
+    }
+  }
+
+  route
 }
 
 fn takes_expected_sediment(plan: Plan, cellar: Cellar, goal: Goal) -> Bool {
@@ -63,24 +86,4 @@ fn takes_expected_sediment(plan: Plan, cellar: Cellar, goal: Goal) -> Bool {
 pub fn is_easily_solved(cellar: Cellar, goal: Goal) -> Bool {
   start = Route(cellar, goal)
   not start.is_hopeless() and closest_route(start, quick_beams).is_finished()
-}
-
-// No beam can do without one of the route's blends, but with that one withdrawn `as_offered` might.
-// Asking takes too long to do for a route that bottles, as each offer of bottling would have to.
-fn with_blends_withdrawn(cellar: Cellar, goal: Goal, route: Route) -> Route {
-  if route.bottled > 0 { return route }
-  for blend in route.blends {
-    var stricter = copy cellar
-    for other in cellar.permitted_blends() {
-      stricter.set_permitted(other, other != blend and route.blends.has(other)) catch _ {
-        panic("a permitted blend has a recipe")
-      }
-    }
-
-    if as_offered(Route(stricter, goal), goal) is some(better) {
-      return with_blends_withdrawn(stricter, goal, better)
-    }
-  }
-
-  route
 }
