@@ -1,6 +1,11 @@
 // The beams that a search can use: how wide each is, what it may do, and what it counts as better.
+import ../rules/allowances { Allowances }
+import ../rules/wine { WineId }
 import ./route { Route }
-import ./transfer { Transfer }
+import ./transfer { Pool, Transfer, pour_effort }
+
+// A route may have this many detours. A turn counts as one, unless the beam takes turns.
+const max_detours = 2
 
 // `width` routes are kept for each count of problems left, and `ways` transfers tried for a pool.
 pub data Beam {
@@ -39,6 +44,27 @@ pub const sparing = Beam { width: 12, ways: 6, takes_turns: true, blends_least: 
 pub const all_beams = plain_beams + bottling_beams
 pub const quick_beams = [narrow, laid_out, narrow_bottling, laid_out_bottling]
 
+// The route as this beam sets out on it, which is none if it would only repeat a plain beam.
+pub fn Beam.first_route(self, start: Route) -> Route? {
+  if not @may_bottle { return Route { ..start, allowances: Allowances {} } }
+  if start.allowances.liters.is_empty() { none } else { start }
+}
+
+// The wine that this beam lets the route move next.
+pub fn Beam.pools_for(self, route: Route, blends: [WineId]) -> List<Pool> {
+  has_enough_blends = @most_blends is some(most) and route.blends.size >= most
+  var pools = route.pools(if has_enough_blends { route.blends } else { blends })
+  if route.detours + (if @takes_turns { 0 } else { route.turns }) >= max_detours {
+    pools.retain(pool => match route.purpose_of(pool) {
+      :progress => true
+      :turn => @takes_turns
+      :detour => false
+    })
+  }
+
+  pools
+}
+
 // What a beam weighs routes by, in the order that these count.
 pub data Cost { bottled: Int, blended: Int, effort: Int }
 
@@ -60,4 +86,16 @@ pub fn Beam.cost_after(self, route: Route, transfer: Transfer) -> Cost {
   }
 }
 
-pub fn Beam.rank(self, route: Route) -> (Int, Cost) { (route.problems().size, @cost_of(route)) }
+pub fn Beam.prefers(self, route: Route, other: Route) -> Bool {
+  (route.problems().size, @cost_of(route)) < (other.problems().size, @cost_of(other))
+}
+
+// A route with this many problems left has to cost less than this, or it can't do better than
+// `best`. It takes at least a pour to settle two problems.
+pub fn Beam.cost_to_beat(self, best: Route, problems: Int) -> Cost {
+  if not best.is_finished() {
+    return Cost { bottled: Int.max_value(), blended: 0, effort: 0 }
+  }
+
+  Cost { ..@cost_of(best), effort: best.effort - problems * pour_effort / 2 }
+}

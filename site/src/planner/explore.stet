@@ -1,5 +1,4 @@
 // The beam search. Each round adds one transfer to the most promising routes so far.
-import ../rules/allowances { Allowances }
 import ../rules/vessel { Contents, VesselId }
 import ../rules/wine { WineId }
 import ./beam { Beam, Cost }
@@ -7,12 +6,12 @@ import ./fit { Fit, JarSets }
 import ./layout { Layout }
 import ./route { Route }
 import ./split { splits }
-import ./transfer { Pool, Transfer, homes, pour_effort, transfer_into }
+import ./transfer { Pool, Transfer, homes, transfer_into }
 
 // Blending can't be undone, so even a permitted blend is tried only when nothing else has worked.
 pub fn closest_route(start: Route, beams: [Beam]) -> Route {
-  claim if (any beam in beams { explore(start, beam, []).is_finished() }) {
-    result.is_finished() and (any beam in beams { result == explore(start, beam, []) })
+  claim if (any beam in beams { attempt(start, beam, []).is_finished() }) {
+    result.is_finished() and (any beam in beams { result == attempt(start, beam, []) })
   }
 
   permitted = start.cellar.permitted_blends()
@@ -20,7 +19,7 @@ pub fn closest_route(start: Route, beams: [Beam]) -> Route {
   for may_blend in [false, true] {
     if may_blend and permitted.is_empty() { break }
     for beam in beams {
-      best = explore(start, beam, if may_blend { permitted } else { [] })
+      best = attempt(start, beam, if may_blend { permitted } else { [] })
       if best.is_finished() { return best }
       if best.problems().size < closest.problems().size { closest = best }
     }
@@ -29,50 +28,63 @@ pub fn closest_route(start: Route, beams: [Beam]) -> Route {
   closest
 }
 
-// The route that leaves the fewest problems, and then costs least. That's
-// `to_beat`, if none is found that's better.
+// A dead end names the vessels that the closest route leaves. So once every permitted blend is in
+// play, it's worth going on even if no route can finish, unless the beam needs a layout to keep to.
+fn attempt(start: Route, beam: Beam, blends: [WineId]) -> Route {
+  if beam.keeps_to_layout or blends.size < start.cellar.permitted_blends().size {
+    return explore(start, beam, blends)
+  }
+
+  best_from(beam.first_route(start) else return start, beam, blends, :unknown, start)
+}
+
+// The route that leaves the fewest problems, and then costs least. That's `to_beat`, if none is
+// found that's better, or if the layout shows that none could finish.
 pub fn explore(start: Route, beam: Beam, blends: [WineId], to_beat: read Route? = none) -> Route {
-  var best: Route = to_beat else start
-  if beam.may_bottle and start.allowances.liters.is_empty() { return best }
-
-  var first = Route { ..start, takes_turns: beam.takes_turns }
-  if not beam.may_bottle { first.allowances = Allowances {} }
-
-  // With all the permitted blends it goes on even so, to find the vessels that a dead end names.
+  best = to_beat else start
+  first = beam.first_route(start) else return best
   layout = first.layout(blends)
-  has_fewer_blends = blends.size < start.cellar.permitted_blends().size
-  if layout == :impossible and (has_fewer_blends or beam.keeps_to_layout) { return best }
-  kept_to = if beam.keeps_to_layout { layout } else { Layout.unknown }
+  if layout == :impossible { return best }
+  best_from(first, beam, blends, if beam.keeps_to_layout { layout } else { :unknown }, best)
+}
 
-  var routes: List<Route> = [first], seen = Set.of([start.contents()]), known = JarSets()
-
-  // However many wines can simply be poured back, no beam is too narrow to find that.
-  if beam.takes_turns {
-    plain = first.with_wines_poured_back(edit known)
-    if beam.rank(plain) < beam.rank(best) { best = plain }
-    if seen.add(plain.contents()) { routes.push(plain) }
+// Runs the rounds, until no route leads anywhere new that could beat the best.
+fn best_from(
+  first: Route,
+  beam: Beam,
+  blends: [WineId],
+  layout: Layout,
+  take best: Route,
+) -> Route {
+  var known = JarSets()
+  var routes = opening_routes(first, beam, edit known)
+  var seen = Set.of(routes.map(route => route.contents()))
+  for route in routes {
+    if beam.prefers(route, best) { best = route }
   }
 
   while not routes.is_empty() {
-    var branches = branches_of(routes, beam, blends, kept_to, edit known), followed = List<Route>()
+    var branches = branches_of(routes, beam, blends, layout, edit known), followed = List<Route>()
 
     // Routes compete only with those that are as far along, so one that's making room survives.
     for problems in branches.keys().sorted() {
-      // It takes at least a pour to settle two problems, which rules out routes that can't win.
-      bar = if best.is_finished() {
-        Cost { ..beam.cost_of(best), effort: best.effort - problems * pour_effort / 2 }
-      } else {
-        Cost { bottled: Int.max_value(), blended: 0, effort: 0 }
-      }
-
+      bar = beam.cost_to_beat(best, problems)
       followed.append(follow_best(routes, edit branches[problems], beam, bar, edit seen))
     }
 
     routes = followed
-    if routes.first() is some(leader) and beam.rank(leader) < beam.rank(best) { best = leader }
+    if routes.first() is some(leader) and beam.prefers(leader, best) { best = leader }
   }
 
   best
+}
+
+// A beam that takes turns also sets out from where every wine that can simply be poured back has
+// been. So however many of those there are, it's never too narrow to find that.
+fn opening_routes(first: Route, beam: Beam, edit known: JarSets) -> List<Route> {
+  if not beam.takes_turns { return [first] }
+  poured_back = first.with_wines_poured_back(edit known)
+  if poured_back.steps.size == first.steps.size { [first] } else { [first, poured_back] }
 }
 
 // A route with one more transfer, which is ranked before any cellar is copied for it. Few are ever
@@ -100,8 +112,7 @@ fn branches_of(
   var branches = Map<Int, Rivals>()
   for parent, route in routes {
     problems = route.problems().size
-    has_enough = beam.most_blends is some(most) and route.blends.size >= most
-    for each_pool in take route.pools(if has_enough { route.blends } else { blends }) {
+    for each_pool in take beam.pools_for(route, blends) {
       pool = Frozen.of(each_pool)
       liters = pool.liters(route.cellar)
       fits = homes(route.cellar, pool, route.allowances, beam.ways, edit known, layout: layout)

@@ -9,8 +9,9 @@ import ./fit { JarSets }
 import ./layout { Layout, Need, lay_out }
 import ./transfer { Pool, Racking, Transfer, homes, spaces_in, transfer_into }
 
-// A detour is a transfer that only makes room for another.
-const max_detours = 2
+// What a transfer does for a route. If it solves no problem, it only makes room for another. That's
+// a turn if it sets wine aside while no other is, and otherwise a detour.
+pub type Purpose = progress | turn | detour
 
 // `waiting` is the settling wine that has yet to reach aging, and `allowances` are what's left.
 pub data Route {
@@ -22,8 +23,8 @@ pub data Route {
   bottled: Int = 0,
   blended: Int = 0,  // These are the liters that have been turned into a blend.
   effort: Int = 0,
+  turns: Int = 0,
   detours: Int = 0,
-  takes_turns: Bool = false,  // Setting wine aside is no detour, while no other is set aside.
 }
 
 pub fn Route.new(cellar: Cellar, goal: Goal) -> Route {
@@ -136,14 +137,12 @@ pub fn Route.pools(self, blends: [WineId]) -> List<Pool> {
     pools.push(Pool { racked: [racking], held: [], stage: :settling })
   }
 
-  pools.retain(pool => @detours < max_detours or not @is_detour(pool))
   pools
 }
 
-fn Route.is_detour(self, pool: Pool) -> Bool {
-  has_its_turn =
-    @takes_turns and pool.stage == :settling and @waiting.all(it => it.came_from is none)
-  @problems_solved_by(pool) == 0 and not has_its_turn
+pub fn Route.purpose_of(self, pool: Pool) -> Purpose {
+  if @problems_solved_by(pool) > 0 { return :progress }
+  if pool.stage == :settling and @waiting.all(it => it.came_from is none) { :turn } else { :detour }
 }
 
 fn Route.pools_of(self, wines: [WineId]) -> List<Pool> {
@@ -192,7 +191,7 @@ pub fn Route.then(self, pool: Pool, transfer: Transfer) -> Route {
     }
   }
 
-  detours = if @is_detour(pool) { @detours + 1 } else { @detours }
+  purpose = @purpose_of(pool)
   var allowances = @allowances
   allowances.spend(@cellar, cellar)
   Route {
@@ -204,8 +203,8 @@ pub fn Route.then(self, pool: Pool, transfer: Transfer) -> Route {
     bottled: @bottled + transfer.bottled,
     blended: @blended_by_then(cellar),
     effort: @effort + transfer.effort,
-    detours,
-    takes_turns: @takes_turns,
+    turns: if purpose == :turn { @turns + 1 } else { @turns },
+    detours: if purpose == :detour { @detours + 1 } else { @detours },
   }
 }
 
