@@ -42,13 +42,14 @@ pub fn homes(
   layout: Layout = :unknown,
 ) -> List<Fit> {
   wine = pool.first_wine(cellar)
-  var open = List<VesselId>()
+  var spaces = Spaces {}
   for id, vessel in cellar.vessels {
     if not vessel.is_free() and not pool.held.has(id) { continue }
-    if pool.stage != :aging or not layout.bars(wine, id) { open.push(id) }
+    if pool.stage == :aging and layout.bars(wine, id) { continue }
+    add_space(edit spaces, cellar, id, pool.stage)
   }
 
-  (liters, spaces) = (pool.liters(cellar), spaces_in(cellar, open, pool.stage))
+  liters = pool.liters(cellar)
   var found = fits(liters, spaces, limit, edit known)
   if pool.stage == :aging and not allowances.liters.is_empty() {
     most_over = bottlings(cellar, pool.sources(cellar), liters, allowances).sum(it => it.liters)
@@ -124,12 +125,13 @@ pub fn space_in(cellar: Cellar, id: VesselId, stage: Stage) -> Space {
 // Each kind keeps the order that its vessels are given in.
 pub fn spaces_in(cellar: Cellar, vessels: [VesselId], stage: Stage) -> Spaces {
   var spaces = Spaces {}
-  for id in vessels {
-    edit same_kind = if cellar.vessels[id].kind == :jar { spaces.jars } else { spaces.qvevri }
-    same_kind.push(space_in(cellar, id, stage))
-  }
-
+  for id in vessels { add_space(edit spaces, cellar, id, stage) }
   spaces
+}
+
+fn add_space(edit spaces: Spaces, cellar: Cellar, id: VesselId, stage: Stage) {
+  edit same_kind = if cellar.vessels[id].kind == :jar { spaces.jars } else { spaces.qvevri }
+  same_kind.push(space_in(cellar, id, stage))
 }
 
 // This is none if no wine would move, or if the allowances don't cover what's left over.
