@@ -4,17 +4,27 @@ import ./rules/act { Refusal }
 import ./rules/allowances { Allowances }
 import ./rules/cellar { Cellar }
 import ./rules/move { Mistake }
-import ./rules/vessel { VesselId }
+import ./rules/vessel { VesselId, most_liters }
 
 pub fn in_liters(liters: Int) -> Text { "{liters.with_commas()} L" }
 
-// What a field for Liters, or for an Amount, says when it can't take what was typed. A field
-// prevents the browser's own message, which is only "This isn't valid."
-pub fn ask_for_liters(which: Str) -> Text { "Enter the whole liters {which}, from 1 to 20,000." }
-pub fn ask_for_amount(which: Str) -> Text { "Enter the whole liters {which}, from 0 to 20,000." }
+fn range(least: Int, most: Int) -> Text { "from {least} to {most.with_commas()}" }
+
+// What a field for Liters, or for an Amount, says when it can't take what was typed.
+pub fn ask_for_liters(which: Str) -> Text {
+  "Enter the whole liters {which}, {range(1, most_liters)}."
+}
+
+pub fn ask_for_amount(which: Str) -> Text {
+  "Enter the whole liters {which}, {range(0, most_liters)}."
+}
+
+pub fn ask_for_share(vessel: Str) -> Text {
+  "Enter whole liters for {vessel}, {range(0, most_liters)}."
+}
 
 pub fn ask_for_correction(standing: Int) -> Text {
-  "Enter the whole liters really lost, from 0 to {standing.with_commas()}."
+  "Enter the whole liters really lost, {range(0, standing)}."
 }
 
 // Names each one once, as in "Kisi, Mtsvane and Saperavi".

@@ -8,6 +8,7 @@ import ../rules/vessel { Amount }
 import ../step_words
 import ../store
 import ../words { ask_for_amount, explain, in_liters }
+import ./liters_input { LitersInput }
 import ./parts { Modal, Problem, Review }
 
 fn review(cellar: Cellar, step: Step, amounts: [Amount]) -> Review {
@@ -50,12 +51,7 @@ pub view AmendDialog(step: Step) {
       for i, line in @lines key i {
         <label>
           "In place of {line}"
-          <input
-            inputmode="numeric"
-            required
-            value={edit @amounts[i]}
-            on.invalid.prevent={refuse(i)}
-          />
+          <LitersInput required value={edit @amounts[i]} on.refuse={refuse(i)}/>
         </label>
       }
       match @verdict {

@@ -6,6 +6,7 @@ import ../rules/loss { Loss }
 import ../rules/vessel { Amount }
 import ../store
 import ../words { ask_for_correction, explain, in_liters }
+import ./liters_input { LitersInput }
 import ./parts { Modal, Problem }
 
 // A refusal isn't shown until the form is sent, so it gives no warning here.
@@ -66,13 +67,7 @@ view CorrectionForm(line: Size, loss: Loss) {
   <form on.submit={save()} on.input={@problem = ""}>
     <label>
       "Liters really lost"
-      <input
-        inputmode="numeric"
-        required
-        autofocus
-        value={edit @liters}
-        on.invalid.prevent={refuse()}
-      />
+      <LitersInput required autofocus value={edit @liters} on.refuse={refuse()}/>
     </label>
     <Problem text={@problem}/>
     for warning in warnings_for(store.cellar, loss, @liters) {

@@ -6,6 +6,7 @@ import ../rules/vessel { Liters }
 import ../rules/wine { Color }
 import ../store
 import ../words { ask_for_liters, explain, explain_mistake }
+import ./liters_input { LitersInput }
 import ./parts { Modal, Problem }
 import ./vessel_picker { VesselPicker }
 import ./wine_fields { WineFields, name_problem }
@@ -42,12 +43,7 @@ pub view HarvestDialog() {
         <WineFields name={edit @name} color={edit @color}/>
         <label>
           "Liters pressed"
-          <input
-            inputmode="numeric"
-            required
-            value={edit @liters}
-            on.invalid.prevent={@problem = liters_problem}
-          />
+          <LitersInput required value={edit @liters} on.refuse={@problem = liters_problem}/>
         </label>
       </div>
       <div>

@@ -9,6 +9,7 @@ import ../rules/vessel { Amount, Liters, Vessel, VesselId }
 import ../rules/wine { Stage }
 import ../store
 import ../words { ask_for_amount, ask_for_liters, explain, explain_mistake, in_liters }
+import ./liters_input { LitersInput }
 import ./parts { Modal, Problem, Review }
 import ./vessel_picker { VesselPicker }
 
@@ -140,32 +141,29 @@ view SourceFields(edit source: Source, stays: Bool, on.problem: Text) {
       <div class="fields">
         <label>
           "Liters taken out"
-          <input
-            inputmode="numeric"
+          <LitersInput
             required
             aria-label="Liters taken out of {vessel.name}"
             value={edit @source.liters}
-            on.invalid.prevent={on.problem(ask_for_draw(vessel))}
+            on.refuse={on.problem(ask_for_draw(vessel))}
           />
         </label>
         <label>
           "Of that, sediment"
-          <input
-            inputmode="numeric"
+          <LitersInput
             placeholder="0"
             aria-label="Sediment in {vessel.name}"
             value={edit @source.sediment}
-            on.invalid.prevent={on.problem(ask_for_amount("of sediment in {vessel.name}"))}
+            on.refuse={on.problem(ask_for_amount("of sediment in {vessel.name}"))}
           />
         </label>
         <label>
           "Of that, lost"
-          <input
-            inputmode="numeric"
+          <LitersInput
             placeholder="0"
             aria-label="Lost from {vessel.name}"
             value={edit @source.loss}
-            on.invalid.prevent={on.problem(ask_for_amount("lost from {vessel.name}"))}
+            on.refuse={on.problem(ask_for_amount("lost from {vessel.name}"))}
           />
         </label>
       </div>

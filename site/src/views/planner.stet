@@ -9,6 +9,7 @@ import ../rules/wine { WineId }
 import ../store
 import ../words { ask_for_amount, in_liters }
 import ./dead_end { DeadEndNotice }
+import ./liters_input { LitersInput }
 import ./steps { Steps }
 
 pub view Planner() {
@@ -148,14 +149,11 @@ view AmountField(label: Str, which: Str, liters: Amount?, on.enter: Amount) {
     <label class="amount">
       {label}
       <span class="input">
-        <input
-          inputmode="numeric"
+        <LitersInput
           value={liters}
           on.change={if value is some(entered) { on.enter(entered) }}
-          on.invalid.prevent={
-            toasts.show(ask_for_amount(which))
-            form.reset()
-          }
+          on.refuse={toasts.show(ask_for_amount(which))}
+          on.invalid={form.reset()}
         />
         <span aria-hidden="true">"L"</span>
       </span>

@@ -4,6 +4,7 @@ import ../dialogs
 import ../rules/vessel { Kind, Liters, Vessel, VesselId }
 import ../store
 import ../words { ask_for_liters, explain, in_liters, is_same_name }
+import ./liters_input { LitersInput }
 import ./parts { Modal, Problem }
 import ./vessel_art { VesselArt }
 
@@ -60,12 +61,7 @@ view LossForm(id: VesselId) {
     <div class="fields">
       <label>
         "Liters lost"
-        <input
-          inputmode="numeric"
-          required
-          value={edit @liters}
-          on.invalid.prevent={@problem = loss_problem}
-        />
+        <LitersInput required value={edit @liters} on.refuse={@problem = loss_problem}/>
       </label>
       <label>
         "Reason" <input maxlength="60" placeholder="Evaporated, tasted…" value={edit @reason}/>
@@ -122,12 +118,7 @@ view VesselForm(id: VesselId?, first: Vessel?) {
       </label>
       <label>
         "Capacity in liters"
-        <input
-          inputmode="numeric"
-          required
-          value={edit @capacity}
-          on.invalid.prevent={@problem = capacity_problem}
-        />
+        <LitersInput required value={edit @capacity} on.refuse={@problem = capacity_problem}/>
       </label>
     </div>
     <Problem text={@problem}/>

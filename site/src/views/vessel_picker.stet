@@ -3,7 +3,8 @@ import ../rules/shares { Choice, Share }
 import ../rules/vessel { VesselId }
 import ../rules/wine { Stage }
 import ../store
-import ../words { in_liters }
+import ../words { ask_for_share, in_liters }
+import ./liters_input { LitersInput }
 
 // `on.problem` says why a typed amount stopped the form, which the browser's own message doesn't.
 pub view VesselPicker(
@@ -43,15 +44,12 @@ pub view VesselPicker(
           filled = vessel.liters() + share.liters
           is_low = stage == :aging and filled < vessel.least(store.cellar.level)
           <div class="share">
-            <input
+            <LitersInput
               class="liters"
-              inputmode="numeric"
               aria-label="Liters into {vessel.name}"
               placeholder={in_liters(share.liters)}
               value={edit @choices[at].liters}
-              on.invalid.prevent={on.problem(
-                "Enter whole liters for {vessel.name}, from 0 to 20,000."
-              )}
+              on.refuse={on.problem(ask_for_share(vessel.name))}
             />
             <span class="badge" class.warning={is_low} class.danger={filled > vessel.capacity}>
               "{filled * 100 / vessel.capacity}% full"
