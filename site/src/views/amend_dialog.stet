@@ -8,8 +8,9 @@ import ../rules/vessel { Amount }
 import ../step_words
 import ../store
 import ../words { ask_for_amount, explain, in_liters }
+import ./forms { Form, Messages, Review }
 import ./liters_input { LitersInput }
-import ./parts { Modal, Problem, Review }
+import ./parts { Modal }
 
 fn review(cellar: Cellar, step: Step, amounts: [Amount]) -> Review {
   acts = amended(cellar, step, amounts) catch refusal {
@@ -32,36 +33,31 @@ fn review(cellar: Cellar, step: Step, amounts: [Amount]) -> Review {
 
 pub view AmendDialog(step: Step) {
   var amounts: List<Amount?> = step.acts.map(act => Amount.of(act.liters()))
-  var problem = ""
 
   live lines = step_words.lines(store.cellar, step)
   live verdict = review(store.cellar, step, @amounts.map(amount => amount else 0))
+  live feedback = forms.feedback(at_once: @verdict.problem())
 
-  fn refuse(at: Size) { @problem = ask_for_amount("in place of {@lines[at]}") }
+  fn ask_for(at: Size) -> Text { ask_for_amount("in place of {@lines[at]}") }
 
-  fn save() {
-    if @amounts.find_where(amount => amount is none) is some(at) { return refuse(at) }
-    :ready(acts, _) = copy @verdict else return
+  fn save() -> Text? {
+    if @amounts.find_where(amount => amount is none) is some(at) { return ask_for(at) }
+    :ready(acts, _) = copy @verdict else return @verdict.problem()
     dialogs.close()
     planning.finish_step(acts)
+    none
   }
 
   <Modal title="What did you measure?">
-    <form on.submit={save()} on.input={@problem = ""}>
+    <Form feedback={@feedback} save={save}>
       for i, line in @lines key i {
         <label>
           "In place of {line}"
-          <LitersInput required value={edit @amounts[i]} on.refuse={refuse(i)}/>
+          <LitersInput required value={edit @amounts[i]} on.refuse={@feedback.refuse(ask_for(i))}/>
         </label>
       }
-      match @verdict {
-        _ if not @problem.is_empty() => <Problem text={@problem}/>
-        :ready(_, warnings) => for warning in warnings {
-          <p class="alert warning" role="status">{warning}</p>
-        }
-        :blocked(reason) => <Problem text={reason}/>
-      }
+      <Messages feedback={@feedback} warnings={@verdict.warnings()}/>
       <footer><button class="primary">"Record it"</button></footer>
-    </form>
+    </Form>
   </Modal>
 }

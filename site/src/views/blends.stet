@@ -2,7 +2,7 @@
 import ../rules/wine { Color, Recipe, Wine, WineId }
 import ../store
 import ../words { explain }
-import ./parts { Problem }
+import ./forms { Form, Messages }
 import ./wine_fields { WineFields, name_problem }
 
 pub view Blends() {
@@ -57,9 +57,9 @@ view BlendForm() {
   var second: WineId? = none
   var name = ""
   var color = Color.gold
-  var problem = ""
 
-  // Returns what's wrong, if anything is.
+  live feedback = forms.feedback()
+
   fn save() -> Text? {
     (some(a), some(b)) = (@first, @second) else return "Choose two different wines."
     if name_problem(@name) is some(text) { return text }
@@ -70,15 +70,15 @@ view BlendForm() {
     none
   }
 
-  <form on.submit={@problem = save() else ""} on.input={@problem = ""}>
+  <Form feedback={@feedback} save={save}>
     <div class="fields">
       <WineSelect label="First wine" chosen={edit @first}/>
       <WineSelect label="Second wine" chosen={edit @second}/>
     </div>
     <div class="fields"><WineFields name={edit @name} color={edit @color}/></div>
-    <Problem text={@problem}/>
+    <Messages feedback={@feedback}/>
     <footer><button class="primary">"Permit this blend"</button></footer>
-  </form>
+  </Form>
 }
 
 view WineSelect(label: Str, edit chosen: WineId?) {

@@ -6,8 +6,9 @@ import ../rules/loss { Loss }
 import ../rules/vessel { Amount }
 import ../store
 import ../words { ask_for_correction, explain, in_liters }
+import ./forms { Form, Messages }
 import ./liters_input { LitersInput }
-import ./parts { Modal, Problem }
+import ./parts { Modal }
 
 // A refusal isn't shown until the form is sent, so it gives no warning here.
 fn warnings_for(cellar: Cellar, loss: Loss, really_lost: Amount?) -> List<Text> {
@@ -41,38 +42,41 @@ pub view CorrectionDialog(line: Size) {
 
 view CorrectionForm(line: Size, loss: Loss) {
   var liters: Amount? = loss.standing()
-  var problem = ""
 
-  fn refuse() { @problem = ask_for_correction(loss.standing()) }
+  live feedback = forms.feedback()
+  live liters_problem = ask_for_correction(loss.standing())
 
-  fn save() {
-    really_lost = @liters else return refuse()
-    if really_lost == loss.standing() { return dialogs.close() }
+  fn save() -> Text? {
+    really_lost = @liters else return @liters_problem
+    if really_lost == loss.standing() {
+      dialogs.close()
+      return none
+    }
 
     // Another tab may have changed the book unheard, and this line may now be some other loss.
     shown = copy store.book
     store.catch_up()
     if store.book != shown {
-      return toasts.show("The cellar was changed in another tab, so this correction wasn’t saved.")
+      toasts.show("The cellar was changed in another tab, so this correction wasn’t saved.")
+      return none
     }
 
-    store.correct_loss(line, really_lost) catch refusal {
-      @problem = explain(refusal, store.cellar)
-      return
-    }
-
+    store.correct_loss(line, really_lost) catch refusal { return explain(refusal, store.cellar) }
     dialogs.close()
+    none
   }
 
-  <form on.submit={save()} on.input={@problem = ""}>
+  <Form feedback={@feedback} save={save}>
     <label>
       "Liters really lost"
-      <LitersInput required autofocus value={edit @liters} on.refuse={refuse()}/>
+      <LitersInput
+        required
+        autofocus
+        value={edit @liters}
+        on.refuse={@feedback.refuse(@liters_problem)}
+      />
     </label>
-    <Problem text={@problem}/>
-    for warning in warnings_for(store.cellar, loss, @liters) {
-      <p class="alert warning" role="status">{warning}</p>
-    }
+    <Messages feedback={@feedback} warnings={warnings_for(store.cellar, loss, @liters)}/>
     <footer><button class="primary">"Save the correction"</button></footer>
-  </form>
+  </Form>
 }

@@ -6,8 +6,9 @@ import ../rules/vessel { Liters }
 import ../rules/wine { Color }
 import ../store
 import ../words { ask_for_liters, explain, explain_mistake }
+import ./forms { Form, Messages }
 import ./liters_input { LitersInput }
-import ./parts { Modal, Problem }
+import ./parts { Modal }
 import ./vessel_picker { VesselPicker }
 import ./wine_fields { WineFields, name_problem }
 
@@ -18,12 +19,11 @@ pub view HarvestDialog() {
   var color = Color.amber
   var liters: Liters? = none
   var choices: List<Choice> = []
-  var problem = ""
 
+  live feedback = forms.feedback()
   live free = store.cellar.vessels_where(vessel => vessel.is_free())
   live shares = share_out(store.cellar, Int(@liters else 0), @choices, :fermenting)
 
-  // Returns what's wrong, if anything is.
   fn save() -> Text? {
     if name_problem(@name) is some(text) { return text }
     pressed = @liters else return liters_problem
@@ -38,12 +38,12 @@ pub view HarvestDialog() {
   }
 
   <Modal title="Add a wine">
-    <form on.submit={@problem = save() else ""} on.input={@problem = ""}>
+    <Form feedback={@feedback} save={save}>
       <div class="fields">
         <WineFields name={edit @name} color={edit @color}/>
         <label>
           "Liters pressed"
-          <LitersInput required value={edit @liters} on.refuse={@problem = liters_problem}/>
+          <LitersInput required value={edit @liters} on.refuse={@feedback.refuse(liters_problem)}/>
         </label>
       </div>
       <div>
@@ -53,11 +53,11 @@ pub view HarvestDialog() {
           choices={edit @choices}
           shares={@shares}
           stage={:fermenting}
-          on.problem={@problem = value}
+          on.problem={@feedback.refuse(value)}
         />
       </div>
-      <Problem text={@problem}/>
+      <Messages feedback={@feedback}/>
       <footer><button class="primary">"Start fermenting"</button></footer>
-    </form>
+    </Form>
   </Modal>
 }

@@ -2,7 +2,7 @@
 import ../dialogs
 import ../preview
 import ../rules/cellar { Cellar }
-import ../rules/vessel { Kind, Vessel, VesselId }
+import ../rules/vessel { Vessel, VesselId }
 import ../store
 import ../words { in_liters }
 import ./caption { Caption }

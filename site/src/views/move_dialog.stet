@@ -9,8 +9,9 @@ import ../rules/vessel { Amount, Liters, Vessel, VesselId }
 import ../rules/wine { Stage }
 import ../store
 import ../words { ask_for_amount, ask_for_liters, explain, explain_mistake, in_liters }
+import ./forms { Form, Messages, Review }
 import ./liters_input { LitersInput }
-import ./parts { Modal, Problem, Review }
+import ./parts { Modal }
 import ./vessel_picker { VesselPicker }
 
 // One of the card's vessels, as the form has it.
@@ -68,27 +69,29 @@ pub view MoveDialog(card: Card, stage: Stage) {
   var sources = sources_for(store.cellar, card, stage)
   var choices: List<Choice> = []
   var stays = false
-  var was_sent = false
-  var field_problem = ""
 
   live draws = @sources.filter_map(source => source.draw())
   live offered =
     store.cellar.homes_for(card.id.wine, stage).filter(id => @draws.all(draw => draw.vessel != id))
   live move = Move { draws: @draws, stage, choices: @choices.filter(it => @offered.has(it.vessel)) }
   live verdict = review(store.cellar, @sources, @move, @stays)
+  live feedback = forms.feedback(once_sent: @verdict.problem())
 
-  fn save() {
-    @was_sent = true
-    @field_problem = ""
-    :ready(acts, _) = copy @verdict else return
+  fn save() -> Text? {
+    :ready(acts, _) = copy @verdict else return @verdict.problem()
     store.record(acts)
     dialogs.close()
+    none
   }
 
   <Modal title={title(card, stage)}>
-    <form on.submit={save()} on.input={@field_problem = ""}>
+    <Form feedback={@feedback} save={save}>
       for i, source in @sources key source.vessel {
-        <SourceFields source={edit @sources[i]} stays={@stays} on.problem={@field_problem = value}/>
+        <SourceFields
+          source={edit @sources[i]}
+          stays={@stays}
+          on.problem={@feedback.refuse(value)}
+        />
       }
       if stage != card.id.stage and stage != :bottled {
         <label>
@@ -108,20 +111,14 @@ pub view MoveDialog(card: Card, stage: Stage) {
               choices={edit @choices}
               shares={@move.shares(store.cellar)}
               stage={stage}
-              on.problem={@field_problem = value}
+              on.problem={@feedback.refuse(value)}
             />
           </div>
         }
       }
-      match @verdict {
-        _ if not @field_problem.is_empty() => <Problem text={@field_problem}/>
-        :ready(_, warnings) => for warning in warnings {
-          <p class="alert warning" role="status">{warning}</p>
-        }
-        :blocked(problem) => if @was_sent { <Problem text={problem}/> }
-      }
+      <Messages feedback={@feedback} warnings={@verdict.warnings()}/>
       <footer><button class="primary">"Record it"</button></footer>
-    </form>
+    </Form>
   </Modal>
 }
 

@@ -2,10 +2,6 @@
 import icons { Icon }
 import widgets/dialog
 import ../dialogs
-import ../rules/act { Act }
-
-// What a form would record as it stands, or why it can't be sent.
-pub type Review = ready(acts: List<Act>, warnings: List<Text>) | blocked(problem: Text)
 
 pub view Modal(title: Str, children: view()) {
   // A stray click outside shouldn't throw away a half-filled form.

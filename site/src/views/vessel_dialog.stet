@@ -3,9 +3,10 @@ import icons { Icon }
 import ../dialogs
 import ../rules/vessel { Kind, Liters, Vessel, VesselId }
 import ../store
-import ../words { ask_for_liters, explain, in_liters, is_same_name }
+import ../words { ask_for_liters, explain, is_same_name }
+import ./forms { Form, Messages }
 import ./liters_input { LitersInput }
-import ./parts { Modal, Problem }
+import ./parts { Modal }
 import ./vessel_art { VesselArt }
 
 const loss_problem = ask_for_liters("lost")
@@ -41,62 +42,55 @@ pub view NewVesselDialog() {
 view LossForm(id: VesselId) {
   var liters: Liters? = none
   var reason = ""
-  var problem = ""
 
-  fn save() {
-    lost = @liters else {
-      @problem = loss_problem
-      return
-    }
+  live feedback = forms.feedback()
 
+  fn save() -> Text? {
+    lost = @liters else return loss_problem
     store.record_loss(id, lost, @reason.trim()) catch refusal {
-      @problem = explain(refusal, store.cellar)
-      return
+      return explain(refusal, store.cellar)
     }
 
     dialogs.close()
+    none
   }
 
-  <form on.submit={save()} on.input={@problem = ""}>
+  <Form feedback={@feedback} save={save}>
     <div class="fields">
       <label>
         "Liters lost"
-        <LitersInput required value={edit @liters} on.refuse={@problem = loss_problem}/>
+        <LitersInput required value={edit @liters} on.refuse={@feedback.refuse(loss_problem)}/>
       </label>
       <label>
         "Reason" <input maxlength="60" placeholder="Evaporated, tasted…" value={edit @reason}/>
       </label>
       <button>"Record the loss"</button>
     </div>
-    <Problem text={@problem}/>
-  </form>
+    <Messages feedback={@feedback}/>
+  </Form>
 }
 
 view VesselForm(id: VesselId?, first: Vessel?) {
   var name: Text = first?.name else ""
   var kind = first?.kind else Kind.qvevri
   var capacity: Liters? = first?.capacity
-  var problem = ""
 
-  fn save() {
-    liters = @capacity else {
-      @problem = capacity_problem
-      return
-    }
+  live feedback = forms.feedback()
 
+  fn save() -> Text? {
+    liters = @capacity else return capacity_problem
     namesakes =
       store.cellar.vessels_where(it => it.contents != :retired and is_same_name(it.name, @name))
     if @name.is_blank() or namesakes.any(other => other != id) {
-      @problem = "Give the vessel a name of its own."
-      return
+      return "Give the vessel a name of its own."
     }
 
     store.save_vessel(id, @name.trim(), @kind, liters) catch refusal {
-      @problem = explain(refusal, store.cellar)
-      return
+      return explain(refusal, store.cellar)
     }
 
     dialogs.close()
+    none
   }
 
   fn retire(vessel: VesselId) {
@@ -104,7 +98,7 @@ view VesselForm(id: VesselId?, first: Vessel?) {
     dialogs.close()
   }
 
-  <form on.submit={save()} on.input={@problem = ""}>
+  <Form feedback={@feedback} save={save}>
     <div class="fields">
       <label>
         "Name" <input required maxlength="24" autofocus={id is none} value={edit @name}/>
@@ -118,15 +112,19 @@ view VesselForm(id: VesselId?, first: Vessel?) {
       </label>
       <label>
         "Capacity in liters"
-        <LitersInput required value={edit @capacity} on.refuse={@problem = capacity_problem}/>
+        <LitersInput
+          required
+          value={edit @capacity}
+          on.refuse={@feedback.refuse(capacity_problem)}
+        />
       </label>
     </div>
-    <Problem text={@problem}/>
+    <Messages feedback={@feedback}/>
     <footer>
       if id is some(vessel) and first is some(shown) and shown.is_free() {
         <button type="button" class="ghost" on.click={retire(vessel)}>"Retire this vessel"</button>
       }
       <button class="primary">"Save the vessel"</button>
     </footer>
-  </form>
+  </Form>
 }
