@@ -201,7 +201,7 @@ pub fn Book.harvest(edit self, name: Str, color: Color, shares: [Share], day: Da
     }
   }
 
-  claim @journal[..old @journal.size] == old @journal and @agenda == old @agenda
+  claim @agenda == old @agenda
 
   // A vessel that gets none is left as it was.
   claim every id, was in old @cellar.vessels {

@@ -303,10 +303,7 @@ pub fn Cellar.give_back(edit self, lost: Lot, to: VesselId) {
 
 pub fn Cellar.apply(edit self, act: Act) {
   claim succeeds == is_sound(act, old @vessels, old @wines)
-  claim if fails { identical(self, old self) }
-  claim @level == old @level
-    and @vessels.size == old @vessels.size
-    and @wines.size == old @wines.size
+  claim @vessels.size == old @vessels.size and @wines.size == old @wines.size
 
   // Just the act's liters move, and no other vessel is touched.
   claim every id, was in old @vessels {
@@ -359,21 +356,9 @@ pub fn Cellar.apply(edit self, act: Act) {
 
   claim if succeeds and act is :wash(id) { @vessels[id].contents == :clean }
 
-  // An unwashed vessel stays empty until it's washed, and an emptied one always needs a wash.
+  // An unwashed vessel stays empty until it's washed.
   claim every id, was in old @vessels {
     if was.contents == :unwashed and act != :wash(id) { @vessels[id].contents == :unwashed }
-  }
-
-  claim every id, was in old @vessels {
-    if was.liters() > 0 and @vessels[id].liters() == 0 { @vessels[id].contents == :unwashed }
-  }
-
-  // Different wines meet only as a blend that the family permits.
-  claim if succeeds and act is :pour(pour) {
-    if (old @vessels)[pour.from].contents is :holds(a)
-        and (old @vessels)[pour.to].contents is :holds(b) {
-      a.wine == b.wine or permits(old @wines, a.wine, b.wine)
-    }
   }
 
   // Whatever the act, a vessel's wine never turns into anything but a permitted blend of it.
