@@ -3,8 +3,9 @@
 import json { Json }
 import ./act { Act, Pour, Refusal }
 import ./laws {
-  all_removed, booked, can_give_back, covers, follows, gain, is_given_back, is_sound, permits,
-  permits_as, removed, total, touches,
+  all_removed, arrives_as_poured, blends_as_permitted, books_its_blend, books_its_removal,
+  can_give_back, changes_only_contents, comes_of, covers, differ_only_at, is_given_back, is_sound,
+  keeps_stages_in_order, moves_its_liters, permits, permits_as, total, waits_for_a_wash,
 }
 import ./vessel { FillLevel, Kind, Liters, Lot, Vessel, VesselId }
 import ./wine { Account, Color, Fate, Recipe, Stage, Wine, WineId }
@@ -89,10 +90,6 @@ spec fn remaining(account: Account) -> Int {
     - account.bottled
     - account.sediment
     - account.lost
-}
-
-spec fn differ_only_at<T: Equal>(at: Int, before: [T], after: [T]) -> Bool {
-  after.size == before.size and (every i, was in before { i == at or after[i] == was })
 }
 
 // A saved cellar that breaks one of those claims isn't loaded.
@@ -303,97 +300,14 @@ pub fn Cellar.give_back(edit self, lost: Lot, to: VesselId) {
 
 pub fn Cellar.apply(edit self, act: Act) {
   claim succeeds == is_sound(act, old @vessels, old @wines)
-  claim @vessels.size == old @vessels.size and @wines.size == old @wines.size
-
-  // Just the act's liters move, and no other vessel is touched.
-  claim every id, was in old @vessels {
-    if succeeds { @vessels[id].liters() == was.liters() + gain(act, id) }
-  }
-
-  claim every id, was in old @vessels { touches(act, id) or @vessels[id] == was }
-
-  // A removal lands under its own fate, in the account of the wine that the vessel held.
-  claim if succeeds {
-    every id, was in old @wines {
-      is_source = (old @vessels)[act.vessel()].contents is :holds(lot) and lot.wine == id
-      every fate: Fate {
-        booked(@wines[id].account, fate)
-          == booked(was.account, fate) + if is_source { removed(act, fate) } else { 0 }
-      }
-    }
-  }
-
-  claim if succeeds {
-    every fate: Fate {
-      total(@wines, fate) == total(old @wines, fate) + removed(act, fate)
-    }
-  }
-
-  // Wine goes on by one stage where it's told to, and otherwise keeps the stage that it had.
-  claim every id, was in old @vessels {
-    if succeeds and was.contents is :holds(before) and @vessels[id].contents is :holds(after) {
-      if act == :advance(id) {
-        follows(after.stage, before.stage)
-      } else {
-        after.stage == before.stage
-      }
-    }
-  }
-
-  // Poured wine arrives as itself, or as the permitted blend of it and the wine that it meets.
-  claim if succeeds
-      and act is :pour(pour)
-      and (old @vessels)[pour.from].contents is :holds(poured) {
-    met = (old @vessels)[pour.to].lot()?.wine else poured.wine
-    @vessels[pour.to].contents is :holds(lot)
-      and lot.stage == pour.stage
-      and if met == poured.wine {
-        lot.wine == met
-      } else {
-        permits_as(old @wines, lot.wine, poured.wine, met)
-      }
-  }
-
-  claim if succeeds and act is :wash(id) { @vessels[id].contents == :clean }
-
-  // An unwashed vessel stays empty until it's washed.
-  claim every id, was in old @vessels {
-    if was.contents == :unwashed and act != :wash(id) { @vessels[id].contents == :unwashed }
-  }
-
-  // Whatever the act, a vessel's wine never turns into anything but a permitted blend of it.
-  claim every id, was in old @vessels {
-    if was.contents is :holds(before) and @vessels[id].contents is :holds(after) {
-      after.wine == before.wine
-        or (act is :pour(pour)
-          and pour.to == id
-          and permits_as(old @wines, after.wine, before.wine, before.wine))
-    }
-  }
-
-  claim every id, was in old @wines { @wines[id] == Wine { ..was, account: @wines[id].account } }
-
-  // The rules can't be met by stretching a vessel, or by rewriting a harvest.
-  claim every id, was in old @vessels {
-    @vessels[id] == Vessel { ..was, contents: @vessels[id].contents }
-  }
-
-  claim every id, was in old @wines { @wines[id].account.harvested == was.account.harvested }
-
-  // A wine's account shows an inflow just when different wines meet and become it.
-  claim every id, was in old @wines {
-    is_made = succeeds
-      and act is :pour(pour)
-      and (old @vessels)[pour.from].contents is :holds(a)
-      and (old @vessels)[pour.to].contents is :holds(b)
-      and a.wine != b.wine
-      and @vessels[pour.to].liters_of(id) > 0
-    if is_made {
-      @wines[id].account.blended_in > was.account.blended_in
-    } else {
-      @wines[id].account.blended_in == was.account.blended_in
-    }
-  }
+  claim changes_only_contents(old self, self)
+  claim waits_for_a_wash(act, old self, self)
+  claim if succeeds { moves_its_liters(act, old self, self) }
+  claim if succeeds { books_its_removal(act, old self, self) }
+  claim if succeeds { keeps_stages_in_order(act, old self, self) }
+  claim if succeeds { arrives_as_poured(act, old self, self) }
+  claim if succeeds { blends_as_permitted(act, old self, self) }
+  claim if succeeds { books_its_blend(act, old self, self) }
 
   match act {
     :pour(pour) => @pour(pour)
@@ -408,30 +322,7 @@ pub fn Cellar.after(self, acts: [Act]) -> Cellar {
   claim succeeds == (replayed(self, acts) succeeds)
   claim if succeeds { result == replayed(self, acts) }
   claim if acts is [act] { succeeds == is_sound(act, @vessels, @wines) }
-  claim if succeeds {
-    result.vessels.size == @vessels.size and result.level == @level
-  }
-
-  // Each vessel gains and loses just what the acts say, and one that they don't touch is unchanged.
-  claim if succeeds {
-    every id, was in @vessels {
-      result.vessels[id].liters() == was.liters() + acts.sum(act => gain(act, id))
-        and (result.vessels[id] == was or (any act in acts { touches(act, id) }))
-    }
-  }
-
-  // An unwashed vessel takes no wine unless one of the acts washes it.
-  claim if succeeds {
-    every id, was in @vessels {
-      if was.contents == :unwashed and not acts.has(:wash(id)) { result.vessels[id] == was }
-    }
-  }
-
-  claim if succeeds {
-    every fate: Fate {
-      total(result.wines, fate) == total(@wines, fate) + all_removed(acts, fate)
-    }
-  }
+  claim if succeeds { result.level == @level and comes_of(acts, self, result) }
 
   var cellar = self
   for at, act in acts {

@@ -22,6 +22,115 @@ pub spec fn is_sound(act: Act, vessels: [Vessel], wines: [Wine]) -> Bool {
   }
 }
 
+// The rules can't be met by stretching a vessel, or by rewriting a wine or its harvest.
+pub spec fn changes_only_contents(before: Cellar, after: Cellar) -> Bool {
+  after.vessels.size == before.vessels.size
+    and after.wines.size == before.wines.size
+    and (every id, was in before.vessels {
+      after.vessels[id] == Vessel { ..was, contents: after.vessels[id].contents }
+    })
+    and (every id, was in before.wines {
+      now = after.wines[id]
+      now == Wine { ..was, account: now.account } and now.account.harvested == was.account.harvested
+    })
+}
+
+// An unwashed vessel stays empty until it's washed.
+pub spec fn waits_for_a_wash(act: Act, before: Cellar, after: Cellar) -> Bool {
+  every id, was in before.vessels {
+    if was.contents == :unwashed and act != :wash(id) { after.vessels[id].contents == :unwashed }
+  }
+}
+
+// Just the act's liters move, no other vessel is touched, and a wash leaves its vessel clean.
+pub spec fn moves_its_liters(act: Act, before: Cellar, after: Cellar) -> Bool {
+  (every id, was in before.vessels { after.vessels[id].liters() == was.liters() + gain(act, id) })
+    and (every id, was in before.vessels { touches(act, id) or after.vessels[id] == was })
+    and (if act is :wash(id) { after.vessels[id].contents == :clean })
+}
+
+// A removal lands under its own fate, in the account of the wine that the vessel held.
+pub spec fn books_its_removal(act: Act, before: Cellar, after: Cellar) -> Bool {
+  (every id, was in before.wines {
+    is_source = before.vessels[act.vessel()].contents is :holds(lot) and lot.wine == id
+    every fate: Fate {
+      booked(after.wines[id].account, fate)
+        == booked(was.account, fate) + if is_source { removed(act, fate) } else { 0 }
+    }
+  })
+    and (every fate: Fate {
+      total(after.wines, fate) == total(before.wines, fate) + removed(act, fate)
+    })
+}
+
+// Wine goes on by one stage where it's told to, and otherwise keeps the stage that it had.
+pub spec fn keeps_stages_in_order(act: Act, before: Cellar, after: Cellar) -> Bool {
+  every id, vessel in before.vessels {
+    if vessel.contents is :holds(was) and after.vessels[id].contents is :holds(now) {
+      if act == :advance(id) { follows(now.stage, was.stage) } else { now.stage == was.stage }
+    }
+  }
+}
+
+// Poured wine arrives at the pour's stage, as itself or as the permitted blend of it and the wine
+// that it meets.
+pub spec fn arrives_as_poured(act: Act, before: Cellar, after: Cellar) -> Bool {
+  if act is :pour(pour) and before.vessels[pour.from].contents is :holds(poured) {
+    met = before.vessels[pour.to].lot()?.wine else poured.wine
+    after.vessels[pour.to].contents is :holds(lot)
+      and lot.stage == pour.stage
+      and if met == poured.wine {
+        lot.wine == met
+      } else {
+        permits_as(before.wines, lot.wine, poured.wine, met)
+      }
+  }
+}
+
+// Whatever the act, a vessel's wine never turns into anything but a permitted blend of it.
+pub spec fn blends_as_permitted(act: Act, before: Cellar, after: Cellar) -> Bool {
+  every id, vessel in before.vessels {
+    if vessel.contents is :holds(was) and after.vessels[id].contents is :holds(now) {
+      now.wine == was.wine
+        or (act is :pour(pour)
+          and pour.to == id
+          and permits_as(before.wines, now.wine, was.wine, was.wine))
+    }
+  }
+}
+
+// A wine's account shows an inflow just when different wines meet and become it.
+pub spec fn books_its_blend(act: Act, before: Cellar, after: Cellar) -> Bool {
+  every id, was in before.wines {
+    is_made = act is :pour(pour)
+      and before.vessels[pour.from].contents is :holds(a)
+      and before.vessels[pour.to].contents is :holds(b)
+      and a.wine != b.wine
+      and after.vessels[pour.to].liters_of(id) > 0
+    if is_made {
+      after.wines[id].account.blended_in > was.account.blended_in
+    } else {
+      after.wines[id].account.blended_in == was.account.blended_in
+    }
+  }
+}
+
+// Each vessel gains and loses just what the acts say, and their removals are all booked. One that
+// they don't touch is unchanged, and so is an unwashed one that they don't wash.
+pub spec fn comes_of(acts: [Act], before: Cellar, after: Cellar) -> Bool {
+  after.vessels.size == before.vessels.size
+    and (every id, was in before.vessels {
+      after.vessels[id].liters() == was.liters() + acts.sum(act => gain(act, id))
+        and (after.vessels[id] == was or (any act in acts { touches(act, id) }))
+    })
+    and (every id, was in before.vessels {
+      if was.contents == :unwashed and not acts.has(:wash(id)) { after.vessels[id] == was }
+    })
+    and (every fate: Fate {
+      total(after.wines, fate) == total(before.wines, fate) + all_removed(acts, fate)
+    })
+}
+
 // Whether wine that was booked as lost may go back into this vessel.
 pub spec fn can_give_back(lost: Lot, id: Int, vessels: [Vessel], wines: [Wine]) -> Bool {
   vessel = vessels.get(id) else return false
@@ -127,4 +236,8 @@ pub spec fn booked(account: Account, fate: Fate) -> Int {
 // The liters that the whole cellar has booked under this fate.
 pub spec fn total(wines: [Wine], fate: Fate) -> Int {
   wines.sum(wine => booked(wine.account, fate))
+}
+
+pub spec fn differ_only_at<T: Equal>(at: Int, before: [T], after: [T]) -> Bool {
+  after.size == before.size and (every i, was in before { i == at or after[i] == was })
 }
