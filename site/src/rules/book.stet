@@ -4,15 +4,19 @@ import time { Date }
 import ./act { Act, Pour, Refusal }
 import ./agenda { Agenda, disturbs_sediment, takes_sediment_from, wash_title }
 import ./allowances { Allowances, has_spent, keeps_to }
+import ./book_laws {
+  can_correct, corrects, crosses_off_awaited_wash, crosses_off_next_step, crosses_off_nothing_else,
+  fills_only, harvests_in_full, has_cleared, is_harvested, keeps_request, moves_only, records,
+  shows_no_work, tells_of,
+}
 import ./cards { CardId }
 import ./cellar { Cellar, replayed }
-import ./laws { can_give_back, gain, is_given_back, touches }
 import ./loss { Loss }
-import ./plan { Plan, Step, in_stages }
+import ./plan { Plan, in_stages }
 import ./request { Estimate, Request }
 import ./shares { Share }
 import ./vessel { Amount, FillLevel, Kind, Liters, Lot, VesselId }
-import ./wine { Account, Color, Fate, WineId }
+import ./wine { Color, Fate, WineId }
 
 pub table Work | label: Str {
   harvest      | "Harvest"
@@ -85,16 +89,6 @@ pub type Book {
   claim every pub method except [allow, allow_at_least, finish_step] {
     @request.allowances == old @request.allowances
   }
-
-spec fn shows_no_work(before: Cellar, after: Cellar) -> Bool {
-  (every id, now in after.vessels {
-    was = before.vessels.get(id)?.contents else :clean
-    now.contents == was or (now.contents == :retired and was is :clean | :unwashed)
-  })
-    and (every id, now in after.wines {
-      now.account == (before.wines.get(id)?.account else Account {})
-    })
-}
 
 pub Book is Json { is_saved = true }
 
@@ -186,27 +180,8 @@ pub fn Book.plan(self) -> Plan? {
 // Starts a new wine fermenting.
 pub fn Book.harvest(edit self, name: Str, color: Color, shares: [Share], day: Date) {
   claim if fails { identical(self, old self) }
-
-  // The wine is recorded in full, with a line in the journal for each vessel that gets some.
-  claim if succeeds {
-    @cellar.wines.size == old @cellar.wines.size + 1
-      and @cellar.wines[old @cellar.wines.size].account.harvested == shares.sum(it => it.liters)
-      and @journal.size == old @journal.size + shares.count(it => it.liters > 0)
-  }
-
-  // Each vessel that gets some was clean, and has just its share of the new wine.
-  claim if succeeds {
-    every share in shares {
-      is_harvested(share, old @cellar.wines.size, old @cellar, @cellar)
-    }
-  }
-
-  claim @agenda == old @agenda
-
-  // A vessel that gets none is left as it was.
-  claim every id, was in old @cellar.vessels {
-    @cellar.vessels[id] == was or (any share in shares { share.vessel == id and share.liters > 0 })
-  }
+  claim if succeeds { harvests_in_full(shares, old self, self) }
+  claim fills_only(shares, old @cellar, @cellar) and @agenda == old @agenda
 
   var cellar = @cellar, entries = List<Entry>()
   wine = cellar.add_wine(name, color)
@@ -226,45 +201,14 @@ pub fn Book.harvest(edit self, name: Str, color: Color, shares: [Share], day: Da
   @journal.append(entries)
 }
 
-spec fn is_harvested(share: Share, wine: Int, before: Cellar, after: Cellar) -> Bool {
-  if share.liters == 0 { return true }
-  before.vessels.get(share.vessel)?.contents == :clean
-    and after.vessels.get(share.vessel)?.contents is some(:holds(lot))
-    and lot.wine == wine
-    and lot.stage == :fermenting
-    and lot.liters == share.liters
-}
-
 // Does all the acts and writes each one down, or does none. `reason` explains any loss.
 pub fn Book.record(edit self, acts: [Act], day: Date, reason: Str = "") {
   claim succeeds == (replayed(old @cellar, acts) succeeds)
   claim if fails { identical(self, old self) } else { records(old self, self, acts, day) }
   claim @request == old @request
   claim moves_only(acts, old @cellar, @cellar)
-
-  // A wash that the sequence is waiting for leaves it, and all its other steps stay as they were.
-  spec steps = steps_to_do(old @agenda)
-  claim if succeeds and acts is [:wash(id)] {
-    every at, step in steps {
-      if step.acts == acts and (every earlier in 0..at { not steps[earlier].uses(id) }) {
-        steps_to_do(@agenda) == steps[..at] + steps[at + 1..]
-      }
-    }
-  }
-
-  // Any other wash crosses nothing off, and nor does other work.
-  claim if acts is [:wash(id)] and @agenda != old @agenda {
-    any at, step in steps {
-      step.acts == acts and (every earlier in 0..at { not steps[earlier].uses(id) })
-    }
-  }
-
-  claim if (every act in acts { act is not :wash(_) }) {
-    if old @agenda is some(was) {
-      @agenda is some(now)
-        and now == Agenda { ..was, is_outdated: now.is_outdated, aged_in_place: now.aged_in_place }
-    }
-  }
+  claim if succeeds { crosses_off_awaited_wash(acts, old @agenda, @agenda) }
+  claim crosses_off_nothing_else(acts, old @agenda, @agenda)
 
   // The sequence is outdated just when liters go into or out of a vessel that it has still to take
   // sediment from, even if as many come back.
@@ -349,96 +293,12 @@ pub fn Book.correct_loss(edit self, line: Size, really_lost: Amount, day: Date) 
   if edit @agenda is some(agenda) { agenda.note_correction(loss.vessel) }
 }
 
-// Each estimate is as it was, unless its vessel has fewer liters than that or is empty, and no
-// vessel gains one. The ticks and the allowances stay too.
-spec fn keeps_request(before: Book, after: Book) -> Bool {
-  after.request == Request { ..before.request, estimates: after.request.estimates }
-    and (every id, was in before.cellar.vessels {
-      now = after.cellar.vessels[id]
-      if before.request.expects(id, was.lot()) is some(liters) and now.liters() > 0 {
-        after.request.expects(id, now.lot()) == min(liters, now.liters())
-      } else {
-        after.request.expects(id, now.lot()) is none
-      }
-    })
-}
-
-spec fn can_correct(loss: Loss, really_lost: Amount, cellar: Cellar) -> Bool {
-  back = loss.lot.liters - loss.given_back - really_lost
-  if back <= 0 { return back == 0 }
-  can_give_back(Lot { ..loss.lot, liters: back }, loss.vessel, cellar.vessels, cellar.wines)
-}
-
-// The loss stands at what was really lost, and the difference is back in its vessel and has a line.
-spec fn corrects(before: Book, after: Book, line: Size, really_lost: Amount, day: Date) -> Bool {
-  loss = before.losses.get(line) else return false
-  back = loss.lot.liters - loss.given_back - really_lost
-  if back <= 0 { return identical(after, before) }
-  after.losses.get(line) == Loss { ..loss, given_back: loss.lot.liters - really_lost }
-    and is_given_back(Lot { ..loss.lot, liters: back }, loss.vessel, before.cellar, after.cellar)
-    and after.journal.size == before.journal.size + 1
-    and after.journal.last() is some(entry)
-    and entry.day == day
-    and entry.work == :correction
-    and entry.liters == back
-    and after.card_order == before.card_order
-    and if before.agenda is some(was) {
-      is_outdated = was.is_outdated or takes_sediment_from(was.steps, loss.vessel)
-      after.agenda == Agenda { ..was, is_outdated }
-    } else {
-      after.agenda is none
-    }
-}
-
-// The cellar is the old one after the acts, and the journal is the old one with a line for each.
-spec fn records(before: Book, after: Book, acts: [Act], day: Date) -> Bool {
-  written = before.journal.size
-  replayed(before.cellar, acts) returns cellar
-    and after.cellar == cellar
-    and after.journal.size == written + acts.size
-    and after.journal[..written] == before.journal
-    and (every i, act in acts { tells_of(after.journal[written + i], act, day) })
-    and after.card_order == before.card_order
-}
-
-spec fn tells_of(entry: Entry, act: Act, day: Date) -> Bool {
-  entry.day == day and match act {
-    :pour(pour) => entry.work == :transfer and entry.liters == pour.liters
-    :remove(_, liters, :sediment) => entry.work == :sediment and entry.liters == liters
-    :remove(_, liters, :loss) => entry.work == :loss and entry.liters == liters
-    :remove(_, liters, :bottles) => entry.work == :bottling and entry.liters == liters
-    :advance(_) => entry.work == :stage
-    :wash(_) => entry.work == :wash and entry.liters is none
-  }
-}
-
-spec fn steps_to_do(agenda: Agenda?) -> [Step] {
-  if agenda is some(current) { current.steps } else { [] }
-}
-
 // Records what was done for the agenda's next step, and crosses that off.
 pub fn Book.finish_step(edit self, acts: [Act], title: Str, day: Date) {
   spec work = in_stages(old @cellar, acts)
   claim succeeds == (replayed(old @cellar, work) succeeds)
   claim if fails { identical(self, old self) } else { records(old self, self, work, day) }
-
-  // Just that step goes, even if it's a wash, and the sequence ends with its last one.
-  claim if succeeds {
-    if old @agenda is some(was) and was.steps.size > 1 {
-      @agenda is some(now)
-        and now.wines == was.wines
-        and now.blends == was.blends
-        and now.is_outdated == was.is_outdated
-        and now.aged_in_place == was.aged_in_place
-        and now.steps == was.steps[1..]
-        and now.done == was.done + [title]
-    } else {
-      @agenda is none
-    }
-  }
-
-  // The ticks stay. A vessel that wine was set aside in gets an estimate of 0 L for what it holds,
-  // and no other estimate is added, changed or dropped.
+  claim if succeeds { crosses_off_next_step(title, old @agenda, @agenda) }
   claim @request.left_out == old @request.left_out
   claim if succeeds { has_cleared(acts, @cellar, old @request, @request) }
 
@@ -460,21 +320,6 @@ pub fn Book.finish_step(edit self, acts: [Act], title: Str, day: Date) {
   }
 }
 
-spec fn has_cleared(acts: [Act], cellar: Cellar, before: Request, after: Request) -> Bool {
-  every id: VesselId {
-    is_set_aside = any act in acts { sets_aside_in(act, id) }
-    if is_set_aside and cellar.vessels.get(id)?.lot() is some(lot) {
-      after.estimates_for(id) == [Estimate { vessel: id, lot, liters: 0 }]
-    } else {
-      after.estimates_for(id) == before.estimates_for(id)
-    }
-  }
-}
-
-spec fn sets_aside_in(act: Act, id: Int) -> Bool {
-  act is :pour(pour) and pour.to == id and pour.stage == :settling
-}
-
 fn Book.carry_out(edit self, acts: [Act], day: Date, reason: Str) {
   claim succeeds == (replayed(old @cellar, acts) succeeds)
   claim if fails { identical(self, old self) } else { records(old self, self, acts, day) }
@@ -493,18 +338,6 @@ fn Book.carry_out(edit self, acts: [Act], day: Date, reason: Str) {
 
   @cellar = cellar
   @journal.append(entries)
-}
-
-// No vessel's liters change unless one of the acts changes them, and one that they don't touch is
-// just as it was.
-spec fn moves_only(acts: [Act], before: Cellar, after: Cellar) -> Bool {
-  after.vessels.size == before.vessels.size
-    and (every id, was in before.vessels {
-      after.vessels[id].liters() == was.liters() or (any act in acts { gain(act, id) != 0 })
-    })
-    and (every id, was in before.vessels {
-      after.vessels[id] == was or (any act in acts { touches(act, id) })
-    })
 }
 
 fn Book.cross_off(edit self, at: Size, title: Str) {

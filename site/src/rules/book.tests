@@ -2,6 +2,7 @@ import random
 import ./act { Pour }
 import ./helpers { aging, allowing, cellar_of, day, fermenting, settling, to_age, two_pairs }
 import ./move { check_placed }
+import ./plan { Step }
 import ./sample { sample_book }
 import ./shares { Choice, share_out }
 
