@@ -6,6 +6,7 @@ import ../rules/vessel as vessels { Liters }
 
 with test_tabs
 
+// README.md gives this as its example, so change the two together.
 test "the sample's sequence is found, and working through it fills every aging vessel" {
   tab = open_tab("/")
   expect tab.texts(css(".shortfall")) == ["Alazani is 18 L short of Kisi"]
@@ -27,6 +28,12 @@ test "the sample's sequence is found, and working through it fills every aging v
   expect vessel(tab, "Tamada") == "Saperavi, 745 / 750 L, Aging · 99%"
   expect vessel(tab, "Bebia") == "Empty, 900 L, Unwashed"
   expect cards(tab, :settling).is_empty() and tab.has_text(css(".planner"), "nothing to plan")
+
+  tab.click("Ledger")
+  expect tab.is_visible("3,720 L harvested, and where it is now")
+  expect tab.texts(css(".parts dd")) == ["3,291 L", "75 L", "332 L", "22 L"]
+  latest = tab.texts(css(".journal tbody tr:first-child > *"))
+  expect latest[0] == "Sediment" and latest[2..5] == ["Saperavi", "From Bebia", "40"]
 }
 
 test "a sequence that's half done survives a reload, and Undo takes back a step" {
