@@ -10,14 +10,14 @@ import ../rules/plan { Plan }
 import ../rules/request { Goal }
 import ../rules/vessel { Amount, Contents, Liters }
 import ./drawn
-import ./helpers { book_after, final_liters, plan_for, three_wines }
+import ./helpers { all_wines, book_after, final_liters, plan_for }
 import ./search { search }
 
 const both_pairs = Goal { wines: [0, 1, 2, 3] }
 
 test "wines are blended only with permission, and only if they have to be" {
   var cellar = cellar_of([(400, settling(0, 300)), (350, settling(1, 300)), (600, :clean)])
-  expect search(cellar, three_wines) == :stuck([0, 1])
+  expect search(cellar, all_wines) == :stuck([0, 1])
 
   cellar.add_blend("Both", :gold, 0, 1)
   expect plan_for(cellar).states[1].vessels[2].contents == aging(3, 570)
@@ -152,7 +152,7 @@ fn pair(first: Liters, second: Liters, others: [(Liters, Contents)]) -> Cellar {
 
 // Tries every way to give each free vessel to the first wine, to the second, to their blend or to
 // none.
-fn fewest_without_reuse(cellar: Cellar) -> Int? {
+fn fewest_blended_without_reuse(cellar: Cellar) -> Int? {
   free = cellar.vessels.filter(it => it.is_free())
   (first, second) = (cellar.vessels[0].liters(), cellar.vessels[1].liters())
   var amounts = List<Int>()
@@ -186,7 +186,7 @@ test "a sequence blends no more liters than brute force does" (seed: u32) {
   free = spares.map(it => (it, if rng.below(3) == 0 { Contents.unwashed } else { Contents.clean }))
   var cellar = pair(first + over, second + jar - over, free)
   cellar.set_level([90, 95, 98, 100][rng.below(4)])
-  fewest = fewest_without_reuse(cellar) else panic("one qvevri holds them both")
+  fewest = fewest_blended_without_reuse(cellar) else panic("one qvevri holds them both")
   expect outcome(cellar) is some((0, blended)) and blended <= fewest
 }
 

@@ -24,20 +24,20 @@ fn bottled(cellar: Cellar, allowed: [Amount]) -> List<Int>? {
   plan_within(cellar, allowed).map(plan => plan.end().wines.map(wine => Int(wine.account.bottled)))
 }
 
-fn with_surplus(others: [(Liters, Contents)]) -> Cellar {
+fn cellar_with_surplus(others: [(Liters, Contents)]) -> Cellar {
   vessels: List<(Liters, Contents)> = [(600, settling(0, 500)), (400, :clean), (30, :clean)]
   cellar_of(vessels + others)
 }
 
 test "the fewest liters are bottled, even if more would save a pour" {
-  expect acts(with_surplus([]), [44, 100]) is none
-  expect acts(with_surplus([]), [each(45, 100, 20_000)])
+  expect acts(cellar_with_surplus([]), [44, 100]) is none
+  expect acts(cellar_with_surplus([]), [each(45, 100, 20_000)])
     == [to_age(0, 1, 400), to_age(0, 2, 30), :remove(0, 45, :bottles), :remove(0, 25, :sediment)]
-  expect bottled(with_surplus([(50, :unwashed)]), [100]) == [0, 0, 0]
+  expect bottled(cellar_with_surplus([(50, :unwashed)]), [100]) == [0, 0, 0]
 }
 
 test "a wine that may be bottled leaves the jar to one that may not" {
-  cellar = with_surplus([(900, settling(1, 660))])
+  cellar = cellar_with_surplus([(900, settling(1, 660))])
   expect bottled(cellar, [100, 100]) == [45, 27, 0]
   expect bottled(cellar, [100, 0]) == [75, 0, 0]
 }
@@ -87,7 +87,7 @@ test "where either of two blends would do, the one that bottles less is made" {
 }
 
 // Tries every way to give the vessels that are free, or hold its own aging wine, to each wine.
-fn fewest_without_reuse(cellar: Cellar, allowed: [Amount]) -> Int? {
+fn fewest_bottled_without_reuse(cellar: Cellar, allowed: [Amount]) -> Int? {
   usable = cellar.vessels.filter(it => it.is_free() or it.is_at(:aging))
   var totals = List<Int>()
   for choice in 0..4.pow(usable.size) {
@@ -122,7 +122,7 @@ test "the search bottles no more than brute force does" (seed: u32) {
   var rng = random.new(seed)
   cellar = drawn.family_cellar(edit rng)
   allowed = drawn.allowances(3, edit rng)
-  fewest = fewest_without_reuse(cellar, allowed) else return
+  fewest = fewest_bottled_without_reuse(cellar, allowed) else return
   expect bottled(cellar, allowed) is some(liters) and liters.sum() <= fewest
 }
 

@@ -7,9 +7,9 @@ import ../rules/plan { Plan }
 import ../rules/request { Estimate, Goal }
 import ./search { search }
 
-pub const three_wines = Goal { wines: [0, 1, 2] }
+pub const all_wines = Goal { wines: [0, 1, 2] }
 
-pub fn plan_for(cellar: Cellar, goal: Goal = three_wines) -> Plan {
+pub fn plan_for(cellar: Cellar, goal: Goal = all_wines) -> Plan {
   :found(plan) = search(cellar, goal) else panic("no sequence was found")
   plan
 }

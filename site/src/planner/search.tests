@@ -6,7 +6,7 @@ import ../rules/request { goal_for }
 import ../rules/vessel { Contents, Liters }
 import ./beam { plain_beams }
 import ./drawn
-import ./helpers { book_after, books_along, final_liters, plan_for, three_wines }
+import ./helpers { all_wines, book_after, books_along, final_liters, plan_for }
 
 test "a cellar that's in order needs no steps" {
   expect plan_for(cellar_of([])).steps.is_empty()
@@ -59,12 +59,12 @@ test "the family's estimate of the sediment is used, and a wine that's left out 
 
 test "a search that fails names the vessel that it couldn't put right" {
   cellar = cellar_of([(400, settling(0, 300)), (290, :clean), (100, aging(1, 50))])
-  expect search(cellar, three_wines) == :stuck([2])
+  expect search(cellar, all_wines) == :stuck([2])
 }
 
 test "a search that fails names the vessel that the wine is in today, not one that it tried" {
   cellar = cellar_of([(300, settling(0, 100)), (400, settling(1, 305)), (200, :clean)])
-  expect search(cellar, three_wines) == :stuck([0])
+  expect search(cellar, all_wines) == :stuck([0])
 }
 
 // Tries every way to give the free vessels to the three wines, with no vessel used twice.
@@ -93,7 +93,7 @@ test "the search solves whatever brute force does, and takes out only the sedime
   set_time_limit(120s)
   var rng = random.new(seed)
   cellar = drawn.sized_cellar(5, 2, edit rng)
-  :found(plan) = search(cellar, three_wines) else {
+  :found(plan) = search(cellar, all_wines) else {
     expect not has_direct_answer(cellar)
     return
   }
@@ -108,7 +108,7 @@ test "the search solves whatever brute force does, and takes out only the sedime
 test "a cellar of 24 qvevri and 10 jars is solved" {
   set_time_limit(120s)
   var rng = random.new(1)
-  expect search(drawn.sized_cellar(24, 10, edit rng), three_wines) is :found(_)
+  expect search(drawn.sized_cellar(24, 10, edit rng), all_wines) is :found(_)
 }
 
 test "in an untidy cellar, a sequence can be worked to its end and books its sediment" (seed: u32) {
