@@ -112,14 +112,14 @@ fn branches_of(
   var branches = Map<Int, Rivals>()
   for parent, route in routes {
     problems = route.problems().size
+    origins = if beam.may_bottle or beam.takes_turns { route.origins_of_problems() } else { [] }
     for each_pool in take beam.pools_for(route, blends) {
       pool = Frozen.of(each_pool)
       liters = pool.liters(route.cellar)
       fits = homes(route.cellar, pool, route.allowances, beam.ways, edit known, layout: layout)
       if fits.is_empty() { continue }
       edit rivals = branches.get_or_insert(problems - route.problems_solved_by(pool), Map())
-      left = if beam.may_bottle or beam.takes_turns { route.origins_left_by(pool) } else { [] }
-      edit queue = rivals.get_or_insert(left, Heap())
+      edit queue = rivals.get_or_insert(pool.leaves(origins), Heap())
       if beam.blends_least {
         surplus = max(liters - (fits.map(fit => fit.most).max() else 0), 0)
         for transfer in take splits(route.cellar, pool, surplus, route.allowances, edit known) {

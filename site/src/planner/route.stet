@@ -113,13 +113,6 @@ pub fn Route.problems_solved_by(self, pool: Pool) -> Int {
   pool.racked.size + pool.held.count(id => @cellar.vessels[id].is_low(@cellar.level))
 }
 
-// Where the wine began that would still need something done after a transfer of this pool.
-pub fn Route.origins_left_by(self, pool: Pool) -> List<VesselId> {
-  origins = @origins_of_problems()
-  if pool.stage != :aging { return origins }
-  origins.filter(id => not pool.held.has(id) and not pool.racked.any(it => it.origin() == id))
-}
-
 // `blends` are the permitted blends that the search may make.
 pub fn Route.pools(self, blends: [WineId]) -> List<Pool> {
   var pools = List<Pool>()

@@ -82,6 +82,12 @@ pub fn bottlings(
   taken
 }
 
+// Those of the `origins` whose wine would still need something done after a transfer of this pool.
+pub fn Pool.leaves(self, origins: [VesselId]) -> List<VesselId> {
+  if @stage != :aging { return origins }
+  origins.filter(id => not @held.has(id) and not @racked.any(it => it.origin() == id))
+}
+
 fn Pool.first_wine(self, cellar: Cellar) -> WineId {
   id = @racked.first()?.vessel else @held[0]
   cellar.vessels[id].lot()?.wine else panic("a pool's vessels have wine in them")
